@@ -1,0 +1,84 @@
+// Gives a number of places to the highest quotients. Every step of the count decides through
+// `award`, so this is the one place where a deciding tie is found and a draw is applied.
+import ./quotient { Quotient }
+
+// The steps that can end in a tie. An election file names them after the word "draw".
+pub type Stage = minimum | seats | replacement | transfer | successor
+
+// `id` is for the caller to find its own record by, and `name` is how a draw names the contender.
+pub data Contender { id: Size, name: Text, quotient: Quotient }
+
+// The result of drawing lots, and the line of the election file that gives it.
+pub data Draw { line: Int, won: List<Text>, lost: List<Text> }
+
+// The contenders from the strongest down. The first `places` of them win.
+pub data Ranking { order: List<Contender>, places: Size } where places <= order.size
+
+pub data DrawNeeded { stage: Stage, ranking: Ranking }
+
+// A draw that isn't about the deciding tie, or is given where there's none.
+pub data WrongDraw { line: Int, tie: Ranking? }
+
+pub fn Ranking.winners(self) -> [Contender] { @order[..@places] }
+
+pub fn Ranking.losers(self) -> [Contender] { @order[@places..] }
+
+// The quotient that a winner shares with a loser, if any does.
+pub fn Ranking.deciding_tie(self) -> Quotient? {
+  if @places == 0 or @places == @order.size { return none }
+  weakest = @order[@places - 1].quotient
+  if weakest.ties(@order[@places].quotient) { weakest } else { none }
+}
+
+// Whether the contender is part of the deciding tie.
+pub fn Ranking.is_tied(self, contender: Contender) -> Bool {
+  @deciding_tie() is some(tie) and contender.quotient.ties(tie)
+}
+
+pub fn Ranking.tied_winners(self) -> List<Contender> { @winners().filter(each => @is_tied(each)) }
+
+pub fn Ranking.tied_losers(self) -> List<Contender> { @losers().filter(each => @is_tied(each)) }
+
+fn has_won(draw: Draw?, contender: Contender) -> Bool {
+  draw is some(held) and held.won.has(contender.name)
+}
+
+fn goes_before(a: Contender, b: Contender, draw: Draw?) -> Bool {
+  a.quotient.beats(b.quotient)
+    or (a.quotient.ties(b.quotient) and has_won(draw, a) and not has_won(draw, b))
+}
+
+// Among equal quotients, the winners of the draw come first, and the rest keep their order.
+pub fn strongest_first(contenders: [Contender], draw: Draw?) -> List<Contender> {
+  var order = copy contenders
+  order.sort_with((a, b) => goes_before(a, b, draw))
+  order
+}
+
+fn names_exactly(names: [Text], contenders: [Contender]) -> Bool {
+  names.size == contenders.size and contenders.all(each => names.has(each.name))
+}
+
+fn Draw.settles(self, ranking: Ranking) -> Bool {
+  names_exactly(@won, ranking.tied_winners()) and names_exactly(@lost, ranking.tied_losers())
+}
+
+// Fails if a tie decides who wins, unless the draw is among exactly those who are tied.
+pub fn award(stage: Stage, contenders: [Contender], places: Size, draw: Draw?) -> Ranking {
+  require places <= contenders.size
+
+  ranking = Ranking { order: strongest_first(contenders, draw), places }
+  if ranking.deciding_tie() is none {
+    refuse_unneeded(draw)
+    return ranking
+  }
+
+  held = draw else fail DrawNeeded { stage, ranking }
+  if not held.settles(ranking) { fail WrongDraw { line: held.line, tie: ranking } }
+  ranking
+}
+
+// A draw without a tie is probably left over from other figures, so it's never just skipped.
+pub fn refuse_unneeded(draw: Draw?) {
+  if draw is some(held) { fail WrongDraw { line: held.line, tie: none } }
+}
