@@ -1,0 +1,35 @@
+// What the election committee enters.
+import ./quotient { Tally }
+import ./ranking { Draw, Stage }
+
+pub table Gender | plural: Str {
+  woman          | "women"
+  man            | "men"
+  diverse        | "diverse"
+}
+
+pub data Workforce { women: Tally, men: Tally, diverse: Tally = 0 }
+
+pub fn Workforce.total(self) -> i128 { i128(@women) + @men + @diverse }
+
+// At least this many seats go to this gender.
+pub data Guarantee { gender: Gender, seats: Tally }
+
+pub type Rule = no_minimum | proportional | fixed(Guarantee)
+
+pub data Candidate { name: Text, gender: Gender }
+
+pub data CandidateList { name: Text, votes: Tally, candidates: List<Candidate> }
+
+pub type Seats = Int where it >= 1
+
+pub data Election {
+  workforce: Workforce,
+  seats: Seats?,  // None leaves the council's size to the statute.
+  rule: Rule,
+  lists: List<CandidateList>,
+  draws: Map<Stage, Draw> = Map(),
+}
+
+// Something that the committee has to correct in its file.
+pub data Mistake { line: Int? = none, message: Text }

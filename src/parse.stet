@@ -1,0 +1,208 @@
+// Reads an election file. Each line is a keyword and its value, as README.md describes.
+import unicode
+import ./election { Candidate, CandidateList, Election, Gender, Guarantee, Mistake }
+import ./election { Rule, Seats, Workforce }
+import ./quotient { Tally }
+import ./ranking { Draw, Stage }
+
+data Line { number: Int, keyword: Str, value: Str }
+
+fn Line.mistake(self, message: Str) -> Mistake { Mistake { line: @number, message } }
+
+fn split_first_word(text: Str) -> (Str, Str) {
+  at = text.find_in(ascii_set(" \t")) else return (text, "")
+  (text[..at], unicode.trim(text[at..]))
+}
+
+fn Line.tally(self, digits: Str) -> Tally {
+  if digits.is_empty() or not digits.bytes.all(byte => byte.is_digit()) {
+    fail @mistake("expected a whole number in plain digits, but found \"{digits}\"")
+  }
+
+  digits.parse_digits(10) else fail @mistake("{digits} is too large")
+}
+
+fn Line.group(self, word: Str) -> Gender {
+  Gender.all.first_where(gender => gender.plural == word)
+    else fail @mistake("expected women, men or diverse, but found \"{word}\"")
+}
+
+fn Line.name(self) -> Str {
+  if @value.is_empty() { fail @mistake("expected a name after \"{@keyword}\"") }
+  if @value.char_list().any(char => char.is_unsafe_to_print()) {
+    fail @mistake("a name can't hold a tab or another control character")
+  }
+
+  @value
+}
+
+fn Line.rule(self) -> Rule {
+  match split_first_word(@value) {
+    ("none", "") => :no_minimum
+    ("proportional", "") => :proportional
+    (_, "") => fail @mistake(
+      "expected proportional, none, or a number and a gender, as in \"minimum 2 women\""
+    )
+    (digits, word) => :fixed(Guarantee { seats: @tally(digits), gender: @group(word) })
+  }
+}
+
+// The names of the lists, or of the candidates. Case and how an accent was typed don't tell two
+// names apart, since a reader of the report couldn't rely on that either.
+type Names { noun: Text, spellings: Map<Text, Text> = Map() }
+
+fn Names.declare(edit self, line: Line) -> Text {
+  name = line.name()
+  key = unicode.name_key(name)
+  if @spellings.has(key) {
+    fail line.mistake("there's already a {@noun} called \"{name}\"")
+  }
+
+  @spellings[key] = name
+  name
+}
+
+fn Names.look_up(self, line: Line) -> Text {
+  name = line.name()
+  @spellings.get(unicode.name_key(name))
+    else fail line.mistake("no {@noun} above this line is called \"{name}\"")
+}
+
+data OpenList { line: Int, name: Text, votes: Tally? = none, candidates: List<Candidate> = [] }
+
+// The list or the draw that the latest lines belong to.
+type Section = outside | list(OpenList) | draw(Stage, Draw)
+
+type Parser {
+  workforce: Map<Gender, Tally> = Map(),
+  seats: Seats? = none,
+  rule: Rule? = none,
+  lists: List<CandidateList> = [],
+  draws: Map<Stage, Draw> = Map(),
+  list_names: Names = Names { noun: "list" },
+  candidate_names: Names = Names { noun: "candidate" },
+  section: Section = :outside,
+}
+
+fn Parser.close_section(edit self) {
+  match replace(edit @section, :outside) {
+    :outside => {}
+    :list(OpenList { line, name, votes, candidates }) => {
+      if candidates.is_empty() {
+        fail Mistake { line, message: "this list has no candidates" }
+      }
+
+      counted = votes else fail Mistake { line, message: "this list has no \"votes\" line" }
+      @lists.push(CandidateList { name, votes: counted, candidates })
+    }
+    :draw(stage, draw) => @draws[stage] = draw
+  }
+}
+
+fn Parser.read_workforce(edit self, line: Line) {
+  (word, digits) = split_first_word(line.value)
+  gender = line.group(word)
+  if @workforce.has(gender) { fail line.mistake("\"workforce {word}\" is given twice") }
+  @workforce[gender] = line.tally(digits)
+}
+
+fn Parser.read_seats(edit self, line: Line) {
+  if @seats is not none { fail line.mistake("\"seats\" is given twice") }
+  @seats = Seats.of(line.tally(line.value)) else fail line.mistake("a council has at least 1 seat")
+}
+
+fn Parser.read_rule(edit self, line: Line) {
+  if @rule is not none { fail line.mistake("\"minimum\" is given twice") }
+  @rule = line.rule()
+}
+
+fn Parser.read_votes(edit self, line: Line) {
+  if edit @section is :list(list) {
+    if list.votes is not none { fail line.mistake("this list's votes are given twice") }
+    list.votes = line.tally(line.value)
+  } else {
+    fail line.mistake("votes belong below a \"list\" line")
+  }
+}
+
+fn Parser.read_candidate(edit self, line: Line, gender: Gender) {
+  if edit @section is :list(list) {
+    list.candidates.push(Candidate { name: @candidate_names.declare(line), gender })
+  } else {
+    fail line.mistake("a candidate belongs below a \"list\" line")
+  }
+}
+
+fn Parser.open_draw(edit self, line: Line) {
+  stage = Stage.from_name(line.value) else {
+    stages = Stage.all.map(each => each.name).join(", ")
+    fail line.mistake("expected one of these after \"draw\": {stages}")
+  }
+
+  if @draws.has(stage) { fail line.mistake("\"draw {stage.name}\" is given twice") }
+  @section = :draw(stage, Draw { line: line.number, won: [], lost: [] })
+}
+
+fn Parser.read_lot(edit self, line: Line) {
+  if edit @section is :draw(stage, draw) {
+    name: Text = match stage {
+      :minimum => line.group(line.value).plural
+      :replacement => @candidate_names.look_up(line)
+      :seats | :transfer | :successor => @list_names.look_up(line)
+    }
+
+    if line.keyword == "won" { draw.won.push(name) } else { draw.lost.push(name) }
+  } else {
+    fail line.mistake("\"{line.keyword}\" belongs below a \"draw\" line")
+  }
+}
+
+fn Parser.open_list(edit self, line: Line) {
+  @section = :list(OpenList { line: line.number, name: @list_names.declare(line) })
+}
+
+fn Parser.read(edit self, line: Line) {
+  if line.keyword is "workforce" | "seats" | "minimum" | "list" | "draw" { @close_section() }
+  match line.keyword {
+    "workforce" => @read_workforce(line)
+    "seats" => @read_seats(line)
+    "minimum" => @read_rule(line)
+    "list" => @open_list(line)
+    "votes" => @read_votes(line)
+    "woman" => @read_candidate(line, :woman)
+    "man" => @read_candidate(line, :man)
+    "diverse" => @read_candidate(line, :diverse)
+    "draw" => @open_draw(line)
+    "won" | "lost" => @read_lot(line)
+    "won/lost" => fail line.mistake("write either \"won\" or \"lost\" here, as the draw came out")
+    else => fail line.mistake("a line can't begin with \"{line.keyword}\". See --help")
+  }
+}
+
+fn missing(keywords: Str) -> Mistake { Mistake { message: "there's no \"{keywords}\" line" } }
+
+fn Parser.finish(edit self) -> Election {
+  @close_section()
+  workforce = Workforce {
+    women: @workforce.get(:woman) else fail missing("workforce women"),
+    men: @workforce.get(:man) else fail missing("workforce men"),
+    diverse: @workforce.get(:diverse) else 0,
+  }
+
+  rule = @rule else fail missing("minimum")
+  if @lists.is_empty() { fail missing("list") }
+  Election { workforce, seats: @seats, rule, lists: @lists, draws: @draws }
+}
+
+pub fn read_election(input: [u8]) -> Election {
+  text = input.utf8() else fail Mistake { message: "the file has to be saved as UTF-8 text" }
+  var parser = Parser {}
+  for index, untrimmed in text.lines() {
+    content = unicode.trim(untrimmed)
+    if content.is_empty() or content.starts_with("#") { continue }
+    (keyword, value) = split_first_word(content)
+    parser.read(Line { number: index + 1, keyword, value })
+  }
+
+  parser.finish()
+}

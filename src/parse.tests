@@ -1,0 +1,64 @@
+const heading = "workforce women 40\nworkforce men 60\nminimum none\n"
+const one_list = "list A\nvotes 5\nwoman Jördis\n"
+
+fn mistake_in(text: Str) -> Text {
+  _ = read_election(text) catch e { return "{e.line else 0}: {e.message}" }
+  "no mistake"
+}
+
+test "comments, blank lines, indents, CR LF and a byte-order mark don't matter" {
+  read = read_election(
+    "\u{feff}# Plant 2\r\nworkforce\twomen  4\r\n\r\nworkforce men 6\r\nworkforce diverse 1\r\n"
+      + "seats 3\r\nminimum 1 women\r\nlist Liste #1 \r\n  diverse Kim Lê\r\n  votes 9\r\n  man Bo"
+  )
+
+  expect read.workforce == Workforce { women: 4, men: 6, diverse: 1 } and read.seats == 3
+  expect read.rule == :fixed(Guarantee { gender: :woman, seats: 1 })
+  candidates: List<Candidate> = [
+    Candidate { name: "Kim Lê", gender: :diverse },
+    Candidate { name: "Bo", gender: :man },
+  ]
+
+  expect read.lists == [CandidateList { name: "Liste #1", votes: 9, candidates }]
+}
+
+test "a draw's names are matched to those that were entered" {
+  read = read_election(heading + one_list + "man Bo\ndraw replacement\nlost JÖRDIS\nwon bo")
+  expect read.draws.get(:replacement) == Draw { line: 8, won: ["Bo"], lost: ["Jördis"] }
+}
+
+test mistake_in {
+  ""                                     => `0: there's no "workforce women" line`
+  "workforce women 1"                    => `0: there's no "workforce men" line`
+  "workforce women 1\nworkforce men 1"   => `0: there's no "minimum" line`
+  heading                                => `0: there's no "list" line`
+  "Votes 3"                              => `1: a line can't begin with "Votes". See --help`
+  "workforce kids 3"                     => `1: expected women, men or diverse, but found "kids"`
+  "workforce men 1.200"                  => `1: expected a whole number in plain digits, but found "1.200"`
+  "workforce men -1"                     => `1: expected a whole number in plain digits, but found "-1"`
+  "workforce men"                        => `1: expected a whole number in plain digits, but found ""`
+  "seats 9223372036854775808"            => "1: 9223372036854775808 is too large"
+  "seats 0"                              => "1: a council has at least 1 seat"
+  "seats 1\nseats 1"                     => `2: "seats" is given twice`
+  heading + "workforce men 1"            => `4: "workforce men" is given twice`
+  heading + "minimum none"               => `4: "minimum" is given twice`
+  "minimum 2"                            => `1: expected proportional, none, or a number and a gender, as in "minimum 2 women"`
+  "votes 1"                              => `1: votes belong below a "list" line`
+  one_list + "seats 1\nman Bo"           => `5: a candidate belongs below a "list" line`
+  "list"                                 => `1: expected a name after "list"`
+  "list A\u{1b}[2J"                      => "1: a name can't hold a tab or another control character"
+  "list A\nvotes 1"                      => "1: this list has no candidates"
+  "list A\nman Bo\nlist B"               => `1: this list has no "votes" line`
+  one_list + "votes 5"                   => "4: this list's votes are given twice"
+  one_list + "list a"                    => `4: there's already a list called "a"`
+  one_list + "list B\nman jo\u{308}rdis" => "5: there's already a candidate called \"jo\u{308}rdis\""
+  "won A"                                => `1: "won" belongs below a "draw" line`
+  "draw seats\ndraw seats"               => `2: "draw seats" is given twice`
+  one_list + "draw seats\nwon B"         => `5: no list above this line is called "B"`
+  "draw seats\nwon/lost A"               => `2: write either "won" or "lost" here, as the draw came out`
+  "draw"                                 => `1: expected one of these after "draw": minimum, seats, replacement, transfer, successor`
+}
+
+test "a file in another encoding is refused" {
+  expect read_election([0x6d, 0xfc]) fails Mistake { line: none, .. }
+}
