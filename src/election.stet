@@ -21,6 +21,9 @@ pub data Candidate { name: Text, gender: Gender }
 
 pub data CandidateList { name: Text, votes: Tally, candidates: List<Candidate> }
 
+// Nobody is seated from a list that nobody voted for.
+pub fn CandidateList.is_eligible(self) -> Bool { @votes > 0 }
+
 pub type Seats = Int where it >= 1
 
 pub data Election {

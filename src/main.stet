@@ -4,8 +4,10 @@
 import cli
 import io
 import system
-import ./election { Mistake }
+import ./count
+import ./election { Election, Mistake }
 import ./parse
+import ./ranking { DrawNeeded, WrongDraw }
 import ./report
 
 // Counts the seats of a works council election, and explains each one.
@@ -29,6 +31,7 @@ table Exit        | code: u8 {
   counted         | 0
   mistake_in_file | 1
   io_failed       | 2
+  draw_needed     | 3
 }
 
 // Prints the message on standard error, with any control characters escaped.
@@ -41,6 +44,29 @@ fn refuse(mistake: Mistake) -> u8 {
   stop(:mistake_in_file, "{place}{mistake.message}")
 }
 
+fn print_report(text: Str, exit: Exit) -> u8 {
+  io.with_stdout(print => print(text)) catch e {
+    return stop(:io_failed, "the output is incomplete: {e.text()}")
+  }
+
+  exit.code
+}
+
+fn count_and_report(election: Election) -> u8 {
+  var steps = List<count.Step>()
+  count.run(election, edit steps) catch e {
+    return match e {
+      Mistake(mistake) => refuse(mistake)
+      WrongDraw(draw) => refuse(report.wrong_draw(draw))
+      DrawNeeded(tie) => {
+        print_report(report.of(election, steps) + report.draw_request(tie), :draw_needed)
+      }
+    }
+  }
+
+  print_report(report.of(election, steps), :counted)
+}
+
 fn main() -> u8 {
   options = cli.read<Options>("seatcount") catch e { return cli.report(e) }
   input = io.reader_or_stdin(options.file.path()).read_all() catch e {
@@ -48,9 +74,5 @@ fn main() -> u8 {
   }
 
   entered = parse.read_election(input) catch mistake { return refuse(mistake) }
-  io.with_stdout(print => print(report.figures(entered))) catch e {
-    return stop(:io_failed, "the output is incomplete: {e.text()}")
-  }
-
-  Exit.counted.code
+  count_and_report(entered)
 }

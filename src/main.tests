@@ -33,6 +33,42 @@ test "more votes than workers are pointed out" with scenarios {
   })
 }
 
+fn refusal(message: Str) -> CommandResult {
+  CommandResult { exit_code: 1, stderr: "seatcount: {message}\n" }
+}
+
+test "a council that can't be filled is refused" with scenarios {
+  with_tool(() => {
+    heading = "workforce men 2\nminimum none\nlist B\nvotes 0\nman Bo\nman Cy\nlist A\nman Al\n"
+    expect run_command("-", input: heading + "votes 1\nworkforce women 2")
+      == refusal("a workforce of fewer than 5 has no council (§ 1 BetrVG)")
+    expect run_command("-", input: heading + "votes 0\nworkforce women 3")
+      == refusal("no list has any votes")
+    expect run_command("-", input: heading + "votes 1\nworkforce women 30") == refusal(
+      "there are 3 seats, but the lists with votes have only 1 candidate. "
+        + "Enter the size of a smaller council (§ 11 BetrVG) in a \"seats\" line"
+    )
+  })
+}
+
+test "a tie stops the count until the file has its draw" with scenarios {
+  with_tool(() => {
+    tied = plant.utf8_lossy().replace("women 70", "women 30")
+    stopped = run_command("-", input: tied)
+    expect stopped.exit_code == 3
+    expect stopped.stdout.ends_with("draw minimum\n  won/lost women\n  won/lost men\n")
+    resumed = run_command("-", input: tied + "draw minimum\nlost women\nwon men")
+    expect resumed.exit_code == 0
+    expect resumed.stdout.contains("The minimum for women is 1 seat,")
+    expect run_command("-", input: tied + "draw minimum\nwon women\nwon men") == refusal(
+      "line 27: this draw doesn't fit the tie, in which exactly 1 of these must win "
+        + "and the rest lose: \"men\", \"women\""
+    )
+    expect run_command("-", input: plant.utf8_lossy() + "draw minimum\nlost women\nwon men")
+      == refusal("line 27: no tie needs this draw. Check the figures, or remove it")
+  })
+}
+
 test "a missing file or argument" with scenarios {
   with_tool(() => {
     expect run_command("x")

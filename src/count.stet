@@ -1,0 +1,15 @@
+// Runs the stages of the count in order.
+import ./election { Election, Seats }
+import ./minimum { Minimum, find_minimum }
+import ./size { council_size }
+
+// What a stage decided, with all that the report needs to explain it.
+pub type Step = size(Seats) | minimum(Minimum)
+
+// If a tie stops the count, `steps` has the stages that came before it.
+pub fn run(election: Election, edit steps: List<Step>) {
+  seats = council_size(election)
+  steps.push(:size(seats))
+  minimum = find_minimum(election.rule, election.workforce, seats, election.draws.get(:minimum))
+  steps.push(:minimum(minimum))
+}
