@@ -22,3 +22,26 @@ Seat  Gender  Division  Quotient
    -  men       90 / 5     18.00  next in line
 
 The minimum for women is 3 seats, by the workforce (§ 5 WO).
+
+SEATS BY HIGHEST QUOTIENTS
+
+Seat  List and candidate               Division  Quotient
+   1  Production: Bernd Koch (man)       78 / 1     78.00
+   2  Logistics: Goran Petrović (man)    43 / 1     43.00
+   3  Production: Aylin Demir (woman)    78 / 2     39.00
+   4  Office: Jan Vogel (man)            29 / 1     29.00
+   5  Production: Carsten Wolf (man)     78 / 3     26.00
+   6  Logistics: Hans Meier (man)        43 / 2     21.50
+   7  Production: Dieter Braun (man)     78 / 4     19.50
+   -  Production: Emil Schäfer (man)     78 / 5     15.60  next in line
+
+ELECTED COUNCIL
+
+Member                List        Position  Why
+Bernd Koch (man)      Production         1  won seat 1 with 78 / 1 = 78.00
+Aylin Demir (woman)   Production         2  won seat 3 with 78 / 2 = 39.00
+Carsten Wolf (man)    Production         3  won seat 5 with 78 / 3 = 26.00
+Dieter Braun (man)    Production         4  won seat 7 with 78 / 4 = 19.50
+Goran Petrović (man)  Logistics          1  won seat 2 with 43 / 1 = 43.00
+Hans Meier (man)      Logistics          2  won seat 6 with 43 / 2 = 21.50
+Jan Vogel (man)       Office             1  won seat 4 with 29 / 1 = 29.00

@@ -1,5 +1,6 @@
 // These tests run the real main on a simulated machine.
 import server/scenarios { CommandResult, run_command, start_command }
+import ./fixtures { lists_of }
 
 const plant: [u8] = embed "../examples/plant.txt"
 const plant_report: [u8] = embed "../examples/plant.out"
@@ -66,6 +67,34 @@ test "a tie stops the count until the file has its draw" with scenarios {
     )
     expect run_command("-", input: plant.utf8_lossy() + "draw minimum\nlost women\nwon men")
       == refusal("line 27: no tie needs this draw. Check the figures, or remove it")
+  })
+}
+
+// An election file for lists in the form that `lists_of` reads.
+fn file_of(seats: Int, minimum: Str, outline: Str) -> Text {
+  var text = "workforce women 900\nworkforce men 2000\nseats {seats}\nminimum {minimum}\n"
+  for list in lists_of(outline) {
+    text.add("list {list.name}\nvotes {list.votes}\n")
+    for candidate in list.candidates { text.add("{candidate.gender.name} {candidate.name}\n") }
+  }
+
+  text
+}
+
+test "the report shows why a quotient beats one that prints alike" with scenarios {
+  with_tool(() => {
+    outline = "A:435:{"m".repeat(13)} B:502:{"m".repeat(15)}"
+    printed = run_command("-", input: file_of(27, "none", outline)).stdout
+    expect printed.contains("502 / 15     33.46  above the next: 502 × 13 = 6526 > 435 × 15 = 6525")
+    expect printed.contains("435 / 13     33.46  next in line")
+  })
+}
+
+test "the report names the lists that were passed over" with scenarios {
+  with_tool(() => {
+    printed = run_command("-", input: file_of(2, "none", "A:90:m B:10:mm C:0:w")).stdout
+    expect printed.contains("A has run out of candidates, so its quotients from 90 / 2 = 45.00 on")
+    expect printed.contains("C has no votes") and not printed.contains("B has")
   })
 }
 

@@ -1,11 +1,10 @@
+import ./fixtures { drawn }
 import ./quotient { Tally }
 import ./ranking { DrawNeeded, WrongDraw }
 
 fn share(women: Tally, men: Tally, seats: Seats, draw: Draw? = none) -> Guarantee? {
   find_minimum(:proportional, Workforce { women, men, diverse: 1 }, seats, draw).guarantee()
 }
-
-fn lots(won: Str, lost: Str) -> Draw { Draw { line: 1, won: [won], lost: [lost] } }
 
 test "the smaller gender gets its share" {
   expect share(70, 90, 7) == Guarantee { gender: :woman, seats: 3 }
@@ -20,12 +19,12 @@ test "there's no minimum without a minority, or with fewer than three seats" {
 
 test "a tie for the last seat is drawn" {
   expect share(10, 30, 3) fails DrawNeeded { stage: :minimum, .. }
-  expect share(10, 30, 3, lots("women", "men")) == Guarantee { gender: :woman, seats: 1 }
-  expect share(10, 30, 3, lots("men", "women")) == Guarantee { gender: :woman, seats: 0 }
+  expect share(10, 30, 3, drawn("women", "men")) == Guarantee { gender: :woman, seats: 1 }
+  expect share(10, 30, 3, drawn("men", "women")) == Guarantee { gender: :woman, seats: 0 }
 }
 
 test "a draw is refused where no share is worked out" {
-  expect share(50, 50, 5, lots("men", "women")) fails WrongDraw { tie: none, .. }
+  expect share(50, 50, 5, drawn("men", "women")) fails WrongDraw { tie: none, .. }
 }
 
 test "a fixed minimum has to fit the council" {

@@ -1,3 +1,5 @@
+import ./fixtures { drawn }
+
 // A is ahead, B, C and D tie, and E is behind.
 fn field() -> List<Contender> {
   rows = [("E", 9, 1), ("B", 20, 2), ("A", 31, 3), ("C", 10, 1), ("D", 30, 3)]
@@ -8,10 +10,6 @@ fn field() -> List<Contender> {
 
 fn winners_of(places: Size, draw: Draw?) -> Text {
   award(:seats, field(), places, draw).winners().map(each => each.name).join("")
-}
-
-fn drawn(won: Str, lost: Str) -> Draw {
-  Draw { line: 7, won: won.words().map(name => "{name}"), lost: lost.words().map(name => "{name}") }
 }
 
 test "a tie that decides nothing needs no draw" {

@@ -1,20 +1,37 @@
 // Words the count for the committee.
 import unicode
+import ./council { Council, Person }
 import ./count { Step }
 import ./election { Election, Guarantee, Mistake, Seats }
 import ./minimum { Minimum }
+import ./quotient { Quotient }
 import ./ranking { Contender, DrawNeeded, Ranking, Stage, WrongDraw }
 
 pub fn of(election: Election, steps: [Step]) -> Text {
-  var text = figures(election)
+  var text = figures(election), reasons = Map<Text, Text>()
   for step in steps {
+    note_reasons(step, edit reasons)
     text.add(match step {
       :size(seats) => council_size(election, seats)
       :minimum(minimum) => "\nMINIMUM\n\n{minimum_and_reason(minimum)}"
+      :seats(council, ranking) => seats_by_quotient(election, council, ranking)
+      :elected(council) => "\nELECTED COUNCIL\n\n{member_table(council, reasons)}"
     })
   }
 
   text
+}
+
+// Records, under their name, why each person whom this step seats has that seat.
+fn note_reasons(step: Step, edit reasons: Map<Text, Text>) {
+  match step {
+    :size(_) | :minimum(_) | :elected(_) => {}
+    :seats(council, ranking) => for at, winner in ranking.winners() {
+      by_draw = if ranking.is_tied(winner) { ", by draw" } else { "" }
+      name = council.people[winner.id].name
+      reasons[name] = "won seat {at + 1} with {winner.quotient.equation()}{by_draw}"
+    }
+  }
 }
 
 fn figures(election: Election) -> Text {
@@ -52,16 +69,15 @@ fn minimum_and_reason(minimum: Minimum) -> Text {
     :no_minority => "There's no minimum, since there are as many women as men.\n"
     :fixed(guarantee) => "{at_least(guarantee)}, by the committee's rule.\n"
     :proportional(guarantee, shares) => {
-      "{quotient_table(shares, "Gender")}\n{at_least(guarantee)}, by the workforce (§ 5 WO).\n"
+      quotients = quotient_table(shares, "Gender", share => share.name)
+      "{quotients}\n{at_least(guarantee)}, by the workforce (§ 5 WO).\n"
     }
   }
 }
 
 // Says how a contender compares with the next, wherever the printed decimals don't show it.
-fn close_call(ranking: Ranking, at: Size, tie_note: Str) -> Text {
-  contender = ranking.order[at]
-  if ranking.is_tied(contender) { return tie_note }
-  next = ranking.order.get(at + 1) else return ""
+fn close_call(contender: Contender, following: Contender?) -> Text {
+  next = following else return ""
   (mine, theirs) = (contender.quotient, next.quotient)
   if mine.decimal() != theirs.decimal() { return "" }
   if mine.ties(theirs) { return "equal to the next, which decides nothing" }
@@ -70,31 +86,58 @@ fn close_call(ranking: Ranking, at: Size, tie_note: Str) -> Text {
     + "{theirs.tally} × {mine.divisor} = {lower}"
 }
 
-fn quotient_row(place: Str, contender: Contender, note: Str) -> List<Text> {
-  [place, contender.name, contender.quotient.fraction(), contender.quotient.decimal(), note]
-}
+// Shows the winners, and then the runner-up or all who lost the draw.
+fn quotient_table(ranking: Ranking, heading: Str, label: fn(Contender) -> Text) -> Text {
+  var rows: List<List<Text>> = [["Seat", heading, "Division", "Quotient"]]
+  for at, contender in ranking.order {
+    has_won = at < ranking.places
+    if at > ranking.places and not ranking.is_tied(contender) { break }
+    note: Text = if ranking.is_tied(contender) {
+      if has_won { "won the draw" } else { "lost the draw" }
+    } else if has_won {
+      close_call(contender, ranking.order.get(at + 1))
+    } else {
+      "next in line"
+    }
 
-fn format_quotients(heading: Str, take rows: List<List<Text>>) -> Text {
-  rows.insert(0, ["Seat", heading, "Division", "Quotient"])
+    seat: Text = if has_won { "{at + 1}" } else { "-" }
+    quotient = contender.quotient
+    rows.push([seat, label(contender), quotient.fraction(), quotient.decimal(), note])
+  }
+
   unicode.format_table(rows, [:right, :left, :right, :right])
 }
 
-// Shows the winners, and then the runner-up or all who lost the draw.
-fn quotient_table(ranking: Ranking, heading: Str) -> Text {
-  var rows = List<List<Text>>()
-  for at, winner in ranking.winners() {
-    rows.push(quotient_row("{at + 1}", winner, close_call(ranking, at, "won the draw")))
-  }
+fn with_gender(person: Person) -> Text { "{person.name} ({person.gender.name})" }
 
-  for at, loser in ranking.losers() {
-    if ranking.is_tied(loser) {
-      rows.push(quotient_row("-", loser, "lost the draw"))
-    } else if at == 0 {
-      rows.push(quotient_row("-", loser, "next in line"))
+fn seats_by_quotient(election: Election, council: Council, ranking: Ranking) -> Text {
+  var text = "\nSEATS BY HIGHEST QUOTIENTS\n\n"
+  text.add(quotient_table(ranking, "List and candidate", contender => {
+    "{contender.name}: {with_gender(council.people[contender.id])}"
+  }))
+
+  weakest = ranking.winners().last() else panic("a council has at least one seat")
+  for list in election.lists {
+    unused = Quotient { tally: list.votes, divisor: list.candidates.size + 1 }
+    if not list.is_eligible() {
+      text.add("\n{list.name} has no votes, so none of its candidates is eligible.\n")
+    } else if not weakest.quotient.beats(unused) {
+      text.add("\n{list.name} has run out of candidates, so its quotients from ")
+      text.add("{unused.equation()} on are passed over (§ 15 (3) WO).\n")
     }
   }
 
-  format_quotients(heading, rows)
+  text
+}
+
+fn member_table(council: Council, reasons: Map<Text, Text>) -> Text {
+  var rows: List<List<Text>> = [["Member", "List", "Position", "Why"]]
+  for member in council.members() {
+    reason = reasons.get(member.name) else panic("an earlier step seated each member")
+    rows.push([with_gender(member), member.list, "{member.position}", reason])
+  }
+
+  unicode.format_table(rows, [:left, :left, :right])
 }
 
 // What the winners of a draw get.
