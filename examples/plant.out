@@ -35,13 +35,30 @@ Seat  List and candidate               Division  Quotient
    7  Production: Dieter Braun (man)     78 / 4     19.50
    -  Production: Emil Schäfer (man)     78 / 5     15.60  next in line
 
+MEETING THE MINIMUM
+
+The minimum for women is 3 seats, and the quotients gave them 1.
+The winners of another gender, from the weakest up:
+
+  Dieter Braun  78 / 4 = 19.50  gives up the seat
+  Hans Meier    43 / 2 = 21.50  gives up the seat
+  Carsten Wolf  78 / 3 = 26.00  keeps the seat
+
+Frauke Lang replaces Dieter Braun.
+  Frauke Lang is the first woman waiting on Production, at position 6.
+
+Lena Krüger replaces Hans Meier.
+  Logistics has no woman left, so the seat passes to Office.
+  No other list has one.
+  Lena Krüger is the first woman waiting on Office, at position 3.
+
 ELECTED COUNCIL
 
 Member                List        Position  Why
 Bernd Koch (man)      Production         1  won seat 1 with 78 / 1 = 78.00
 Aylin Demir (woman)   Production         2  won seat 3 with 78 / 2 = 39.00
 Carsten Wolf (man)    Production         3  won seat 5 with 78 / 3 = 26.00
-Dieter Braun (man)    Production         4  won seat 7 with 78 / 4 = 19.50
+Frauke Lang (woman)   Production         6  replaces Dieter Braun for the minimum
 Goran Petrović (man)  Logistics          1  won seat 2 with 43 / 1 = 43.00
-Hans Meier (man)      Logistics          2  won seat 6 with 43 / 2 = 21.50
 Jan Vogel (man)       Office             1  won seat 4 with 29 / 1 = 29.00
+Lena Krüger (woman)   Office             3  replaces Hans Meier for the minimum

@@ -2,10 +2,10 @@
 import ./quotient { Tally }
 import ./ranking { Draw, Stage }
 
-pub table Gender | plural: Str {
-  woman          | "women"
-  man            | "men"
-  diverse        | "diverse"
+pub table Gender | singular: Str    | plural: Str {
+  woman          | "woman"          | "women"
+  man            | "man"            | "men"
+  diverse        | "diverse person" | "diverse"
 }
 
 pub data Workforce { women: Tally, men: Tally, diverse: Tally = 0 }

@@ -98,6 +98,46 @@ test "the report names the lists that were passed over" with scenarios {
   })
 }
 
+test "the report says when the minimum can't be met" with scenarios {
+  with_tool(() => {
+    result = run_command("-", input: file_of(3, "2 women", "A:90:mmm B:10:w"))
+    expect result.exit_code == 0 and result.stdout.contains("B1 replaces A3.")
+    expect result.stdout.contains("CAN'T BE MET: the lists with votes have 1 such candidate.")
+  })
+}
+
+test "one count can need several draws, and the report names each" with scenarios {
+  with_tool(() => {
+    var file = file_of(2, "1 women", "A:30:m B:30:m C:30:m D:5:w E:5:w")
+    for (request, result) in [
+      (
+        "draw seats\n  won/lost A\n  won/lost B\n  won/lost C\n",
+        "draw seats\nlost A\nwon B\nwon C\n",
+      ),
+      ("draw replacement\n  won/lost B1\n  won/lost C1\n", "draw replacement\nlost B1\nwon C1\n"),
+      ("draw transfer\n  won/lost D\n  won/lost E\n", "draw transfer\nlost D\nwon E\n"),
+    ] {
+      stopped = run_command("-", input: file)
+      expect stopped.exit_code == 3 and stopped.stdout.ends_with(request)
+      expect not stopped.stdout.contains("ELECTED COUNCIL")
+      file.add(result)
+    }
+
+    printed = run_command("-", input: file).stdout
+    expect printed.contains("won seat 2 with 30 / 1 = 30.00, by draw")
+    expect printed.contains("B1  30 / 1 = 30.00  gives up the seat, by draw")
+    expect printed.contains("passes to E.\n  Its next quotient, 5 / 1 = 5.00, is tied for the")
+  })
+}
+
+test "without a minimum, a draw about substitutions is refused" with scenarios {
+  with_tool(() => {
+    draw = each("draw replacement\nwon A1", "draw transfer\nwon A")
+    expect run_command("-", input: file_of(1, "none", "A:9:m") + draw)
+      == refusal("line 8: no tie needs this draw. Check the figures, or remove it")
+  })
+}
+
 test "a missing file or argument" with scenarios {
   with_tool(() => {
     expect run_command("x")

@@ -1,11 +1,12 @@
 // Words the count for the committee.
 import unicode
-import ./council { Council, Person }
+import ./council { Council, Handover, Person, Transfer }
 import ./count { Step }
 import ./election { Election, Guarantee, Mistake, Seats }
 import ./minimum { Minimum }
 import ./quotient { Quotient }
 import ./ranking { Contender, DrawNeeded, Ranking, Stage, WrongDraw }
+import ./substitution { Shortfall }
 
 pub fn of(election: Election, steps: [Step]) -> Text {
   var text = figures(election), reasons = Map<Text, Text>()
@@ -15,6 +16,9 @@ pub fn of(election: Election, steps: [Step]) -> Text {
       :size(seats) => council_size(election, seats)
       :minimum(minimum) => "\nMINIMUM\n\n{minimum_and_reason(minimum)}"
       :seats(council, ranking) => seats_by_quotient(election, council, ranking)
+      :shortfall(shortfall) => "\nMEETING THE MINIMUM\n\n{shortfall_summary(shortfall)}"
+      :replaceable(ranking) => weakest_winners(ranking)
+      :substitution(handover) => substitution(handover)
       :elected(council) => "\nELECTED COUNCIL\n\n{member_table(council, reasons)}"
     })
   }
@@ -25,11 +29,14 @@ pub fn of(election: Election, steps: [Step]) -> Text {
 // Records, under their name, why each person whom this step seats has that seat.
 fn note_reasons(step: Step, edit reasons: Map<Text, Text>) {
   match step {
-    :size(_) | :minimum(_) | :elected(_) => {}
+    :size(_) | :minimum(_) | :shortfall(_) | :replaceable(_) | :elected(_) => {}
     :seats(council, ranking) => for at, winner in ranking.winners() {
       by_draw = if ranking.is_tied(winner) { ", by draw" } else { "" }
       name = council.people[winner.id].name
       reasons[name] = "won seat {at + 1} with {winner.quotient.equation()}{by_draw}"
+    }
+    :substitution(handover) => {
+      reasons[handover.incoming.name] = "replaces {handover.outgoing.name} for the minimum"
     }
   }
 }
@@ -128,6 +135,61 @@ fn seats_by_quotient(election: Election, council: Council, ranking: Ranking) -> 
   }
 
   text
+}
+
+fn shortfall_summary(shortfall: Shortfall) -> Text {
+  guarantee = shortfall.guarantee
+  won = "{at_least(guarantee)}, and the quotients gave them {shortfall.held}."
+  if shortfall.missing() == 0 { return "{won} Nobody is replaced.\n" }
+  if shortfall.replacements() == shortfall.missing() { return "{won}\n" }
+  candidates = shortfall.held + shortfall.waiting
+  "{won}\nTHE MINIMUM CAN'T BE MET: the lists with votes have "
+    + "{candidates.with_noun("such candidate")}. The other seats stay where they are "
+    + "(§ 15 (5) no. 5 WO).\n"
+}
+
+// Shows who gives up a seat, and the weakest who keeps one or all who do so by the draw.
+fn weakest_winners(ranking: Ranking) -> Text {
+  if ranking.losers().is_empty() { return "" }
+  var rows = List<List<Text>>()
+  for at, member in reverse ranking.order {
+    if at < ranking.places - 1 and not ranking.is_tied(member) { break }
+    fate = if at < ranking.places { "keeps the seat" } else { "gives up the seat" }
+    by_draw = if ranking.is_tied(member) { ", by draw" } else { "" }
+    rows.push(["  {member.name}", member.quotient.equation(), "{fate}{by_draw}"])
+  }
+
+  "The winners of another gender, from the weakest up:\n\n" + unicode.format_table(rows, [])
+}
+
+fn transfer_reason(transfer: Transfer) -> Text {
+  quotient = "Its next quotient, {transfer.quotient.equation()},"
+  if transfer.is_by_draw {
+    return "{quotient} is tied for the highest, and it won the draw."
+  }
+
+  other = transfer.runner_up else return "No other list has one."
+  rival = "{other.name}'s {other.quotient.equation()}"
+  if transfer.quotient.ties(other.quotient) {
+    "{quotient} equals {rival}, but the same people are seated either way."
+  } else {
+    "{quotient} beats {rival}."
+  }
+}
+
+// Says where the incoming member comes from. `sought` is the kind of person that was looked for.
+fn origin(handover: Handover, sought: Str) -> Text {
+  (outgoing, incoming) = (handover.outgoing, handover.incoming)
+  first = "  {incoming.name} is the first {sought} waiting on {incoming.list}, "
+    + "at position {incoming.position}.\n"
+  transfer = handover.transfer else return first
+  "  {outgoing.list} has no {sought} left, so the seat passes to {incoming.list}.\n"
+    + "  {transfer_reason(transfer)}\n{first}"
+}
+
+fn substitution(handover: Handover) -> Text {
+  "\n{handover.incoming.name} replaces {handover.outgoing.name}.\n"
+    + origin(handover, handover.incoming.gender.singular)
 }
 
 fn member_table(council: Council, reasons: Map<Text, Text>) -> Text {
