@@ -62,3 +62,22 @@ Frauke Lang (woman)   Production         6  replaces Dieter Braun for the minimu
 Goran Petrović (man)  Logistics          1  won seat 2 with 43 / 1 = 43.00
 Jan Vogel (man)       Office             1  won seat 4 with 29 / 1 = 29.00
 Lena Krüger (woman)   Office             3  replaces Hans Meier for the minimum
+
+RESIGNATION OF Aylin Demir
+
+Mira Yılmaz succeeds Aylin Demir.
+  The minimum calls for a woman.
+  Production has no woman left, so the seat passes to Office.
+  No other list has one.
+  Mira Yılmaz is the first woman waiting on Office, at position 4.
+
+COUNCIL AFTER THE RESIGNATIONS
+
+Member                List        Position  Why
+Bernd Koch (man)      Production         1  won seat 1 with 78 / 1 = 78.00
+Carsten Wolf (man)    Production         3  won seat 5 with 78 / 3 = 26.00
+Frauke Lang (woman)   Production         6  replaces Dieter Braun for the minimum
+Goran Petrović (man)  Logistics          1  won seat 2 with 43 / 1 = 43.00
+Jan Vogel (man)       Office             1  won seat 4 with 29 / 1 = 29.00
+Lena Krüger (woman)   Office             3  replaces Hans Meier for the minimum
+Mira Yılmaz (woman)   Office             4  succeeds Aylin Demir

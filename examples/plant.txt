@@ -24,3 +24,5 @@ list Office
   diverse Kim Berger
   woman Lena Krüger
   woman Mira Yılmaz
+
+resigned Aylin Demir

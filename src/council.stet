@@ -3,7 +3,7 @@ import ./election { CandidateList, Gender, Seats }
 import ./quotient { Divisor, Quotient, Tally }
 import ./ranking { Contender, Draw, Ranking, award }
 
-pub type Standing = waiting | seated
+pub type Standing = waiting | seated | resigned
 
 pub data Person {
   name: Text,
@@ -113,3 +113,5 @@ pub fn Council.hand_over(
   @people[incoming].standing = :seated
   Handover { outgoing: @people[outgoing], incoming: @people[incoming], transfer }
 }
+
+pub fn Council.strike_off(edit self, id: Size) { @people[id].standing = :resigned }

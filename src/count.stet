@@ -5,6 +5,7 @@ import ./minimum { Minimum, find_minimum }
 import ./ranking { Draw, Ranking, Stage, refuse_unneeded }
 import ./size { council_size }
 import ./substitution { Shortfall, find_shortfall, rank_replaceable, substitute }
+import ./succession { Succession, resign }
 
 // What a stage decided, with all that the report needs to explain it.
 pub type Step =
@@ -15,6 +16,9 @@ pub type Step =
   | replaceable(Ranking)
   | substitution(Handover)
   | elected(Council)
+  | resignation(Text)
+  | succession(Succession)
+  | remaining(Council)
 
 fn meet_minimum(
   edit council: Council,
@@ -47,4 +51,11 @@ pub fn run(election: Election, edit steps: List<Step>) {
   }
 
   steps.push(:elected(council))
+  for resignation in election.resignations {
+    steps.push(:resignation(resignation.name))
+    draw = election.draws.get(Stage.successor(resignation.name))
+    steps.push(:succession(resign(edit council, resignation, minimum.guarantee(), draw)))
+  }
+
+  if not election.resignations.is_empty() { steps.push(:remaining(council)) }
 }

@@ -26,11 +26,14 @@ pub fn CandidateList.is_eligible(self) -> Bool { @votes > 0 }
 
 pub type Seats = Int where it >= 1
 
+pub data Resignation { line: Int, name: Text }
+
 pub data Election {
   workforce: Workforce,
   seats: Seats?,  // None leaves the council's size to the statute.
   rule: Rule,
   lists: List<CandidateList>,
+  resignations: List<Resignation> = [],  // From the earliest on.
   draws: Map<Stage, Draw> = Map(),
 }
 

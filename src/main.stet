@@ -19,6 +19,7 @@ import ./report
 // list NAME                  for each list, followed by:
 // votes NUMBER               the list's votes
 // woman|man|diverse NAME     each of its candidates, in order
+// resigned NAME              for each resignation, from the earliest on
 // draw STAGE                 when the count asks for one, followed by:
 // won|lost NAME              each of those who were tied
 data Options {

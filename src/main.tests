@@ -62,11 +62,11 @@ test "a tie stops the count until the file has its draw" with scenarios {
     expect resumed.exit_code == 0
     expect resumed.stdout.contains("The minimum for women is 1 seat,")
     expect run_command("-", input: tied + "draw minimum\nwon women\nwon men") == refusal(
-      "line 27: this draw doesn't fit the tie, in which exactly 1 of these must win "
+      "line 29: this draw doesn't fit the tie, in which exactly 1 of these must win "
         + "and the rest lose: \"men\", \"women\""
     )
     expect run_command("-", input: plant.utf8_lossy() + "draw minimum\nlost women\nwon men")
-      == refusal("line 27: no tie needs this draw. Check the figures, or remove it")
+      == refusal("line 29: no tie needs this draw. Check the figures, or remove it")
   })
 }
 
@@ -135,6 +135,19 @@ test "without a minimum, a draw about substitutions is refused" with scenarios {
     draw = each("draw replacement\nwon A1", "draw transfer\nwon A")
     expect run_command("-", input: file_of(1, "none", "A:9:m") + draw)
       == refusal("line 8: no tie needs this draw. Check the figures, or remove it")
+  })
+}
+
+test "a successor's draw is asked for, and names the resignation" with scenarios {
+  with_tool(() => {
+    file = file_of(1, "1 women", "A:70:w B:9:m C:9:m") + "resigned a1\n"
+    stopped = run_command("-", input: file)
+    expect stopped.exit_code == 3 and stopped.stdout.contains("ELECTED COUNCIL")
+    expect stopped.stdout.ends_with("draw successor A1\n  won/lost B\n  won/lost C\n")
+    later = "resigned C1\nresigned B1\ndraw successor A1\nwon C\nlost B"
+    printed = run_command("-", input: file + later).stdout
+    expect printed.contains("C1 succeeds A1.\n  THE MINIMUM CAN'T BE MET: no woman is waiting")
+    expect printed.contains("RESIGNATION OF B1\n\nNobody is left on any list")
   })
 }
 

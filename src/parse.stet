@@ -1,7 +1,7 @@
 // Reads an election file. Each line is a keyword and its value, as README.md describes.
 import unicode
 import ./election { Candidate, CandidateList, Election, Gender, Guarantee, Mistake }
-import ./election { Rule, Seats, Workforce }
+import ./election { Resignation, Rule, Seats, Workforce }
 import ./quotient { Tally }
 import ./ranking { Draw, Stage }
 
@@ -78,6 +78,7 @@ type Parser {
   seats: Seats? = none,
   rule: Rule? = none,
   lists: List<CandidateList> = [],
+  resignations: List<Resignation> = [],
   draws: Map<Stage, Draw> = Map(),
   list_names: Names = Names { noun: "list" },
   candidate_names: Names = Names { noun: "candidate" },
@@ -133,13 +134,33 @@ fn Parser.read_candidate(edit self, line: Line, gender: Gender) {
   }
 }
 
-fn Parser.open_draw(edit self, line: Line) {
-  stage = Stage.from_name(line.value) else {
-    stages = Stage.all.map(each => each.name).join(", ")
-    fail line.mistake("expected one of these after \"draw\": {stages}")
-  }
+fn Parser.read_resignation(edit self, line: Line) {
+  @resignations.push(Resignation { line: line.number, name: @candidate_names.look_up(line) })
+}
 
-  if @draws.has(stage) { fail line.mistake("\"draw {stage.name}\" is given twice") }
+fn Parser.stage(self, line: Line) -> Stage {
+  match split_first_word(line.value) {
+    ("minimum", "") => :minimum
+    ("seats", "") => :seats
+    ("replacement", "") => :replacement
+    ("transfer", "") => :transfer
+    ("successor", member) => {
+      name = @candidate_names.look_up(Line { ..line, keyword: "successor", value: member })
+      if not @resignations.any(resignation => resignation.name == name) {
+        fail line.mistake("no line above this one says that \"{name}\" resigned")
+      }
+
+      :successor(name)
+    }
+    else => fail line.mistake(
+      "expected minimum, seats, replacement, transfer or successor after \"draw\""
+    )
+  }
+}
+
+fn Parser.open_draw(edit self, line: Line) {
+  stage = @stage(line)
+  if @draws.has(stage) { fail line.mistake("\"draw {stage.words()}\" is given twice") }
   @section = :draw(stage, Draw { line: line.number, won: [], lost: [] })
 }
 
@@ -148,7 +169,7 @@ fn Parser.read_lot(edit self, line: Line) {
     name: Text = match stage {
       :minimum => line.group(line.value).plural
       :replacement => @candidate_names.look_up(line)
-      :seats | :transfer | :successor => @list_names.look_up(line)
+      :seats | :transfer | :successor(_) => @list_names.look_up(line)
     }
 
     if line.keyword == "won" { draw.won.push(name) } else { draw.lost.push(name) }
@@ -162,7 +183,10 @@ fn Parser.open_list(edit self, line: Line) {
 }
 
 fn Parser.read(edit self, line: Line) {
-  if line.keyword is "workforce" | "seats" | "minimum" | "list" | "draw" { @close_section() }
+  if line.keyword is "workforce" | "seats" | "minimum" | "list" | "resigned" | "draw" {
+    @close_section()
+  }
+
   match line.keyword {
     "workforce" => @read_workforce(line)
     "seats" => @read_seats(line)
@@ -172,6 +196,7 @@ fn Parser.read(edit self, line: Line) {
     "woman" => @read_candidate(line, :woman)
     "man" => @read_candidate(line, :man)
     "diverse" => @read_candidate(line, :diverse)
+    "resigned" => @read_resignation(line)
     "draw" => @open_draw(line)
     "won" | "lost" => @read_lot(line)
     "won/lost" => fail line.mistake("write either \"won\" or \"lost\" here, as the draw came out")
@@ -191,7 +216,14 @@ fn Parser.finish(edit self) -> Election {
 
   rule = @rule else fail missing("minimum")
   if @lists.is_empty() { fail missing("list") }
-  Election { workforce, seats: @seats, rule, lists: @lists, draws: @draws }
+  Election {
+    workforce,
+    seats: @seats,
+    rule,
+    lists: @lists,
+    resignations: @resignations,
+    draws: @draws,
+  }
 }
 
 pub fn read_election(input: [u8]) -> Election {

@@ -56,7 +56,10 @@ test mistake_in {
   "draw seats\ndraw seats"               => `2: "draw seats" is given twice`
   one_list + "draw seats\nwon B"         => `5: no list above this line is called "B"`
   "draw seats\nwon/lost A"               => `2: write either "won" or "lost" here, as the draw came out`
-  "draw"                                 => `1: expected one of these after "draw": minimum, seats, replacement, transfer, successor`
+  "draw"                                 => `1: expected minimum, seats, replacement, transfer or successor after "draw"`
+  one_list + "resigned Bo"               => `4: no candidate above this line is called "Bo"`
+  one_list + "draw successor"            => `4: expected a name after "successor"`
+  one_list + "draw successor Jördis"     => `4: no line above this one says that "Jördis" resigned`
 }
 
 test "a file in another encoding is refused" {

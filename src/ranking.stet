@@ -2,8 +2,18 @@
 // `award`, so this is the one place where a deciding tie is found and a draw is applied.
 import ./quotient { Quotient }
 
-// The steps that can end in a tie. An election file names them after the word "draw".
-pub type Stage = minimum | seats | replacement | transfer | successor
+// The steps that can end in a tie. An election file has their `words` after "draw".
+pub type Stage = minimum | seats | replacement | transfer | successor(of: Text)
+
+pub fn Stage.words(self) -> Text {
+  match self {
+    :minimum => "minimum"
+    :seats => "seats"
+    :replacement => "replacement"
+    :transfer => "transfer"
+    :successor(member) => "successor {member}"
+  }
+}
 
 // `id` is for the caller to find its own record by, and `name` is how a draw names the contender.
 pub data Contender { id: Size, name: Text, quotient: Quotient }

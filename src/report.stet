@@ -7,6 +7,7 @@ import ./minimum { Minimum }
 import ./quotient { Quotient }
 import ./ranking { Contender, DrawNeeded, Ranking, Stage, WrongDraw }
 import ./substitution { Shortfall }
+import ./succession { Succession }
 
 pub fn of(election: Election, steps: [Step]) -> Text {
   var text = figures(election), reasons = Map<Text, Text>()
@@ -20,6 +21,9 @@ pub fn of(election: Election, steps: [Step]) -> Text {
       :replaceable(ranking) => weakest_winners(ranking)
       :substitution(handover) => substitution(handover)
       :elected(council) => "\nELECTED COUNCIL\n\n{member_table(council, reasons)}"
+      :resignation(name) => "\nRESIGNATION OF {name}\n"
+      :succession(outcome) => succession(outcome)
+      :remaining(council) => "\nCOUNCIL AFTER THE RESIGNATIONS\n\n{member_table(council, reasons)}"
     })
   }
 
@@ -30,6 +34,7 @@ pub fn of(election: Election, steps: [Step]) -> Text {
 fn note_reasons(step: Step, edit reasons: Map<Text, Text>) {
   match step {
     :size(_) | :minimum(_) | :shortfall(_) | :replaceable(_) | :elected(_) => {}
+    :resignation(_) | :remaining(_) => {}
     :seats(council, ranking) => for at, winner in ranking.winners() {
       by_draw = if ranking.is_tied(winner) { ", by draw" } else { "" }
       name = council.people[winner.id].name
@@ -37,6 +42,9 @@ fn note_reasons(step: Step, edit reasons: Map<Text, Text>) {
     }
     :substitution(handover) => {
       reasons[handover.incoming.name] = "replaces {handover.outgoing.name} for the minimum"
+    }
+    :succession(outcome) => if outcome.handover is some(handover) {
+      reasons[handover.incoming.name] = "succeeds {handover.outgoing.name}"
     }
   }
 }
@@ -192,6 +200,22 @@ fn substitution(handover: Handover) -> Text {
     + origin(handover, handover.incoming.gender.singular)
 }
 
+fn succession(outcome: Succession) -> Text {
+  handover = outcome.handover
+    else return "\nNobody is left on any list, so the seat stays empty (see § 13 (2) no. 2 BetrVG).\n"
+
+  "\n{handover.incoming.name} succeeds {handover.outgoing.name}.\n" + match outcome.need {
+    :nothing => origin(handover, "candidate")
+    :gender(gender) => {
+      "  The minimum calls for a {gender.singular}.\n{origin(handover, gender.singular)}"
+    }
+    :cannot_be_met(gender) => {
+      "  THE MINIMUM CAN'T BE MET: no {gender.singular} is waiting on any list.\n"
+        + origin(handover, "candidate")
+    }
+  }
+}
+
 fn member_table(council: Council, reasons: Map<Text, Text>) -> Text {
   var rows: List<List<Text>> = [["Member", "List", "Position", "Why"]]
   for member in council.members() {
@@ -204,11 +228,11 @@ fn member_table(council: Council, reasons: Map<Text, Text>) -> Text {
 
 // What the winners of a draw get.
 table prize(stage: Stage) -> Str {
-  :minimum     => "gets the last seat when the minimum is worked out"
-  :seats       => "gets a seat"
-  :replacement => "keeps a seat, which the others give up for the minimum"
-  :transfer    => "gets a seat that passes between lists for the minimum"
-  :successor   => "provides the successor"
+  :minimum       => "gets the last seat when the minimum is worked out"
+  :seats         => "gets a seat"
+  :replacement   => "keeps a seat, which the others give up for the minimum"
+  :transfer      => "gets a seat that passes between lists for the minimum"
+  :successor(..) => "provides the successor"
 }
 
 pub fn draw_request(needed: DrawNeeded) -> Text {
@@ -224,7 +248,7 @@ pub fn draw_request(needed: DrawNeeded) -> Text {
   text.add("\nDraw {ranking.tied_winners().size} of these {tied.size} by lot. ")
   text.add("Whoever is drawn {prize(needed.stage)}.\n")
   text.add("Add these lines at the end of the file, with \"won\" or \"lost\" on each, ")
-  text.add("and count again:\n\ndraw {needed.stage.name}\n")
+  text.add("and count again:\n\ndraw {needed.stage.words()}\n")
   for contender in tied { text.add("  won/lost {contender.name}\n") }
   text
 }
