@@ -81,3 +81,14 @@ Goran Petrović (man)  Logistics          1  won seat 2 with 43 / 1 = 43.00
 Jan Vogel (man)       Office             1  won seat 4 with 29 / 1 = 29.00
 Lena Krüger (woman)   Office             3  replaces Hans Meier for the minimum
 Mira Yılmaz (woman)   Office             4  succeeds Aylin Demir
+
+IF ONE MEMBER RESIGNS NEXT
+
+Member          Successor
+Bernd Koch      Dieter Braun (Production)
+Carsten Wolf    Dieter Braun (Production)
+Frauke Lang     Dieter Braun (Production)  the minimum can't be met
+Goran Petrović  Hans Meier (Logistics)
+Jan Vogel       Kim Berger (Office)
+Lena Krüger     Kim Berger (Office)        the minimum can't be met
+Mira Yılmaz     Kim Berger (Office)        the minimum can't be met

@@ -5,7 +5,7 @@ import ./minimum { Minimum, find_minimum }
 import ./ranking { Draw, Ranking, Stage, refuse_unneeded }
 import ./size { council_size }
 import ./substitution { Shortfall, find_shortfall, rank_replaceable, substitute }
-import ./succession { Succession, resign }
+import ./succession { Prospect, Succession, prospects, resign }
 
 // What a stage decided, with all that the report needs to explain it.
 pub type Step =
@@ -19,6 +19,7 @@ pub type Step =
   | resignation(Text)
   | succession(Succession)
   | remaining(Council)
+  | prospects(List<Prospect>)
 
 fn meet_minimum(
   edit council: Council,
@@ -58,4 +59,5 @@ pub fn run(election: Election, edit steps: List<Step>) {
   }
 
   if not election.resignations.is_empty() { steps.push(:remaining(council)) }
+  steps.push(:prospects(prospects(council, minimum.guarantee())))
 }

@@ -151,6 +151,14 @@ test "a successor's draw is asked for, and names the resignation" with scenarios
   })
 }
 
+test "a tie over a resignation that hasn't happened doesn't stop the count" with scenarios {
+  with_tool(() => {
+    result = run_command("-", input: file_of(1, "none", "A:70:w B:9:m C:9:m"))
+    expect result.exit_code == 0
+      and result.stdout.ends_with("A1      B1 (B) or C1 (C), by a draw\n")
+  })
+}
+
 test "a missing file or argument" with scenarios {
   with_tool(() => {
     expect run_command("x")

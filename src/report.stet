@@ -7,7 +7,7 @@ import ./minimum { Minimum }
 import ./quotient { Quotient }
 import ./ranking { Contender, DrawNeeded, Ranking, Stage, WrongDraw }
 import ./substitution { Shortfall }
-import ./succession { Succession }
+import ./succession { Prospect, Succession }
 
 pub fn of(election: Election, steps: [Step]) -> Text {
   var text = figures(election), reasons = Map<Text, Text>()
@@ -24,6 +24,7 @@ pub fn of(election: Election, steps: [Step]) -> Text {
       :resignation(name) => "\nRESIGNATION OF {name}\n"
       :succession(outcome) => succession(outcome)
       :remaining(council) => "\nCOUNCIL AFTER THE RESIGNATIONS\n\n{member_table(council, reasons)}"
+      :prospects(prospects) => prospect_table(prospects)
     })
   }
 
@@ -34,7 +35,7 @@ pub fn of(election: Election, steps: [Step]) -> Text {
 fn note_reasons(step: Step, edit reasons: Map<Text, Text>) {
   match step {
     :size(_) | :minimum(_) | :shortfall(_) | :replaceable(_) | :elected(_) => {}
-    :resignation(_) | :remaining(_) => {}
+    :resignation(_) | :remaining(_) | :prospects(_) => {}
     :seats(council, ranking) => for at, winner in ranking.winners() {
       by_draw = if ranking.is_tied(winner) { ", by draw" } else { "" }
       name = council.people[winner.id].name
@@ -224,6 +225,29 @@ fn member_table(council: Council, reasons: Map<Text, Text>) -> Text {
   }
 
   unicode.format_table(rows, [:left, :left, :right])
+}
+
+fn prospect_table(prospects: [Prospect]) -> Text {
+  if prospects.is_empty() { return "" }
+  var rows: List<List<Text>> = [["Member", "Successor"]]
+  for Prospect { member, need, successors } in prospects {
+    names = successors.map(person => "{person.name} ({person.list})").join(" or ")
+    successor: Text = match successors.size {
+      0 => "nobody"
+      1 => names
+      else => "{names}, by a draw"
+    }
+
+    note: Text = match need {
+      :nothing => ""
+      :gender(_) => "for the minimum"
+      :cannot_be_met(_) => "the minimum can't be met"
+    }
+
+    rows.push([member.name, successor, note])
+  }
+
+  "\nIF ONE MEMBER RESIGNS NEXT\n\n{unicode.format_table(rows, [])}"
 }
 
 // What the winners of a draw get.

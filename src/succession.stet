@@ -1,7 +1,7 @@
 // § 25 BetrVG: who takes the seat of a member who resigns.
 import ./council { Council, Handover, Person, Transfer }
 import ./election { Gender, Guarantee, Mistake, Resignation }
-import ./ranking { Contender, Draw, Stage, award, refuse_unneeded }
+import ./ranking { Contender, Draw, Stage, award, refuse_unneeded, strongest_first }
 
 // What the minimum asks of a successor.
 pub type Need = nothing | gender(Gender) | cannot_be_met(Gender)
@@ -60,4 +60,28 @@ pub fn resign(
 
   council.strike_off(id)
   Succession { need, handover }
+}
+
+// Who would succeed a member who resigned next. Several successors would have to draw lots.
+pub data Prospect { member: Person, need: Need, successors: List<Person> }
+
+fn prospect(council: Council, member: Person, guarantee: Guarantee?) -> Prospect {
+  need = need_without(council, member, guarantee)
+  successors: List<Person> = match find_source(council, member, need.wanted()) {
+    :own_list(colleague) => [council.people[colleague]]
+    :other_lists(offers) => {
+      order = strongest_first(offers, none)
+      order
+        .filter(offer => offer.quotient.ties(order[0].quotient))
+        .map(tied => council.people[tied.id])
+    }
+    :nowhere => []
+  }
+
+  Prospect { member, need, successors }
+}
+
+// A tie here doesn't stop the count, since it decides nothing until that member resigns.
+pub fn prospects(council: Council, guarantee: Guarantee?) -> List<Prospect> {
+  council.members().map(member => prospect(council, member, guarantee))
 }

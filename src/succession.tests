@@ -56,3 +56,16 @@ test "lists that tie for the successor draw" {
     ..,
   }
 }
+
+fn outlook(outline: Str, seats: Seats, women: Size) -> Text {
+  council = elect(lists_of(outline), seats, none).0
+  prospects(council, Guarantee { gender: :woman, seats: women })
+    .map(each => "{each.member.name}>{each.successors.map(person => person.name).join("/")}")
+    .join(" ")
+}
+
+test outlook {
+  "A:70:mwmw B:40:mm", 3, 1         => "A1>A3 A2>A4 B1>B2"
+  "A:70:m B:9:m C:8:m D:9:mm", 1, 0 => "A1>B1/D1"
+  "A:70:m", 1, 0                    => "A1>"
+}
