@@ -1,0 +1,166 @@
+// A slow model of the count that follows the statute one seat at a time, and shares no code with
+// the program. It draws lots at every tie, deciding or not, and follows each way they can fall.
+
+// Genders are the letters w, m and d. With no fixed minimum, it's the proportional one.
+pub data Ballot {
+  women: Int,
+  men: Int,
+  seats: Int,
+  fixed_minimum: (u8, Int)?,
+  votes: List<Int>,
+  genders: List<Text>,
+  resignations: List<Spot>,
+}
+
+pub data Spot { list: Int, index: Int }
+
+pub fn Spot.name(self) -> Text { "{"ABCDE"[@list..@list + 1]}{@index + 1}" }
+
+// One way in which the lots have fallen so far.
+data World {
+  protected: u8 = '-',
+  minimum: Int = 0,
+  seated: List<Spot> = [],
+  resigned: List<Spot> = [],
+  quotients_used: List<Int>,
+  history: Text = "",
+}
+
+// Every divisor up to 12 goes into 27,720, so these values are exact.
+fn value(tally: Int, divisor: Int) -> Int {
+  require divisor <= 12
+
+  tally * 27_720 / divisor
+}
+
+fn all_highest<T: Copy>(items: [T], score: fn(T) -> Int) -> List<T> {
+  items.filter(item => items.all(other => score(other) <= score(item)))
+}
+
+fn branch(worlds: [World], step: fn(World) -> List<World>) -> List<World> {
+  var next = List<World>()
+  for world in worlds {
+    for outcome in step(world) { next.push_unique(outcome) }
+  }
+
+  next
+}
+
+fn Ballot.gender(self, spot: Spot) -> u8 { @genders[spot.list][spot.index] }
+
+fn Ballot.possible_minimums(self) -> List<World> {
+  start = World { quotients_used: @votes.map(_ => 0) }
+  if @fixed_minimum is some((protected, minimum)) { return [World { ..start, protected, minimum }] }
+  if @seats < 3 or @women == @men { return [start] }
+
+  // A split is right if each side's last quotient is at least the other side's next.
+  (fewer, more) = (min(@women, @men), max(@women, @men))
+  var worlds = List<World>()
+  for minimum in 0..@seats {
+    rest = @seats - minimum
+    if minimum > 0 and value(fewer, minimum) < value(more, rest + 1) { continue }
+    if value(more, rest) < value(fewer, minimum + 1) { continue }
+    worlds.push(World { ..start, protected: if @women < @men { 'w' } else { 'm' }, minimum })
+  }
+
+  worlds
+}
+
+// The first person waiting on each list that has votes and such a person.
+fn World.next_up(self, ballot: Ballot, only_protected: Bool) -> List<Spot> {
+  var spots = List<Spot>()
+  for list, genders in ballot.genders {
+    for index, gender in genders.bytes {
+      spot = Spot { list, index }
+      if ballot.votes[list] == 0 or @seated.has(spot) or @resigned.has(spot) { continue }
+      if only_protected and gender != @protected { continue }
+      spots.push(spot)
+      break
+    }
+  }
+
+  spots
+}
+
+fn World.seating(self, spot: Spot) -> World {
+  World { ..self, seated: (@seated + [spot]).sorted_by(each => (each.list, each.index)) }
+}
+
+fn World.without(self, spot: Spot) -> World {
+  World { ..self, seated: @seated.filter(each => each != spot) }
+}
+
+fn World.is_short(self, ballot: Ballot) -> Bool {
+  @seated.count(spot => ballot.gender(spot) == @protected) < @minimum
+}
+
+fn World.award_next_quotient(self, ballot: Ballot, spots: [Spot]) -> List<World> {
+  best = all_highest(spots, spot => value(ballot.votes[spot.list], @quotients_used[spot.list] + 1))
+  best.map(spot => {
+    var world = @seating(spot)
+    world.quotients_used[spot.list] += 1
+    world
+  })
+}
+
+fn World.replace_weakest(self, ballot: Ballot) -> List<World> {
+  spots = @next_up(ballot, true)
+  if not @is_short(ballot) or spots.is_empty() { return [self] }
+  others = @seated.filter(spot => ballot.gender(spot) != @protected)
+  var worlds = List<World>()
+  for weakest in all_highest(others, spot => -value(ballot.votes[spot.list], spot.index + 1)) {
+    if spots.first_where(spot => spot.list == weakest.list) is some(colleague) {
+      worlds.push(@without(weakest).seating(colleague))
+    } else {
+      worlds.append(@without(weakest).award_next_quotient(ballot, spots))
+    }
+  }
+
+  worlds
+}
+
+fn World.successors(self, ballot: Ballot, member: Spot) -> List<Spot> {
+  var spots = @next_up(ballot, @without(member).is_short(ballot))
+  if spots.is_empty() { spots = @next_up(ballot, false) }
+  if spots.first_where(spot => spot.list == member.list) is some(colleague) { return [colleague] }
+  all_highest(spots, spot => {
+    value(ballot.votes[spot.list], @seated.count(held => held.list == spot.list) + 1)
+  })
+}
+
+fn World.noting(self, event: Str) -> World { World { ..self, history: "{@history}{event}; " } }
+
+fn names(spots: [Spot]) -> Text { spots.map(spot => spot.name()).join(" ") }
+
+fn World.resign(self, ballot: Ballot, member: Spot) -> List<World> {
+  if @history.ends_with("refused; ") { return [self] }
+  if not @seated.has(member) { return [@noting("refused")] }
+  left = World { ..@without(member), resigned: @resigned + [member] }
+  successors = @successors(ballot, member)
+  if successors.is_empty() { return [left.noting("nobody")] }
+  successors.map(spot => left.seating(spot).noting(spot.name()))
+}
+
+fn World.ending(self, ballot: Ballot) -> Text {
+  if @history.ends_with("refused; ") { return @history }
+  @history + @seated.map(spot => "{spot.name()}>{names(@successors(ballot, spot))}").join(", ")
+}
+
+// Each different course that the count can take, as the outcomes of its stages.
+pub fn Ballot.histories(self) -> List<Text> {
+  var worlds = @possible_minimums().map(world => world.noting("{world.minimum}"))
+  for _ in 0..@seats {
+    worlds = branch(worlds, world => world.award_next_quotient(self, world.next_up(self, false)))
+  }
+
+  worlds = worlds.map(world => world.noting(names(world.seated)))
+  for _ in 0..@seats {
+    worlds = branch(worlds, world => world.replace_weakest(self))
+  }
+
+  worlds = worlds.map(world => world.noting(names(world.seated)))
+  for member in @resignations { worlds = branch(worlds, world => world.resign(self, member)) }
+  var histories = worlds.map(world => world.ending(self)).sorted()
+  histories.dedup()
+  histories
+}
