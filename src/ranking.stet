@@ -58,8 +58,42 @@ fn goes_before(a: Contender, b: Contender, draw: Draw?) -> Bool {
     or (a.quotient.ties(b.quotient) and has_won(draw, a) and not has_won(draw, b))
 }
 
+// Above zero if a's quotient is the higher, and zero if they're equal. It has no rounding or limit.
+pub spec fn lead(a: Contender, b: Contender) -> Int {
+  a.quotient.tally * b.quotient.divisor - b.quotient.tally * a.quotient.divisor
+}
+
+proof fn lead_carries_over(a: Contender, b: Contender, c: Contender) {
+  claim if lead(a, b) >= 0 and lead(b, c) >= 0 {
+    lead(a, c) >= 0 and (lead(a, c) == 0) == (lead(a, b) == 0 and lead(b, c) == 0)
+  }
+
+  prove lead(a, c) * b.quotient.divisor
+    == lead(a, b) * c.quotient.divisor + lead(b, c) * a.quotient.divisor
+}
+
+proof fn is_valid_order(contenders: [Contender], draw: Draw?) {
+  claim is_strict_weak_order(contenders, (a, b) => goes_before(a, b, draw))
+
+  prove every a in contenders {
+    every b in contenders {
+      every c in contenders {
+        not goes_before(a, c, draw) or goes_before(a, b, draw) or goes_before(b, c, draw)
+      }
+    }
+  } by {
+    lead_carries_over(c, b, a)
+  }
+}
+
 // Among equal quotients, the winners of the draw come first, and the rest keep their order.
 pub fn strongest_first(contenders: [Contender], draw: Draw?) -> List<Contender> {
+  claim is_permutation(result, contenders) and result.size == contenders.size
+  claim every j in 0..result.size {
+    every i in 0..j { lead(result[i], result[j]) >= 0 }
+  }
+
+  proof is_valid_order(contenders, draw)
   var order = copy contenders
   order.sort_with((a, b) => goes_before(a, b, draw))
   order
@@ -76,8 +110,50 @@ fn Draw.settles(self, ranking: Ranking) -> Bool {
 // Fails if a tie decides who wins, unless the draw is among exactly those who are tied.
 pub fn award(stage: Stage, contenders: [Contender], places: Size, draw: Draw?) -> Ranking {
   require places <= contenders.size
+  claim if succeeds {
+    is_permutation(result.order, contenders) and result.places == places
+  }
+
+  // Nobody beats someone who is ranked above them.
+  claim if succeeds {
+    every j in 0..result.order.size {
+      every i in 0..j { lead(result.order[i], result.order[j]) >= 0 }
+    }
+  }
+
+  // Nobody loses to an equal quotient unless the committee's draw says so.
+  claim if succeeds {
+    every i in 0..places {
+      every j in places..result.order.size {
+        if lead(result.order[i], result.order[j]) == 0 {
+          draw is some(lots)
+            and lots.won.has(result.order[i].name)
+            and lots.lost.has(result.order[j].name)
+        }
+      }
+    }
+  }
+
+  // With no draw given, only a deciding tie stops the count.
+  claim if fails and draw is none {
+    0 < places < contenders.size
+      and lead(
+        strongest_first(contenders, draw)[places - 1],
+        strongest_first(contenders, draw)[places],
+      ) == 0
+  }
 
   ranking = Ranking { order: strongest_first(contenders, draw), places }
+  spec order = ranking.order
+  prove every i in 0..places {
+    every j in places..order.size {
+      if lead(order[i], order[j]) == 0 { ranking.is_tied(order[i]) and ranking.is_tied(order[j]) }
+    }
+  } by {
+    lead_carries_over(order[i], order[places - 1], order[j])
+    lead_carries_over(order[places - 1], order[places], order[j])
+  }
+
   if ranking.deciding_tie() is none {
     refuse_unneeded(draw)
     return ranking
