@@ -1,5 +1,5 @@
 // Who holds a seat, and who is waiting for one.
-import ./election { CandidateList, Gender, Seats }
+import ./election { CandidateList, Gender, Guarantee, Seats }
 import ./quotient { Divisor, Quotient, Tally }
 import ./ranking { Contender, Draw, Ranking, award }
 
@@ -19,6 +19,10 @@ pub fn Person.quotient(self) -> Quotient { Quotient { tally: @list_votes, diviso
 
 pub fn Person.is_seated(self) -> Bool { @standing is :seated }
 
+pub spec fn is_no_weaker(a: Person, b: Person) -> Bool {
+  a.list_votes * b.position >= b.list_votes * a.position
+}
+
 // With no gender wanted, anyone who is waiting will do.
 pub fn Person.can_step_in(self, wanted: Gender?) -> Bool {
   @standing is :waiting and (wanted is none or wanted == @gender)
@@ -28,6 +32,8 @@ pub fn Person.can_step_in(self, wanted: Gender?) -> Bool {
 pub type Council { pub readonly people: List<Person> }
 
 fn eligible_people(lists: [CandidateList]) -> List<Person> {
+  claim every person in result { person.standing is :waiting }
+
   var people = List<Person>()
   for list in lists {
     if not list.is_eligible() { continue }
@@ -48,17 +54,58 @@ fn eligible_people(lists: [CandidateList]) -> List<Person> {
 // § 15 (1) to (4) WO: the highest quotients win. A list has no more quotients than candidates, so
 // the seats that it can't fill go to the following quotients of the others.
 pub fn elect(lists: [CandidateList], seats: Seats, draw: Draw?) -> (Council, Ranking) {
+  claim if succeeds { result.0.seats_filled() == seats }
+
+  // Nobody who is left without a seat has a higher quotient than a member.
+  claim if succeeds {
+    every member in result.0.people {
+      every other in result.0.people {
+        if member.is_seated() and not other.is_seated() { is_no_weaker(member, other) }
+      }
+    }
+  }
+
   var people = eligible_people(lists), contenders = List<Contender>()
   for id, person in people {
+    invariant contenders.size == id
+    invariant every i, each in contenders { each.id == i and each.quotient == people[i].quotient() }
+
     contenders.push(Contender { id, name: person.list, quotient: person.quotient() })
   }
 
   ranking = award(:seats, contenders, seats, draw)
-  for winner in ranking.winners() { people[winner.id].standing = :seated }
+  spec before = people
+  spec order = ranking.order
+  proof permutation_distinct(order, contenders, each => each.id)
+  proof permutation_has_same_items(order, contenders)
+  prove every each in order {
+    each.id < before.size and each.quotient == before[each.id].quotient()
+  }
+
+  prove every j in 0..order.size {
+    every i in 0..j { order[i].id != order[j].id }
+  }
+
+  prove every id in 0..before.size {
+    any at in 0..order.size { order[at].id == id }
+  } by {
+    prove contenders[id].id == id
+  }
+
+  for at, winner in ranking.winners() {
+    invariant people.size == before.size and people.count(person => person.is_seated()) == at
+    invariant every id, person in people { person.quotient() == before[id].quotient() }
+    invariant every i, each in order { people[each.id].is_seated() == (i < at) }
+
+    people[winner.id].standing = :seated
+  }
+
   (Council { people }, ranking)
 }
 
 pub fn Council.members(self) -> List<Person> { @people.filter(person => person.is_seated()) }
+
+pub spec fn Council.seats_filled(self) -> Int { @people.count(person => person.is_seated()) }
 
 pub fn Council.seats_held_by(self, gender: Gender) -> Size {
   @people.count(person => person.is_seated() and person.gender == gender)
@@ -66,6 +113,15 @@ pub fn Council.seats_held_by(self, gender: Gender) -> Size {
 
 pub fn Council.waiting_of(self, gender: Gender) -> Size {
   @people.count(person => person.can_step_in(gender))
+}
+
+// Nobody of the protected gender is kept waiting while it has fewer seats than its minimum.
+pub spec fn Council.honors(self, guarantee: Guarantee) -> Bool {
+  gender = guarantee.gender
+  @people.count(person => person.standing is :seated and person.gender == gender) >= guarantee.seats
+    or every person in @people {
+      not (person.standing is :waiting and person.gender == gender)
+    }
 }
 
 pub fn Council.seats_by_list(self) -> Map<Text, Int> {
@@ -83,9 +139,19 @@ pub fn Council.first_waiting(self, list: Str, wanted: Gender?) -> Size? {
 
 // For each list that has someone to step in, the first such person and the list's next quotient.
 pub fn Council.offers(self, wanted: Gender?) -> List<Contender> {
+  claim every offer in result {
+    offer.id < @people.size and @people[offer.id].can_step_in(wanted)
+  }
+
+  claim result.is_empty() == not @people.any(person => person.can_step_in(wanted))
+
   seats = @seats_by_list()
   var offers = List<Contender>(), lists_seen = Set<Text>()
   for id, person in @people {
+    invariant offers.is_empty() == lists_seen.is_empty()
+    invariant offers.is_empty() == not @people[..id].any(each => each.can_step_in(wanted))
+    invariant every offer in offers { offer.id < id and @people[offer.id].can_step_in(wanted) }
+
     if person.can_step_in(wanted) and lists_seen.add(person.list) {
       quotient = Quotient { tally: person.list_votes, divisor: (seats.get(person.list) else 0) + 1 }
       offers.push(Contender { id, name: person.list, quotient })
@@ -107,7 +173,8 @@ pub fn Council.hand_over(
   incoming: Size,
   transfer: Transfer?,
 ) -> Handover {
-  require @people[outgoing].is_seated(), @people[incoming].standing is :waiting
+  proved require outgoing < @people.size and @people[outgoing].is_seated()
+  proved require incoming < @people.size and @people[incoming].standing is :waiting
 
   @people[outgoing].standing = :waiting
   @people[incoming].standing = :seated

@@ -27,6 +27,19 @@ fn meet_minimum(
   draws: Map<Stage, Draw>,
   edit steps: List<Step>,
 ) {
+  spec gender = guarantee.gender
+  spec held = (old council).seats_held_by(gender)
+  spec candidates = held + (old council).waiting_of(gender)
+
+  // The minimum is met if there are enough candidates, and no more members are replaced than that
+  // takes.
+  claim if succeeds {
+    council.seats_held_by(gender) == max(held, min(guarantee.seats, candidates))
+  }
+
+  claim if succeeds { council.honors(guarantee) }
+  claim council.seats_filled() == (old council).seats_filled()
+
   shortfall = find_shortfall(council, guarantee)
   steps.push(:shortfall(shortfall))
   replaceable = rank_replaceable(council, shortfall, draws.get(:replacement))
@@ -35,29 +48,59 @@ fn meet_minimum(
   for handover in handovers { steps.push(:substitution(handover)) }
 }
 
+fn elect_council(
+  election: Election,
+  seats: Seats,
+  guarantee: Guarantee?,
+  edit steps: List<Step>,
+) -> Council {
+  claim if succeeds { result.seats_filled() == seats }
+  claim if succeeds and guarantee is some(promised) { result.honors(promised) }
+
+  (winners, ranking) = elect(election.lists, seats, election.draws.get(:seats))
+  steps.push(:seats(winners, ranking))
+  var council = winners
+  if guarantee is some(promised) {
+    meet_minimum(edit council, promised, election.draws, edit steps)
+  } else {
+    refuse_unneeded(election.draws.get(:replacement))
+    refuse_unneeded(election.draws.get(:transfer))
+  }
+
+  council
+}
+
+fn apply_resignations(
+  edit council: Council,
+  election: Election,
+  guarantee: Guarantee?,
+  edit steps: List<Step>,
+) {
+  claim if guarantee is some(promised) and (old council).honors(promised) {
+    council.honors(promised)
+  }
+
+  for resignation in election.resignations {
+    invariant if guarantee is some(promised) and (old council).honors(promised) {
+      council.honors(promised)
+    }
+
+    steps.push(:resignation(resignation.name))
+    draw = election.draws.get(Stage.successor(resignation.name))
+    steps.push(:succession(resign(edit council, resignation, guarantee, draw)))
+  }
+}
+
 // If a tie stops the count, `steps` has the stages that came before it.
 pub fn run(election: Election, edit steps: List<Step>) {
   seats = council_size(election)
   steps.push(:size(seats))
   minimum = find_minimum(election.rule, election.workforce, seats, election.draws.get(:minimum))
   steps.push(:minimum(minimum))
-  (winners, ranking) = elect(election.lists, seats, election.draws.get(:seats))
-  steps.push(:seats(winners, ranking))
-  var council = winners
-  if minimum.guarantee() is some(guarantee) {
-    meet_minimum(edit council, guarantee, election.draws, edit steps)
-  } else {
-    refuse_unneeded(election.draws.get(:replacement))
-    refuse_unneeded(election.draws.get(:transfer))
-  }
-
+  guarantee = minimum.guarantee()
+  var council = elect_council(election, seats, guarantee, edit steps)
   steps.push(:elected(council))
-  for resignation in election.resignations {
-    steps.push(:resignation(resignation.name))
-    draw = election.draws.get(Stage.successor(resignation.name))
-    steps.push(:succession(resign(edit council, resignation, minimum.guarantee(), draw)))
-  }
-
+  apply_resignations(edit council, election, guarantee, edit steps)
   if not election.resignations.is_empty() { steps.push(:remaining(council)) }
-  steps.push(:prospects(prospects(council, minimum.guarantee())))
+  steps.push(:prospects(prospects(council, guarantee)))
 }

@@ -1,5 +1,5 @@
 // § 15 (5) WO: replaces the weakest winners until the minimum is met.
-import ./council { Council, Handover, Transfer }
+import ./council { Council, Handover, Transfer, is_no_weaker }
 import ./election { Gender, Guarantee }
 import ./quotient { Quotient }
 import ./ranking { Contender, Draw, Ranking, award, strongest_first }
@@ -17,16 +17,56 @@ pub fn Shortfall.missing(self) -> Size { Size(max(@guarantee.seats - @held, 0)) 
 // Once the candidates run out, the other seats stay where they are (no. 5).
 pub fn Shortfall.replacements(self) -> Size { min(@missing(), @waiting) }
 
+// The contenders are different members outside the gender, each with their own quotient.
+pub spec fn are_replaceable(council: Council, gender: Gender, contenders: [Contender]) -> Bool {
+  (every each in contenders {
+    each.id < council.people.size
+      and council.people[each.id].is_seated()
+      and council.people[each.id].gender != gender
+      and each.quotient == council.people[each.id].quotient()
+  })
+    and every j in 0..contenders.size {
+      every i in 0..j { contenders[i].id != contenders[j].id }
+    }
+}
+
 // Ranks the members outside the protected gender. The ranking's losers give up their seats.
 pub fn rank_replaceable(council: Council, shortfall: Shortfall, draw: Draw?) -> Ranking {
+  spec gender = shortfall.guarantee.gender
+  claim if succeeds { result.losers().size == shortfall.replacements() }
+  claim if succeeds { are_replaceable(council, gender, result.losers()) }
+
+  // Nobody is chosen to give up a seat while a weaker member who could be replaced keeps theirs.
+  claim if succeeds {
+    every id, person in council.people {
+      if person.is_seated()
+          and person.gender != gender
+          and not result.losers().any(loser => loser.id == id) {
+        every loser in result.losers() { is_no_weaker(person, council.people[loser.id]) }
+      }
+    }
+  }
+
   var members = List<Contender>()
   for id, person in council.people {
+    invariant are_replaceable(council, gender, members) and every each in members { each.id < id }
+
+    invariant every i in 0..id {
+      if council.people[i].is_seated() and council.people[i].gender != gender {
+        members.any(each => each.id == i)
+      }
+    }
+
     if person.is_seated() and person.gender != shortfall.guarantee.gender {
       members.push(Contender { id, name: person.name, quotient: person.quotient() })
     }
   }
 
-  award(:replacement, members, members.size - shortfall.replacements(), draw)
+  ranking = award(:replacement, members, members.size - shortfall.replacements(), draw)
+  proof permutation_distinct(ranking.order, members, each => each.id)
+  proof permutation_has_same_items(ranking.order, members)
+  prove are_replaceable(council, gender, ranking.order)
+  ranking
 }
 
 // Looks ahead at all the seats that will pass between lists, since a tie for one of them decides
@@ -57,13 +97,46 @@ pub fn substitute(
   outgoing: [Contender],
   draw: Draw?,
 ) -> List<Handover> {
+  proved require are_replaceable(council, gender, outgoing)
+  proved require outgoing.size <= council.waiting_of(gender)
+  claim if succeeds {
+    council.seats_held_by(gender) == (old council).seats_held_by(gender) + outgoing.size
+  }
+
+  claim if succeeds {
+    council.waiting_of(gender) == (old council).waiting_of(gender) - outgoing.size
+  }
+
+  claim council.seats_filled() == (old council).seats_filled()
+
+  // Only the outgoing members lose their seats.
+  claim council.people.size == (old council).people.size
+  claim every id, person in (old council).people {
+    if person.is_seated() and not outgoing.any(each => each.id == id) {
+      council.people[id] == person
+    }
+  }
+
   transfers = rank_transfers(council, gender, outgoing, draw)
   var handovers = List<Handover>()
-  for member in reverse outgoing {
+  for at, member in reverse outgoing {
+    invariant are_replaceable(council, gender, outgoing[..at])
+    invariant council.seats_held_by(gender)
+      == (old council).seats_held_by(gender) + outgoing.size - at
+    invariant council.waiting_of(gender) == (old council).waiting_of(gender) - (outgoing.size - at)
+    invariant council.seats_filled() == (old council).seats_filled()
+    invariant council.people.size == (old council).people.size
+    invariant every id, person in (old council).people {
+      if person.is_seated() and not outgoing.any(each => each.id == id) {
+        council.people[id] == person
+      }
+    }
+
     if council.first_waiting(council.people[member.id].list, gender) is some(colleague) {
       handovers.push(council.hand_over(member.id, colleague, none))  // No. 1
     } else {
       offers = strongest_first(council.offers(gender), draw)  // No. 2
+      prove offers.size > 0  // The minimum is never met just because the count would panic.
       best = offers[0]
       is_by_draw = transfers.is_tied(best)
       transfer = Transfer { quotient: best.quotient, runner_up: offers.get(1), is_by_draw }

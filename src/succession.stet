@@ -35,6 +35,33 @@ pub fn resign(
   guarantee: Guarantee?,
   draw: Draw?,
 ) -> Succession {
+  spec before = (old council).people
+  claim if guarantee is some(promised) and (old council).honors(promised) {
+    council.honors(promised)
+  }
+
+  // The seat is filled again unless nobody is waiting.
+  claim if succeeds {
+    council.seats_filled()
+      == (old council).seats_filled() - Int(not before.any(person => person.standing is :waiting))
+  }
+
+  // Nobody else loses a seat, and nobody who resigned comes back.
+  claim council.people.size == before.size
+  claim every i, person in before {
+    if person.standing is :resigned or (person.is_seated() and person.name != resignation.name) {
+      council.people[i] == person
+    }
+  }
+
+  claim if succeeds {
+    any i, person in before {
+      person.name == resignation.name
+        and person.is_seated()
+        and council.people[i].standing is :resigned
+    }
+  }
+
   name = resignation.name
   id = council.people.find_where(person => person.is_seated() and person.name == name)
     else fail Mistake { line: resignation.line, message: "\"{name}\" has no seat to resign from" }
