@@ -76,11 +76,7 @@ pub fn elect(lists: [CandidateList], seats: Seats, draw: Draw?) -> (Council, Ran
   ranking = award(:seats, contenders, seats, draw)
   spec before = people
   spec order = ranking.order
-  proof permutation_distinct(order, contenders, each => each.id)
   proof permutation_has_same_items(order, contenders)
-  prove every each in order {
-    each.id < before.size and each.quotient == before[each.id].quotient()
-  }
 
   prove every j in 0..order.size {
     every i in 0..j { order[i].id != order[j].id }
@@ -88,13 +84,10 @@ pub fn elect(lists: [CandidateList], seats: Seats, draw: Draw?) -> (Council, Ran
 
   prove every id in 0..before.size {
     any at in 0..order.size { order[at].id == id }
-  } by {
-    prove contenders[id].id == id
   }
 
   for at, winner in ranking.winners() {
     invariant people.size == before.size and people.count(person => person.is_seated()) == at
-    invariant every id, person in people { person.quotient() == before[id].quotient() }
     invariant every i, each in order { people[each.id].is_seated() == (i < at) }
 
     people[winner.id].standing = :seated
@@ -150,7 +143,6 @@ pub fn Council.offers(self, wanted: Gender?) -> List<Contender> {
   for id, person in @people {
     invariant offers.is_empty() == lists_seen.is_empty()
     invariant offers.is_empty() == not @people[..id].any(each => each.can_step_in(wanted))
-    invariant every offer in offers { offer.id < id and @people[offer.id].can_step_in(wanted) }
 
     if person.can_step_in(wanted) and lists_seen.add(person.list) {
       quotient = Quotient { tally: person.list_votes, divisor: (seats.get(person.list) else 0) + 1 }

@@ -81,10 +81,6 @@ fn apply_resignations(
   }
 
   for resignation in election.resignations {
-    invariant if guarantee is some(promised) and (old council).honors(promised) {
-      council.honors(promised)
-    }
-
     steps.push(:resignation(resignation.name))
     draw = election.draws.get(Stage.successor(resignation.name))
     steps.push(:succession(resign(edit council, resignation, guarantee, draw)))

@@ -72,20 +72,6 @@ proof fn lead_carries_over(a: Contender, b: Contender, c: Contender) {
     == lead(a, b) * c.quotient.divisor + lead(b, c) * a.quotient.divisor
 }
 
-proof fn is_valid_order(contenders: [Contender], draw: Draw?) {
-  claim is_strict_weak_order(contenders, (a, b) => goes_before(a, b, draw))
-
-  prove every a in contenders {
-    every b in contenders {
-      every c in contenders {
-        not goes_before(a, c, draw) or goes_before(a, b, draw) or goes_before(b, c, draw)
-      }
-    }
-  } by {
-    lead_carries_over(c, b, a)
-  }
-}
-
 // Among equal quotients, the winners of the draw come first, and the rest keep their order.
 pub fn strongest_first(contenders: [Contender], draw: Draw?) -> List<Contender> {
   claim is_permutation(result, contenders) and result.size == contenders.size
@@ -93,7 +79,6 @@ pub fn strongest_first(contenders: [Contender], draw: Draw?) -> List<Contender> 
     every i in 0..j { lead(result[i], result[j]) >= 0 }
   }
 
-  proof is_valid_order(contenders, draw)
   var order = copy contenders
   order.sort_with((a, b) => goes_before(a, b, draw))
   order

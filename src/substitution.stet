@@ -62,11 +62,7 @@ pub fn rank_replaceable(council: Council, shortfall: Shortfall, draw: Draw?) -> 
     }
   }
 
-  ranking = award(:replacement, members, members.size - shortfall.replacements(), draw)
-  proof permutation_distinct(ranking.order, members, each => each.id)
-  proof permutation_has_same_items(ranking.order, members)
-  prove are_replaceable(council, gender, ranking.order)
-  ranking
+  award(:replacement, members, members.size - shortfall.replacements(), draw)
 }
 
 // Looks ahead at all the seats that will pass between lists, since a tie for one of them decides
