@@ -38,7 +38,7 @@ Seat  List and candidate               Division  Quotient
 MEETING THE MINIMUM
 
 The minimum for women is 3 seats, and the quotients gave them 1.
-The winners of another gender, from the weakest up:
+The other winners, from the weakest up:
 
   Dieter Braun  78 / 4 = 19.50  gives up the seat
   Hans Meier    43 / 2 = 21.50  gives up the seat

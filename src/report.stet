@@ -168,7 +168,7 @@ fn weakest_winners(ranking: Ranking) -> Text {
     rows.push(["  {member.name}", member.quotient.equation(), "{fate}{by_draw}"])
   }
 
-  "The winners of another gender, from the weakest up:\n\n" + unicode.format_table(rows, [])
+  "The other winners, from the weakest up:\n\n" + unicode.format_table(rows, [])
 }
 
 fn transfer_reason(transfer: Transfer) -> Text {
@@ -262,14 +262,14 @@ table prize(stage: Stage) -> Str {
 pub fn draw_request(needed: DrawNeeded) -> Text {
   ranking = needed.ranking
   tied = ranking.tied_winners() + ranking.tied_losers()
-  var text = "\nTHE COUNT IS STOPPED FOR A DRAW\n\nThese quotients are exactly equal:\n\n"
-  var rows = List<List<Text>>()
-  for contender in tied {
-    rows.push(["  {contender.name}", contender.quotient.equation()])
+  var text = "\nTHE COUNT IS STOPPED FOR A DRAW\n\n", rows = List<List<Text>>()
+  for contender in ranking.winners() + ranking.tied_losers() {
+    note: Text = if ranking.is_tied(contender) { "tied" } else { "ahead of the tie" }
+    rows.push(["  {contender.name}", contender.quotient.equation(), note])
   }
 
   text.add(unicode.format_table(rows, []))
-  text.add("\nDraw {ranking.tied_winners().size} of these {tied.size} by lot. ")
+  text.add("\nDraw {ranking.tied_winners().size} of the {tied.size} who are tied. ")
   text.add("Whoever is drawn {prize(needed.stage)}.\n")
   text.add("Add these lines at the end of the file, with \"won\" or \"lost\" on each, ")
   text.add("and count again:\n\ndraw {needed.stage.words()}\n")

@@ -23,6 +23,17 @@ examples=$(dirname "$0")/../examples
 expect_exit 0 "$PROGRAM" "$examples/plant.txt"
 diff "$examples/plant.out" out
 
+# A tie stops the count. The lines that it prints, once filled in, let it go on.
+expect_exit 3 "$PROGRAM" "$examples/tie.txt"
+expect_text out 'Workshop  33 / 2 = 16.50  ahead of the tie'
+expect_text out 'Sales     11 / 1 = 11.00  tied'
+cp "$examples/tie.txt" drawn
+sed -n '/^draw /,$p' out >> drawn
+expect_exit 1 "$PROGRAM" drawn
+sed 's|won/lost Sales|won Sales|; s|won/lost|lost|' drawn > settled
+expect_exit 0 "$PROGRAM" - < settled
+expect_text out 'won seat 3 with 11 / 1 = 11.00, by draw'
+
 expect_exit 2 "$PROGRAM" missing
 expect_text err 'no such file or folder'
 

@@ -1,0 +1,22 @@
+#!/bin/sh
+# Counts an election far larger than any real one: 100 lists of 200 candidates for 1,001 seats, with
+# hundreds of substitutions and 50 resignations. Only every tenth list has women, at its end.
+set -eu
+
+awk 'BEGIN {
+  print "workforce women 700001\nworkforce men 800000\nseats 1001\nminimum proportional"
+  for (list = 1; list <= 100; list++) {
+    print "list List " list "\nvotes " 10007 + 37 * list
+    for (position = 1; position <= 200; position++) {
+      gender = (list % 10 == 0 && position > 100) ? "woman" : "man"
+      print gender " Person " list "-" position
+    }
+  }
+  for (list = 1; list <= 50; list++) print "resigned Person " list "-1"
+}' > election
+
+"$PROGRAM" election > out
+grep -q 'The minimum for women is 467 seats' out
+sed -n '/^COUNCIL AFTER/,/^IF ONE/p' out > members
+[ "$(grep -c '^Person' members)" = 1001 ]
+[ "$(grep -c '(woman)' members)" = 467 ]
