@@ -25,3 +25,27 @@ and its election rules (WO), as the programmer knew them. No lawyer has checked 
 5. Nobody loses a seat unless the minimum needs it, and the weakest winners lose theirs first.
 6. Nobody is passed over for someone further down the same list, except for the minimum.
 7. A resignation changes only that one seat, and whoever resigned never comes back.
+
+## Other rules
+- The proportional rule gives no minimum below 3 seats, or with as many women as men. A fixed minimum
+  always applies, and is refused if it's larger than the council.
+- Without a `seats` line, the whole workforce is taken to be regular and entitled to vote, and one of
+  fewer than 5 is refused.
+- A single list is counted like several. Elections of individuals by majority aren't covered.
+- A replaced winner's seat goes to the first person of the protected gender waiting on the same list,
+  or else to the list with the highest unused quotient that has one (§ 15 (5) WO).
+- A minimum that can't be met is reported, and the count still finishes with exit code 0.
+- A tie is deciding if it changes the result of its own stage, even if a later stage would even that
+  out. The order of the substitutions is no part of that result. Of equally weak winners who all give
+  way, the one entered later is shown first.
+- Each stage has its own draw. A draw fits any tie in its stage among the same names for the same
+  number of places, so one that's left in the file after the votes are corrected may still apply.
+- A successor is the first person waiting on the member's list, who may be someone who was replaced
+  for the minimum. Only the protected gender is considered if the council would otherwise fall short
+  and any such person is waiting (§ 25 (2) BetrVG).
+- Only a sitting member can resign. Someone who declines to succeed is entered as resigning next.
+- A tie over the successor to a member who hasn't resigned is shown, and doesn't stop the count.
+- Names that differ only in case, or in how an accent was typed, are the same name.
+- More votes than workers get a warning and are still counted, since the workforce is counted on an
+  earlier day.
+- Printed quotients are cut off after two places, and not rounded.
