@@ -1,74 +1,16 @@
 import random
+import ./ballots { file_of, random_ballot }
 import ./election { Mistake }
 import ./fixtures { member_names }
-import ./model { Ballot, Spot }
 import ./parse { read_election }
 import ./ranking { DrawNeeded, WrongDraw }
 import ./report
-
-// Most of these share quotients, so that ties are common.
-const tallies: List<Int> = [0, 6, 6, 12, 12, 18, 24, 24, 25, 36, 60]
-
-fn pick<T: Copy>(edit rng: random.Rng, choices: [T]) -> T { choices[rng.below(choices.size)] }
-
-fn random_ballot(edit rng: random.Rng) -> Ballot {
-  var votes = List<Int>(), genders = List<Text>(), eligible = 0
-  for list in 0..1 + rng.below(5) {
-    votes.push(pick(edit rng, tallies[if list == 0 { 1 } else { 0 }..]))
-    mix = pick(edit rng, ["m", "mmw", "mmwwd", "w"])
-    var letters = ""
-    for _ in 0..1 + rng.below(6) { letters.push_char(Char(pick(edit rng, mix.bytes))) }
-    if votes[list] > 0 { eligible += letters.size }
-    genders.push(letters)
-  }
-
-  seats = 1 + rng.below(min(eligible, 9))
-  fixed = (pick(edit rng, "wwwmd".bytes), rng.below(seats + 1))
-  var resignations = List<Spot>()
-  for _ in 0..rng.below(4) {
-    list = rng.below(votes.size)
-    resignations.push_unique(Spot { list, index: rng.below(min(genders[list].size, 2)) })
-  }
-
-  Ballot {
-    women: pick(edit rng, tallies),
-    men: pick(edit rng, tallies),
-    seats,
-    fixed_minimum: if rng.below(2) == 0 { fixed } else { none },
-    votes,
-    genders,
-    resignations,
-  }
-}
-
-table gender_words(letter: u8) -> (Str, Str) {
-  'w'  => ("woman", "women")
-  'm'  => ("man", "men")
-  else => ("diverse", "diverse")
-}
-
-fn file_of(ballot: Ballot) -> Text {
-  var text = "workforce women {ballot.women}\nworkforce men {ballot.men}\nseats {ballot.seats}\n"
-  text.add(match ballot.fixed_minimum {
-    some((letter, seats)) => "minimum {seats} {gender_words(letter).1}\n"
-    none => "minimum proportional\n"
-  })
-
-  for list, genders in ballot.genders {
-    text.add("list List {list}\nvotes {ballot.votes[list]}\n")
-    for index, letter in genders.bytes {
-      text.add("{gender_words(letter).0} {Spot { list, index }.name()}\n")
-    }
-  }
-
-  for spot in ballot.resignations { text.add("resigned {spot.name()}\n") }
-  text
-}
 
 fn history_of(steps: [Step]) -> Text {
   var history = ""
   for step in steps {
     match step {
+      :size(seats) => history.add("{seats}; ")
       :minimum(minimum) => history.add("{minimum.guarantee()?.seats else 0}; ")
       :seats(council, _) | :elected(council) => history.add("{member_names(council)}; ")
       :succession(outcome) => {
@@ -139,6 +81,28 @@ test "the count takes exactly the courses that the statute allows" (seed: u32) {
     file = file_of(ballot)
     expect (file, program_histories(file)) == (file, ballot.histories())
   }
+}
+
+test "substitutes and successors from far down a list resign in the generated elections" {
+  var rng = random.new(1), substitutes = 0, successors = 0
+  for _ in 0..300 {
+    election = read_election(file_of(random_ballot(edit rng)))
+    var steps = List<Step>()
+    run(election, edit steps) catch _ { continue }
+    for step in steps {
+      if step is :substitution(handover) and handover.incoming.position > 2 {
+        substitutes += election.resignations.count(each => each.name == handover.incoming.name)
+      }
+
+      if step is :succession(outcome)
+          and outcome.handover is some(handover)
+          and handover.incoming.position > 2 {
+        successors += election.resignations.count(each => each.name == handover.incoming.name)
+      }
+    }
+  }
+
+  expect substitutes > 0 and successors > 0
 }
 
 const plant: [u8] = embed "../examples/plant.txt"

@@ -1,12 +1,15 @@
 // A slow model of the count that follows the statute one seat at a time, and shares no code with
 // the program. It draws lots at every tie, deciding or not, and follows each way they can fall.
 
-// Genders are the letters w, m and d. With no fixed minimum, it's the proportional one.
+// Genders are the letters w, m and d.
+pub type Rule = no_minimum | proportional | fixed(u8, Int)
+
 pub data Ballot {
   women: Int,
   men: Int,
-  seats: Int,
-  fixed_minimum: (u8, Int)?,
+  diverse: Int,
+  seats: Int?,
+  rule: Rule,
   votes: List<Int>,
   genders: List<Text>,
   resignations: List<Spot>,
@@ -48,16 +51,30 @@ fn branch(worlds: [World], step: fn(World) -> List<World>) -> List<World> {
 
 fn Ballot.gender(self, spot: Spot) -> u8 { @genders[spot.list][spot.index] }
 
+// § 9 BetrVG, as far as the generated workforces go. It's 0 where there's no council.
+fn Ballot.size(self) -> Int {
+  workers = @women + @men + @diverse
+  @seats else match workers {
+    0..=4 => 0
+    5..=20 => 1
+    21..=50 => 3
+    51..=100 => 5
+    101..=200 => 7
+    201..=400 => 9
+    else => panic("no generated workforce is this large")
+  }
+}
+
 fn Ballot.possible_minimums(self) -> List<World> {
   start = World { quotients_used: @votes.map(_ => 0) }
-  if @fixed_minimum is some((protected, minimum)) { return [World { ..start, protected, minimum }] }
-  if @seats < 3 or @women == @men { return [start] }
+  if @rule is :fixed(protected, minimum) { return [World { ..start, protected, minimum }] }
+  if @rule is :no_minimum or @size() < 3 or @women == @men { return [start] }
 
   // A split is right if each side's last quotient is at least the other side's next.
   (fewer, more) = (min(@women, @men), max(@women, @men))
   var worlds = List<World>()
-  for minimum in 0..@seats {
-    rest = @seats - minimum
+  for minimum in 0..@size() {
+    rest = @size() - minimum
     if minimum > 0 and value(fewer, minimum) < value(more, rest + 1) { continue }
     if value(more, rest) < value(fewer, minimum + 1) { continue }
     worlds.push(World { ..start, protected: if @women < @men { 'w' } else { 'm' }, minimum })
@@ -146,21 +163,42 @@ fn World.ending(self, ballot: Ballot) -> Text {
   @history + @seated.map(spot => "{spot.name()}>{names(@successors(ballot, spot))}").join(", ")
 }
 
-// Each different course that the count can take, as the outcomes of its stages.
-pub fn Ballot.histories(self) -> List<Text> {
-  var worlds = @possible_minimums().map(world => world.noting("{world.minimum}"))
-  for _ in 0..@seats {
+fn Ballot.final_worlds(self) -> List<World> {
+  seats = @size()
+  uncounted = World { quotients_used: [] }
+  var eligible = 0
+  for list, genders in @genders {
+    if @votes[list] > 0 { eligible += genders.size }
+  }
+
+  if seats == 0 or seats > eligible { return [uncounted.noting("refused")] }
+  if @rule is :fixed(_, minimum) and minimum > seats {
+    return [uncounted.noting("{seats}").noting("refused")]
+  }
+
+  var worlds = @possible_minimums().map(world => world.noting("{seats}").noting("{world.minimum}"))
+  for _ in 0..seats {
     worlds = branch(worlds, world => world.award_next_quotient(self, world.next_up(self, false)))
   }
 
   worlds = worlds.map(world => world.noting(names(world.seated)))
-  for _ in 0..@seats {
+  for _ in 0..seats {
     worlds = branch(worlds, world => world.replace_weakest(self))
   }
 
   worlds = worlds.map(world => world.noting(names(world.seated)))
   for member in @resignations { worlds = branch(worlds, world => world.resign(self, member)) }
-  var histories = worlds.map(world => world.ending(self)).sorted()
+  worlds
+}
+
+// Those who hold a seat in the end, for each way that the lots can fall.
+pub fn Ballot.possible_members(self) -> List<Spot> {
+  @final_worlds().flat_map(world => world.seated)
+}
+
+// Each different course that the count can take, as the outcomes of its stages.
+pub fn Ballot.histories(self) -> List<Text> {
+  var histories = @final_worlds().map(world => world.ending(self)).sorted()
   histories.dedup()
   histories
 }

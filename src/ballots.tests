@@ -1,0 +1,79 @@
+// Generates elections for the model, and writes them as files for the program.
+import random
+import ./model { Ballot, Rule, Spot }
+
+// Most of these share quotients, so that ties are common.
+const tallies: List<Int> = [0, 6, 6, 12, 12, 18, 24, 24, 25, 36, 60]
+
+// With the tallies, these bring a workforce to either side of 5, 20, 50, 100 and 200.
+const diverse_workers: List<Int> = [0, 0, 0, 1, 2, 3, 4, 5, 40, 170]
+
+fn pick<T: Copy>(edit rng: random.Rng, choices: [T]) -> T { choices[rng.below(choices.size)] }
+
+// It's mostly a member, however they came by their seat, and now and then any candidate at all.
+fn next_to_resign(edit rng: random.Rng, ballot: Ballot) -> Spot {
+  members = ballot.possible_members()
+  if not members.is_empty() and rng.below(8) > 0 { return pick(edit rng, members) }
+  list = rng.below(ballot.votes.size)
+  Spot { list, index: rng.below(ballot.genders[list].size) }
+}
+
+pub fn random_ballot(edit rng: random.Rng) -> Ballot {
+  var votes = List<Int>(), genders = List<Text>(), eligible = 0
+  for list in 0..1 + rng.below(5) {
+    votes.push(pick(edit rng, tallies[if list == 0 { 1 } else { 0 }..]))
+    mix = pick(edit rng, ["m", "mmw", "mmwwd", "w"])
+    var letters = ""
+    for _ in 0..1 + rng.below(6) { letters.push_char(Char(pick(edit rng, mix.bytes))) }
+    if votes[list] > 0 { eligible += letters.size }
+    genders.push(letters)
+  }
+
+  seats = 1 + rng.below(min(eligible, 9))
+  rule: Rule = match rng.below(9) {
+    0 => :no_minimum
+    1..=4 => :proportional
+    else => :fixed(pick(edit rng, "wwwmd".bytes), rng.below(seats + 1))
+  }
+
+  var ballot = Ballot {
+    women: pick(edit rng, tallies),
+    men: pick(edit rng, tallies),
+    diverse: pick(edit rng, diverse_workers),
+    seats: if rng.below(4) > 0 { seats } else { none },
+    rule,
+    votes,
+    genders,
+    resignations: [],
+  }
+
+  for _ in 0..rng.below(5) { ballot.resignations.push(next_to_resign(edit rng, ballot)) }
+  ballot
+}
+
+table gender_words(letter: u8) -> (Str, Str) {
+  'w'  => ("woman", "women")
+  'm'  => ("man", "men")
+  else => ("diverse", "diverse")
+}
+
+pub fn file_of(ballot: Ballot) -> Text {
+  var text = "workforce women {ballot.women}\nworkforce men {ballot.men}\n"
+  if ballot.diverse > 0 { text.add("workforce diverse {ballot.diverse}\n") }
+  if ballot.seats is some(seats) { text.add("seats {seats}\n") }
+  text.add(match ballot.rule {
+    :no_minimum => "minimum none\n"
+    :proportional => "minimum proportional\n"
+    :fixed(letter, seats) => "minimum {seats} {gender_words(letter).1}\n"
+  })
+
+  for list, genders in ballot.genders {
+    text.add("list List {list}\nvotes {ballot.votes[list]}\n")
+    for index, letter in genders.bytes {
+      text.add("{gender_words(letter).0} {Spot { list, index }.name()}\n")
+    }
+  }
+
+  for spot in ballot.resignations { text.add("resigned {spot.name()}\n") }
+  text
+}
