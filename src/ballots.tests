@@ -51,7 +51,7 @@ pub fn random_ballot(edit rng: random.Rng) -> Ballot {
   ballot
 }
 
-table gender_words(letter: u8) -> (Str, Str) {
+pub table gender_words(letter: u8) -> (Str, Str) {
   'w'  => ("woman", "women")
   'm'  => ("man", "men")
   else => ("diverse", "diverse")

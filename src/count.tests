@@ -1,7 +1,9 @@
 import random
+import ./audit { history_told }
 import ./ballots { file_of, random_ballot }
 import ./election { Mistake }
 import ./fixtures { member_names }
+import ./model { Ballot }
 import ./parse { read_election }
 import ./ranking { DrawNeeded, WrongDraw }
 import ./report
@@ -30,34 +32,40 @@ fn history_of(steps: [Step]) -> Text {
   history
 }
 
-// The lines for each result that the draw can have.
-fn possible_draws(needed: DrawNeeded) -> List<Text> {
-  winners = needed.ranking.tied_winners()
-  tied = winners + needed.ranking.tied_losers()
+// Fills in the lines that the printed request asks for, once for each result that the draw can
+// have.
+fn possible_draws(request: Str) -> List<Text> {
+  (_, some(form)) = request.cut_text("and count again:\n\n") else panic("a request has a form")
+  lines = form.lines()
+  tied = lines[1..]
   var draws = List<Text>()
   for bits in 0..1 << tied.size {
-    var lines = "draw {needed.stage.words()}\n", won = 0
-    for at, contender in tied {
+    var draw = "{lines[0]}\n", won = 0
+    for at, line in tied {
       bit = (bits >> at) & 1
-      lines.add("{if bit == 1 { "won" } else { "lost" }} {contender.name}\n")
+      draw.add("{line.replace("won/lost", if bit == 1 { "won" } else { "lost" })}\n")
       won += bit
     }
 
-    if won == winners.size { draws.push(lines) }
+    if request.contains("Draw {won} of the {tied.size} who are tied.") { draws.push(draw) }
   }
 
   draws
 }
 
-// Counts the file, once for each result of each draw that the program asks for.
-fn program_histories(file: Str) -> List<Text> {
-  var histories = List<Text>(), files: List<Text> = [file]
+// Counts the ballot and audits its report, once for each result of each draw that the program asks
+// for.
+fn program_histories(ballot: Ballot) -> List<Text> {
+  var histories = List<Text>(), files: List<Text> = [file_of(ballot)]
   while files.pop() is some(text) {
     election = read_election(text)
     var steps = List<Step>()
     run(election, edit steps) catch e {
       match e {
-        DrawNeeded(needed) => for draw in possible_draws(needed) { files.push(text + draw) }
+        DrawNeeded(needed) => {
+          expect history_told(report.of(election, steps), ballot, text) fails :ends_early
+          for draw in possible_draws(report.draw_request(needed)) { files.push(text + draw) }
+        }
         Mistake(_) => histories.push("{history_of(steps)}refused; ")
         WrongDraw(_) => histories.push("a draw that was asked for is refused")
       }
@@ -65,8 +73,9 @@ fn program_histories(file: Str) -> List<Text> {
       continue
     }
 
-    _ = report.of(election, steps)  // Wording it mustn't panic.
-    histories.push(history_of(steps))
+    told = history_told(report.of(election, steps), ballot, text) catch finding { "{finding}" }
+    expect (text, told) == (text, history_of(steps))
+    histories.push(told)
   }
 
   histories.sorted()
@@ -74,12 +83,14 @@ fn program_histories(file: Str) -> List<Text> {
 
 // A tie that the program settled itself would leave a history out, and a draw that decided nothing
 // would give one twice.
-test "the count takes exactly the courses that the statute allows" (seed: u32) {
+test "the count takes exactly the courses that the statute allows, and reports them truly" (
+  seed: u32,
+) {
   var rng = random.new(seed)
   for _ in 0..50 {
     ballot = random_ballot(edit rng)
     file = file_of(ballot)
-    expect (file, program_histories(file)) == (file, ballot.histories())
+    expect (file, program_histories(ballot)) == (file, ballot.histories())
   }
 }
 

@@ -30,7 +30,7 @@ data World {
 }
 
 // Every divisor up to 12 goes into 27,720, so these values are exact.
-fn value(tally: Int, divisor: Int) -> Int {
+pub fn value(tally: Int, divisor: Int) -> Int {
   require divisor <= 12
 
   tally * 27_720 / divisor
@@ -49,10 +49,10 @@ fn branch(worlds: [World], step: fn(World) -> List<World>) -> List<World> {
   next
 }
 
-fn Ballot.gender(self, spot: Spot) -> u8 { @genders[spot.list][spot.index] }
+pub fn Ballot.gender(self, spot: Spot) -> u8 { @genders[spot.list][spot.index] }
 
 // § 9 BetrVG, as far as the generated workforces go. It's 0 where there's no council.
-fn Ballot.size(self) -> Int {
+pub fn Ballot.size(self) -> Int {
   workers = @women + @men + @diverse
   @seats else match workers {
     0..=4 => 0

@@ -1,0 +1,394 @@
+// Reads a report as a suspicious committee would, and checks each line against the ballot and the
+// lines above it. It sees only the printed text, and shares no code with the program.
+import ./ballots { gender_words }
+import ./model { Ballot, Spot, value }
+
+pub type Finding = untrue(Text) | ends_early
+
+data Audit {
+  ballot: Ballot,
+  file: Text,
+  unread: List<Text>,  // From the last line up, without blank lines or padding.
+  protected: u8 = '-',
+  minimum: Int = 0,
+  reasons: Map<Spot, Text> = Map(),  // Why each member has their seat.
+  resigned: List<Spot> = [],
+  history: Text = "",
+}
+
+fn Audit.next_line(self) -> Text { @unread.last() else fail Finding.ends_early }
+
+// Reads past the next line if it's this one.
+fn Audit.says(edit self, line: Str) -> Bool {
+  is_next = @next_line() == line.trim()
+  if is_next { _ = @unread.pop() }
+  is_next
+}
+
+fn Audit.must_say(edit self, line: Str) {
+  if not @says(line) {
+    fail Finding.untrue("\"{@next_line()}\" should be \"{line}\"")
+  }
+}
+
+// Finds the one of these people whom the next line begins with.
+fn Audit.subject(self, among: [Spot]) -> Spot {
+  line = @next_line()
+  among.first_where(spot => line.starts_with("{spot.name()} "))
+    else fail Finding.untrue("\"{line}\" names someone who isn't in line")
+}
+
+// "won" or "lost", if the file's draw for this stage has the name.
+fn Audit.lot(self, stage: Str, name: Str) -> Text {
+  lots = (@file.cut_text("draw {stage}\n").1 else "").cut_text("draw ").0
+  ["won", "lost"].first_where(word => lots.contains("{word} {name}\n")) else "was not in"
+}
+
+fn plural(count: Int, noun: Str) -> Text { "{count} {noun}{if count == 1 { "" } else { "s" }}" }
+
+fn person_noun(letter: u8) -> Text {
+  if letter == 'd' { "diverse person" } else { gender_words(letter).0 }
+}
+
+// A row of a table of quotients. A draw calls it by `name`.
+data Share { name: Text, label: Text = "", tally: Int, divisor: Int }
+
+fn Share.worth(self) -> Int { value(@tally, @divisor) }
+
+fn Share.decimal(self) -> Text {
+  cents = @tally * 100 / @divisor
+  "{cents / 100}.{cents / 10 % 10}{cents % 10}"
+}
+
+fn Share.equation(self) -> Text { "{@tally} / {@divisor} = {@decimal()}" }
+
+// Whether this quotient is found both among the first `places` and among the rest.
+fn is_drawn(share: Share, order: [Share], places: Int) -> Bool {
+  order[..places].any(other => other.worth() == share.worth())
+    and order[places..].any(other => other.worth() == share.worth())
+}
+
+fn Audit.rank(self, stage: Str, share: Share) -> (Int, Bool) {
+  (-share.worth(), @lot(stage, share.name) != "won")
+}
+
+fn Audit.eligible(self) -> List<Spot> {
+  var spots = List<Spot>()
+  for list, genders in @ballot.genders {
+    for index in 0..genders.size {
+      if @ballot.votes[list] > 0 { spots.push(Spot { list, index }) }
+    }
+  }
+
+  spots
+}
+
+fn Audit.members(self) -> List<Spot> { @eligible().filter(spot => @reasons.has(spot)) }
+
+fn Audit.is_protected(self, spot: Spot) -> Bool { @ballot.gender(spot) == @protected }
+
+fn Audit.own_share(self, spot: Spot) -> Share {
+  name = "List {spot.list}"
+  label = "{name}: {spot.name()} ({gender_words(@ballot.gender(spot)).0})"
+  Share { name, label, tally: @ballot.votes[spot.list], divisor: spot.index + 1 }
+}
+
+// The first who is waiting on each list.
+fn Audit.first_in_line(self, only_protected: Bool) -> List<Spot> {
+  var waiting = @eligible().filter(spot => not @reasons.has(spot) and not @resigned.has(spot))
+  if only_protected { waiting.retain(spot => @is_protected(spot)) }
+  waiting.dedup_by(spot => spot.list)
+  waiting
+}
+
+fn Audit.falls_short_without(self, member: Spot) -> Bool {
+  @members().count(spot => spot != member and @is_protected(spot)) < @minimum
+}
+
+fn Audit.check_figures(edit self) {
+  ballot = @ballot
+  workers = ballot.women + ballot.men + ballot.diverse
+  diverse: Text = if ballot.diverse > 0 { ", diverse {ballot.diverse}" } else { "" }
+  @must_say("WORKS COUNCIL SEAT COUNT")
+  @must_say("Workforce: {workers} (women {ballot.women}, men {ballot.men}{diverse})")
+  @must_say("List Votes Candidates")
+  for list, votes in ballot.votes { @must_say("List {list} {votes} {ballot.genders[list].size}") }
+  if ballot.votes.sum() > workers {
+    @must_say(
+      "Please check: there are {ballot.votes.sum()} votes, which is more than the workforce."
+    )
+  }
+
+  source = if ballot.seats is none { "for this workforce (§ 9 BetrVG)" } else { "as entered" }
+  @must_say("The council has {plural(ballot.size(), "seat")}, {source}.")
+  @history.add("{ballot.size()}; ")
+}
+
+fn Audit.check_quotients(edit self, stage: Str, heading: Str, order: [Share]) {
+  seats = @ballot.size()
+  @must_say("Seat {heading} Division Quotient")
+  for at, share in order {
+    var note = ""
+    if is_drawn(share, order, seats) {
+      note = "{@lot(stage, share.name)} the draw"
+    } else if at > seats {
+      break
+    } else if at == seats {
+      note = "next in line"
+    } else if order.get(at + 1) is some(next) and next.decimal() == share.decimal() {
+      note = "above the next: {share.tally} × {next.divisor} = {share.tally * next.divisor} > "
+        + "{next.tally} × {share.divisor} = {next.tally * share.divisor}"
+      if next.worth() == share.worth() { note = "equal to the next, which decides nothing" }
+    }
+
+    seat: Text = if at < seats { "{at + 1}" } else { "-" }
+    @must_say("{seat} {share.label} {share.tally} / {share.divisor} {share.decimal()} {note}")
+  }
+}
+
+fn Audit.guarantee(self) -> Text {
+  "The minimum for {gender_words(@protected).1} is {plural(@minimum, "seat")}"
+}
+
+fn Audit.check_minimum(edit self) {
+  ballot = @ballot
+  @must_say("MINIMUM")
+  if ballot.rule is :fixed(protected, minimum) {
+    (@protected, @minimum) = (protected, minimum)
+    @must_say("{@guarantee()}, by the committee's rule.")
+  } else if ballot.rule is :no_minimum {
+    @must_say("There's no minimum, by the committee's rule.")
+  } else if ballot.size() < 3 {
+    @must_say("There's no minimum with fewer than 3 seats (§ 15 (2) BetrVG).")
+  } else if ballot.women == ballot.men {
+    @must_say("There's no minimum, since there are as many women as men.")
+  } else {
+    var order = List<Share>()
+    for (name, tally) in [("women", ballot.women), ("men", ballot.men)] {
+      for divisor in 1..=ballot.size() { order.push(Share { name, label: name, tally, divisor }) }
+    }
+
+    order.sort_by(share => @rank("minimum", share))
+    @check_quotients("minimum", "Gender", order)
+    @protected = if ballot.women < ballot.men { 'w' } else { 'm' }
+    @minimum = order[..ballot.size()].count(share => share.name == gender_words(@protected).1)
+    @must_say("{@guarantee()}, by the workforce (§ 5 WO).")
+  }
+
+  @history.add("{@minimum}; ")
+}
+
+fn Audit.note_members(edit self) {
+  @history.add("{@members().map(spot => spot.name()).join(" ")}; ")
+}
+
+fn Audit.check_seats(edit self) {
+  ballot = @ballot
+  seats = ballot.size()
+  spots = @eligible().sorted_by(spot => @rank("seats", @own_share(spot)))
+  order = spots.map(spot => @own_share(spot))
+  @must_say("SEATS BY HIGHEST QUOTIENTS")
+  @check_quotients("seats", "List and candidate", order)
+  for at, share in order[..seats] {
+    by_draw = if is_drawn(share, order, seats) { ", by draw" } else { "" }
+    @reasons[spots[at]] = "won seat {at + 1} with {share.equation()}{by_draw}"
+  }
+
+  for list, tally in ballot.votes {
+    unused = Share { name: "List {list}", tally, divisor: ballot.genders[list].size + 1 }
+    if tally == 0 {
+      @must_say("{unused.name} has no votes, so none of its candidates is eligible.")
+    } else if unused.worth() >= order[seats - 1].worth() {
+      @must_say(
+        "{unused.name} has run out of candidates, so its quotients from {unused.equation()} on "
+          + "are passed over (§ 15 (3) WO)."
+      )
+    }
+  }
+
+  @note_members()
+}
+
+fn Audit.next_share(self, spot: Spot) -> Share {
+  Share { ..@own_share(spot), divisor: @members().count(member => member.list == spot.list) + 1 }
+}
+
+// Checks why a seat passed to this list and not a rival's. Returns those who are said to be seated
+// either way.
+fn Audit.check_transfer(edit self, stage: Str, incoming: Spot, rivals: [Spot]) -> List<Spot> {
+  some(best) = rivals.map(spot => @next_share(spot).worth()).max() else {
+    @must_say("No other list has one.")
+    return []
+  }
+
+  own = @next_share(incoming)
+  opening = "Its next quotient, {own.equation()},"
+  closest = rivals.filter(spot => @next_share(spot).worth() == best)
+  for rival in closest.map(spot => @next_share(spot)) {
+    theirs = "{rival.name}'s {rival.equation()}"
+    if own.worth() > best and @says("{opening} beats {theirs}.") { return [] }
+    if own.worth() != best { continue }
+    has_won = @lot(stage, own.name) == "won" and @lot(stage, rival.name) == "lost"
+    if has_won and @says("{opening} is tied for the highest, and it won the draw.") { return [] }
+    if @says("{opening} equals {theirs}, but the same people are seated either way.") {
+      return closest
+    }
+  }
+
+  fail Finding.untrue("\"{@next_line()}\" isn't why the seat passed to {own.name}")
+}
+
+// Checks the lines on where the incoming member is from. Returns those who are said to be seated
+// either way.
+fn Audit.check_origin(
+  edit self,
+  stage: Str,
+  outgoing: Spot,
+  incoming: Spot,
+  only_protected: Bool,
+) -> List<Spot> {
+  sought: Text = if only_protected { person_noun(@protected) } else { "candidate" }
+  rivals = @first_in_line(only_protected).filter(spot => spot != incoming)
+  var promised = List<Spot>()
+  if incoming.list != outgoing.list {
+    passing =
+      "List {outgoing.list} has no {sought} left, so the seat passes to List {incoming.list}."
+    @must_say(passing)
+    if rivals.any(spot => spot.list == outgoing.list) { fail Finding.untrue(passing) }
+    promised = @check_transfer(stage, incoming, rivals)
+  }
+
+  @must_say(
+    "{incoming.name()} is the first {sought} waiting on List {incoming.list}, "
+      + "at position {incoming.index + 1}."
+  )
+  promised
+}
+
+// Returns those who give up their seats, from the weakest up.
+fn Audit.check_weakest(edit self, count: Int) -> List<Spot> {
+  if count == 0 { return [] }
+  spots = @members()
+    .filter(spot => not @is_protected(spot))
+    .sorted_by(spot => @rank("replacement", Share { ..@own_share(spot), name: spot.name() }))
+  order = spots.map(spot => @own_share(spot))
+  staying = spots.size - count
+  @must_say("The other winners, from the weakest up:")
+  for at, share in reverse order {
+    fate = if at < staying { "keeps the seat" } else { "gives up the seat" }
+    row = "{spots[at].name()} {share.equation()} {fate}"
+    if is_drawn(share, order, staying) {
+      @must_say("{row}, by draw")
+    } else if at >= staying - 1 {
+      @must_say(row)
+    }
+  }
+
+  spots[staying..].reversed()
+}
+
+fn Audit.check_substitutions(edit self) {
+  held = @members().count(spot => @is_protected(spot))
+  candidates = @eligible().count(spot => @is_protected(spot))
+  verdict = if held >= @minimum { "Nobody is replaced." } else { "" }
+  @must_say("MEETING THE MINIMUM")
+  @must_say("{@guarantee()}, and the quotients gave them {held}. {verdict}")
+  if candidates < @minimum {
+    @must_say(
+      "THE MINIMUM CAN'T BE MET: the lists with votes have {plural(candidates, "such candidate")}. "
+        + "The other seats stay where they are (§ 15 (5) no. 5 WO)."
+    )
+  }
+
+  var promised = List<Spot>()
+  for outgoing in @check_weakest(max(min(@minimum, candidates) - held, 0)) {
+    incoming = @subject(@first_in_line(true))
+    @must_say("{incoming.name()} replaces {outgoing.name()}.")
+    promised.append(@check_origin("transfer", outgoing, incoming, true))
+    _ = @reasons.swap_remove(outgoing)
+    @reasons[incoming] = "replaces {outgoing.name()} for the minimum"
+  }
+
+  if promised.first_where(spot => not @reasons.has(spot)) is some(spot) {
+    fail Finding.untrue("{spot.name()} isn't seated either way")
+  }
+}
+
+fn Audit.check_members(edit self, heading: Str) {
+  @must_say(heading)
+  @must_say("Member List Position Why")
+  for spot in @members() {
+    gender = gender_words(@ballot.gender(spot)).0
+    @must_say("{spot.name()} ({gender}) List {spot.list} {spot.index + 1} {@reasons[spot]}")
+  }
+}
+
+fn Audit.check_resignation(edit self, member: Spot) {
+  is_short = @falls_short_without(member)
+  only_protected = is_short and not @first_in_line(true).is_empty()
+  unmet = "THE MINIMUM CAN'T BE MET: no {person_noun(@protected)} is waiting on any list."
+  @must_say("RESIGNATION OF {member.name()}")
+  if @first_in_line(false).is_empty() {
+    @must_say("Nobody is left on any list, so the seat stays empty (see § 13 (2) no. 2 BetrVG).")
+    @history.add("nobody; ")
+  } else {
+    incoming = @subject(@first_in_line(only_protected))
+    @must_say("{incoming.name()} succeeds {member.name()}.")
+    if only_protected {
+      @must_say("The minimum calls for a {person_noun(@protected)}.")
+    } else if is_short {
+      @must_say(unmet)
+    }
+
+    promised = @check_origin("successor {member.name()}", member, incoming, only_protected)
+    if not promised.is_empty() { fail Finding.untrue("a tie for one seat always decides it") }
+    @reasons[incoming] = "succeeds {member.name()}"
+    @history.add("{incoming.name()}; ")
+  }
+
+  _ = @reasons.swap_remove(member)
+  @resigned.push(member)
+}
+
+fn Audit.check_prospects(edit self) {
+  if @members().is_empty() { return }
+  @must_say("IF ONE MEMBER RESIGNS NEXT")
+  @must_say("Member Successor")
+  var outlook = List<Text>()
+  for member in @members() {
+    is_short = @falls_short_without(member)
+    only_protected = is_short and not @first_in_line(true).is_empty()
+    var next = @first_in_line(only_protected)
+    if next.any(spot => spot.list == member.list) { next.retain(spot => spot.list == member.list) }
+    best = next.map(spot => @next_share(spot).worth()).max()
+    next.retain(spot => @next_share(spot).worth() == best)
+    var row = next.map(spot => "{spot.name()} (List {spot.list})").join(" or ")
+    if next.is_empty() { row = "nobody" } else if next.size > 1 { row.add(", by a draw") }
+    if is_short {
+      row.add(if only_protected { " for the minimum" } else { " the minimum can't be met" })
+    }
+
+    @must_say("{member.name()} {row}")
+    outlook.push("{member.name()}>{next.map(spot => spot.name()).join(" ")}")
+  }
+
+  @history.add(outlook.join(", "))
+}
+
+// Returns the course of the count as the report tells it, in the form of the model's histories.
+pub fn history_told(report: Str, ballot: Ballot, file: Str) -> Text {
+  lines =
+    report.lines().filter(line => not line.is_blank()).map(line => line.words().list().join(" "))
+  var audit = Audit { ballot, file, unread: lines.reversed() }
+  audit.check_figures()
+  audit.check_minimum()
+  audit.check_seats()
+  if audit.protected != '-' { audit.check_substitutions() }
+  audit.check_members("ELECTED COUNCIL")
+  audit.note_members()
+  for member in ballot.resignations { audit.check_resignation(member) }
+  if not ballot.resignations.is_empty() { audit.check_members("COUNCIL AFTER THE RESIGNATIONS") }
+  audit.check_prospects()
+  if audit.unread.last() is some(line) { fail Finding.untrue("\"{line}\" is left over") }
+  audit.history
+}
