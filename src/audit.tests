@@ -330,6 +330,7 @@ fn Audit.check_resignation(edit self, member: Spot) {
   @must_say("RESIGNATION OF {member.name()}")
   if @first_in_line(false).is_empty() {
     @must_say("Nobody is left on any list, so the seat stays empty (see § 13 (2) no. 2 BetrVG).")
+    if is_short { @must_say(unmet) }
     @history.add("nobody; ")
   } else {
     incoming = @subject(@first_in_line(only_protected))

@@ -106,6 +106,14 @@ test "the report says when the minimum can't be met" with scenarios {
   })
 }
 
+test "the report says when an empty seat leaves the minimum unmet" with scenarios {
+  with_tool(() => {
+    result = run_command("-", input: file_of(1, "1 women", "A:9:w") + "resigned A1")
+    expect result.exit_code == 0
+    expect result.stdout.contains("no. 2 BetrVG).\n  THE MINIMUM CAN'T BE MET: no woman is waiting")
+  })
+}
+
 test "one count can need several draws, and the report names each" with scenarios {
   with_tool(() => {
     var file = file_of(2, "1 women", "A:30:m B:30:m C:30:m D:5:w E:5:w")

@@ -202,19 +202,18 @@ fn substitution(handover: Handover) -> Text {
 }
 
 fn succession(outcome: Succession) -> Text {
-  handover = outcome.handover
-    else return "\nNobody is left on any list, so the seat stays empty (see § 13 (2) no. 2 BetrVG).\n"
-
-  "\n{handover.incoming.name} succeeds {handover.outgoing.name}.\n" + match outcome.need {
-    :nothing => origin(handover, "candidate")
-    :gender(gender) => {
-      "  The minimum calls for a {gender.singular}.\n{origin(handover, gender.singular)}"
-    }
+  need: Text = match outcome.need {
+    :nothing => ""
+    :gender(gender) => "  The minimum calls for a {gender.singular}.\n"
     :cannot_be_met(gender) => {
       "  THE MINIMUM CAN'T BE MET: no {gender.singular} is waiting on any list.\n"
-        + origin(handover, "candidate")
     }
   }
+
+  empty = "Nobody is left on any list, so the seat stays empty (see § 13 (2) no. 2 BetrVG)."
+  handover = outcome.handover else return "\n{empty}\n{need}"
+  "\n{handover.incoming.name} succeeds {handover.outgoing.name}.\n{need}"
+    + origin(handover, outcome.need.wanted()?.singular else "candidate")
 }
 
 fn member_table(council: Council, reasons: Map<Text, Text>) -> Text {
