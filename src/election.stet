@@ -24,6 +24,17 @@ pub data CandidateList { name: Text, votes: Tally, candidates: List<Candidate> }
 // Nobody is seated from a list that nobody voted for.
 pub fn CandidateList.is_eligible(self) -> Bool { @votes > 0 }
 
+// The count tells lists apart by their names, and candidates by theirs.
+pub spec fn have_distinct_names(lists: [CandidateList]) -> Bool {
+  every b, later in lists {
+    later.candidates.all_distinct(candidate => candidate.name) and every earlier in lists[..b] {
+      earlier.name != later.name and every one in earlier.candidates {
+        every other in later.candidates { one.name != other.name }
+      }
+    }
+  }
+}
+
 pub type Seats = Int where it >= 1
 
 pub data Resignation { line: Int, name: Text }

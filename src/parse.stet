@@ -1,7 +1,7 @@
 // Reads an election file. Each line is a keyword and its value, as README.md describes.
 import unicode
 import ./election { Candidate, CandidateList, Election, Gender, Guarantee, Mistake }
-import ./election { Resignation, Rule, Seats, Workforce }
+import ./election { Resignation, Rule, Seats, Workforce, have_distinct_names }
 import ./quotient { Tally }
 import ./ranking { Draw, Stage }
 
@@ -50,8 +50,18 @@ fn Line.rule(self) -> Rule {
 // The names of the lists, or of the candidates. Case and how an accent was typed don't tell two
 // names apart, since a reader of the report couldn't rely on that either.
 type Names { noun: Text, spellings: Map<Text, Text> = Map() }
+  claim every key, name in @spellings { unicode.name_key(name) == key }
+
+spec fn Names.has(self, name: Str) -> Bool {
+  any _, spelling in @spellings { spelling == name }
+}
 
 fn Names.declare(edit self, line: Line) -> Text {
+  claim if succeeds { @has(result) and not (old self).has(result) }
+  claim every other: Text {
+    if (old self).has(other) { @has(other) }
+  }
+
   name = line.name()
   key = unicode.name_key(name)
   if @spellings.has(key) {
@@ -84,6 +94,21 @@ type Parser {
   candidate_names: Names = Names { noun: "candidate" },
   section: Section = :outside,
 }
+  claim have_distinct_names(@lists)
+  claim every list in @lists {
+    @list_names.has(list.name)
+      and every candidate in list.candidates { @candidate_names.has(candidate.name) }
+  }
+  claim if @section is :list(open) {
+    @list_names.has(open.name)
+      and (every candidate in open.candidates { @candidate_names.has(candidate.name) })
+      and open.candidates.all_distinct(candidate => candidate.name)
+      and every list in @lists {
+        list.name != open.name and every one in list.candidates {
+          every other in open.candidates { one.name != other.name }
+        }
+      }
+  }
 
 fn Parser.close_section(edit self) {
   match replace(edit @section, :outside) {
@@ -227,6 +252,8 @@ fn Parser.finish(edit self) -> Election {
 }
 
 pub fn read_election(input: [u8]) -> Election {
+  claim if succeeds { have_distinct_names(result.lists) }
+
   text = input.utf8() else fail Mistake { message: "the file has to be saved as UTF-8 text" }
   var parser = Parser {}
   for index, untrimmed in text.lines() {
