@@ -1,5 +1,5 @@
 // Who holds a seat, and who is waiting for one.
-import ./election { CandidateList, Gender, Guarantee, Seats }
+import ./election { CandidateList, Gender, Guarantee, Seats, have_distinct_names }
 import ./quotient { Divisor, Quotient, Tally }
 import ./ranking { Contender, Draw, Ranking, award }
 
@@ -23,6 +23,20 @@ pub spec fn is_no_weaker(a: Person, b: Person) -> Bool {
   a.list_votes * b.position >= b.list_votes * a.position
 }
 
+// This is the list's candidate at the person's position, with the list's name and votes.
+pub spec fn Person.is_entered_on(self, list: CandidateList) -> Bool {
+  @list == list.name
+    and @list_votes == list.votes
+    and list.candidates.get(@position - 1) is some(candidate)
+    and @name == candidate.name
+    and @gender == candidate.gender
+}
+
+// They differ in nothing but their standing.
+pub spec fn Person.is_same_as(self, other: Person) -> Bool {
+  self == Person { ..other, standing: @standing }
+}
+
 // With no gender wanted, anyone who is waiting will do.
 pub fn Person.can_step_in(self, wanted: Gender?) -> Bool {
   @standing is :waiting and (wanted is none or wanted == @gender)
@@ -30,14 +44,67 @@ pub fn Person.can_step_in(self, wanted: Gender?) -> Bool {
 
 // `people` has every eligible candidate, in the order entered. A person's id is their index in it.
 pub type Council { pub readonly people: List<Person> }
+  claim is_roll(@people)
+
+// Nobody is there twice. Those of one list are in its order, and have the same votes, above zero.
+spec fn is_roll(people: [Person]) -> Bool {
+  every j, later in people {
+    later.list_votes > 0 and every i in 0..j {
+      people[i].name != later.name
+        and if people[i].list == later.list {
+          people[i].list_votes == later.list_votes and people[i].position < later.position
+        }
+    }
+  }
+}
+
+// The people are the candidates of the lists that have votes: all of them, and no others.
+pub spec fn are_candidates_of(people: [Person], lists: [CandidateList]) -> Bool {
+  (every person in people {
+    any list in lists { list.votes > 0 and person.is_entered_on(list) }
+  })
+    and every list in lists {
+      if list.votes > 0 { includes_first(people, list, list.candidates.size) }
+    }
+}
+
+spec fn includes_first(people: [Person], list: CandidateList, count: Int) -> Bool {
+  every index, candidate in list.candidates {
+    if index < count {
+      any person in people {
+        person.name == candidate.name
+          and person.position == index + 1
+          and person.is_entered_on(list)
+      }
+    }
+  }
+}
+
+pub spec fn Council.has_people_of(self, other: Council) -> Bool {
+  @people.size == other.people.size
+    and every id, person in @people { person.is_same_as(other.people[id]) }
+}
 
 fn eligible_people(lists: [CandidateList]) -> List<Person> {
+  proved require have_distinct_names(lists)
+  claim are_candidates_of(result, lists) and is_roll(result)
   claim every person in result { person.standing is :waiting }
 
   var people = List<Person>()
-  for list in lists {
+  for at, list in lists {
+    invariant are_candidates_of(people, lists[..at]) and is_roll(people)
+
     if not list.is_eligible() { continue }
+    spec earlier = people
     for index, candidate in list.candidates {
+      invariant people.size == earlier.size + index and is_roll(people)
+      invariant every id, person in earlier { people[id] == person }
+      invariant every id in earlier.size..people.size {
+        people[id].is_entered_on(list) and people[id].position == id - earlier.size + 1
+      }
+
+      invariant includes_first(people, list, index)
+
       people.push(Person {
         name: candidate.name,
         gender: candidate.gender,
@@ -54,6 +121,8 @@ fn eligible_people(lists: [CandidateList]) -> List<Person> {
 // § 15 (1) to (4) WO: the highest quotients win. A list has no more quotients than candidates, so
 // the seats that it can't fill go to the following quotients of the others.
 pub fn elect(lists: [CandidateList], seats: Seats, draw: Draw?) -> (Council, Ranking) {
+  proved require have_distinct_names(lists)
+  claim if succeeds { are_candidates_of(result.0.people, lists) }
   claim if succeeds { result.0.seats_filled() == seats }
 
   // Nobody who is left without a seat has a higher quotient than a member.
@@ -89,6 +158,7 @@ pub fn elect(lists: [CandidateList], seats: Seats, draw: Draw?) -> (Council, Ran
   for at, winner in ranking.winners() {
     invariant people.size == before.size and people.count(person => person.is_seated()) == at
     invariant every i, each in order { people[each.id].is_seated() == (i < at) }
+    invariant every id, person in people { person.is_same_as(before[id]) }
 
     people[winner.id].standing = :seated
   }

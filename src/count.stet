@@ -1,6 +1,6 @@
 // Runs the stages of the count in order.
-import ./council { Council, Handover, elect }
-import ./election { Election, Guarantee, Seats }
+import ./council { Council, Handover, are_candidates_of, elect }
+import ./election { Election, Guarantee, Seats, have_distinct_names }
 import ./minimum { Minimum, find_minimum }
 import ./ranking { Draw, Ranking, Stage, refuse_unneeded }
 import ./size { council_size }
@@ -39,6 +39,7 @@ fn meet_minimum(
 
   claim if succeeds { council.honors(guarantee) }
   claim council.seats_filled() == (old council).seats_filled()
+  claim council.has_people_of(old council)
 
   shortfall = find_shortfall(council, guarantee)
   steps.push(:shortfall(shortfall))
@@ -54,6 +55,8 @@ fn elect_council(
   guarantee: Guarantee?,
   edit steps: List<Step>,
 ) -> Council {
+  proved require have_distinct_names(election.lists)
+  claim if succeeds { are_candidates_of(result.people, election.lists) }
   claim if succeeds { result.seats_filled() == seats }
   claim if succeeds and guarantee is some(promised) { result.honors(promised) }
 
@@ -76,6 +79,7 @@ fn apply_resignations(
   guarantee: Guarantee?,
   edit steps: List<Step>,
 ) {
+  claim council.has_people_of(old council)
   claim if guarantee is some(promised) and (old council).honors(promised) {
     council.honors(promised)
   }
@@ -89,6 +93,8 @@ fn apply_resignations(
 
 // If a tie stops the count, `steps` has the stages that came before it.
 pub fn run(election: Election, edit steps: List<Step>) {
+  proved require have_distinct_names(election.lists)
+
   seats = council_size(election)
   steps.push(:size(seats))
   minimum = find_minimum(election.rule, election.workforce, seats, election.draws.get(:minimum))

@@ -106,7 +106,7 @@ pub fn substitute(
   claim council.seats_filled() == (old council).seats_filled()
 
   // Only the outgoing members lose their seats.
-  claim council.people.size == (old council).people.size
+  claim council.has_people_of(old council)
   claim every id, person in (old council).people {
     if person.is_seated() and not outgoing.any(each => each.id == id) {
       council.people[id] == person
@@ -121,7 +121,7 @@ pub fn substitute(
       == (old council).seats_held_by(gender) + outgoing.size - at
     invariant council.waiting_of(gender) == (old council).waiting_of(gender) - (outgoing.size - at)
     invariant council.seats_filled() == (old council).seats_filled()
-    invariant council.people.size == (old council).people.size
+    invariant council.has_people_of(old council)
     invariant every id, person in (old council).people {
       if person.is_seated() and not outgoing.any(each => each.id == id) {
         council.people[id] == person

@@ -47,7 +47,7 @@ pub fn resign(
   }
 
   // Nobody else loses a seat, and nobody who resigned comes back.
-  claim council.people.size == before.size
+  claim council.has_people_of(old council)
   claim every i, person in before {
     if person.standing is :resigned or (person.is_seated() and person.name != resignation.name) {
       council.people[i] == person
