@@ -23,6 +23,10 @@ pub spec fn is_no_weaker(a: Person, b: Person) -> Bool {
   a.list_votes * b.position >= b.list_votes * a.position
 }
 
+pub spec fn Person.is_above(self, other: Person) -> Bool {
+  @list == other.list and @position < other.position
+}
+
 // This is the list's candidate at the person's position, with the list's name and votes.
 pub spec fn Person.is_entered_on(self, list: CandidateList) -> Bool {
   @list == list.name
@@ -85,6 +89,18 @@ pub spec fn Council.has_people_of(self, other: Council) -> Bool {
     and every id, person in @people { person.is_same_as(other.people[id]) }
 }
 
+// A member has someone waiting above them on their list only if the member is of the protected
+// gender and the other isn't.
+pub spec fn Council.keeps_list_order(self, protected: Gender?) -> Bool {
+  every member in @people {
+    every other in @people {
+      if member.is_seated() and other.standing is :waiting and other.is_above(member) {
+        protected == member.gender and protected != other.gender
+      }
+    }
+  }
+}
+
 fn eligible_people(lists: [CandidateList]) -> List<Person> {
   proved require have_distinct_names(lists)
   claim are_candidates_of(result, lists) and is_roll(result)
@@ -124,6 +140,7 @@ pub fn elect(lists: [CandidateList], seats: Seats, draw: Draw?) -> (Council, Ran
   proved require have_distinct_names(lists)
   claim if succeeds { are_candidates_of(result.0.people, lists) }
   claim if succeeds { result.0.seats_filled() == seats }
+  claim if succeeds { result.0.keeps_list_order(none) }
 
   // Nobody who is left without a seat has a higher quotient than a member.
   claim if succeeds {
@@ -196,14 +213,22 @@ pub fn Council.seats_by_list(self) -> Map<Text, Int> {
   seats
 }
 
+// The person can step in, and nobody above them on their list can.
+pub spec fn Council.is_first_in_line(self, person: Person, wanted: Gender?) -> Bool {
+  person.can_step_in(wanted)
+    and every other in @people { not (other.can_step_in(wanted) and other.is_above(person)) }
+}
+
 pub fn Council.first_waiting(self, list: Str, wanted: Gender?) -> Size? {
+  claim if result is some(id) { id < @people.size and @is_first_in_line(@people[id], wanted) }
+
   @people.find_where(person => person.can_step_in(wanted) and person.list == list)
 }
 
 // For each list that has someone to step in, the first such person and the list's next quotient.
 pub fn Council.offers(self, wanted: Gender?) -> List<Contender> {
   claim every offer in result {
-    offer.id < @people.size and @people[offer.id].can_step_in(wanted)
+    offer.id < @people.size and @is_first_in_line(@people[offer.id], wanted)
   }
 
   claim result.is_empty() == not @people.any(person => person.can_step_in(wanted))
@@ -213,6 +238,9 @@ pub fn Council.offers(self, wanted: Gender?) -> List<Contender> {
   for id, person in @people {
     invariant offers.is_empty() == lists_seen.is_empty()
     invariant offers.is_empty() == not @people[..id].any(each => each.can_step_in(wanted))
+    invariant every i in 0..id {
+      if @people[i].can_step_in(wanted) { lists_seen.has(@people[i].list) }
+    }
 
     if person.can_step_in(wanted) and lists_seen.add(person.list) {
       quotient = Quotient { tally: person.list_votes, divisor: (seats.get(person.list) else 0) + 1 }

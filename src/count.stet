@@ -40,6 +40,7 @@ fn meet_minimum(
   claim if succeeds { council.honors(guarantee) }
   claim council.seats_filled() == (old council).seats_filled()
   claim council.has_people_of(old council)
+  claim if succeeds and (old council).keeps_list_order(none) { council.keeps_list_order(gender) }
 
   shortfall = find_shortfall(council, guarantee)
   steps.push(:shortfall(shortfall))
@@ -59,6 +60,7 @@ fn elect_council(
   claim if succeeds { are_candidates_of(result.people, election.lists) }
   claim if succeeds { result.seats_filled() == seats }
   claim if succeeds and guarantee is some(promised) { result.honors(promised) }
+  claim if succeeds { result.keeps_list_order(guarantee?.gender) }
 
   (winners, ranking) = elect(election.lists, seats, election.draws.get(:seats))
   steps.push(:seats(winners, ranking))

@@ -86,6 +86,15 @@ fn rank_transfers(council: Council, gender: Gender, outgoing: [Contender], draw:
   award(:transfer, contenders, vacancies.values().sum(), draw)
 }
 
+// Whoever gains a seat was waiting, is of the gender, and leaves nobody of it waiting above them.
+pub spec fn brings_in_by_list_order(before: Council, after: Council, gender: Gender) -> Bool {
+  before.people.size == after.people.size and every id, person in after.people {
+    if not before.people[id].is_seated() and person.standing != before.people[id].standing {
+      person.is_seated() and after.is_first_in_line(before.people[id], gender)
+    }
+  }
+}
+
 // Replaces the outgoing members, who are given from the strongest down, beginning with the weakest.
 pub fn substitute(
   edit council: Council,
@@ -105,8 +114,16 @@ pub fn substitute(
 
   claim council.seats_filled() == (old council).seats_filled()
 
-  // Only the outgoing members lose their seats.
   claim council.has_people_of(old council)
+
+  // The outgoing members give way to those of the gender who are first in line.
+  claim if succeeds {
+    every each in outgoing { council.people[each.id].standing is :waiting }
+  }
+
+  claim brings_in_by_list_order(old council, council, gender)
+
+  // Only the outgoing members lose their seats.
   claim every id, person in (old council).people {
     if person.is_seated() and not outgoing.any(each => each.id == id) {
       council.people[id] == person
@@ -122,6 +139,8 @@ pub fn substitute(
     invariant council.waiting_of(gender) == (old council).waiting_of(gender) - (outgoing.size - at)
     invariant council.seats_filled() == (old council).seats_filled()
     invariant council.has_people_of(old council)
+    invariant every i in at..outgoing.size { council.people[outgoing[i].id].standing is :waiting }
+    invariant brings_in_by_list_order(old council, council, gender)
     invariant every id, person in (old council).people {
       if person.is_seated() and not outgoing.any(each => each.id == id) {
         council.people[id] == person
