@@ -204,9 +204,26 @@ pub spec fn Council.honors(self, guarantee: Guarantee) -> Bool {
     }
 }
 
+pub spec fn Council.seats_of(self, list: Str) -> Int {
+  @people.count(person => person.is_seated() and person.list == list)
+}
+
+// Above zero if the next quotient of a's list is higher than that of b's, and zero if they're
+// equal.
+pub spec fn Council.next_lead(self, a: Person, b: Person) -> Int {
+  a.list_votes * (@seats_of(b.list) + 1) - b.list_votes * (@seats_of(a.list) + 1)
+}
+
 pub fn Council.seats_by_list(self) -> Map<Text, Int> {
+  claim every list: Text { (result.get(list) else 0) == @seats_of(list) }
+
   var seats = Map<Text, Int>()
-  for person in @people {
+  for id, person in @people {
+    invariant every list: Text {
+      (seats.get(list) else 0)
+        == @people[..id].count(each => each.is_seated() and each.list == list)
+    }
+
     if person.is_seated() { seats.increment(person.list) }
   }
 
@@ -225,17 +242,30 @@ pub fn Council.first_waiting(self, list: Str, wanted: Gender?) -> Size? {
   @people.find_where(person => person.can_step_in(wanted) and person.list == list)
 }
 
+pub spec fn Council.is_offer(self, offer: Contender, wanted: Gender?) -> Bool {
+  @people.get(offer.id) is some(person)
+    and @is_first_in_line(person, wanted)
+    and offer.name == person.list
+    and offer.quotient.tally == person.list_votes
+    and offer.quotient.divisor == @seats_of(person.list) + 1
+}
+
+pub spec fn Council.are_all_offers(self, offers: [Contender], wanted: Gender?) -> Bool {
+  (every offer in offers { @is_offer(offer, wanted) }) and every person in @people {
+    if person.can_step_in(wanted) { offers.any(offer => offer.name == person.list) }
+  }
+}
+
 // For each list that has someone to step in, the first such person and the list's next quotient.
 pub fn Council.offers(self, wanted: Gender?) -> List<Contender> {
-  claim every offer in result {
-    offer.id < @people.size and @is_first_in_line(@people[offer.id], wanted)
-  }
-
+  claim @are_all_offers(result, wanted)
   claim result.is_empty() == not @people.any(person => person.can_step_in(wanted))
 
   seats = @seats_by_list()
   var offers = List<Contender>(), lists_seen = Set<Text>()
   for id, person in @people {
+    invariant every offer in offers { @is_offer(offer, wanted) }
+    invariant every list in lists_seen { offers.any(offer => offer.name == list) }
     invariant offers.is_empty() == lists_seen.is_empty()
     invariant offers.is_empty() == not @people[..id].any(each => each.can_step_in(wanted))
     invariant every i in 0..id {

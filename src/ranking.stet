@@ -63,7 +63,11 @@ pub spec fn lead(a: Contender, b: Contender) -> Int {
   a.quotient.tally * b.quotient.divisor - b.quotient.tally * a.quotient.divisor
 }
 
-proof fn lead_carries_over(a: Contender, b: Contender, c: Contender) {
+pub spec fn is_drawn_over(draw: Draw?, winner: Str, loser: Str) -> Bool {
+  draw is some(lots) and lots.won.has(winner) and lots.lost.has(loser)
+}
+
+pub proof fn lead_carries_over(a: Contender, b: Contender, c: Contender) {
   claim if lead(a, b) >= 0 and lead(b, c) >= 0 {
     lead(a, c) >= 0 and (lead(a, c) == 0) == (lead(a, b) == 0 and lead(b, c) == 0)
   }
@@ -111,9 +115,7 @@ pub fn award(stage: Stage, contenders: [Contender], places: Size, draw: Draw?) -
     every i in 0..places {
       every j in places..result.order.size {
         if lead(result.order[i], result.order[j]) == 0 {
-          draw is some(lots)
-            and lots.won.has(result.order[i].name)
-            and lots.lost.has(result.order[j].name)
+          is_drawn_over(draw, result.order[i].name, result.order[j].name)
         }
       }
     }

@@ -2,6 +2,7 @@
 import ./council { Council, Handover, Person, Transfer }
 import ./election { Gender, Guarantee, Mistake, Resignation }
 import ./ranking { Contender, Draw, Stage, award, refuse_unneeded, strongest_first }
+import ./ranking { is_drawn_over, lead, lead_carries_over }
 
 // What the minimum asks of a successor.
 pub type Need = nothing | gender(Gender) | cannot_be_met(Gender)
@@ -10,7 +11,41 @@ pub fn Need.wanted(self) -> Gender? {
   if self is :gender(gender) { gender } else { none }
 }
 
+// The protected gender, if the other members leave it short and one of its candidates is waiting.
+spec fn required_gender(council: Council, member: Person, guarantee: Guarantee?) -> Gender? {
+  some(Guarantee { gender, seats }) = guarantee else return none
+  held = council.people.count(person => person.standing is :seated and person.gender == gender)
+  is_short = held - Int(member.gender == gender) < seats
+  has_candidate =
+    council.people.any(person => person.standing is :waiting and person.gender == gender)
+  if is_short and has_candidate { gender } else { none }
+}
+
+// The person is first in line on the member's list. If that has nobody, they're first in line on a
+// list whose next quotient no other list with such a person beats.
+spec fn is_next(council: Council, member: Person, wanted: Gender?, person: Person) -> Bool {
+  council.is_first_in_line(person, wanted)
+    and (person.list == member.list or every other in council.people {
+      if other.can_step_in(wanted) {
+        other.list != member.list and council.next_lead(person, other) >= 0
+      }
+    })
+}
+
+// Both a real resignation and the outlook for one are held to this.
+spec fn may_succeed(
+  council: Council,
+  member: Person,
+  guarantee: Guarantee?,
+  person: Person,
+) -> Bool {
+  council.people.has(person)
+    and is_next(council, member, required_gender(council, member, guarantee), person)
+}
+
 fn need_without(council: Council, member: Person, guarantee: Guarantee?) -> Need {
+  claim result.wanted() == required_gender(council, member, guarantee)
+
   some(Guarantee { gender, seats }) = guarantee else return :nothing
   remaining = council.seats_held_by(gender) - Int(member.gender == gender)
   if remaining >= seats { return :nothing }
@@ -20,7 +55,53 @@ fn need_without(council: Council, member: Person, guarantee: Guarantee?) -> Need
 // Where a successor comes from. A member's own list goes first.
 type Source = own_list(Size) | other_lists(List<Contender>) | nowhere
 
+spec fn is_open_to_offers(
+  council: Council,
+  member: Person,
+  wanted: Gender?,
+  offers: [Contender],
+) -> Bool {
+  offers.size > 0
+    and council.are_all_offers(offers, wanted)
+    and not council.people.any(person => person.can_step_in(wanted) and person.list == member.list)
+}
+
+proof fn highest_offers_are_next(
+  council: Council,
+  member: Person,
+  wanted: Gender?,
+  order: [Contender],
+) {
+  require is_open_to_offers(council, member, wanted, order)
+  require every offer in order { lead(order[0], offer) >= 0 }
+  claim every offer in order {
+    is_next(council, member, wanted, council.people[offer.id]) == (lead(order[0], offer) == 0)
+  } by {
+    prove every other in order {
+      if lead(order[0], offer) == 0 { lead(offer, other) >= 0 }
+    } by {
+      lead_carries_over(offer, order[0], other)
+    }
+
+    prove every other in order {
+      lead(offer, other) == council.next_lead(council.people[offer.id], council.people[other.id])
+    }
+  }
+
+  claim every id, person in council.people {
+    if is_next(council, member, wanted, person) { order.any(offer => offer.id == id) }
+  }
+}
+
 fn find_source(council: Council, member: Person, wanted: Gender?) -> Source {
+  claim match result {
+    :own_list(id) => id < council.people.size and every i, person in council.people {
+      is_next(council, member, wanted, person) == (i == id)
+    }
+    :other_lists(offers) => is_open_to_offers(council, member, wanted, offers)
+    :nowhere => not council.people.any(person => person.can_step_in(wanted))
+  }
+
   if council.first_waiting(member.list, wanted) is some(id) { return :own_list(id) }
   offers = council.offers(wanted)
   if offers.is_empty() { :nowhere } else { :other_lists(offers) }
@@ -28,6 +109,38 @@ fn find_source(council: Council, member: Person, wanted: Gender?) -> Source {
 
 // It has no handover if the seat stays empty.
 pub data Succession { need: Need, handover: Handover? }
+
+// Whoever takes the member's seat may succeed, and won the draw against any other who may.
+spec fn Succession.seats_the_next(
+  self,
+  council: Council,
+  member: Person,
+  guarantee: Guarantee?,
+  draw: Draw?,
+) -> Bool {
+  handover = @handover else return not council.people.any(person => person.standing is :waiting)
+  successor = Person { ..handover.incoming, standing: :waiting }
+  handover.outgoing.is_same_as(member)
+    and may_succeed(council, member, guarantee, successor)
+    and every other in council.people {
+      if other != successor and may_succeed(council, member, guarantee, other) {
+        is_drawn_over(draw, successor.list, other.list)
+      }
+    }
+}
+
+// The member has resigned, the successor whom this names is seated, and nothing else has changed.
+spec fn Succession.accounts_for(self, name: Str, before: Council, after: Council) -> Bool {
+  after.has_people_of(before) and every id, person in before.people {
+    if person.name == name {
+      after.people[id].standing is :resigned
+    } else if @handover is some(handover) and handover.incoming.name == person.name {
+      after.people[id].is_seated()
+    } else {
+      after.people[id] == person
+    }
+  }
+}
 
 pub fn resign(
   edit council: Council,
@@ -62,10 +175,20 @@ pub fn resign(
     }
   }
 
+  claim if succeeds { result.accounts_for(resignation.name, old council, council) }
+  claim if succeeds {
+    every member in before {
+      if member.name == resignation.name {
+        result.seats_the_next(old council, member, guarantee, draw)
+      }
+    }
+  }
+
   name = resignation.name
   id = council.people.find_where(person => person.is_seated() and person.name == name)
     else fail Mistake { line: resignation.line, message: "\"{name}\" has no seat to resign from" }
 
+  prove every i, person in before { (person.name == name) == (i == id) }
   need = need_without(council, council.people[id], guarantee)
   handover: Handover? = match find_source(council, council.people[id], need.wanted()) {
     :own_list(colleague) => {
@@ -74,6 +197,7 @@ pub fn resign(
     }
     :other_lists(offers) => {
       ranking = award(Stage.successor(name), offers, 1, draw)
+      proof highest_offers_are_next(council, council.people[id], need.wanted(), ranking.order)
       best = ranking.order[0]
       is_by_draw = ranking.is_tied(best)
       transfer = Transfer { quotient: best.quotient, runner_up: ranking.order.get(1), is_by_draw }
@@ -92,12 +216,21 @@ pub fn resign(
 // Who would succeed a member who resigned next. Several successors would have to draw lots.
 pub data Prospect { member: Person, need: Need, successors: List<Person> }
 
+spec fn Prospect.names_the_next(self, council: Council, guarantee: Guarantee?) -> Bool {
+  every person: Person {
+    @successors.has(person) == may_succeed(council, @member, guarantee, person)
+  }
+}
+
 fn prospect(council: Council, member: Person, guarantee: Guarantee?) -> Prospect {
+  claim result.member == member and result.names_the_next(council, guarantee)
+
   need = need_without(council, member, guarantee)
   successors: List<Person> = match find_source(council, member, need.wanted()) {
     :own_list(colleague) => [council.people[colleague]]
     :other_lists(offers) => {
       order = strongest_first(offers, none)
+      proof highest_offers_are_next(council, member, need.wanted(), order)
       order
         .filter(offer => offer.quotient.ties(order[0].quotient))
         .map(tied => council.people[tied.id])
@@ -110,5 +243,29 @@ fn prospect(council: Council, member: Person, guarantee: Guarantee?) -> Prospect
 
 // A tie here doesn't stop the count, since it decides nothing until that member resigns.
 pub fn prospects(council: Council, guarantee: Guarantee?) -> List<Prospect> {
+  claim result.map(each => each.member) == council.people.filter(person => person.is_seated())
+  claim every each in result { each.names_the_next(council, guarantee) }
+
   council.members().map(member => prospect(council, member, guarantee))
+}
+
+// A resignation seats the successor who was shown for it, or of several the one who wins the draw.
+// The seat stays empty only if nobody was shown.
+pub proof fn the_successor_shown_is_seated(
+  council: Council,
+  guarantee: Guarantee?,
+  shown: Prospect,
+  outcome: Succession,
+  draw: Draw?,
+) {
+  require shown.names_the_next(council, guarantee)
+  require outcome.seats_the_next(council, shown.member, guarantee, draw)
+  claim shown.successors.is_empty() == (outcome.handover is none)
+  claim if outcome.handover is some(handover) {
+    shown.successors.any(person => person.is_same_as(handover.incoming))
+      and every other in shown.successors {
+        other.is_same_as(handover.incoming)
+          or is_drawn_over(draw, handover.incoming.list, other.list)
+      }
+  }
 }
