@@ -76,11 +76,42 @@ pub proof fn lead_carries_over(a: Contender, b: Contender, c: Contender) {
     == lead(a, b) * c.quotient.divisor + lead(b, c) * a.quotient.divisor
 }
 
+pub spec fn is_not_behind(a: Contender, b: Contender, draw: Draw?) -> Bool {
+  lead(a, b) > 0 or (lead(a, b) == 0 and (has_won(draw, a) or not has_won(draw, b)))
+}
+
+// a has the higher quotient, or else an equal one and a draw that it won and b didn't.
+pub spec fn outranks(a: Contender, b: Contender, draw: Draw?) -> Bool {
+  lead(a, b) > 0
+    or (lead(a, b) == 0 and is_drawn_over(draw, a.name, b.name) and not has_won(draw, b))
+}
+
+pub proof fn rank_carries_over(a: Contender, b: Contender, c: Contender, draw: Draw?) {
+  claim if is_not_behind(a, b, draw) and outranks(b, c, draw) { outranks(a, c, draw) }
+
+  lead_carries_over(a, b, c)
+}
+
+pub spec fn Ranking.is_settled_by(self, draw: Draw?) -> Bool {
+  every winner in @winners() {
+    every loser in @losers() { outranks(winner, loser, draw) }
+  }
+}
+
+// No two with the same name tie, so a draw can tell apart any who do.
+pub spec fn can_be_drawn(contenders: [Contender]) -> Bool {
+  every j in 0..contenders.size {
+    every i in 0..j {
+      contenders[i].name != contenders[j].name or lead(contenders[i], contenders[j]) != 0
+    }
+  }
+}
+
 // Among equal quotients, the winners of the draw come first, and the rest keep their order.
 pub fn strongest_first(contenders: [Contender], draw: Draw?) -> List<Contender> {
   claim is_permutation(result, contenders) and result.size == contenders.size
   claim every j in 0..result.size {
-    every i in 0..j { lead(result[i], result[j]) >= 0 }
+    every i in 0..j { is_not_behind(result[i], result[j], draw) }
   }
 
   var order = copy contenders
@@ -89,10 +120,30 @@ pub fn strongest_first(contenders: [Contender], draw: Draw?) -> List<Contender> 
 }
 
 fn names_exactly(names: [Text], contenders: [Contender]) -> Bool {
+  claim if result and contenders.all_distinct(each => each.name) {
+    every name in names { contenders.any(each => each.name == name) }
+  } by {
+    pigeonhole(contenders, each => each.name, names)
+  }
+
   names.size == contenders.size and contenders.all(each => names.has(each.name))
 }
 
 fn Draw.settles(self, ranking: Ranking) -> Bool {
+  claim if result and can_be_drawn(ranking.order) {
+    every loser in ranking.losers() { not (ranking.is_tied(loser) and @won.has(loser.name)) }
+  }
+
+  prove every a in ranking.order {
+    every b in ranking.order {
+      if ranking.is_tied(a) and ranking.is_tied(b) { lead(a, b) == 0 }
+    }
+  } by {
+    lead_carries_over(a, ranking.order[ranking.places - 1], b)
+  }
+
+  prove if can_be_drawn(ranking.order) { ranking.tied_winners().all_distinct(each => each.name) }
+
   names_exactly(@won, ranking.tied_winners()) and names_exactly(@lost, ranking.tied_losers())
 }
 
@@ -120,6 +171,8 @@ pub fn award(stage: Stage, contenders: [Contender], places: Size, draw: Draw?) -
       }
     }
   }
+
+  claim if succeeds and can_be_drawn(contenders) { result.is_settled_by(draw) }
 
   // With no draw given, only a deciding tie stops the count.
   claim if fails and draw is none {

@@ -1,8 +1,11 @@
 // § 15 (5) WO: replaces the weakest winners until the minimum is met.
-import ./council { Council, Handover, Transfer, is_no_weaker }
+part proofs/transfers
+
+import ./council { Council, Handover, Person, Transfer, is_no_weaker }
 import ./election { Gender, Guarantee }
-import ./quotient { Quotient }
+import ./quotient { Divisor, Quotient }
 import ./ranking { Contender, Draw, Ranking, award, strongest_first }
+import ./ranking { can_be_drawn, is_drawn_over, is_not_behind, outranks, rank_carries_over }
 
 // How the protected gender stands once the quotients are counted.
 pub data Shortfall { guarantee: Guarantee, held: Size, waiting: Size }
@@ -69,9 +72,42 @@ pub fn rank_replaceable(council: Council, shortfall: Shortfall, draw: Draw?) -> 
 // nothing if each tied list gets a seat in the end. A candidate whose own list is going to need
 // them is seated either way, so only the others contend.
 fn rank_transfers(council: Council, gender: Gender, outgoing: [Contender], draw: Draw?) -> Ranking {
+  proved require are_replaceable(council, gender, outgoing)
+  spec vacated = vacated_lists(council, outgoing)
+  claim if succeeds {
+    Plan { start: council, gender, vacated, ranking: result, draw }.is_sound()
+  }
+
   var vacancies = Map<Text, Int>(), seats = council.seats_by_list(), contenders = List<Contender>()
-  for member in outgoing { vacancies.increment(council.people[member.id].list) }
+  for at, member in outgoing {
+    invariant vacancies.values().sum() == at
+    invariant every list: Text { (vacancies.get(list) else 0) == vacated[..at].count_of(list) }
+
+    vacancies.increment(council.people[member.id].list)
+  }
+
   for id, person in council.people {
+    invariant contenders.size - vacancies.values().sum()
+      == council.people[..id].count(each => each.can_step_in(gender)) - outgoing.size
+    invariant every list: Text {
+      spare = waiting_on(council.people[..id], gender, list) - vacated.count_of(list)
+      (vacancies.get(list) else 0) == max(-spare, 0)
+        and (seats.get(list) else 0) == council.seats_of(list) + max(spare, 0)
+    }
+
+    invariant every each in contenders {
+      is_unused_quotient(council, each) and each.quotient.divisor <= (seats.get(each.name) else 0)
+    }
+
+    invariant can_be_drawn(contenders)
+    invariant every list: Text {
+      every held: Int {
+        if held >= council.seats_of(list) {
+          count_beyond(contenders, list, held) == max((seats.get(list) else 0) - held, 0)
+        }
+      }
+    }
+
     if not person.can_step_in(gender) { continue }
     edit own_vacancies = vacancies.get_or_insert(person.list, 0)
     if own_vacancies > 0 {
@@ -91,6 +127,33 @@ pub spec fn brings_in_by_list_order(before: Council, after: Council, gender: Gen
   before.people.size == after.people.size and every id, person in after.people {
     if not before.people[id].is_seated() and person.standing != before.people[id].standing {
       person.is_seated() and after.is_first_in_line(before.people[id], gender)
+    }
+  }
+}
+
+// The last seat of the person's list has a higher quotient than the next of the other's list, or an
+// equal one that won the draw against it.
+spec fn holds_seat_against(council: Council, person: Person, other: Person, draw: Draw?) -> Bool {
+  lead = person.list_votes * (council.seats_of(other.list) + 1)
+    - other.list_votes * council.seats_of(person.list)
+  lead > 0 or (lead == 0 and is_drawn_over(draw, person.list, other.list))
+}
+
+// A list that still has someone of the gender waiting has lost no seat, and had no better right to
+// one than any list that gained one.
+pub spec fn passes_by_highest_quotients(
+  before: Council,
+  after: Council,
+  gender: Gender,
+  draw: Draw?,
+) -> Bool {
+  every other in after.people {
+    if other.can_step_in(gender) {
+      after.seats_of(other.list) >= before.seats_of(other.list) and every person in before.people {
+        if after.seats_of(person.list) > before.seats_of(person.list) {
+          holds_seat_against(after, person, other, draw)
+        }
+      }
     }
   }
 }
@@ -123,6 +186,11 @@ pub fn substitute(
 
   claim brings_in_by_list_order(old council, council, gender)
 
+  // Seats pass between lists by highest quotients, and only the draw settles a deciding tie.
+  claim if succeeds {
+    passes_by_highest_quotients(old council, council, gender, draw)
+  }
+
   // Only the outgoing members lose their seats.
   claim every id, person in (old council).people {
     if person.is_seated() and not outgoing.any(each => each.id == id) {
@@ -131,6 +199,14 @@ pub fn substitute(
   }
 
   transfers = rank_transfers(council, gender, outgoing, draw)
+  spec plan = Plan {
+    start: council,
+    gender,
+    vacated: vacated_lists(council, outgoing),
+    ranking: transfers,
+    draw,
+  }
+
   var handovers = List<Handover>()
   for at, member in reverse outgoing {
     invariant are_replaceable(council, gender, outgoing[..at])
@@ -139,6 +215,7 @@ pub fn substitute(
     invariant council.waiting_of(gender) == (old council).waiting_of(gender) - (outgoing.size - at)
     invariant council.seats_filled() == (old council).seats_filled()
     invariant council.has_people_of(old council)
+    invariant plan.is_followed(council, at)
     invariant every i in at..outgoing.size { council.people[outgoing[i].id].standing is :waiting }
     invariant brings_in_by_list_order(old council, council, gender)
     invariant every id, person in (old council).people {
@@ -147,17 +224,22 @@ pub fn substitute(
       }
     }
 
+    spec before = council
     if council.first_waiting(council.people[member.id].list, gender) is some(colleague) {
       handovers.push(council.hand_over(member.id, colleague, none))  // No. 1
+      proof handover_follows_plan(plan, before, council, at, member.id, colleague)
     } else {
       offers = strongest_first(council.offers(gender), draw)  // No. 2
       prove offers.size > 0  // The minimum is never met just because the count would panic.
+      proof best_offer_outranks_losers(plan, council, at + 1, council.people[member.id], offers)
       best = offers[0]
       is_by_draw = transfers.is_tied(best)
       transfer = Transfer { quotient: best.quotient, runner_up: offers.get(1), is_by_draw }
       handovers.push(council.hand_over(member.id, best.id, transfer))
+      proof handover_follows_plan(plan, before, council, at, member.id, best.id)
     }
   }
 
+  proof plan_is_carried_out(plan, council)
   handovers
 }
