@@ -1,7 +1,7 @@
 // Who holds a seat, and who is waiting for one.
 import ./election { CandidateList, Gender, Guarantee, Seats, have_distinct_names }
 import ./quotient { Divisor, Quotient, Tally }
-import ./ranking { Contender, Draw, Ranking, award }
+import ./ranking { Contender, Draw, Ranking, award, is_drawn_over }
 
 pub type Standing = waiting | seated | resigned
 
@@ -134,27 +134,39 @@ fn eligible_people(lists: [CandidateList]) -> List<Person> {
   people
 }
 
+// The seats are filled from the lists as entered, each in its order. Nobody who is left waiting has
+// a higher quotient than a member, or an equal one unless their list lost the draw to the member's.
+pub spec fn Council.is_elected_from(self, lists: [CandidateList], seats: Int, draw: Draw?) -> Bool {
+  are_candidates_of(@people, lists)
+    and @seats_filled() == seats
+    and @keeps_list_order(none)
+    and @has_no_resignations()
+    and every member in @people {
+      every other in @people {
+        if member.is_seated() and not other.is_seated() {
+          is_no_weaker(member, other)
+            and if is_no_weaker(other, member) { is_drawn_over(draw, member.list, other.list) }
+        }
+      }
+    }
+}
+
+pub spec fn Council.has_no_resignations(self) -> Bool {
+  every person in @people { person.standing is not :resigned }
+}
+
 // § 15 (1) to (4) WO: the highest quotients win. A list has no more quotients than candidates, so
 // the seats that it can't fill go to the following quotients of the others.
 pub fn elect(lists: [CandidateList], seats: Seats, draw: Draw?) -> (Council, Ranking) {
   proved require have_distinct_names(lists)
-  claim if succeeds { are_candidates_of(result.0.people, lists) }
-  claim if succeeds { result.0.seats_filled() == seats }
-  claim if succeeds { result.0.keeps_list_order(none) }
-
-  // Nobody who is left without a seat has a higher quotient than a member.
-  claim if succeeds {
-    every member in result.0.people {
-      every other in result.0.people {
-        if member.is_seated() and not other.is_seated() { is_no_weaker(member, other) }
-      }
-    }
-  }
+  claim if succeeds { result.0.is_elected_from(lists, seats, draw) }
 
   var people = eligible_people(lists), contenders = List<Contender>()
   for id, person in people {
     invariant contenders.size == id
-    invariant every i, each in contenders { each.id == i and each.quotient == people[i].quotient() }
+    invariant every i, each in contenders {
+      each.id == i and each.name == people[i].list and each.quotient == people[i].quotient()
+    }
 
     contenders.push(Contender { id, name: person.list, quotient: person.quotient() })
   }

@@ -5,6 +5,7 @@ import ./minimum { Minimum, find_minimum }
 import ./ranking { Draw, Ranking, Stage, refuse_unneeded }
 import ./size { council_size }
 import ./substitution { Shortfall, find_shortfall, rank_replaceable, substitute }
+import ./substitution { brings_in_by_list_order, passes_by_highest_quotients, unseats_the_weakest }
 import ./succession { Prospect, Succession, prospects, resign }
 
 // What a stage decided, with all that the report needs to explain it.
@@ -21,26 +22,40 @@ pub type Step =
   | remaining(Council)
   | prospects(List<Prospect>)
 
+// All that holds of a council once the winners by quotient have given way for the minimum.
+spec fn meets_minimum(
+  winners: Council,
+  council: Council,
+  guarantee: Guarantee,
+  draws: Map<Stage, Draw>,
+) -> Bool {
+  gender = guarantee.gender
+  held = winners.seats_held_by(gender)
+  candidates = held + winners.waiting_of(gender)
+
+  // The minimum is met if there are enough candidates, and no more members are replaced than that
+  // takes.
+  council.seats_held_by(gender) == max(held, min(guarantee.seats, candidates))
+    and council.honors(guarantee)
+    and council.seats_filled() == winners.seats_filled()
+    and council.has_people_of(winners)
+    and council.has_no_resignations()
+    and council.keeps_list_order(gender)
+    and unseats_the_weakest(winners, council, gender, draws.get(:replacement))
+    and brings_in_by_list_order(winners, council, gender)
+    and passes_by_highest_quotients(winners, council, gender, draws.get(:transfer))
+}
+
 fn meet_minimum(
   edit council: Council,
   guarantee: Guarantee,
   draws: Map<Stage, Draw>,
   edit steps: List<Step>,
 ) {
-  spec gender = guarantee.gender
-  spec held = (old council).seats_held_by(gender)
-  spec candidates = held + (old council).waiting_of(gender)
-
-  // The minimum is met if there are enough candidates, and no more members are replaced than that
-  // takes.
-  claim if succeeds {
-    council.seats_held_by(gender) == max(held, min(guarantee.seats, candidates))
-  }
-
-  claim if succeeds { council.honors(guarantee) }
+  proved require council.keeps_list_order(none) and council.has_no_resignations()
+  claim if succeeds { meets_minimum(old council, council, guarantee, draws) }
   claim council.seats_filled() == (old council).seats_filled()
   claim council.has_people_of(old council)
-  claim if succeeds and (old council).keeps_list_order(none) { council.keeps_list_order(gender) }
 
   shortfall = find_shortfall(council, guarantee)
   steps.push(:shortfall(shortfall))

@@ -20,17 +20,40 @@ pub fn Shortfall.missing(self) -> Size { Size(max(@guarantee.seats - @held, 0)) 
 // Once the candidates run out, the other seats stay where they are (no. 5).
 pub fn Shortfall.replacements(self) -> Size { min(@missing(), @waiting) }
 
-// The contenders are different members outside the gender, each with their own quotient.
+// The contenders are different members outside the gender, with their own names and quotients.
 pub spec fn are_replaceable(council: Council, gender: Gender, contenders: [Contender]) -> Bool {
   (every each in contenders {
     each.id < council.people.size
       and council.people[each.id].is_seated()
       and council.people[each.id].gender != gender
+      and each.name == council.people[each.id].name
       and each.quotient == council.people[each.id].quotient()
   })
     and every j in 0..contenders.size {
       every i in 0..j { contenders[i].id != contenders[j].id }
     }
+}
+
+// The one who stays has the higher quotient, or an equal one and won the draw against the other.
+spec fn outlasts(staying: Person, going: Person, draw: Draw?) -> Bool {
+  is_no_weaker(staying, going)
+    and if is_no_weaker(going, staying) { is_drawn_over(draw, staying.name, going.name) }
+}
+
+// Whoever loses a seat is outside the gender, and is outlasted by each other such member who stays.
+pub spec fn unseats_the_weakest(
+  before: Council,
+  after: Council,
+  gender: Gender,
+  draw: Draw?,
+) -> Bool {
+  before.people.size == after.people.size and every id, member in before.people {
+    if member.is_seated() and not after.people[id].is_seated() {
+      member.gender != gender and every other in after.people {
+        if other.is_seated() and other.gender != gender { outlasts(other, member, draw) }
+      }
+    }
+  }
 }
 
 // Ranks the members outside the protected gender. The ranking's losers give up their seats.
@@ -45,7 +68,7 @@ pub fn rank_replaceable(council: Council, shortfall: Shortfall, draw: Draw?) -> 
       if person.is_seated()
           and person.gender != gender
           and not result.losers().any(loser => loser.id == id) {
-        every loser in result.losers() { is_no_weaker(person, council.people[loser.id]) }
+        every loser in result.losers() { outlasts(person, council.people[loser.id], draw) }
       }
     }
   }
