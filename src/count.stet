@@ -1,4 +1,6 @@
 // Runs the stages of the count in order.
+part account
+
 import ./council { Council, Handover, are_candidates_of, elect }
 import ./election { Election, Guarantee, Seats, have_distinct_names }
 import ./minimum { Minimum, find_minimum }
@@ -6,7 +8,7 @@ import ./ranking { Draw, Ranking, Stage, refuse_unneeded }
 import ./size { council_size }
 import ./substitution { Shortfall, find_shortfall, rank_replaceable, substitute }
 import ./substitution { brings_in_by_list_order, passes_by_highest_quotients, unseats_the_weakest }
-import ./succession { Prospect, Succession, prospects, resign }
+import ./succession { Prospect, Succession, are_prospects_of, prospects, resign }
 
 // What a stage decided, with all that the report needs to explain it.
 pub type Step =
@@ -48,21 +50,33 @@ spec fn meets_minimum(
 
 fn meet_minimum(
   edit council: Council,
+  election: Election,
   guarantee: Guarantee,
-  draws: Map<Stage, Draw>,
   edit steps: List<Step>,
 ) {
   proved require council.keeps_list_order(none) and council.has_no_resignations()
-  claim if succeeds { meets_minimum(old council, council, guarantee, draws) }
+  proved require is_true_account(election, steps)
+  proved require progress(steps) is Progress { phase: :seats_awarded, council: some(_), .. }
+  proved require progress(steps).guarantee == guarantee
+  claim is_true_account(election, steps) and progress(steps) == progress(old steps)
+  claim if succeeds {
+    meets_minimum(old council, council, guarantee, election.draws)
+  }
+
   claim council.seats_filled() == (old council).seats_filled()
   claim council.has_people_of(old council)
 
   shortfall = find_shortfall(council, guarantee)
   steps.push(:shortfall(shortfall))
-  replaceable = rank_replaceable(council, shortfall, draws.get(:replacement))
+  replaceable = rank_replaceable(council, shortfall, election.draws.get(:replacement))
   steps.push(:replaceable(replaceable))
-  handovers = substitute(edit council, guarantee.gender, replaceable.losers(), draws.get(:transfer))
-  for handover in handovers { steps.push(:substitution(handover)) }
+  handovers =
+    substitute(edit council, guarantee.gender, replaceable.losers(), election.draws.get(:transfer))
+  for handover in handovers {
+    invariant is_true_account(election, steps) and progress(steps) == progress(old steps)
+
+    steps.push(:substitution(handover))
+  }
 }
 
 fn elect_council(
@@ -72,6 +86,13 @@ fn elect_council(
   edit steps: List<Step>,
 ) -> Council {
   proved require have_distinct_names(election.lists)
+  proved require is_true_account(election, steps)
+  proved require progress(steps) == Progress { phase: :minimum_known, seats, guarantee }
+  claim is_true_account(election, steps)
+  claim if succeeds {
+    progress(steps) == Progress { phase: :sitting, seats, guarantee, council: result }
+  }
+
   claim if succeeds { are_candidates_of(result.people, election.lists) }
   claim if succeeds { result.seats_filled() == seats }
   claim if succeeds and guarantee is some(promised) { result.honors(promised) }
@@ -81,12 +102,13 @@ fn elect_council(
   steps.push(:seats(winners, ranking))
   var council = winners
   if guarantee is some(promised) {
-    meet_minimum(edit council, promised, election.draws, edit steps)
+    meet_minimum(edit council, election, promised, edit steps)
   } else {
     refuse_unneeded(election.draws.get(:replacement))
     refuse_unneeded(election.draws.get(:transfer))
   }
 
+  steps.push(:elected(council))
   council
 }
 
@@ -96,12 +118,23 @@ fn apply_resignations(
   guarantee: Guarantee?,
   edit steps: List<Step>,
 ) {
+  spec sitting = Progress { phase: :sitting, seats: progress(old steps).seats, guarantee }
+  proved require is_true_account(election, steps)
+  proved require progress(steps) == Progress { ..sitting, council }
+  claim is_true_account(election, steps)
+  claim if succeeds {
+    progress(steps) == Progress { ..sitting, council, resignations: election.resignations.size }
+  }
+
   claim council.has_people_of(old council)
   claim if guarantee is some(promised) and (old council).honors(promised) {
     council.honors(promised)
   }
 
-  for resignation in election.resignations {
+  for at, resignation in election.resignations {
+    invariant is_true_account(election, steps)
+    invariant progress(steps) == Progress { ..sitting, council, resignations: at }
+
     steps.push(:resignation(resignation.name))
     draw = election.draws.get(Stage.successor(resignation.name))
     steps.push(:succession(resign(edit council, resignation, guarantee, draw)))
@@ -110,7 +143,9 @@ fn apply_resignations(
 
 // If a tie stops the count, `steps` has the stages that came before it.
 pub fn run(election: Election, edit steps: List<Step>) {
-  proved require have_distinct_names(election.lists)
+  proved require have_distinct_names(election.lists) and steps.is_empty()
+  claim is_true_account(election, steps)
+  claim if succeeds { progress(steps).phase is :finished }
 
   seats = council_size(election)
   steps.push(:size(seats))
@@ -118,7 +153,6 @@ pub fn run(election: Election, edit steps: List<Step>) {
   steps.push(:minimum(minimum))
   guarantee = minimum.guarantee()
   var council = elect_council(election, seats, guarantee, edit steps)
-  steps.push(:elected(council))
   apply_resignations(edit council, election, guarantee, edit steps)
   if not election.resignations.is_empty() { steps.push(:remaining(council)) }
   steps.push(:prospects(prospects(council, guarantee)))

@@ -17,6 +17,19 @@ pub fn Minimum.guarantee(self) -> Guarantee? {
   }
 }
 
+// It's the minimum that the rule asks for. How many seats a proportional one has is only tested.
+pub spec fn Minimum.follows(self, rule: Rule, workforce: Workforce, seats: Int) -> Bool {
+  match rule {
+    :no_minimum => @guarantee() is none
+    :fixed(guarantee) => @guarantee() == guarantee
+    :proportional if seats >= 3 and workforce.women < workforce.men =>
+      @guarantee()?.gender == Gender.woman
+    :proportional if seats >= 3 and workforce.men < workforce.women =>
+      @guarantee()?.gender == Gender.man
+    :proportional => @guarantee() is none
+  }
+}
+
 // § 5 WO: the seats are shared between women and men by highest quotients.
 fn proportional_share(workforce: Workforce, seats: Seats, draw: Draw?) -> Minimum {
   var contenders = List<Contender>()
@@ -34,6 +47,8 @@ fn proportional_share(workforce: Workforce, seats: Seats, draw: Draw?) -> Minimu
 }
 
 pub fn find_minimum(rule: Rule, workforce: Workforce, seats: Seats, draw: Draw?) -> Minimum {
+  claim if succeeds { result.follows(rule, workforce, seats) }
+
   minimum: Minimum = match rule {
     :no_minimum => :not_asked_for
     :fixed(guarantee) if guarantee.seats > seats => fail Mistake {

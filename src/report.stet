@@ -1,7 +1,7 @@
 // Words the count for the committee.
 import unicode
 import ./council { Council, Handover, Person, Transfer }
-import ./count { Step }
+import ./count { Step, is_true_account }
 import ./election { Election, Guarantee, Mistake, Seats }
 import ./minimum { Minimum }
 import ./quotient { Quotient }
@@ -10,6 +10,8 @@ import ./substitution { Shortfall }
 import ./succession { Prospect, Succession }
 
 pub fn of(election: Election, steps: [Step]) -> Text {
+  proved require is_true_account(election, steps)
+
   var text = figures(election), reasons = Map<Text, Text>()
   for step in steps {
     note_reasons(step, edit reasons)

@@ -107,8 +107,8 @@ fn find_source(council: Council, member: Person, wanted: Gender?) -> Source {
   if offers.is_empty() { :nowhere } else { :other_lists(offers) }
 }
 
-// It has no handover if the seat stays empty.
-pub data Succession { need: Need, handover: Handover? }
+// It has no handover if the seat stays empty. `council` is the one that it leaves.
+pub data Succession { need: Need, handover: Handover?, council: ProofOnly<Council> }
 
 // Whoever takes the member's seat may succeed, and won the draw against any other who may.
 spec fn Succession.seats_the_next(
@@ -140,6 +140,23 @@ spec fn Succession.accounts_for(self, name: Str, before: Council, after: Council
       after.people[id] == person
     }
   }
+}
+
+// All that holds once the member with this name has resigned from the council `before`.
+pub spec fn Succession.is_right(
+  self,
+  before: Council,
+  name: Str,
+  guarantee: Guarantee?,
+  draw: Draw?,
+) -> Bool {
+  opaque
+  before.people.any(member => member.name == name and member.is_seated())
+    and @accounts_for(name, before, @council)
+    and (every member in before.people {
+      if member.name == name { @seats_the_next(before, member, guarantee, draw) }
+    })
+    and if guarantee is some(promised) and before.honors(promised) { @council.honors(promised) }
 }
 
 pub fn resign(
@@ -175,13 +192,8 @@ pub fn resign(
     }
   }
 
-  claim if succeeds { result.accounts_for(resignation.name, old council, council) }
   claim if succeeds {
-    every member in before {
-      if member.name == resignation.name {
-        result.seats_the_next(old council, member, guarantee, draw)
-      }
-    }
+    result.council == council and result.is_right(old council, resignation.name, guarantee, draw)
   }
 
   name = resignation.name
@@ -210,7 +222,7 @@ pub fn resign(
   }
 
   council.strike_off(id)
-  Succession { need, handover }
+  Succession { need, handover, council: proof_only(council) }
 }
 
 // Who would succeed a member who resigned next. Several successors would have to draw lots.
@@ -241,10 +253,15 @@ fn prospect(council: Council, member: Person, guarantee: Guarantee?) -> Prospect
   Prospect { member, need, successors }
 }
 
+// Each member has one prospect, which names exactly those who may succeed them.
+pub spec fn are_prospects_of(shown: [Prospect], council: Council, guarantee: Guarantee?) -> Bool {
+  shown.map(each => each.member) == council.people.filter(person => person.is_seated())
+    and every each in shown { each.names_the_next(council, guarantee) }
+}
+
 // A tie here doesn't stop the count, since it decides nothing until that member resigns.
 pub fn prospects(council: Council, guarantee: Guarantee?) -> List<Prospect> {
-  claim result.map(each => each.member) == council.people.filter(person => person.is_seated())
-  claim every each in result { each.names_the_next(council, guarantee) }
+  claim are_prospects_of(result, council, guarantee)
 
   council.members().map(member => prospect(council, member, guarantee))
 }

@@ -1,0 +1,97 @@
+// What it means for the steps to be a true account of an election. `run` claims this of the steps
+// that it records, and the report accepts no others. None of it runs.
+part of count
+
+type Phase =
+  | start
+  | sized
+  | minimum_known
+  | seats_awarded
+  | sitting
+  | resigning
+  | settled
+  | finished
+
+// What the steps so far have established.
+spec data Progress {
+  phase: Phase = :start,
+  seats: Int = 0,
+  guarantee: Guarantee? = none,
+  council: Council? = none,
+  resignations: Int = 0,
+}
+
+spec fn Progress.after(self, step: Step) -> Progress {
+  match step {
+    :size(seats) => Progress { ..self, phase: :sized, seats }
+    :minimum(minimum) => Progress { ..self, phase: :minimum_known, guarantee: minimum.guarantee() }
+    :seats(council, _) => Progress { ..self, phase: :seats_awarded, council }
+    :shortfall(_) | :replaceable(_) | :substitution(_) => self
+    :elected(council) => Progress { ..self, phase: :sitting, council }
+    :resignation(_) => Progress { ..self, phase: :resigning }
+    :succession(outcome) => {
+      Progress {
+        ..self,
+        phase: :sitting,
+        council: outcome.council,
+        resignations: @resignations + 1,
+      }
+    }
+    :remaining(_) => Progress { ..self, phase: :settled }
+    :prospects(_) => Progress { ..self, phase: :finished }
+  }
+}
+
+// The step comes in its turn, and keeps its stage's rules for the size, the guarantee and the
+// council that the earlier steps give.
+spec fn Progress.allows(self, step: Step, election: Election) -> Bool {
+  council = @council else return match step {
+    :size(seats) => @phase is :start and (election.seats is none or election.seats == seats)
+    :minimum(minimum) =>
+      @phase is :sized and minimum.follows(election.rule, election.workforce, @seats)
+    :seats(winners, _) => {
+      @phase is :minimum_known
+        and winners.is_elected_from(election.lists, @seats, election.draws.get(:seats))
+    }
+    else => false
+  }
+
+  next = election.resignations.get(@resignations)
+  match step {
+    :size(_) | :minimum(_) | :seats(..) => false
+    :shortfall(shortfall) => @phase is :seats_awarded and @guarantee == shortfall.guarantee
+    // These only explain how the elected council came about, and what they say is only tested.
+    :replaceable(_) | :substitution(_) => @phase is :seats_awarded
+    :elected(elected) => @phase is :seats_awarded and match @guarantee {
+      some(guarantee) => meets_minimum(council, elected, guarantee, election.draws)
+      none => elected == council
+    }
+    :resignation(name) => @phase is :sitting and next is some(due) and due.name == name
+    :succession(outcome) => {
+      @phase is :resigning
+        and next is some(due)
+        and outcome.is_right(
+          council,
+          due.name,
+          @guarantee,
+          election.draws.get(Stage.successor(due.name)),
+        )
+    }
+    :remaining(remaining) => @phase is :sitting and next is none and remaining == council
+    :prospects(shown) => {
+      (@phase is :settled or (@phase is :sitting and election.resignations.is_empty()))
+        and are_prospects_of(shown, council, @guarantee)
+    }
+  }
+}
+
+spec fn progress(steps: [Step]) -> Progress {
+  last = steps.last() else return Progress {}
+  progress(steps[..steps.size - 1]).after(last)
+}
+
+pub spec fn is_true_account(election: Election, steps: [Step]) -> Bool {
+  last = steps.last() else return true
+  earlier = steps[..steps.size - 1]
+  is_true_account(election, earlier) and progress(earlier).allows(last, election)
+}
