@@ -49,9 +49,10 @@ spec fn Progress.allows(self, step: Step, election: Election) -> Bool {
     :size(seats) => @phase is :start and (election.seats is none or election.seats == seats)
     :minimum(minimum) =>
       @phase is :sized and minimum.follows(election.rule, election.workforce, @seats)
-    :seats(winners, _) => {
+    :seats(winners, ranking) => {
       @phase is :minimum_known
         and winners.is_elected_from(election.lists, @seats, election.draws.get(:seats))
+        and winners.is_shown_by(ranking)
     }
     else => false
   }
@@ -94,4 +95,47 @@ pub spec fn is_true_account(election: Election, steps: [Step]) -> Bool {
   last = steps.last() else return true
   earlier = steps[..steps.size - 1]
   is_true_account(election, earlier) and progress(earlier).allows(last, election)
+}
+
+// Whatever the stages do, no printed council has a stranger in it, overlooks a candidate, or keeps
+// the protected gender waiting below the printed minimum. The elected one fills the printed size.
+pub proof fn printed_councils_are_lawful(election: Election, steps: [Step]) {
+  require is_true_account(election, steps)
+  claim every step in steps {
+    if step is :elected(council) | :remaining(council) {
+      are_candidates_of(council.people, election.lists)
+        and steps.get(0) is some(:size(seats))
+        and (step is :remaining(_) or council.seats_filled() == seats)
+        and steps.get(1) is some(:minimum(minimum))
+        and if minimum.guarantee() is some(guarantee) { council.honors(guarantee) }
+    }
+  }
+
+  if steps.size > 0 {
+    printed_councils_are_lawful(election, steps[..steps.size - 1])
+    progress_is_lawful(election, steps[..steps.size - 1])
+  }
+}
+
+proof fn progress_is_lawful(election: Election, steps: [Step]) {
+  require is_true_account(election, steps)
+
+  spec now = progress(steps)
+  claim (now.phase is :start) == steps.is_empty() and (now.phase is :sized) == (steps.size == 1)
+  claim (now.council is none) == (steps.size <= 2)
+  claim if steps.size > 0 { steps[0] is :size(seats) and seats == now.seats }
+  claim if steps.size > 1 {
+    steps[1] is :minimum(minimum) and minimum.guarantee() == now.guarantee
+  }
+
+  claim if now.council is some(council) {
+    are_candidates_of(council.people, election.lists)
+      and if now.phase is :seats_awarded {
+        council.seats_filled() == now.seats
+      } else {
+        if now.guarantee is some(guarantee) { council.honors(guarantee) }
+      }
+  }
+
+  if steps.size > 0 { progress_is_lawful(election, steps[..steps.size - 1]) }
 }

@@ -1,7 +1,7 @@
 // Who holds a seat, and who is waiting for one.
 import ./election { CandidateList, Gender, Guarantee, Seats, have_distinct_names }
 import ./quotient { Divisor, Quotient, Tally }
-import ./ranking { Contender, Draw, Ranking, award, is_drawn_over }
+import ./ranking { Contender, Draw, Ranking, award, is_drawn_over, lead }
 
 pub type Standing = waiting | seated | resigned
 
@@ -151,6 +151,19 @@ pub spec fn Council.is_elected_from(self, lists: [CandidateList], seats: Int, dr
     }
 }
 
+// The ranking has everyone once, from the highest quotient down, and its winners are the members.
+pub spec fn Council.is_shown_by(self, ranking: Ranking) -> Bool {
+  ranking.order.size == @people.size and every at, each in ranking.order {
+    @people.get(each.id) is some(person)
+      and each.name == person.list
+      and each.quotient == Quotient { tally: person.list_votes, divisor: person.position }
+      and (person.standing is :seated) == (at < ranking.places)
+      and every i in 0..at {
+        ranking.order[i].id != each.id and lead(ranking.order[i], each) >= 0
+      }
+  }
+}
+
 pub spec fn Council.has_no_resignations(self) -> Bool {
   every person in @people { person.standing is not :resigned }
 }
@@ -160,6 +173,7 @@ pub spec fn Council.has_no_resignations(self) -> Bool {
 pub fn elect(lists: [CandidateList], seats: Seats, draw: Draw?) -> (Council, Ranking) {
   proved require have_distinct_names(lists)
   claim if succeeds { result.0.is_elected_from(lists, seats, draw) }
+  claim if succeeds { result.0.is_shown_by(result.1) }
 
   var people = eligible_people(lists), contenders = List<Contender>()
   for id, person in people {
