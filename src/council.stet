@@ -108,12 +108,12 @@ fn eligible_people(lists: [CandidateList]) -> List<Person> {
 
   var people = List<Person>()
   for at, list in lists {
+    // The lists so far are there in full.
     invariant are_candidates_of(people, lists[..at]) and is_roll(people)
 
     if not list.is_eligible() { continue }
     spec earlier = people
     for index, candidate in list.candidates {
-      invariant people.size == earlier.size + index and is_roll(people)
       invariant every id, person in earlier { people[id] == person }
       invariant every id in earlier.size..people.size {
         people[id].is_entered_on(list) and people[id].position == id - earlier.size + 1
@@ -290,9 +290,7 @@ pub fn Council.offers(self, wanted: Gender?) -> List<Contender> {
   seats = @seats_by_list()
   var offers = List<Contender>(), lists_seen = Set<Text>()
   for id, person in @people {
-    invariant every offer in offers { @is_offer(offer, wanted) }
     invariant every list in lists_seen { offers.any(offer => offer.name == list) }
-    invariant offers.is_empty() == lists_seen.is_empty()
     invariant offers.is_empty() == not @people[..id].any(each => each.can_step_in(wanted))
     invariant every i in 0..id {
       if @people[i].can_step_in(wanted) { lists_seen.has(@people[i].list) }

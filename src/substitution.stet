@@ -235,17 +235,11 @@ pub fn substitute(
     invariant are_replaceable(council, gender, outgoing[..at])
     invariant council.seats_held_by(gender)
       == (old council).seats_held_by(gender) + outgoing.size - at
-    invariant council.waiting_of(gender) == (old council).waiting_of(gender) - (outgoing.size - at)
     invariant council.seats_filled() == (old council).seats_filled()
     invariant council.has_people_of(old council)
     invariant plan.is_followed(council, at)
     invariant every i in at..outgoing.size { council.people[outgoing[i].id].standing is :waiting }
     invariant brings_in_by_list_order(old council, council, gender)
-    invariant every id, person in (old council).people {
-      if person.is_seated() and not outgoing.any(each => each.id == id) {
-        council.people[id] == person
-      }
-    }
 
     spec before = council
     if council.first_waiting(council.people[member.id].list, gender) is some(colleague) {

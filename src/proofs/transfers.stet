@@ -83,7 +83,6 @@ proof fn counts_are_equal(fewer: [Text], more: [Text]) {
   claim every name: Text { fewer.count_of(name) == more.count_of(name) }
 
   if fewer.size > 0 {
-    prove more.count_of(fewer[0]) > 0
     if more.find_where(name => name == fewer[0]) is some(at) {
       counts_are_equal(fewer[1..], more.without(at))
     }
@@ -122,6 +121,8 @@ proof fn a_winner_is_left(plan: Plan, now: Council, left: Int, member: Person) {
     places = plan.vacated[..left] + names_of(plan.ranking.losers())
     prove every list: Text { waiting.count_of(list) <= places.count_of(list) } by {
       seats = now.seats_of(list)
+
+      // With no winner left, all of the list's unused quotients are losers.
       prove count_beyond(plan.ranking.winners(), list, seats) == 0
       prove count_beyond(plan.ranking.order, list, seats)
         == count_beyond(plan.ranking.losers(), list, seats)
@@ -131,7 +132,6 @@ proof fn a_winner_is_left(plan: Plan, now: Council, left: Int, member: Person) {
 
     counts_are_equal(waiting, places)
     prove places.count_of(member.list) > 0
-    prove waiting.count_of(member.list) == 0
   }
 }
 
@@ -160,7 +160,7 @@ proof fn best_offer_outranks_losers(
       prove is_not_behind(offer, winner, plan.draw)
       prove every loser in plan.ranking.losers() { outranks(offers[0], loser, plan.draw) } by {
         rank_carries_over(offer, winner, loser, plan.draw)
-        rank_carries_over(offers[0], offer, loser, plan.draw)
+        rank_carries_over(offers[0], offer, loser, plan.draw)  // And from that offer to the best.
       }
     }
   }
@@ -213,7 +213,6 @@ proof fn losers_stay_unused(plan: Plan, now: Council, left: Int) {
   claim every loser in plan.ranking.losers() {
     loser.quotient.divisor > now.seats_of(loser.name)
   } by {
-    prove is_unused_quotient(plan.start, loser)
     prove if loser.quotient.divisor <= now.seats_of(loser.name) {
       outranks(
         quotient_for(plan.start.people[loser.id], now.seats_of(loser.name)),
@@ -239,7 +238,6 @@ proof fn next_quotient_lost(plan: Plan, end: Council, list: Text) {
   } by {
     seats = max(end.seats_of(name), plan.start.seats_of(name))
     prove count_beyond(losers, name, 0) == count_beyond(losers, name, seats)
-    prove count_beyond(losers, name, seats) <= count_beyond(plan.ranking.order, name, seats)
   }
 
   counts_are_equal(names_of(losers), waiting_lists(end.people, plan.gender))
@@ -251,10 +249,6 @@ proof fn next_quotient_lost(plan: Plan, end: Council, list: Text) {
 proof fn plan_is_carried_out(plan: Plan, end: Council) {
   require plan.is_sound(), plan.is_followed(end, 0)
   claim passes_by_highest_quotients(plan.start, end, plan.gender, plan.draw)
-
-  prove every other in end.people {
-    if other.can_step_in(plan.gender) { waiting_on(end.people, plan.gender, other.list) > 0 }
-  }
 
   prove every other in end.people {
     every person in plan.start.people {
