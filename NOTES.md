@@ -34,7 +34,9 @@ and its election rules (WO), as the programmer knew them. No lawyer has checked 
 - A single list is counted like several. Elections of individuals by majority aren't covered.
 - A replaced winner's seat goes to the first person of the protected gender waiting on the same list,
   or else to the list with the highest unused quotient that has one (§ 15 (5) WO).
-- A minimum that can't be met is reported, and the count still finishes with exit code 0.
+- A minimum that can't be met is reported, after the count and after each resignation, even one that
+  leaves the seat empty. The count still finishes with exit code 0.
+- Where the report says that no list has someone left, it means the lists with votes.
 - A tie is deciding if it changes the result of its own stage, even if a later stage would even that
   out. The order of the substitutions is no part of that result. Of equally weak winners who all give
   way, the one entered later is shown first.

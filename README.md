@@ -54,22 +54,43 @@ The exit code is 0 for a finished count, 1 for a mistake in the file, 2 for a wr
 a failure to read or write, and 3 when a draw is needed.
 
 ## What's proved, and what's tested
-These are proved for every count that finishes:
-- Quotients are compared exactly. Before the substitutions, nobody without a seat has a higher
-  quotient than a member.
-- The count fills exactly the council's seats.
-- The protected gender has its minimum, or else none of its candidates is left waiting. That holds
-  after the count and after each resignation.
-- It gains no more seats by substitution than the minimum takes, and those who are chosen to give way
-  are the weakest of the other winners.
-- Where the ranking divides winners from losers, nobody loses to an equal quotient unless the draw
-  says that they lost and the other won.
-- A resignation unseats nobody else, brings back nobody who resigned, and leaves the seat empty only
-  if nobody is waiting.
+The proofs begin with the election as it was read from the file, and end with the results that the
+report is given to word (src/account.stet). They also cover the stages before a draw stops the count.
+- **The people.** No two lists and no two candidates are spelled alike. Each council is chosen from
+  exactly the candidates of the lists with votes, each once, with the gender, list, votes and position
+  that were read.
+- **The quotients.** They're compared exactly. Before the substitutions, nobody without a seat has a
+  higher quotient than a member. The count fills exactly the council's seats.
+- **The minimum.** It's the one that the rule asks for, though a proportional one's number is only
+  tested. The protected gender has its minimum, or else none of its candidates is left waiting, after
+  the count and after each resignation.
+- **The substitutions.** That gender gains no more seats than the minimum takes, and those who lose
+  theirs are the weakest of the other winners. A list that still has such a candidate waiting has lost
+  no seat, and its next quotient doesn't beat one by which another list gained a seat.
+- **The order of a list.** In the elected council, someone is passed over on their list only if they're
+  outside the protected gender and the member is of it. Before the substitutions, nobody is.
+- **Resignations.** Each is applied in turn, changes only that seat, and is final. The successor is the
+  first who is waiting on the member's list, or else on a list with the highest next quotient. Only the
+  protected gender counts there, if it would fall short and has anyone waiting. The seat stays empty
+  only if nobody is waiting.
+- **If one member resigns next.** Each member's row has exactly those who could succeed them. The
+  resignation would seat that person, or of several the one whose list wins the draw.
+- **Ties.** For the last seats, for who gives way, for a seat that a list gains and for a successor,
+  nobody loses to an equal quotient unless that stage's draw says that they lost and the other won.
 
-The rest is only tested: reading the file, finding the eligible candidates, the council's size, the
-number that the minimum comes to, which candidate and which list step in, that each stage gets its own
-draw and stops for exactly the deciding ties, that a count doesn't crash, and the report. The main test
-compares generated elections with a separate model of the statute, for every result of every draw.
+These are only tested:
+- Reading the file, the statutory size, and the number that a proportional minimum comes to, along
+  with which draw it uses.
+- That a valid election is counted to the end, that the count stops for no tie but a deciding one, and
+  that a draw has to name exactly those who are tied.
+- The report's text, and the details that only explain a result: who is said to replace whom, the table
+  of the weakest winners, the notes on the minimum, and what is said of a quotient and its rival.
+- That nothing crashes. Some indexes and sums are checked at run time, and would stop the program.
+
+The main test compares generated elections with a separate model of the statute, for every result of
+every draw. They have up to 5 lists and 9 seats, each kind of minimum, either source of the size,
+diverse workers, and resignations by any member. A second reader (src/audit.tests) checks every line of
+each report against the election. The table in a request for a draw, and the note on different
+quotients that print alike, are only tested on examples.
 
 NOTES.md says how the law was read where the brief is silent. Check that before relying on a count.
