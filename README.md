@@ -56,6 +56,7 @@ a failure to read or write, and 3 when a draw is needed.
 ## What's proved, and what's tested
 The proofs begin with the election as it was read from the file, and end with the results that the
 report is given to word (src/account.stet). They also cover the stages before a draw stops the count.
+They assume that the functions which they call return, so they say nothing of a run that crashes.
 - **The people.** No two lists and no two candidates are spelled alike. Each council is chosen from
   exactly the candidates of the lists with votes, each once, with the gender, list, votes and position
   that were read.
