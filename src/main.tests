@@ -90,6 +90,14 @@ test "the report shows why a quotient beats one that prints alike" with scenario
   })
 }
 
+test "a tie that goes on to need a draw isn't said to decide nothing" with scenarios {
+  with_tool(() => {
+    printed = run_command("-", input: file_of(3, "1 women", "A:60:mmw B:30:mw")).stdout
+    expect printed.ends_with("draw replacement\n  won/lost A2\n  won/lost B1\n")
+    expect not printed.contains("decides nothing")
+  })
+}
+
 test "the report names the lists that were passed over" with scenarios {
   with_tool(() => {
     printed = run_command("-", input: file_of(2, "none", "A:90:m B:10:mm C:0:w")).stdout
