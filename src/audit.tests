@@ -138,7 +138,11 @@ fn Audit.check_quotients(edit self, stage: Str, heading: Str, order: [Share]) {
     } else if order.get(at + 1) is some(next) and next.decimal() == share.decimal() {
       note = "above the next: {share.tally} × {next.divisor} = {share.tally * next.divisor} > "
         + "{next.tally} × {share.divisor} = {next.tally * share.divisor}"
-      if next.worth() == share.worth() { note = "equal to the next, which decides nothing" }
+
+      // A later stage may need a draw between them, so the note can speak only for this table.
+      if next.worth() == share.worth() and at + 1 < seats {
+        note = "equal to the next, which also wins"
+      }
     }
 
     seat: Text = if at < seats { "{at + 1}" } else { "-" }
