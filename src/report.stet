@@ -98,7 +98,7 @@ fn close_call(contender: Contender, following: Contender?) -> Text {
   next = following else return ""
   (mine, theirs) = (contender.quotient, next.quotient)
   if mine.decimal() != theirs.decimal() { return "" }
-  if mine.ties(theirs) { return "equal to the next, which decides nothing" }
+  if mine.ties(theirs) { return "equal to the next, which also wins" }
   (higher, lower) = mine.cross_products(theirs)
   "above the next: {mine.tally} × {theirs.divisor} = {higher} > "
     + "{theirs.tally} × {mine.divisor} = {lower}"
