@@ -106,6 +106,18 @@ test "the report names the lists that were passed over" with scenarios {
   })
 }
 
+test "the report doesn't deny the candidates of a list with no votes" with scenarios {
+  with_tool(() => {
+    file = file_of(1, "1 women", "A:9:m B:5:w C:0:ww") + "resigned B1\nresigned A1"
+    sentence = each(
+      "No other list with votes has one.",
+      "no woman is waiting on any list with votes.",
+      "Nobody is left on any list with votes,",
+    )
+    expect run_command("-", input: file).stdout.contains(sentence)
+  })
+}
+
 test "the report says when the minimum can't be met" with scenarios {
   with_tool(() => {
     result = run_command("-", input: file_of(3, "2 women", "A:90:mmm B:10:w"))
