@@ -380,11 +380,22 @@ fn Audit.check_prospects(edit self) {
   @history.add(outlook.join(", "))
 }
 
+// Only the lists with votes are searched, so no line may speak for the others.
+fn Audit.check_sweeping_statements(self) {
+  if not @ballot.votes.has(0) { return }
+  for line in @unread {
+    is_sweeping =
+      ["any list", "other list", "no list"].any(words => line.lower_ascii().contains(words))
+    if is_sweeping and not line.contains("with votes") { fail Finding.untrue(line) }
+  }
+}
+
 // Returns the course of the count as the report tells it, in the form of the model's histories.
 pub fn history_told(report: Str, ballot: Ballot, file: Str) -> Text {
   lines =
     report.lines().filter(line => not line.is_blank()).map(line => line.words().list().join(" "))
   var audit = Audit { ballot, file, unread: lines.reversed() }
+  audit.check_sweeping_statements()
   audit.check_figures()
   audit.check_minimum()
   audit.check_seats()
