@@ -36,7 +36,6 @@ and its election rules (WO), as the programmer knew them. No lawyer has checked 
   or else to the list with the highest unused quotient that has one (§ 15 (5) WO).
 - A minimum that can't be met is reported, after the count and after each resignation, even one that
   leaves the seat empty. The count still finishes with exit code 0.
-- Where the report says that no list has someone left, it means the lists with votes.
 - A tie is deciding if it changes the result of its own stage, even if a later stage would even that
   out. The order of the substitutions is no part of that result. Of equally weak winners who all give
   way, the one entered later is shown first.

@@ -49,7 +49,7 @@ Frauke Lang replaces Dieter Braun.
 
 Lena Krüger replaces Hans Meier.
   Logistics has no woman left, so the seat passes to Office.
-  No other list has one.
+  No other list with votes has one.
   Lena Krüger is the first woman waiting on Office, at position 3.
 
 ELECTED COUNCIL
@@ -68,7 +68,7 @@ RESIGNATION OF Aylin Demir
 Mira Yılmaz succeeds Aylin Demir.
   The minimum calls for a woman.
   Production has no woman left, so the seat passes to Office.
-  No other list has one.
+  No other list with votes has one.
   Mira Yılmaz is the first woman waiting on Office, at position 4.
 
 COUNCIL AFTER THE RESIGNATIONS

@@ -221,7 +221,7 @@ fn Audit.next_share(self, spot: Spot) -> Share {
 // either way.
 fn Audit.check_transfer(edit self, stage: Str, incoming: Spot, rivals: [Spot]) -> List<Spot> {
   some(best) = rivals.map(spot => @next_share(spot).worth()).max() else {
-    @must_say("No other list has one.")
+    @must_say("No other list with votes has one.")
     return []
   }
 
@@ -330,10 +330,13 @@ fn Audit.check_members(edit self, heading: Str) {
 fn Audit.check_resignation(edit self, member: Spot) {
   is_short = @falls_short_without(member)
   only_protected = is_short and not @first_in_line(true).is_empty()
-  unmet = "THE MINIMUM CAN'T BE MET: no {person_noun(@protected)} is waiting on any list."
+  unmet =
+    "THE MINIMUM CAN'T BE MET: no {person_noun(@protected)} is waiting on any list with votes."
   @must_say("RESIGNATION OF {member.name()}")
   if @first_in_line(false).is_empty() {
-    @must_say("Nobody is left on any list, so the seat stays empty (see § 13 (2) no. 2 BetrVG).")
+    @must_say(
+      "Nobody is left on any list with votes, so the seat stays empty (see § 13 (2) no. 2 BetrVG)."
+    )
     if is_short { @must_say(unmet) }
     @history.add("nobody; ")
   } else {

@@ -179,7 +179,7 @@ fn transfer_reason(transfer: Transfer) -> Text {
     return "{quotient} is tied for the highest, and it won the draw."
   }
 
-  other = transfer.runner_up else return "No other list has one."
+  other = transfer.runner_up else return "No other list with votes has one."
   rival = "{other.name}'s {other.quotient.equation()}"
   if transfer.quotient.ties(other.quotient) {
     "{quotient} equals {rival}, but the same people are seated either way."
@@ -208,11 +208,12 @@ fn succession(outcome: Succession) -> Text {
     :nothing => ""
     :gender(gender) => "  The minimum calls for a {gender.singular}.\n"
     :cannot_be_met(gender) => {
-      "  THE MINIMUM CAN'T BE MET: no {gender.singular} is waiting on any list.\n"
+      "  THE MINIMUM CAN'T BE MET: no {gender.singular} is waiting on any list with votes.\n"
     }
   }
 
-  empty = "Nobody is left on any list, so the seat stays empty (see § 13 (2) no. 2 BetrVG)."
+  empty =
+    "Nobody is left on any list with votes, so the seat stays empty (see § 13 (2) no. 2 BetrVG)."
   handover = outcome.handover else return "\n{empty}\n{need}"
   "\n{handover.incoming.name} succeeds {handover.outgoing.name}.\n{need}"
     + origin(handover, outcome.need.wanted()?.singular else "candidate")
