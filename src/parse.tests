@@ -62,6 +62,16 @@ test mistake_in {
   one_list + "draw successor Jördis"     => `4: no line above this one says that "Jördis" resigned`
 }
 
+test "one person can't stand on two lists under names that read the same" {
+  again = each("Mira  Yılmaz", "Mira\u{a0}Yılmaz", "Mira Yıl\u{ad}maz", "MIRA YILMAZ")
+  expect mistake_in("{heading}list A\nvotes 5\nwoman Mira Yılmaz\nlist B\nvotes 4\nwoman {again}")
+    == "9: there's already a candidate called \"{again}\""
+}
+
+test "an invisible name is no name" {
+  expect mistake_in(heading + one_list + "man \u{200b}") == `7: expected a name after "man"`
+}
+
 test "a file in another encoding is refused" {
   expect read_election([0x6d, 0xfc]) fails Mistake { line: none, .. }
 }
