@@ -1,3 +1,5 @@
+import random
+
 const heading = "workforce women 40\nworkforce men 60\nminimum none\n"
 const one_list = "list A\nvotes 5\nwoman Jördis\n"
 
@@ -66,6 +68,42 @@ test "one person can't stand on two lists under names that read the same" {
   again = each("Mira  Yılmaz", "Mira\u{a0}Yılmaz", "Mira Yıl\u{ad}maz", "MIRA YILMAZ")
   expect mistake_in("{heading}list A\nvotes 5\nwoman Mira Yılmaz\nlist B\nvotes 4\nwoman {again}")
     == "9: there's already a candidate called \"{again}\""
+}
+
+// Types a name again, in ways that don't change whom a reader takes it for.
+fn retyped(edit rng: random.Rng, name: Str) -> Text {
+  spaces = [" ", "  ", "\u{a0}", "\u{202f}", " \u{200b} ", "\u{3000}"]
+  unseen = ["\u{ad}", "\u{200b}", "\u{200c}", "\u{2060}", "\u{fe0f}", "\u{feff}"]
+  var typed = ""
+  for char in name.chars {
+    var piece = "{char}"
+    if char == ' ' { piece = spaces[rng.below(spaces.size)] }
+    if char == 'i' and rng.below(4) == 0 { piece = "İ" }
+    if rng.below(4) == 0 { piece = unicode.upper(piece) }
+    if rng.below(4) == 0 { piece = unicode.nfd(piece) }
+    if rng.below(8) == 0 { piece.add(unseen[rng.below(unseen.size)]) }
+    typed.add(piece)
+  }
+
+  typed
+}
+
+test "however names are typed, they match exactly if they read the same" (seed: u32) {
+  names = ["Mira Yılmaz", "Jördis Weiß", "Jordis Weiß", "Jo Ann Lê", "Joann Lê"]
+  var rng = random.new(seed)
+  for first in names {
+    for second in names {
+      (one, other) = (retyped(edit rng, first), retyped(edit rng, second))
+      file = "{heading}list {one}\nvotes 5\nwoman {one}\n"
+      for declaration in ["woman {other}", "list {other}\nvotes 4\nman Bo"] {
+        expect mistake_in(file + declaration).contains("there's already") == (first == second)
+      }
+
+      for mention in ["resigned {other}", "draw seats\nwon {other}"] {
+        expect (mistake_in(file + mention) == "no mistake") == (first == second)
+      }
+    }
+  }
 }
 
 test "an invisible name is no name" {
