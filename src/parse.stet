@@ -27,8 +27,20 @@ fn Line.group(self, word: Str) -> Gender {
     else fail @mistake("expected women, men or diverse, but found \"{word}\"")
 }
 
+// Case, spacing, invisible characters and how an accent was typed don't tell two names apart, since
+// a reader of the report couldn't rely on them either.
+fn key_of(name: Str) -> Text {
+  var visible = ""
+  for char in name.chars {
+    if not unicode.is_default_ignorable(char) { visible.push_char(char) }
+  }
+
+  // Turkish capitalizes ı as I and i as İ, which name_key doesn't allow for.
+  unicode.name_key(unicode.words(visible).join(" ")).replace("ı", "i").replace("i\u{307}", "i")
+}
+
 fn Line.name(self) -> Str {
-  if @value.is_empty() { fail @mistake("expected a name after \"{@keyword}\"") }
+  if key_of(@value).is_empty() { fail @mistake("expected a name after \"{@keyword}\"") }
   if @value.char_list().any(char => char.is_unsafe_to_print()) {
     fail @mistake("a name can't hold a tab or another control character")
   }
@@ -47,10 +59,9 @@ fn Line.rule(self) -> Rule {
   }
 }
 
-// The names of the lists, or of the candidates. Case and how an accent was typed don't tell two
-// names apart, since a reader of the report couldn't rely on that either.
+// The names of the lists, or of the candidates.
 type Names { noun: Text, spellings: Map<Text, Text> = Map() }
-  claim every key, name in @spellings { unicode.name_key(name) == key }
+  claim every key, name in @spellings { key_of(name) == key }
 
 spec fn Names.has(self, name: Str) -> Bool {
   any _, spelling in @spellings { spelling == name }
@@ -63,7 +74,7 @@ fn Names.declare(edit self, line: Line) -> Text {
   }
 
   name = line.name()
-  key = unicode.name_key(name)
+  key = key_of(name)
   if @spellings.has(key) {
     fail line.mistake("there's already a {@noun} called \"{name}\"")
   }
@@ -74,7 +85,7 @@ fn Names.declare(edit self, line: Line) -> Text {
 
 fn Names.look_up(self, line: Line) -> Text {
   name = line.name()
-  @spellings.get(unicode.name_key(name))
+  @spellings.get(key_of(name))
     else fail line.mistake("no {@noun} above this line is called \"{name}\"")
 }
 
