@@ -110,6 +110,11 @@ test "an invisible name is no name" {
   expect mistake_in(heading + one_list + "man \u{200b}") == `7: expected a name after "man"`
 }
 
+test "a comment that ends in a lone CR doesn't swallow the next candidate" {
+  expect mistake_in(heading + "list A\nvotes 5\n# As filed\rwoman Jördis\nman Bo")
+    == "6: this line holds an unusual line break. Replace it with an ordinary one"
+}
+
 test "a file in another encoding is refused" {
   expect read_election([0x6d, 0xfc]) fails Mistake { line: none, .. }
 }
