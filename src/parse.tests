@@ -115,6 +115,23 @@ test "a comment that ends in a lone CR doesn't swallow the next candidate" {
     == "6: this line holds an unusual line break. Replace it with an ordinary one"
 }
 
+test "whatever ends a line, the file is read in full or refused" {
+  file = (heading + one_list + "man Bo\nresigned Jördis\nseats 1\n").replace("\n", "\n# Checked\n")
+  ending = each("\r\n", "\r", "\u{b}", "\u{c}", "\u{85}", "\u{2028}", "\u{2029}")
+  changed = each(0..file.lines().size)
+  var text = ""
+  for index, line in file.lines() {
+    text.add(line + if index == changed { ending } else { "\n" })
+  }
+
+  read = read_election(text) catch e {
+    expect ending != "\r\n" and e.line == changed + 1
+    return
+  }
+
+  expect read == read_election(file)
+}
+
 test "a file in another encoding is refused" {
   expect read_election([0x6d, 0xfc]) fails Mistake { line: none, .. }
 }
