@@ -48,6 +48,8 @@ and its election rules (WO), as the programmer knew them. No lawyer has checked 
 - A tie over the successor to a member who hasn't resigned is shown, and doesn't stop the count.
 - Names that differ only in case, in the kind or number of spaces, in invisible characters or in how an
   accent was typed are the same name. So are Weiß and Weiss, or Yılmaz and Yilmaz, whose capitals agree.
+- Lines end in LF or CR LF. Any other line break within a line is refused, even in a comment. A `#` after
+  a name is part of the name.
 - More votes than workers get a warning and are still counted, since the workforce is counted on an
   earlier day.
 - Printed quotients are cut off after two places, and not rounded.

@@ -262,6 +262,12 @@ fn Parser.finish(edit self) -> Election {
   }
 }
 
+// Some editors begin a new line at these and some don't, so there's no telling where a comment
+// ends.
+fn is_unusual_line_break(char: Char) -> Bool {
+  char is '\r' | '\u{b}' | '\u{c}' | '\u{85}' | '\u{2028}' | '\u{2029}'
+}
+
 pub fn read_election(input: [u8]) -> Election {
   claim if succeeds { have_distinct_names(result.lists) }
 
@@ -269,9 +275,14 @@ pub fn read_election(input: [u8]) -> Election {
   var parser = Parser {}
   for index, untrimmed in text.lines() {
     content = unicode.trim(untrimmed)
-    if content.is_empty() or content.starts_with("#") { continue }
     (keyword, value) = split_first_word(content)
-    parser.read(Line { number: index + 1, keyword, value })
+    line = Line { number: index + 1, keyword, value }
+    if content.char_list().any(is_unusual_line_break) {
+      fail line.mistake("this line holds an unusual line break. Replace it with an ordinary one")
+    }
+
+    if content.is_empty() or content.starts_with("#") { continue }
+    parser.read(line)
   }
 
   parser.finish()
