@@ -90,6 +90,17 @@ test "the report shows why a quotient beats one that prints alike" with scenario
   })
 }
 
+test "the report shows why a winner gives way to one whose quotient prints alike" with scenarios {
+  with_tool(() => {
+    outline = "A:435:{"m".repeat(13)}w B:502:{"m".repeat(15)}w"
+    printed = run_command("-", input: file_of(28, "1 women", outline)).stdout
+    expect printed.contains(
+      "  A13  435 / 13 = 33.46  gives up the seat\n"
+        + "  B15  502 / 15 = 33.46  keeps the seat     above the previous: 502 × 13 = 6526 > 435 × 15 = 6525\n"
+    )
+  })
+}
+
 test "a tie that goes on to need a draw isn't said to decide nothing" with scenarios {
   with_tool(() => {
     printed = run_command("-", input: file_of(3, "1 women", "A:60:mmw B:30:mw")).stdout
