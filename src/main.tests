@@ -101,6 +101,35 @@ test "the report shows why a winner gives way to one whose quotient prints alike
   })
 }
 
+// A's nth quotient is just above B's (n + 1)th, and each election turns on those two.
+test "every stage multiplies out the quotients that print alike, and no others" with scenarios {
+  n = each(3, 12, 15, 17, 30)
+  whole = each(40, 1000)
+  (a, b) = (whole * n + 1, whole * (n + 1) + 1)
+  men = "m".repeat(n - 1)
+  (list_a, list_b, list_c) = ("A:{a}:{men}", "B:{b}:{men}m", "C:{whole + 1}:m")
+  close_workforce = file_of(2 * n, "proportional", "A:9:{"w".repeat(2 * n)}")
+    .replace("women 900\nworkforce men 2000", "women {a}\nworkforce men {b}")
+  elections = [
+    ("MINIMUM", close_workforce),
+    ("SEATS BY", file_of(2 * n, "none", "{list_a}m {list_b}m")),
+    ("from the weakest up", file_of(2 * n + 1, "1 women", "{list_a}mw {list_b}mw")),
+    ("passes to A", file_of(2 * n, "1 women", "{list_a}w {list_b}w {list_c}")),
+    ("RESIGNATION OF", file_of(2 * n, "none", "{list_a}m {list_b}m {list_c}") + "resigned C1"),
+    ("FOR A DRAW", file_of(3 * n + 1, "none", "{list_a}m {list_b}m C:{b}:{men}mm")),
+  ]
+
+  products = "{a} × {n + 1} = {a * (n + 1)} > {b} × {n} = {b * n}"
+  print_alike = a * 100 / n == b * 100 / (n + 1)
+  with_tool(() => {
+    for (stage, file) in elections {
+      printed = run_command("-", input: file).stdout
+      rest = printed.cut_text(stage).1 else panic("the count reaches this stage")
+      expect (stage, rest.contains(products)) == (stage, print_alike)
+    }
+  })
+}
+
 test "a tie that goes on to need a draw isn't said to decide nothing" with scenarios {
   with_tool(() => {
     printed = run_command("-", input: file_of(3, "1 women", "A:60:mmw B:30:mw")).stdout
