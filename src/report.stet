@@ -93,15 +93,18 @@ fn minimum_and_reason(minimum: Minimum) -> Text {
   }
 }
 
-// Says how a contender compares with the next, wherever the printed decimals don't show it.
-fn close_call(contender: Contender, following: Contender?) -> Text {
-  next = following else return ""
-  (mine, theirs) = (contender.quotient, next.quotient)
-  if mine.decimal() != theirs.decimal() { return "" }
-  if mine.ties(theirs) { return "equal to the next, which also wins" }
-  (higher, lower) = mine.cross_products(theirs)
-  "above the next: {mine.tally} × {theirs.divisor} = {higher} > "
-    + "{theirs.tally} × {mine.divisor} = {lower}"
+// Multiplies out two different quotients, if their printed decimals don't show which is higher.
+fn hidden_lead(higher: Quotient, lower: Quotient) -> Text? {
+  if higher.ties(lower) or higher.decimal() != lower.decimal() { return none }
+  (more, less) = higher.cross_products(lower)
+  "{higher.tally} × {lower.divisor} = {more} > {lower.tally} × {higher.divisor} = {less}"
+}
+
+// Shows a contender's hidden lead over the one ranked below, which the table calls `neighbor`.
+fn close_call(ranking: Ranking, at: Size, neighbor: Str) -> Text {
+  weaker = ranking.order.get(at + 1) else return ""
+  products = hidden_lead(ranking.order[at].quotient, weaker.quotient) else return ""
+  "above {neighbor}: {products}"
 }
 
 // Shows the winners, and then the runner-up or all who lost the draw.
@@ -112,10 +115,12 @@ fn quotient_table(ranking: Ranking, heading: Str, label: fn(Contender) -> Text) 
     if at > ranking.places and not ranking.is_tied(contender) { break }
     note: Text = if ranking.is_tied(contender) {
       if has_won { "won the draw" } else { "lost the draw" }
-    } else if has_won {
-      close_call(contender, ranking.order.get(at + 1))
-    } else {
+    } else if not has_won {
       "next in line"
+    } else if ranking.order.get(at + 1) is some(next) and next.quotient.ties(contender.quotient) {
+      "equal to the next, which also wins"
+    } else {
+      close_call(ranking, at, "the next")
     }
 
     seat: Text = if has_won { "{at + 1}" } else { "-" }
@@ -167,7 +172,8 @@ fn weakest_winners(ranking: Ranking) -> Text {
     if at < ranking.places - 1 and not ranking.is_tied(member) { break }
     fate = if at < ranking.places { "keeps the seat" } else { "gives up the seat" }
     by_draw = if ranking.is_tied(member) { ", by draw" } else { "" }
-    rows.push(["  {member.name}", member.quotient.equation(), "{fate}{by_draw}"])
+    lead = close_call(ranking, at, "the previous")
+    rows.push(["  {member.name}", member.quotient.equation(), "{fate}{by_draw}", lead])
   }
 
   "The other winners, from the weakest up:\n\n" + unicode.format_table(rows, [])
@@ -183,6 +189,8 @@ fn transfer_reason(transfer: Transfer) -> Text {
   rival = "{other.name}'s {other.quotient.equation()}"
   if transfer.quotient.ties(other.quotient) {
     "{quotient} equals {rival}, but the same people are seated either way."
+  } else if hidden_lead(transfer.quotient, other.quotient) is some(products) {
+    "{quotient} beats {rival}, since {products}."
   } else {
     "{quotient} beats {rival}."
   }
@@ -265,9 +273,10 @@ pub fn draw_request(needed: DrawNeeded) -> Text {
   ranking = needed.ranking
   tied = ranking.tied_winners() + ranking.tied_losers()
   var text = "\nTHE COUNT IS STOPPED FOR A DRAW\n\n", rows = List<List<Text>>()
-  for contender in ranking.winners() + ranking.tied_losers() {
+  for at, contender in ranking.winners() + ranking.tied_losers() {
     note: Text = if ranking.is_tied(contender) { "tied" } else { "ahead of the tie" }
-    rows.push(["  {contender.name}", contender.quotient.equation(), note])
+    lead: Text = if ranking.is_tied(contender) { "" } else { close_call(ranking, at, "the next") }
+    rows.push(["  {contender.name}", contender.quotient.equation(), note, lead])
   }
 
   text.add(unicode.format_table(rows, []))
