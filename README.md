@@ -62,9 +62,9 @@ They assume that the functions which they call return, so they say nothing of a 
   that were read.
 - **The quotients.** They're compared exactly. Before the substitutions, nobody without a seat has a
   higher quotient than a member. The count fills exactly the council's seats.
-- **The minimum.** It's the one that the rule asks for, though a proportional one's number is only
-  tested. The protected gender has its minimum, or else none of its candidates is left waiting, after
-  the count and after each resignation.
+- **The minimum.** It's the one that the rule asks for. A proportional one splits the seats so that
+  neither gender's next quotient beats the other's last. The protected gender has its minimum, or else
+  none of its candidates is left waiting, after the count and after each resignation.
 - **The substitutions.** That gender gains no more seats than the minimum takes, and those who lose
   theirs are the weakest of the other winners. A list that still has such a candidate waiting has lost
   no seat, and its next quotient doesn't beat one by which another list gained a seat.
@@ -76,12 +76,12 @@ They assume that the functions which they call return, so they say nothing of a 
   only if nobody is waiting.
 - **If one member resigns next.** Each member's row has exactly those who could succeed them. The
   resignation would seat that person, or of several the one whose list wins the draw.
-- **Ties.** For the last seats, for who gives way, for a seat that a list gains and for a successor,
-  nobody loses to an equal quotient unless that stage's draw says that they lost and the other won.
+- **Ties.** For the minimum, for the last seats, for who gives way, for a seat that a list gains and for
+  a successor, nobody loses to an equal quotient unless that stage's draw says that they lost and the
+  other won.
 
 These are only tested:
-- Reading the file, the statutory size, and the number that a proportional minimum comes to, along
-  with which draw it uses.
+- Reading the file, and the statutory size.
 - That a valid election is counted to the end, that the count stops for no tie but a deciding one, and
   that a draw has to name exactly those who are tied.
 - The report's text, and the details that only explain a result: who is said to replace whom, the table

@@ -47,8 +47,8 @@ spec fn Progress.after(self, step: Step) -> Progress {
 spec fn Progress.allows(self, step: Step, election: Election) -> Bool {
   council = @council else return match step {
     :size(seats) => @phase is :start and (election.seats is none or election.seats == seats)
-    :minimum(minimum) =>
-      @phase is :sized and minimum.follows(election.rule, election.workforce, @seats)
+    :minimum(minimum) => @phase is :sized
+      and minimum.follows(election.rule, election.workforce, @seats, election.draws.get(:minimum))
     :seats(winners, ranking) => {
       @phase is :minimum_known
         and winners.is_elected_from(election.lists, @seats, election.draws.get(:seats))

@@ -1,7 +1,9 @@
 // Works out the guaranteed minimum from the committee's rule.
+part proofs/shares
+
 import ./election { Gender, Guarantee, Mistake, Rule, Seats, Workforce }
-import ./quotient { Quotient }
-import ./ranking { Contender, Draw, Ranking, award, refuse_unneeded }
+import ./quotient { Quotient, Tally }
+import ./ranking { Contender, Draw, Ranking, award, is_drawn_over, lead, refuse_unneeded }
 
 pub type Minimum =
   | not_asked_for
@@ -17,37 +19,80 @@ pub fn Minimum.guarantee(self) -> Guarantee? {
   }
 }
 
-// It's the minimum that the rule asks for. How many seats a proportional one has is only tested.
-pub spec fn Minimum.follows(self, rule: Rule, workforce: Workforce, seats: Int) -> Bool {
+// A gender's workers, and the seats that fall to it.
+spec data Side { gender: Gender, workers: Int, seats: Int }
+
+// Its last seat has a higher quotient than the other's next, or an equal one that won the draw.
+spec fn Side.holds_against(self, other: Side, draw: Draw?) -> Bool {
+  margin = @workers * (other.seats + 1) - other.workers * @seats
+  @seats == 0
+    or margin > 0
+    or (margin == 0 and is_drawn_over(draw, @gender.plural, other.gender.plural))
+}
+
+// It protects the smaller gender, and neither gender has a right to one of the other's seats.
+spec fn is_proportional(
+  guarantee: Guarantee,
+  workforce: Workforce,
+  seats: Int,
+  draw: Draw?,
+) -> Bool {
+  for_women = if guarantee.gender is :woman { guarantee.seats } else { seats - guarantee.seats }
+  women = Side { gender: :woman, workers: workforce.women, seats: for_women }
+  men = Side { gender: :man, workers: workforce.men, seats: seats - for_women }
+  guarantee.gender == (if women.workers < men.workers { women.gender } else { men.gender })
+    and guarantee.seats <= seats
+    and women.holds_against(men, draw)
+    and men.holds_against(women, draw)
+}
+
+// It's the minimum that the rule asks for.
+pub spec fn Minimum.follows(
+  self,
+  rule: Rule,
+  workforce: Workforce,
+  seats: Int,
+  draw: Draw?,
+) -> Bool {
   match rule {
     :no_minimum => @guarantee() is none
     :fixed(guarantee) => @guarantee() == guarantee
-    :proportional if seats >= 3 and workforce.women < workforce.men =>
-      @guarantee()?.gender == Gender.woman
-    :proportional if seats >= 3 and workforce.men < workforce.women =>
-      @guarantee()?.gender == Gender.man
-    :proportional => @guarantee() is none
+    :proportional if seats < 3 or workforce.women == workforce.men => @guarantee() is none
+    :proportional => @guarantee() is some(share) and is_proportional(share, workforce, seats, draw)
   }
+}
+
+fn quotients_of(gender: Gender, workers: Tally, seats: Seats) -> List<Contender> {
+  claim are_quotients_of(result, gender, workers, seats)
+
+  var contenders = List<Contender>()
+  for earlier in 0..seats {
+    invariant are_quotients_of(contenders, gender, workers, earlier)
+
+    quotient = Quotient { tally: workers, divisor: earlier + 1 }
+    contenders.push(Contender { id: Int(gender), name: gender.plural, quotient })
+  }
+
+  contenders
 }
 
 // § 5 WO: the seats are shared between women and men by highest quotients.
 fn proportional_share(workforce: Workforce, seats: Seats, draw: Draw?) -> Minimum {
-  var contenders = List<Contender>()
-  for (gender, tally) in [(Gender.woman, workforce.women), (Gender.man, workforce.men)] {
-    for divisor in 1..=seats {
-      quotient = Quotient { tally, divisor }
-      contenders.push(Contender { id: Int(gender), name: gender.plural, quotient })
-    }
+  claim if succeeds {
+    result.guarantee() is some(share) and is_proportional(share, workforce, seats, draw)
   }
 
+  contenders =
+    quotients_of(:woman, workforce.women, seats) + quotients_of(:man, workforce.men, seats)
   shares = award(:minimum, contenders, seats, draw)
+  proof winners_are_proportional(contenders[..seats], contenders[seats..], workforce, shares, draw)
   minority: Gender = if workforce.women < workforce.men { :woman } else { :man }
   won = shares.winners().count(winner => winner.id == Int(minority))
   :proportional(Guarantee { gender: minority, seats: won }, shares)
 }
 
 pub fn find_minimum(rule: Rule, workforce: Workforce, seats: Seats, draw: Draw?) -> Minimum {
-  claim if succeeds { result.follows(rule, workforce, seats) }
+  claim if succeeds { result.follows(rule, workforce, seats, draw) }
 
   minimum: Minimum = match rule {
     :no_minimum => :not_asked_for
