@@ -91,7 +91,8 @@ These are only tested:
 The main test compares generated elections with a separate model of the statute, for every result of
 every draw. They have up to 5 lists and 9 seats, each kind of minimum, either source of the size,
 diverse workers, and resignations by any member. A second reader (src/audit.tests) checks every line of
-each report against the election. The table in a request for a draw, and the note on different
-quotients that print alike, are only tested on examples.
+each report against the election, including a request for a draw, and answers that don't fit the request
+have to be refused. Different quotients only print alike in larger councils, so the note on them is tested
+on elections that are built for it, at each stage.
 
 NOTES.md says how the law was read where the brief is silent. Check that before relying on a count.

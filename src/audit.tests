@@ -3,7 +3,7 @@
 import ./ballots { gender_words }
 import ./model { Ballot, Spot, value }
 
-pub type Finding = untrue(Text) | ends_early
+pub type Finding = untrue(Text) | ends_early | asks_for_a_draw
 
 data Audit {
   ballot: Ballot,
@@ -29,6 +29,10 @@ fn Audit.must_say(edit self, line: Str) {
   if not @says(line) {
     fail Finding.untrue("\"{@next_line()}\" should be \"{line}\"")
   }
+}
+
+fn Audit.check_end(self) {
+  if @unread.last() is some(line) { fail Finding.untrue("\"{line}\" is left over") }
 }
 
 // Finds the one of these people whom the next line begins with.
@@ -70,6 +74,29 @@ fn is_drawn(share: Share, order: [Share], places: Int) -> Bool {
 
 fn Audit.rank(self, stage: Str, share: Share) -> (Int, Bool) {
   (-share.worth(), @lot(stage, share.name) != "won")
+}
+
+// If the count stops here, checks that it asks for the draw that would settle these places.
+fn Audit.check_any_request(edit self, stage: Str, prize: Str, order: [Share], places: Int) {
+  if not @says("THE COUNT IS STOPPED FOR A DRAW") { return }
+  for at, share in order {
+    if is_drawn(share, order, places) {
+      @must_say("{share.name} {share.equation()} tied")
+    } else if at < places {
+      @must_say("{share.name} {share.equation()} ahead of the tie")
+    }
+  }
+
+  tied = order.filter(share => is_drawn(share, order, places))
+  open = order[..places].count(share => tied.has(share))
+  @must_say("Draw {open} of the {tied.size} who are tied. Whoever is drawn {prize}.")
+  @must_say(
+    `Add these lines at the end of the file, with "won" or "lost" on each, and count again:`
+  )
+  @must_say("draw {stage}")
+  for share in tied { @must_say("won/lost {share.name}") }
+  @check_end()
+  fail Finding.asks_for_a_draw
 }
 
 fn Audit.eligible(self) -> List<Spot> {
@@ -156,6 +183,14 @@ fn Audit.guarantee(self) -> Text {
 
 fn Audit.check_minimum(edit self) {
   ballot = @ballot
+  var order = List<Share>()
+  for (name, tally) in [("women", ballot.women), ("men", ballot.men)] {
+    for divisor in 1..=ballot.size() { order.push(Share { name, label: name, tally, divisor }) }
+  }
+
+  order.sort_by(share => @rank("minimum", share))
+  prize = "gets the last seat when the minimum is worked out"
+  @check_any_request("minimum", prize, order, ballot.size())
   @must_say("MINIMUM")
   if ballot.rule is :fixed(protected, minimum) {
     (@protected, @minimum) = (protected, minimum)
@@ -167,12 +202,6 @@ fn Audit.check_minimum(edit self) {
   } else if ballot.women == ballot.men {
     @must_say("There's no minimum, since there are as many women as men.")
   } else {
-    var order = List<Share>()
-    for (name, tally) in [("women", ballot.women), ("men", ballot.men)] {
-      for divisor in 1..=ballot.size() { order.push(Share { name, label: name, tally, divisor }) }
-    }
-
-    order.sort_by(share => @rank("minimum", share))
     @check_quotients("minimum", "Gender", order)
     @protected = if ballot.women < ballot.men { 'w' } else { 'm' }
     @minimum = order[..ballot.size()].count(share => share.name == gender_words(@protected).1)
@@ -191,6 +220,7 @@ fn Audit.check_seats(edit self) {
   seats = ballot.size()
   spots = @eligible().sorted_by(spot => @rank("seats", @own_share(spot)))
   order = spots.map(spot => @own_share(spot))
+  @check_any_request("seats", "gets a seat", order, seats)
   @must_say("SEATS BY HIGHEST QUOTIENTS")
   @check_quotients("seats", "List and candidate", order)
   for at, share in order[..seats] {
@@ -275,8 +305,10 @@ fn Audit.check_weakest(edit self, count: Int) -> List<Spot> {
   spots = @members()
     .filter(spot => not @is_protected(spot))
     .sorted_by(spot => @rank("replacement", Share { ..@own_share(spot), name: spot.name() }))
-  order = spots.map(spot => @own_share(spot))
+  order = spots.map(spot => Share { ..@own_share(spot), name: spot.name() })
   staying = spots.size - count
+  prize = "keeps a seat, which the others give up for the minimum"
+  @check_any_request("replacement", prize, order, staying)
   @must_say("The other winners, from the weakest up:")
   for at, share in reverse order {
     fate = if at < staying { "keeps the seat" } else { "gives up the seat" }
@@ -289,6 +321,25 @@ fn Audit.check_weakest(edit self, count: Int) -> List<Spot> {
   }
 
   spots[staying..].reversed()
+}
+
+// The seats that lists can't refill go to the unused quotients of those with candidates to spare.
+fn Audit.check_any_transfer_request(edit self, outgoing: [Spot]) {
+  var order = List<Share>(), passing = 0
+  for list, tally in @ballot.votes {
+    held = @members().count(spot => spot.list == list)
+    waiting = @eligible()
+      .count(spot => spot.list == list and @is_protected(spot) and not @reasons.has(spot))
+    spare = waiting - outgoing.count(spot => spot.list == list)
+    passing += max(-spare, 0)
+    for nth in 1..=spare {
+      order.push(Share { name: "List {list}", tally, divisor: held + nth })
+    }
+  }
+
+  order.sort_by(share => -share.worth())
+  prize = "gets a seat that passes between lists for the minimum"
+  @check_any_request("transfer", prize, order, passing)
 }
 
 fn Audit.check_substitutions(edit self) {
@@ -304,8 +355,10 @@ fn Audit.check_substitutions(edit self) {
     )
   }
 
+  weakest = @check_weakest(max(min(@minimum, candidates) - held, 0))
+  @check_any_transfer_request(weakest)
   var promised = List<Spot>()
-  for outgoing in @check_weakest(max(min(@minimum, candidates) - held, 0)) {
+  for outgoing in weakest {
     incoming = @subject(@first_in_line(true))
     @must_say("{incoming.name()} replaces {outgoing.name()}.")
     promised.append(@check_origin("transfer", outgoing, incoming, true))
@@ -333,6 +386,9 @@ fn Audit.check_resignation(edit self, member: Spot) {
   unmet =
     "THE MINIMUM CAN'T BE MET: no {person_noun(@protected)} is waiting on any list with votes."
   @must_say("RESIGNATION OF {member.name()}")
+  offers = @first_in_line(only_protected).map(spot => @next_share(spot))
+  order = offers.sorted_by(share => -share.worth())
+  @check_any_request("successor {member.name()}", "provides the successor", order, 1)
   if @first_in_line(false).is_empty() {
     @must_say(
       "Nobody is left on any list with votes, so the seat stays empty (see § 13 (2) no. 2 BetrVG)."
@@ -408,6 +464,6 @@ pub fn history_told(report: Str, ballot: Ballot, file: Str) -> Text {
   for member in ballot.resignations { audit.check_resignation(member) }
   if not ballot.resignations.is_empty() { audit.check_members("COUNCIL AFTER THE RESIGNATIONS") }
   audit.check_prospects()
-  if audit.unread.last() is some(line) { fail Finding.untrue("\"{line}\" is left over") }
+  audit.check_end()
   audit.history
 }

@@ -32,13 +32,15 @@ fn history_of(steps: [Step]) -> Text {
   history
 }
 
-// Fills in the lines that the printed request asks for, once for each result that the draw can
-// have.
-fn possible_draws(request: Str) -> List<Text> {
+data Answers { fitting: List<Text> = [], unfitting: List<Text> = [] }
+
+// Fills in the lines that the printed request asks for, in every way. It also spoils a fitting
+// answer, by leaving out a name or giving it a second time.
+fn answers_to(request: Str) -> Answers {
   (_, some(form)) = request.cut_text("and count again:\n\n") else panic("a request has a form")
   lines = form.lines()
   tied = lines[1..]
-  var draws = List<Text>()
+  var answers = Answers {}
   for bits in 0..1 << tied.size {
     var draw = "{lines[0]}\n", won = 0
     for at, line in tied {
@@ -47,10 +49,24 @@ fn possible_draws(request: Str) -> List<Text> {
       won += bit
     }
 
-    if request.contains("Draw {won} of the {tied.size} who are tied.") { draws.push(draw) }
+    fits = request.contains("Draw {won} of the {tied.size} who are tied.")
+    if fits { answers.fitting.push(draw) } else { answers.unfitting.push(draw) }
   }
 
-  draws
+  fitting = answers.fitting[0]
+  for lot in fitting.lines()[1..] { answers.unfitting.push(fitting.replace("{lot}\n", "")) }
+  for line in tied {
+    for word in ["won", "lost"] {
+      answers.unfitting.push(fitting + line.replace("won/lost", word))
+    }
+  }
+
+  answers
+}
+
+fn count_file(text: Str) {
+  var steps = List<Step>()
+  run(read_election(text), edit steps)
 }
 
 // Counts the ballot and audits its report, once for each result of each draw that the program asks
@@ -63,8 +79,13 @@ fn program_histories(ballot: Ballot) -> List<Text> {
     run(election, edit steps) catch e {
       match e {
         DrawNeeded(needed) => {
-          expect history_told(report.of(election, steps), ballot, text) fails :ends_early
-          for draw in possible_draws(report.draw_request(needed)) { files.push(text + draw) }
+          printed = report.of(election, steps) + report.draw_request(needed)
+          expect history_told(printed, ballot, text) fails :asks_for_a_draw
+          answers = answers_to(printed)
+          for draw in answers.fitting { files.push(text + draw) }
+          for draw in answers.unfitting {
+            expect count_file(text + draw) fails WrongDraw { tie: some(_), .. }
+          }
         }
         Mistake(_) => histories.push("{history_of(steps)}refused; ")
         WrongDraw(_) => histories.push("a draw that was asked for is refused")
