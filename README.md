@@ -36,7 +36,7 @@ Give `-` as the file to read standard input.
 | `minimum proportional` | The smaller of women and men gets its share of the seats by highest quotients (§ 5 WO). |
 | `minimum 2 women`, `minimum none` | A fixed minimum for `women`, `men` or `diverse`, or no minimum. One `minimum` line is required. |
 | `list NAME` | Begins a list. Below it go `votes N`, and its candidates in order. |
-| `woman NAME`, `man NAME`, `diverse NAME` | A candidate. No two can have the same name. |
+| `woman NAME`, `man NAME`, `diverse NAME` | A candidate. No two can have the same name, so add something like a department to tell namesakes apart. |
 | `resigned NAME` | A member who has resigned. Put these below the lists, from the earliest on. |
 
 ## Draws
@@ -51,15 +51,15 @@ A draw can be needed for the `minimum`, the last `seats`, who stays in a `replac
 gets a `transfer`, or a `successor`. One that doesn't fit the tie, or has no tie, is refused.
 
 The exit code is 0 for a finished count, 1 for a mistake in the file, 2 for a wrong command line or
-a failure to read or write, and 3 when a draw is needed.
+a failure to read or write, and 3 when a draw is needed. A closed pipe, as after `| head`, gives 141.
 
 ## What's proved, and what's tested
 The proofs begin with the election as it was read from the file, and end with the results that the
 report is given to word (src/account.stet). They also cover the stages before a draw stops the count.
 They assume that the functions which they call return, so they say nothing of a run that crashes.
-- **The people.** No two lists and no two candidates are spelled alike. Each council is chosen from
-  exactly the candidates of the lists with votes, each once, with the gender, list, votes and position
-  that were read.
+- **The people.** No two lists and no two candidates have the same name, character for character. Each
+  council is chosen from exactly the candidates of the lists with votes, each once, with the gender,
+  list, votes and position that were read.
 - **The quotients.** They're compared exactly. Before the substitutions, nobody without a seat has a
   higher quotient than a member. The count fills exactly the council's seats.
 - **The minimum.** It's the one that the rule asks for. A proportional one splits the seats so that
@@ -81,9 +81,12 @@ They assume that the functions which they call return, so they say nothing of a 
   other won.
 
 These are only tested:
-- Reading the file, and the statutory size.
+- Reading the file, including that a name is recognized when it's typed another way.
+- The statutory size.
 - That a valid election is counted to the end, that the count stops for no tie but a deciding one, and
-  that a draw has to name exactly those who are tied.
+  that a draw has to name exactly those who are tied. A program that refused every election would meet
+  the rules above.
+- The exit codes, and that a count which stops for a draw says so.
 - The report's text, and the details that only explain a result: who is said to replace whom, the table
   of the weakest winners, the notes on the minimum, and what is said of a quotient and its rival.
 - That nothing crashes. Some indexes and sums are checked at run time, and would stop the program.
