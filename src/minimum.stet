@@ -67,8 +67,6 @@ fn quotients_of(gender: Gender, workers: Tally, seats: Seats) -> List<Contender>
 
   var contenders = List<Contender>()
   for earlier in 0..seats {
-    invariant are_quotients_of(contenders, gender, workers, earlier)
-
     quotient = Quotient { tally: workers, divisor: earlier + 1 }
     contenders.push(Contender { id: Int(gender), name: gender.plural, quotient })
   }

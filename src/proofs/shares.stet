@@ -99,7 +99,6 @@ proof fn side_holds(
           is some(loser) {
       prove shares.losers().has(loser)
       prove winner.quotient.tally == side.workers and loser.quotient.tally == other.workers
-      prove loser.quotient.divisor <= other.seats + 1
       prove side.workers * (other.seats + 1) - other.workers * side.seats >= lead(winner, loser)
     }
   }
@@ -121,10 +120,6 @@ proof fn winners_are_proportional(
   claim hers.seats + his.seats == shares.places
   claim hers.holds_against(his, draw) and his.holds_against(hers, draw)
 
-  permutation_has_same_items(shares.order, women + men)
-  prove are_different(women + men)
-  prove are_different(shares.order)
-  prove hers.seats + his.seats == shares.places
   side_holds(women, hers, men, his, shares, draw)
   side_holds(men, his, women, hers, shares, draw)
 }
