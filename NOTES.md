@@ -1,32 +1,10 @@
 # Notes
 
 ## Open questions about the spec
-SPEC.md is a short brief. Where it's silent, the count follows the Works Constitution Act (BetrVG)
-and its election rules (WO), as the programmer knew them. No lawyer has checked these readings.
-
-- **Are the candidates of a list with no votes eligible?** Here they aren't. They get no seat, even
-  to meet the minimum or as successors.
-- **How do diverse workers count?** Here they count toward the council's size, but the proportional
-  minimum compares only women and men (§ 5 WO). A diverse winner can be replaced like anyone else
-  outside the protected gender. A fixed minimum can protect any one gender.
-- **What if there are fewer candidates than seats?** Here the file is refused, and the committee
-  enters the smaller council's size (§ 11 BetrVG).
-- **Which list "would get the next seat" when a successor has to come from another list?** Here
-  it's the one with the highest votes / (seats that it holds now + 1). An earlier substitution is
-  never undone by a resignation.
 - **Should the file be able to strike off someone who has no seat,** because they decline to succeed or
   have left? Here only a member can resign. Letting them succeed and then resign can give the seat to
   the wrong list: if it passed from list A to B's last woman for the minimum, it then stays with B's
   next man, where without her it would go to A's. Check such a case by hand.
-- **Does a draw still count once the figures are corrected?** Here it fits any tie in its stage among
-  the same names for the same number of places, even if the two lists' votes were swapped. The
-  alternative is that a draw records its quotients, and is refused if they change.
-- **Should a tie stop the count if the minimum would even it out?** Here it does, since it changes the
-  result of its own stage. A man and a woman who tie for the last seat draw, even if she would replace him.
-- **Should a single list be refused?** Here it's counted like several, in its order. The law then has
-  individuals elected by majority (§ 14 (2) BetrVG), which isn't covered.
-- **Should the file say how many workers may vote?** Here, without a `seats` line, the whole workforce is
-  taken to be regular and entitled to vote, which can make the council too large (§ 9 BetrVG).
 
 ## Rules that must always hold
 1. A higher quotient always beats a lower one, however alike their decimals look.
@@ -40,19 +18,37 @@ and its election rules (WO), as the programmer knew them. No lawyer has checked 
 7. A resignation changes only that one seat, and whoever resigned never comes back.
 
 ## Other rules
+SPEC.md is a short brief. Where it's silent, the count follows the Works Constitution Act (BetrVG)
+and its election rules (WO), as the programmer knew them. No lawyer has checked these readings.
+
+- The candidates of a list with no votes aren't eligible. They get no seat, even to meet the minimum or
+  as successors.
+- A single list is counted like several, in its order.
+- Diverse workers count toward the council's size, but the proportional minimum compares only women and
+  men (§ 5 WO). A diverse winner can be replaced like anyone else outside the protected gender. A fixed
+  minimum can protect any one gender.
 - The proportional rule gives no minimum below 3 seats, or with as many women as men. A fixed minimum
   always applies, and is refused if it's larger than the council.
-- Without a `seats` line, a workforce of fewer than 5 is refused. With one, any size that the candidates
-  can fill is accepted, even one that the law doesn't have.
+- Without a `seats` line, the whole workforce is taken to be regular and entitled to vote, and one of fewer
+  than 5 is refused. With one, any size that the candidates can fill is accepted, even one that the law
+  doesn't have.
+- With fewer eligible candidates than seats, the file is refused, and the committee enters the smaller
+  council's size (§ 11 BetrVG).
 - A replaced winner's seat goes to the first person of the protected gender waiting on the same list,
   or else to the list with the highest unused quotient that has one (§ 15 (5) WO).
 - A minimum that can't be met is reported, after the count and after each resignation, even one that
   leaves the seat empty. The count still finishes with exit code 0.
 - Each stage has its own draw. The order of the substitutions needs none. Of equally weak winners who all
   give way, the one entered later is shown first.
+- A draw fits any tie in its stage among the same names for the same number of places. So it still counts
+  after the figures are corrected, even if two lists' votes were swapped.
+- A tie that changes the result of its own stage stops the count, even if the minimum would even it out.
+  A man and a woman who tie for the last seat draw, even if she would replace him.
 - A successor is the first person waiting on the member's list, who may be someone who was replaced
   for the minimum. Only the protected gender is considered if the council would otherwise fall short
   and any such person is waiting (§ 25 (2) BetrVG).
+- A successor who has to come from another list comes from the one with the highest
+  votes / (seats that it holds now + 1). An earlier substitution is never undone by a resignation.
 - A tie over the successor to a member who hasn't resigned is shown, and doesn't stop the count.
 - Names that differ only in case, in the kind or number of spaces, in invisible characters or in how an
   accent was typed are the same name. So are Weiß and Weiss, or Yılmaz and Yilmaz, whose capitals agree.

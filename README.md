@@ -39,6 +39,12 @@ Give `-` as the file to read standard input.
 | `woman NAME`, `man NAME`, `diverse NAME` | A candidate. No two can have the same name, so add something like a department to tell namesakes apart. |
 | `resigned NAME` | A member who has resigned. Put these below the lists, from the earliest on. |
 
+Check two things before you count, since the program won't point them out:
+- **A single list** is counted like several, in its order. The law then has individuals elected by
+  majority (§ 14 (2) BetrVG), which this program doesn't do.
+- **The council's size** follows from the whole workforce, as if everyone were regular and entitled to
+  vote. That can make it too large (§ 9 BetrVG). Give any other size in a `seats` line.
+
 ## Draws
 When a tie decides something, the count prints how far it got, and the lines to add to the file.
 The committee draws lots, marks each name `won` or `lost`, and counts again. For examples/tie.txt:

@@ -138,6 +138,22 @@ test "a tie that goes on to need a draw isn't said to decide nothing" with scena
   })
 }
 
+test "a draw still counts after a correction, if the same names tie" with scenarios {
+  with_tool(() => {
+    (outline, winner) = each(("A:60:mm B:30:mm", "B1"), ("A:30:mm B:60:mm", "B2"))
+    result = run_command("-", input: file_of(2, "none", outline) + "draw seats\nlost A\nwon B")
+    expect result.exit_code == 0 and result.stdout.contains("   2  B: {winner} (man)")
+  })
+}
+
+test "a tie stops the count even if the minimum would even it out" with scenarios {
+  with_tool(() => {
+    result = run_command("-", input: file_of(1, "1 women", "A:30:m B:30:w"))
+    expect result.exit_code == 3
+    expect result.stdout.ends_with("draw seats\n  won/lost A\n  won/lost B\n")
+  })
+}
+
 test "the report names the lists that were passed over" with scenarios {
   with_tool(() => {
     printed = run_command("-", input: file_of(2, "none", "A:90:m B:10:mm C:0:w")).stdout
