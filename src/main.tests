@@ -4,6 +4,8 @@ import ./fixtures { lists_of }
 
 const plant: [u8] = embed "../examples/plant.txt"
 const plant_report: [u8] = embed "../examples/plant.out"
+const declined: [u8] = embed "../examples/declined.txt"
+const declined_report: [u8] = embed "../examples/declined.out"
 
 fn with_tool(scene: fn()) {
   scenarios.run(main, autostart: false, files: [("plant.txt", plant)], scene)
@@ -232,6 +234,13 @@ test "a successor's draw is asked for, and names the resignation" with scenarios
     printed = run_command("-", input: file + later).stdout
     expect printed.contains("C1 succeeds A1.\n  THE MINIMUM CAN'T BE MET: no woman is waiting")
     expect printed.contains("RESIGNATION OF B1\n\nNobody is left on any list")
+  })
+}
+
+test "a seat stays with its list when the last woman has declined to succeed" with scenarios {
+  with_tool(() => {
+    expect run_command("-", input: declined.utf8_lossy())
+      == CommandResult { stdout: declined_report.utf8_lossy() }
   })
 }
 
