@@ -12,7 +12,7 @@ data Audit {
   protected: u8 = '-',
   minimum: Int = 0,
   reasons: Map<Spot, Text> = Map(),  // Why each member has their seat.
-  resigned: List<Spot> = [],
+  gone: List<Spot> = [],             // Those who have resigned or withdrawn.
   history: Text = "",
 }
 
@@ -122,7 +122,7 @@ fn Audit.own_share(self, spot: Spot) -> Share {
 
 // The first who is waiting on each list.
 fn Audit.first_in_line(self, only_protected: Bool) -> List<Spot> {
-  var waiting = @eligible().filter(spot => not @reasons.has(spot) and not @resigned.has(spot))
+  var waiting = @eligible().filter(spot => not @reasons.has(spot) and not @gone.has(spot))
   if only_protected { waiting.retain(spot => @is_protected(spot)) }
   waiting.dedup_by(spot => spot.list)
   waiting
@@ -411,7 +411,16 @@ fn Audit.check_resignation(edit self, member: Spot) {
   }
 
   _ = @reasons.swap_remove(member)
-  @resigned.push(member)
+  @gone.push(member)
+}
+
+fn Audit.check_withdrawal(edit self, candidate: Spot) {
+  @must_say("WITHDRAWAL OF {candidate.name()}")
+  @must_say(
+    "{candidate.name()} is struck off List {candidate.list}, and can't become a successor. "
+      + "No seat changes."
+  )
+  @gone.push(candidate)
 }
 
 fn Audit.check_prospects(edit self) {
@@ -461,8 +470,17 @@ pub fn history_told(report: Str, ballot: Ballot, file: Str) -> Text {
   if audit.protected != '-' { audit.check_substitutions() }
   audit.check_members("ELECTED COUNCIL")
   audit.note_members()
-  for member in ballot.resignations { audit.check_resignation(member) }
-  if not ballot.resignations.is_empty() { audit.check_members("COUNCIL AFTER THE RESIGNATIONS") }
+  for event in ballot.events {
+    match event {
+      :resigns(member) => audit.check_resignation(member)
+      :withdraws(candidate) => audit.check_withdrawal(candidate)
+    }
+  }
+
+  if ballot.events.any(event => event is :resigns(_)) {
+    audit.check_members("COUNCIL AFTER THE RESIGNATIONS")
+  }
+
   audit.check_prospects()
   audit.check_end()
   audit.history

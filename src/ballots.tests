@@ -1,6 +1,6 @@
 // Generates elections for the model, and writes them as files for the program.
 import random
-import ./model { Ballot, Rule, Spot }
+import ./model { Ballot, Event, Rule, Spot }
 
 // Most of these share quotients, so that ties are common.
 const tallies: List<Int> = [0, 6, 6, 12, 12, 18, 24, 24, 25, 36, 60]
@@ -10,12 +10,27 @@ const diverse_workers: List<Int> = [0, 0, 0, 1, 2, 3, 4, 5, 40, 170]
 
 fn pick<T: Copy>(edit rng: random.Rng, choices: [T]) -> T { choices[rng.below(choices.size)] }
 
-// It's mostly a member, however they came by their seat, and now and then any candidate at all.
-fn next_to_resign(edit rng: random.Rng, ballot: Ballot) -> Spot {
+// Mostly a member resigns, however they came by their seat, or someone without one withdraws. Now
+// and then, any candidate at all does either.
+fn next_event(edit rng: random.Rng, ballot: Ballot) -> Event {
   members = ballot.possible_members()
-  if not members.is_empty() and rng.below(8) > 0 { return pick(edit rng, members) }
-  list = rng.below(ballot.votes.size)
-  Spot { list, index: rng.below(ballot.genders[list].size) }
+  var possible = List<Event>(), all = List<Event>()
+  is_withdrawal = rng.below(3) == 0
+  for list, genders in ballot.genders {
+    for index in 0..genders.size {
+      spot = Spot { list, index }
+      event: Event = if is_withdrawal { :withdraws(spot) } else { :resigns(spot) }
+      has_left = ballot.events.has(:withdraws(spot)) or ballot.events.has(:resigns(spot))
+      if members.has(spot) != is_withdrawal and not has_left { possible.push(event) }
+      all.push(event)
+    }
+  }
+
+  if possible.is_empty() or rng.below(8) == 0 {
+    pick(edit rng, all)
+  } else {
+    pick(edit rng, possible)
+  }
 }
 
 pub fn random_ballot(edit rng: random.Rng) -> Ballot {
@@ -44,10 +59,10 @@ pub fn random_ballot(edit rng: random.Rng) -> Ballot {
     rule,
     votes,
     genders,
-    resignations: [],
+    events: [],
   }
 
-  for _ in 0..rng.below(5) { ballot.resignations.push(next_to_resign(edit rng, ballot)) }
+  for _ in 0..rng.below(7) { ballot.events.push(next_event(edit rng, ballot)) }
   ballot
 }
 
@@ -74,6 +89,12 @@ pub fn file_of(ballot: Ballot) -> Text {
     }
   }
 
-  for spot in ballot.resignations { text.add("resigned {spot.name()}\n") }
+  for event in ballot.events {
+    text.add(match event {
+      :resigns(spot) => "resigned {spot.name()}\n"
+      :withdraws(spot) => "withdrawn {spot.name()}\n"
+    })
+  }
+
   text
 }

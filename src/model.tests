@@ -12,8 +12,11 @@ pub data Ballot {
   rule: Rule,
   votes: List<Int>,
   genders: List<Text>,
-  resignations: List<Spot>,
+  events: List<Event>,
 }
+
+// What happens after the election.
+pub type Event = resigns(Spot) | withdraws(Spot)
 
 pub data Spot { list: Int, index: Int }
 
@@ -24,7 +27,7 @@ data World {
   protected: u8 = '-',
   minimum: Int = 0,
   seated: List<Spot> = [],
-  resigned: List<Spot> = [],
+  gone: List<Spot> = [],  // Those who have resigned or withdrawn.
   quotients_used: List<Int>,
   history: Text = "",
 }
@@ -89,7 +92,7 @@ fn World.next_up(self, ballot: Ballot, only_protected: Bool) -> List<Spot> {
   for list, genders in ballot.genders {
     for index, gender in genders.bytes {
       spot = Spot { list, index }
-      if ballot.votes[list] == 0 or @seated.has(spot) or @resigned.has(spot) { continue }
+      if ballot.votes[list] == 0 or @seated.has(spot) or @gone.has(spot) { continue }
       if only_protected and gender != @protected { continue }
       spots.push(spot)
       break
@@ -150,12 +153,24 @@ fn World.noting(self, event: Str) -> World { World { ..self, history: "{@history
 fn names(spots: [Spot]) -> Text { spots.map(spot => spot.name()).join(" ") }
 
 fn World.resign(self, ballot: Ballot, member: Spot) -> List<World> {
-  if @history.ends_with("refused; ") { return [self] }
   if not @seated.has(member) { return [@noting("refused")] }
-  left = World { ..@without(member), resigned: @resigned + [member] }
+  left = World { ..@without(member), gone: @gone + [member] }
   successors = @successors(ballot, member)
   if successors.is_empty() { return [left.noting("nobody")] }
   successors.map(spot => left.seating(spot).noting(spot.name()))
+}
+
+fn World.withdraw(self, candidate: Spot) -> World {
+  if @seated.has(candidate) or @gone.has(candidate) { return @noting("refused") }
+  World { ..self, gone: @gone + [candidate] }
+}
+
+fn World.after(self, ballot: Ballot, event: Event) -> List<World> {
+  if @history.ends_with("refused; ") { return [self] }
+  match event {
+    :resigns(member) => @resign(ballot, member)
+    :withdraws(candidate) => [@withdraw(candidate)]
+  }
 }
 
 fn World.ending(self, ballot: Ballot) -> Text {
@@ -187,7 +202,7 @@ fn Ballot.final_worlds(self) -> List<World> {
   }
 
   worlds = worlds.map(world => world.noting(names(world.seated)))
-  for member in @resignations { worlds = branch(worlds, world => world.resign(self, member)) }
+  for event in @events { worlds = branch(worlds, world => world.after(self, event)) }
   worlds
 }
 
