@@ -1,21 +1,19 @@
 # Notes
 
 ## Open questions about the spec
-- **Should the file be able to strike off someone who has no seat,** because they decline to succeed or
-  have left? Here only a member can resign. Letting them succeed and then resign can give the seat to
-  the wrong list: if it passed from list A to B's last woman for the minimum, it then stays with B's
-  next man, where without her it would go to A's. Check such a case by hand.
+None.
 
 ## Rules that must always hold
 1. A higher quotient always beats a lower one, however alike their decimals look.
 2. The minimum is met whenever enough eligible candidates exist, after the count and after every
-   resignation.
+   resignation. Whoever has resigned or withdrawn by then no longer counts as one.
 3. The program never settles a deciding tie itself. It stops, and only a draw among exactly those
    who are tied lets it go on.
 4. The count fills every seat, and nobody holds two.
 5. Nobody loses a seat unless the minimum needs it, and the weakest winners lose theirs first.
-6. Nobody is passed over for someone further down the same list, except for the minimum.
+6. Nobody who is waiting is passed over for someone further down the same list, except for the minimum.
 7. A resignation changes only that one seat, and whoever resigned never comes back.
+8. Whoever has withdrawn never takes a seat afterwards, and a withdrawal changes nobody's seat.
 
 ## Other rules
 SPEC.md is a short brief. Where it's silent, the count follows the Works Constitution Act (BetrVG)
@@ -49,6 +47,9 @@ and its election rules (WO), as the programmer knew them. No lawyer has checked 
   and any such person is waiting (§ 25 (2) BetrVG).
 - A successor who has to come from another list comes from the one with the highest
   votes / (seats that it holds now + 1). An earlier substitution is never undone by a resignation.
+- A withdrawal by a member, or by someone who has already withdrawn or resigned, is a mistake in the file.
+  So is resigning after withdrawing. A count that stops for a draw hasn't yet checked the later lines for these.
+- COUNCIL AFTER THE RESIGNATIONS is printed only if someone resigned.
 - A tie over the successor to a member who hasn't resigned is shown, and doesn't stop the count.
 - Names that differ only in case, in the kind or number of spaces, in invisible characters or in how an
   accent was typed are the same name. So are Weiß and Weiss, or Yılmaz and Yilmaz, whose capitals agree.

@@ -7,6 +7,7 @@ and names the successor for any resignation.
     stet build                      # writes tmp/main
     tmp/main examples/plant.txt     # prints the report in examples/plant.out
     tmp/main examples/tie.txt       # stops for a draw
+    tmp/main examples/declined.txt  # strikes off a candidate who won't serve
 
 ## The election file
 It's UTF-8 text. Indents and blank lines don't matter, and a line that begins with `#` is a comment.
@@ -38,12 +39,23 @@ Give `-` as the file to read standard input.
 | `list NAME` | Begins a list. Below it go `votes N`, and its candidates in order. |
 | `woman NAME`, `man NAME`, `diverse NAME` | A candidate. No two can have the same name, so add something like a department to tell namesakes apart. |
 | `resigned NAME` | A member who has resigned. Put these below the lists, from the earliest on. |
+| `withdrawn NAME` | A candidate without a seat who has left or won't serve. Put these among the `resigned` lines, in the order that things happened. |
 
 Check two things before you count, since the program won't point them out:
 - **A single list** is counted like several, in its order. The law then has individuals elected by
   majority (§ 14 (2) BetrVG), which this program doesn't do.
 - **The council's size** follows from the whole workforce, as if everyone were regular and entitled to
   vote. That can make it too large (§ 9 BetrVG). Give any other size in a `seats` line.
+
+## Withdrawals
+From a `withdrawn` line on, that person can't become a successor, even for the minimum, and takes no part
+in a tie. No seat changes: the election and all earlier successions stand, and everyone keeps their
+position. If someone declines a particular seat, enter them above that resignation:
+
+    withdrawn Tanja Keller
+    resigned Paula Neumann
+
+Anyone without a seat can withdraw, once, even from a list with no votes. A member has to resign instead.
 
 ## Draws
 When a tie decides something, the count prints how far it got, and the lines to add to the file.

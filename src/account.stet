@@ -18,7 +18,7 @@ spec data Progress {
   seats: Int = 0,
   guarantee: Guarantee? = none,
   council: Council? = none,
-  resignations: Int = 0,
+  departures: Int = 0,
 }
 
 spec fn Progress.after(self, step: Step) -> Progress {
@@ -30,13 +30,9 @@ spec fn Progress.after(self, step: Step) -> Progress {
     :elected(council) => Progress { ..self, phase: :sitting, council }
     :resignation(_) => Progress { ..self, phase: :resigning }
     :succession(outcome) => {
-      Progress {
-        ..self,
-        phase: :sitting,
-        council: outcome.council,
-        resignations: @resignations + 1,
-      }
+      Progress { ..self, phase: :sitting, council: outcome.council, departures: @departures + 1 }
     }
+    :withdrawal(_, council) => Progress { ..self, council, departures: @departures + 1 }
     :remaining(_) => Progress { ..self, phase: :settled }
     :prospects(_) => Progress { ..self, phase: :finished }
   }
@@ -57,7 +53,7 @@ spec fn Progress.allows(self, step: Step, election: Election) -> Bool {
     else => false
   }
 
-  next = election.resignations.get(@resignations)
+  next = election.departures.get(@departures)
   match step {
     :size(_) | :minimum(_) | :seats(..) => false
     :shortfall(shortfall) => @phase is :seats_awarded and @guarantee == shortfall.guarantee
@@ -67,7 +63,8 @@ spec fn Progress.allows(self, step: Step, election: Election) -> Bool {
       some(guarantee) => meets_minimum(council, elected, guarantee, election.draws)
       none => elected == council
     }
-    :resignation(name) => @phase is :sitting and next is some(due) and due.name == name
+    :resignation(name) =>
+      @phase is :sitting and next is some(due) and due.kind is :resigned and due.name == name
     :succession(outcome) => {
       @phase is :resigning
         and next is some(due)
@@ -78,9 +75,18 @@ spec fn Progress.allows(self, step: Step, election: Election) -> Bool {
           election.draws.get(Stage.successor(due.name)),
         )
     }
+    :withdrawal(name, after) => {
+      @phase is :sitting
+        and next is some(due)
+        and due.kind is :withdrawn
+        and due.name == name
+        and is_withdrawal(name, council, after)
+    }
     :remaining(remaining) => @phase is :sitting and next is none and remaining == council
     :prospects(shown) => {
-      (@phase is :settled or (@phase is :sitting and election.resignations.is_empty()))
+      has_resignations = election.departures.any(departure => departure.kind is :resigned)
+      (@phase is :settled or (@phase is :sitting and not has_resignations))
+        and next is none
         and are_prospects_of(shown, council, @guarantee)
     }
   }

@@ -3,7 +3,8 @@ import ./election { CandidateList, Gender, Guarantee, Seats, have_distinct_names
 import ./quotient { Divisor, Quotient, Tally }
 import ./ranking { Contender, Draw, Ranking, award, is_drawn_over, lead }
 
-pub type Standing = waiting | seated | resigned
+// Someone who has resigned or withdrawn is struck off.
+pub type Standing = waiting | seated | struck_off
 
 pub data Person {
   name: Text,
@@ -140,7 +141,7 @@ pub spec fn Council.is_elected_from(self, lists: [CandidateList], seats: Int, dr
   are_candidates_of(@people, lists)
     and @seats_filled() == seats
     and @keeps_list_order(none)
-    and @has_no_resignations()
+    and @has_nobody_struck_off()
     and every member in @people {
       every other in @people {
         if member.is_seated() and not other.is_seated() {
@@ -164,8 +165,8 @@ pub spec fn Council.is_shown_by(self, ranking: Ranking) -> Bool {
   }
 }
 
-pub spec fn Council.has_no_resignations(self) -> Bool {
-  every person in @people { person.standing is not :resigned }
+pub spec fn Council.has_nobody_struck_off(self) -> Bool {
+  every person in @people { person.standing is not :struck_off }
 }
 
 // § 15 (1) to (4) WO: the highest quotients win. A list has no more quotients than candidates, so
@@ -325,4 +326,4 @@ pub fn Council.hand_over(
   Handover { outgoing: @people[outgoing], incoming: @people[incoming], transfer }
 }
 
-pub fn Council.strike_off(edit self, id: Size) { @people[id].standing = :resigned }
+pub fn Council.strike_off(edit self, id: Size) { @people[id].standing = :struck_off }

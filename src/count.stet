@@ -8,7 +8,8 @@ import ./ranking { Draw, Ranking, Stage, refuse_unneeded }
 import ./size { council_size }
 import ./substitution { Shortfall, find_shortfall, rank_replaceable, substitute }
 import ./substitution { brings_in_by_list_order, passes_by_highest_quotients, unseats_the_weakest }
-import ./succession { Prospect, Succession, are_prospects_of, prospects, resign }
+import ./succession { Prospect, Succession, are_prospects_of, is_withdrawal, prospects }
+import ./succession { refuse_repeat, resign, withdraw }
 
 // What a stage decided, with all that the report needs to explain it.
 pub type Step =
@@ -21,6 +22,7 @@ pub type Step =
   | elected(Council)
   | resignation(Text)
   | succession(Succession)
+  | withdrawal(Text, ProofOnly<Council>)
   | remaining(Council)
   | prospects(List<Prospect>)
 
@@ -41,7 +43,7 @@ spec fn meets_minimum(
     and council.honors(guarantee)
     and council.seats_filled() == winners.seats_filled()
     and council.has_people_of(winners)
-    and council.has_no_resignations()
+    and council.has_nobody_struck_off()
     and council.keeps_list_order(gender)
     and unseats_the_weakest(winners, council, gender, draws.get(:replacement))
     and brings_in_by_list_order(winners, council, gender)
@@ -54,7 +56,7 @@ fn meet_minimum(
   guarantee: Guarantee,
   edit steps: List<Step>,
 ) {
-  proved require council.keeps_list_order(none) and council.has_no_resignations()
+  proved require council.keeps_list_order(none) and council.has_nobody_struck_off()
   proved require is_true_account(election, steps)
   proved require progress(steps) is Progress { phase: :seats_awarded, council: some(_), .. }
   proved require progress(steps).guarantee == guarantee
@@ -112,7 +114,7 @@ fn elect_council(
   council
 }
 
-fn apply_resignations(
+fn apply_departures(
   edit council: Council,
   election: Election,
   guarantee: Guarantee?,
@@ -123,7 +125,7 @@ fn apply_resignations(
   proved require progress(steps) == Progress { ..sitting, council }
   claim is_true_account(election, steps)
   claim if succeeds {
-    progress(steps) == Progress { ..sitting, council, resignations: election.resignations.size }
+    progress(steps) == Progress { ..sitting, council, departures: election.departures.size }
   }
 
   claim council.has_people_of(old council)
@@ -131,13 +133,22 @@ fn apply_resignations(
     council.honors(promised)
   }
 
-  for at, resignation in election.resignations {
+  for at, departure in election.departures {
     invariant is_true_account(election, steps)
-    invariant progress(steps) == Progress { ..sitting, council, resignations: at }
+    invariant progress(steps) == Progress { ..sitting, council, departures: at }
 
-    steps.push(:resignation(resignation.name))
-    draw = election.draws.get(Stage.successor(resignation.name))
-    steps.push(:succession(resign(edit council, resignation, guarantee, draw)))
+    refuse_repeat(departure, election.departures[..at])
+    match departure.kind {
+      :resigned => {
+        steps.push(:resignation(departure.name))
+        draw = election.draws.get(Stage.successor(departure.name))
+        steps.push(:succession(resign(edit council, departure, guarantee, draw)))
+      }
+      :withdrawn => {
+        withdraw(edit council, departure)
+        steps.push(:withdrawal(departure.name, proof_only(council)))
+      }
+    }
   }
 }
 
@@ -153,7 +164,10 @@ pub fn run(election: Election, edit steps: List<Step>) {
   steps.push(:minimum(minimum))
   guarantee = minimum.guarantee()
   var council = elect_council(election, seats, guarantee, edit steps)
-  apply_resignations(edit council, election, guarantee, edit steps)
-  if not election.resignations.is_empty() { steps.push(:remaining(council)) }
+  apply_departures(edit council, election, guarantee, edit steps)
+  if election.departures.any(departure => departure.kind is :resigned) {
+    steps.push(:remaining(council))
+  }
+
   steps.push(:prospects(prospects(council, guarantee)))
 }

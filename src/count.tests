@@ -121,20 +121,41 @@ test "substitutes and successors from far down a list resign in the generated el
     election = read_election(file_of(random_ballot(edit rng)))
     var steps = List<Step>()
     run(election, edit steps) catch _ { continue }
+    resigned = election.departures.filter(each => each.kind is :resigned)
     for step in steps {
       if step is :substitution(handover) and handover.incoming.position > 2 {
-        substitutes += election.resignations.count(each => each.name == handover.incoming.name)
+        substitutes += resigned.count(each => each.name == handover.incoming.name)
       }
 
       if step is :succession(outcome)
           and outcome.handover is some(handover)
           and handover.incoming.position > 2 {
-        successors += election.resignations.count(each => each.name == handover.incoming.name)
+        successors += resigned.count(each => each.name == handover.incoming.name)
       }
     }
   }
 
   expect substitutes > 0 and successors > 0
+}
+
+test "the replaced, and candidates with no votes, withdraw in the generated elections" {
+  var rng = random.new(1), replaced = 0, ineligible = 0
+  for _ in 0..300 {
+    election = read_election(file_of(random_ballot(edit rng)))
+    var steps = List<Step>()
+    run(election, edit steps) catch _ { continue }
+    for step in steps {
+      :withdrawal(name, _) = step else continue
+      replaced += steps.count(
+        each => each is :substitution(handover) and handover.outgoing.name == name
+      )
+      ineligible += election.lists.count(
+        list => list.votes == 0 and list.candidates.any(each => each.name == name)
+      )
+    }
+  }
+
+  expect replaced > 0 and ineligible > 0
 }
 
 const plant: [u8] = embed "../examples/plant.txt"

@@ -37,14 +37,17 @@ pub spec fn have_distinct_names(lists: [CandidateList]) -> Bool {
 
 pub type Seats = Int where it >= 1
 
-pub data Resignation { line: Int, name: Text }
+// A member leaves by resigning, and a candidate without a seat by withdrawing.
+pub type Leaving = resigned | withdrawn
+
+pub data Departure { line: Int, name: Text, kind: Leaving }
 
 pub data Election {
   workforce: Workforce,
   seats: Seats?,  // None leaves the council's size to the statute.
   rule: Rule,
   lists: List<CandidateList>,
-  resignations: List<Resignation> = [],  // From the earliest on.
+  departures: List<Departure> = [],  // From the earliest on.
   draws: Map<Stage, Draw> = Map(),
 }
 

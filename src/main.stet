@@ -20,6 +20,7 @@ import ./report
 // votes NUMBER               the list's votes
 // woman|man|diverse NAME     each of its candidates, in order
 // resigned NAME              for each resignation, from the earliest on
+// withdrawn NAME             among those, for anyone without a seat who won't serve
 // draw STAGE                 when the count asks for one, followed by:
 // won|lost NAME              each of those who were tied
 data Options {

@@ -244,6 +244,132 @@ test "a seat stays with its list when the last woman has declined to succeed" wi
   })
 }
 
+// The election of examples/declined.txt, on lines 1 to 17, before anyone has left.
+fn small_plant() -> Text { declined.utf8_lossy().cut_text("withdrawn").0 }
+
+// What the report has below the elected council, which the later lines have to leave as it was.
+fn sequel(election: Str, later: Str) -> Text {
+  elected = run_command("-", input: election).stdout
+  result = run_command("-", input: election + later)
+  expect result.exit_code == 0
+  result.stdout.strip_prefix(elected.cut_text("IF ONE MEMBER").0) else "the election has changed"
+}
+
+test "a withdrawal leaves an earlier succession standing" with scenarios {
+  with_tool(() => {
+    expect sequel(small_plant(), "resigned Paula Neumann\nwithdrawn Uwe Lorenz\n") == """
+      RESIGNATION OF Paula Neumann
+
+      Tanja Keller succeeds Paula Neumann.
+        The minimum calls for a woman.
+        Workshop has no woman left, so the seat passes to Sales.
+        No other list with votes has one.
+        Tanja Keller is the first woman waiting on Sales, at position 2.
+
+      WITHDRAWAL OF Uwe Lorenz
+
+      Uwe Lorenz is struck off Sales, and can't become a successor. No seat changes.
+
+      COUNCIL AFTER THE RESIGNATIONS
+
+      Member                List      Position  Why
+      Otto Brandt (man)     Workshop         1  won seat 1 with 30 / 1 = 30.00
+      Stefan Haas (man)     Sales            1  won seat 3 with 14 / 1 = 14.00
+      Tanja Keller (woman)  Sales            2  succeeds Paula Neumann
+
+      IF ONE MEMBER RESIGNS NEXT
+
+      Member        Successor
+      Otto Brandt   Rainer Busch (Workshop)
+      Stefan Haas   Rainer Busch (Workshop)
+      Tanja Keller  Rainer Busch (Workshop)  the minimum can't be met
+
+      """
+  })
+}
+
+test "someone who was replaced for the minimum can withdraw" with scenarios {
+  with_tool(() => {
+    election = small_plant().replace("  woman Paula Neumann\n", "")
+    expect sequel(election, "withdrawn stefan haas\n") == """
+      WITHDRAWAL OF Stefan Haas
+
+      Stefan Haas is struck off Sales, and can't become a successor. No seat changes.
+
+      IF ONE MEMBER RESIGNS NEXT
+
+      Member        Successor
+      Otto Brandt   Uwe Lorenz (Sales)
+      Rainer Busch  Uwe Lorenz (Sales)
+      Tanja Keller  Uwe Lorenz (Sales)  the minimum can't be met
+
+      """
+  })
+}
+
+test "someone who has withdrawn takes no part in a tie" with scenarios {
+  with_tool(() => {
+    election = "workforce women 16\nworkforce men 31\nminimum none\n"
+      + "list Workshop\nvotes 20\nman Otto Brandt\n"
+      + "list Sales\nvotes 12\nman Stefan Haas\nman Uwe Lorenz\n"
+      + "list Office\nvotes 12\nman Jan Vogel\nwoman Lena Krüger\n"
+    expect run_command("-", input: election + "resigned Otto Brandt\n").exit_code == 3
+    expect sequel(election, "withdrawn Uwe Lorenz\nresigned Otto Brandt\n") == """
+      WITHDRAWAL OF Uwe Lorenz
+
+      Uwe Lorenz is struck off Sales, and can't become a successor. No seat changes.
+
+      RESIGNATION OF Otto Brandt
+
+      Lena Krüger succeeds Otto Brandt.
+        Workshop has no candidate left, so the seat passes to Office.
+        No other list with votes has one.
+        Lena Krüger is the first candidate waiting on Office, at position 2.
+
+      COUNCIL AFTER THE RESIGNATIONS
+
+      Member               List    Position  Why
+      Stefan Haas (man)    Sales          1  won seat 2 with 12 / 1 = 12.00
+      Jan Vogel (man)      Office         1  won seat 3 with 12 / 1 = 12.00
+      Lena Krüger (woman)  Office         2  succeeds Otto Brandt
+
+      IF ONE MEMBER RESIGNS NEXT
+
+      Member       Successor
+      Stefan Haas  nobody
+      Jan Vogel    nobody
+      Lena Krüger  nobody
+
+      """
+  })
+}
+
+test "a member can't withdraw, however they came by the seat" with scenarios {
+  with_tool(() => {
+    member = each("Otto Brandt", "Tanja Keller")
+    expect run_command("-", input: small_plant() + "resigned Paula Neumann\nwithdrawn {member}")
+      == refusal(
+        "line 19: \"{member}\" holds a seat. To give it up, write \"resigned\" in place of \"withdrawn\""
+      )
+  })
+}
+
+test "nobody leaves twice, even from a list with no votes" with scenarios {
+  with_tool(() => {
+    election = small_plant() + "list Office\nvotes 0\nman Jan Vogel\n"
+    waiting = each("Uwe Lorenz", "Jan Vogel")
+    for (first, second, name, why) in [
+      ("withdrawn", "withdrawn", waiting, "has already withdrawn"),
+      ("withdrawn", "resigned", waiting, "has already withdrawn, and has no seat to resign from"),
+      ("resigned", "withdrawn", "Otto Brandt", "has already resigned"),
+      ("resigned", "resigned", "Otto Brandt", "has no seat to resign from"),
+    ] {
+      expect run_command("-", input: election + "{first} {name}\n{second} {name}")
+        == refusal("line 22: \"{name}\" {why}")
+    }
+  })
+}
+
 test "a tie over a resignation that hasn't happened doesn't stop the count" with scenarios {
   with_tool(() => {
     result = run_command("-", input: file_of(1, "none", "A:70:w B:9:m C:9:m"))
@@ -258,6 +384,7 @@ test "a missing file or argument" with scenarios {
       == CommandResult { exit_code: 2, stderr: "seatcount: \"x\": no such file or folder\n" }
     expect run_command("").exit_code == 2
     expect run_command("--help").stdout.contains("usage")
+    expect run_command("--help").stdout.contains("\nwithdrawn NAME ")
   })
 }
 

@@ -1,7 +1,7 @@
 // Reads an election file. Each line is a keyword and its value, as README.md describes.
 import unicode
-import ./election { Candidate, CandidateList, Election, Gender, Guarantee, Mistake }
-import ./election { Resignation, Rule, Seats, Workforce, have_distinct_names }
+import ./election { Candidate, CandidateList, Departure, Election, Gender, Guarantee }
+import ./election { Leaving, Mistake, Rule, Seats, Workforce, have_distinct_names }
 import ./quotient { Tally }
 import ./ranking { Draw, Stage }
 
@@ -99,7 +99,7 @@ type Parser {
   seats: Seats? = none,
   rule: Rule? = none,
   lists: List<CandidateList> = [],
-  resignations: List<Resignation> = [],
+  departures: List<Departure> = [],
   draws: Map<Stage, Draw> = Map(),
   list_names: Names = Names { noun: "list" },
   candidate_names: Names = Names { noun: "candidate" },
@@ -170,8 +170,8 @@ fn Parser.read_candidate(edit self, line: Line, gender: Gender) {
   }
 }
 
-fn Parser.read_resignation(edit self, line: Line) {
-  @resignations.push(Resignation { line: line.number, name: @candidate_names.look_up(line) })
+fn Parser.read_departure(edit self, line: Line, kind: Leaving) {
+  @departures.push(Departure { line: line.number, name: @candidate_names.look_up(line), kind })
 }
 
 fn Parser.stage(self, line: Line) -> Stage {
@@ -182,7 +182,7 @@ fn Parser.stage(self, line: Line) -> Stage {
     ("transfer", "") => :transfer
     ("successor", member) => {
       name = @candidate_names.look_up(Line { ..line, keyword: "successor", value: member })
-      if not @resignations.any(resignation => resignation.name == name) {
+      if not @departures.any(departure => departure.kind is :resigned and departure.name == name) {
         fail line.mistake("no line above this one says that \"{name}\" resigned")
       }
 
@@ -219,7 +219,8 @@ fn Parser.open_list(edit self, line: Line) {
 }
 
 fn Parser.read(edit self, line: Line) {
-  if line.keyword is "workforce" | "seats" | "minimum" | "list" | "resigned" | "draw" {
+  if line.keyword is "workforce" | "seats" | "minimum" | "list" | "resigned" | "withdrawn"
+      | "draw" {
     @close_section()
   }
 
@@ -232,7 +233,8 @@ fn Parser.read(edit self, line: Line) {
     "woman" => @read_candidate(line, :woman)
     "man" => @read_candidate(line, :man)
     "diverse" => @read_candidate(line, :diverse)
-    "resigned" => @read_resignation(line)
+    "resigned" => @read_departure(line, :resigned)
+    "withdrawn" => @read_departure(line, :withdrawn)
     "draw" => @open_draw(line)
     "won" | "lost" => @read_lot(line)
     "won/lost" => fail line.mistake("write either \"won\" or \"lost\" here, as the draw came out")
@@ -252,14 +254,7 @@ fn Parser.finish(edit self) -> Election {
 
   rule = @rule else fail missing("minimum")
   if @lists.is_empty() { fail missing("list") }
-  Election {
-    workforce,
-    seats: @seats,
-    rule,
-    lists: @lists,
-    resignations: @resignations,
-    draws: @draws,
-  }
+  Election { workforce, seats: @seats, rule, lists: @lists, departures: @departures, draws: @draws }
 }
 
 // Some editors begin a new line at these and some don't, so there's no telling where a comment

@@ -60,8 +60,16 @@ test mistake_in {
   "draw seats\nwon/lost A"               => `2: write either "won" or "lost" here, as the draw came out`
   "draw"                                 => `1: expected minimum, seats, replacement, transfer or successor after "draw"`
   one_list + "resigned Bo"               => `4: no candidate above this line is called "Bo"`
+  one_list + "withdrawn Bo"              => `4: no candidate above this line is called "Bo"`
+  one_list + "withdrawn"                 => `4: expected a name after "withdrawn"`
+  one_list + "withdrawn Jördis\nman Bo"  => `5: a candidate belongs below a "list" line`
   one_list + "draw successor"            => `4: expected a name after "successor"`
   one_list + "draw successor Jördis"     => `4: no line above this one says that "Jördis" resigned`
+}
+
+test "a withdrawal has no successor to draw for" {
+  expect mistake_in(one_list + "withdrawn Jördis\ndraw successor Jördis")
+    == `5: no line above this one says that "Jördis" resigned`
 }
 
 test "one person can't stand on two lists under names that read the same" {
@@ -99,7 +107,7 @@ test "however names are typed, they match exactly if they read the same" (seed: 
         expect mistake_in(file + declaration).contains("there's already") == (first == second)
       }
 
-      for mention in ["resigned {other}", "draw seats\nwon {other}"] {
+      for mention in ["resigned {other}", "withdrawn {other}", "draw seats\nwon {other}"] {
         expect (mistake_in(file + mention) == "no mistake") == (first == second)
       }
     }

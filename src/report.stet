@@ -25,6 +25,7 @@ pub fn of(election: Election, steps: [Step]) -> Text {
       :elected(council) => "\nELECTED COUNCIL\n\n{member_table(council, reasons)}"
       :resignation(name) => "\nRESIGNATION OF {name}\n"
       :succession(outcome) => succession(outcome)
+      :withdrawal(name, _) => withdrawal(election, name)
       :remaining(council) => "\nCOUNCIL AFTER THE RESIGNATIONS\n\n{member_table(council, reasons)}"
       :prospects(prospects) => prospect_table(prospects)
     })
@@ -37,7 +38,7 @@ pub fn of(election: Election, steps: [Step]) -> Text {
 fn note_reasons(step: Step, edit reasons: Map<Text, Text>) {
   match step {
     :size(_) | :minimum(_) | :shortfall(_) | :replaceable(_) | :elected(_) => {}
-    :resignation(_) | :remaining(_) | :prospects(_) => {}
+    :resignation(_) | :withdrawal(..) | :remaining(_) | :prospects(_) => {}
     :seats(council, ranking) => for at, winner in ranking.winners() {
       by_draw = if ranking.is_tied(winner) { ", by draw" } else { "" }
       name = council.people[winner.id].name
@@ -225,6 +226,14 @@ fn succession(outcome: Succession) -> Text {
   handover = outcome.handover else return "\n{empty}\n{need}"
   "\n{handover.incoming.name} succeeds {handover.outgoing.name}.\n{need}"
     + origin(handover, outcome.need.wanted()?.singular else "candidate")
+}
+
+fn withdrawal(election: Election, name: Str) -> Text {
+  list = election.lists.first_where(
+    each => each.candidates.any(candidate => candidate.name == name)
+  ) else panic("only a candidate can withdraw")
+  "\nWITHDRAWAL OF {name}\n\n"
+    + "{name} is struck off {list.name}, and can't become a successor. No seat changes.\n"
 }
 
 fn member_table(council: Council, reasons: Map<Text, Text>) -> Text {

@@ -1,6 +1,6 @@
-// § 25 BetrVG: who takes the seat of a member who resigns.
+// § 25 BetrVG: who takes the seat of a member who resigns, and who no longer can.
 import ./council { Council, Handover, Person, Transfer }
-import ./election { Gender, Guarantee, Mistake, Resignation }
+import ./election { Departure, Gender, Guarantee, Mistake }
 import ./ranking { Contender, Draw, Stage, award, refuse_unneeded, strongest_first }
 import ./ranking { is_drawn_over, lead, lead_carries_over }
 
@@ -133,7 +133,7 @@ spec fn Succession.seats_the_next(
 spec fn Succession.accounts_for(self, name: Str, before: Council, after: Council) -> Bool {
   after.has_people_of(before) and every id, person in before.people {
     if person.name == name {
-      after.people[id].standing is :resigned
+      after.people[id].standing is :struck_off
     } else if @handover is some(handover) and handover.incoming.name == person.name {
       after.people[id].is_seated()
     } else {
@@ -161,7 +161,7 @@ pub spec fn Succession.is_right(
 
 pub fn resign(
   edit council: Council,
-  resignation: Resignation,
+  resignation: Departure,
   guarantee: Guarantee?,
   draw: Draw?,
 ) -> Succession {
@@ -176,10 +176,10 @@ pub fn resign(
       == (old council).seats_filled() - Int(not before.any(person => person.standing is :waiting))
   }
 
-  // Nobody else loses a seat, and nobody who resigned comes back.
+  // Nobody else loses a seat, and nobody who was struck off comes back.
   claim council.has_people_of(old council)
   claim every i, person in before {
-    if person.standing is :resigned or (person.is_seated() and person.name != resignation.name) {
+    if person.standing is :struck_off or (person.is_seated() and person.name != resignation.name) {
       council.people[i] == person
     }
   }
@@ -188,7 +188,7 @@ pub fn resign(
     any i, person in before {
       person.name == resignation.name
         and person.is_seated()
-        and council.people[i].standing is :resigned
+        and council.people[i].standing is :struck_off
     }
   }
 
@@ -223,6 +223,47 @@ pub fn resign(
 
   council.strike_off(id)
   Succession { need, handover, council: proof_only(council) }
+}
+
+// Whoever has this name had no seat and is struck off, and nothing else has changed.
+pub spec fn is_withdrawal(name: Str, before: Council, after: Council) -> Bool {
+  after.has_people_of(before) and every id, person in before.people {
+    if person.name == name {
+      not person.is_seated() and after.people[id].standing is :struck_off
+    } else {
+      after.people[id] == person
+    }
+  }
+}
+
+pub fn withdraw(edit council: Council, withdrawal: Departure) {
+  claim if succeeds { is_withdrawal(withdrawal.name, old council, council) }
+
+  // A candidate of a list with no votes was never in line.
+  name = withdrawal.name
+  id = council.people.find_where(person => person.name == name) else return
+  if council.people[id].is_seated() {
+    fail Mistake {
+      line: withdrawal.line,
+      message: "\"{name}\" holds a seat. To give it up, write \"resigned\" in place of \"withdrawn\"",
+    }
+  }
+
+  council.strike_off(id)
+}
+
+// Nobody withdraws after leaving, or leaves after withdrawing. The council can't tell, since it
+// doesn't have the lists with no votes.
+pub fn refuse_repeat(departure: Departure, earlier: [Departure]) {
+  first = earlier.first_where(each => each.name == departure.name) else return
+  already = "\"{departure.name}\" has already {first.kind.name}"
+  message = match (first.kind, departure.kind) {
+    (_, :withdrawn) => already
+    (:withdrawn, :resigned) => "{already}, and has no seat to resign from"
+    (:resigned, :resigned) => return  // `resign` refuses this.
+  }
+
+  fail Mistake { line: departure.line, message }
 }
 
 // Who would succeed a member who resigned next. Several successors would have to draw lots.

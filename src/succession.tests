@@ -14,7 +14,7 @@ fn after_resigning(
   var council = elect(lists_of(outline), seats, none).0
   guarantee = Guarantee { gender: :woman, seats: women }
   for name in names.words() {
-    _ = resign(edit council, Resignation { line: 9, name }, guarantee, draw)
+    _ = resign(edit council, Departure { line: 9, name, kind: :resigned }, guarantee, draw)
   }
 
   member_names(council)

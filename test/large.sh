@@ -1,6 +1,7 @@
 #!/bin/sh
 # Counts an election far larger than any real one: 100 lists of 200 candidates for 1,001 seats, with
-# hundreds of substitutions and 50 resignations. Only every tenth list has women, at its end.
+# hundreds of substitutions, 5,000 withdrawals and 50 resignations. Only every tenth list has women,
+# at its end.
 set -eu
 
 awk 'BEGIN {
@@ -12,7 +13,10 @@ awk 'BEGIN {
       print gender " Person " list "-" position
     }
   }
-  for (list = 1; list <= 50; list++) print "resigned Person " list "-1"
+  for (list = 1; list <= 50; list++) {
+    for (n = 0; n < 100; n++) print "withdrawn Person " list "-" (n < 80 ? 21 + n : 101 + n)
+    print "resigned Person " list "-1"
+  }
 }' > election
 
 "$PROGRAM" election > out
@@ -20,3 +24,4 @@ grep -q 'The minimum for women is 467 seats' out
 sed -n '/^COUNCIL AFTER/,/^IF ONE/p' out > members
 [ "$(grep -c '^Person' members)" = 1001 ]
 [ "$(grep -c '(woman)' members)" = 467 ]
+[ "$(grep -c '^WITHDRAWAL OF' out)" = 5000 ]
