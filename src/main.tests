@@ -370,6 +370,42 @@ test "nobody leaves twice, even from a list with no votes" with scenarios {
   })
 }
 
+test "one person can't win two seats by another apostrophe or hyphen" with scenarios {
+  with_tool(() => {
+    (name, again) = each(("Sean O'Brien", "Sean O’Brien"), ("Hans-Peter Roth", "Hans–Peter Roth"))
+    file = small_plant().replace("Otto Brandt", name).replace("Stefan Haas", again)
+    expect run_command("-", input: file)
+      == refusal("line 14: there's already a candidate called \"{again}\"")
+  })
+}
+
+test "a member is found by another apostrophe and hyphen, and printed as entered" with scenarios {
+  with_tool(() => {
+    election = small_plant().replace("Otto Brandt", "Hans–Peter O’Brien")
+    expect sequel(election, "resigned Hans-Peter O´Brien\n") == """
+      RESIGNATION OF Hans–Peter O’Brien
+
+      Rainer Busch succeeds Hans–Peter O’Brien.
+        Rainer Busch is the first candidate waiting on Workshop, at position 3.
+
+      COUNCIL AFTER THE RESIGNATIONS
+
+      Member                 List      Position  Why
+      Paula Neumann (woman)  Workshop         2  won seat 2 with 30 / 2 = 15.00
+      Rainer Busch (man)     Workshop         3  succeeds Hans–Peter O’Brien
+      Stefan Haas (man)      Sales            1  won seat 3 with 14 / 1 = 14.00
+
+      IF ONE MEMBER RESIGNS NEXT
+
+      Member         Successor
+      Paula Neumann  Tanja Keller (Sales)  for the minimum
+      Rainer Busch   Tanja Keller (Sales)
+      Stefan Haas    Tanja Keller (Sales)
+
+      """
+  })
+}
+
 test "a tie over a resignation that hasn't happened doesn't stop the count" with scenarios {
   with_tool(() => {
     result = run_command("-", input: file_of(1, "none", "A:70:w B:9:m C:9:m"))
