@@ -78,6 +78,9 @@ test "one person can't stand on two lists under names that read the same" {
     == "9: there's already a candidate called \"{again}\""
 }
 
+const apostrophes = "\u{27}\u{60}\u{b4}\u{2bc}\u{2018}\u{2019}"
+const hyphens = "\u{2d}\u{2010}\u{2011}\u{2012}\u{2013}\u{2014}\u{2015}\u{2212}"
+
 // Types a name again, in ways that don't change whom a reader takes it for.
 fn retyped(edit rng: random.Rng, name: Str) -> Text {
   spaces = [" ", "  ", "\u{a0}", "\u{202f}", " \u{200b} ", "\u{3000}"]
@@ -86,6 +89,10 @@ fn retyped(edit rng: random.Rng, name: Str) -> Text {
   for char in name.chars {
     var piece = "{char}"
     if char == ' ' { piece = spaces[rng.below(spaces.size)] }
+    for marks in [apostrophes.char_list(), hyphens.char_list()] {
+      if marks.has(char) { piece = "{marks[rng.below(marks.size)]}" }
+    }
+
     if char == 'i' and rng.below(4) == 0 { piece = "İ" }
     if rng.below(4) == 0 { piece = unicode.upper(piece) }
     if rng.below(4) == 0 { piece = unicode.nfd(piece) }
@@ -97,7 +104,16 @@ fn retyped(edit rng: random.Rng, name: Str) -> Text {
 }
 
 test "however names are typed, they match exactly if they read the same" (seed: u32) {
-  names = ["Mira Yılmaz", "Jördis Weiß", "Jordis Weiß", "Jo Ann Lê", "Joann Lê"]
+  names = [
+    "Mira Yılmaz",
+    "Jördis Weiß",
+    "Jordis Weiß",
+    "Jo Ann Lê",
+    "Joann Lê",
+    "Jo-Ann Lê",
+    "Jo'Ann Lê",
+    "Jo-Ann D'Arcy-O'Brien",
+  ]
   var rng = random.new(seed)
   for first in names {
     for second in names {
@@ -109,6 +125,39 @@ test "however names are typed, they match exactly if they read the same" (seed: 
 
       for mention in ["resigned {other}", "withdrawn {other}", "draw seats\nwon {other}"] {
         expect (mistake_in(file + mention) == "no mistake") == (first == second)
+      }
+    }
+  }
+}
+
+// Each line that gives a name gives the one, after the list and its candidate were entered as the
+// other.
+fn file_naming(entered: Str, given: Str) -> Text {
+  "{heading}list {entered}\nvotes 5\nman {entered}\nwithdrawn {given}\nresigned {given}\n"
+    + ["seats", "replacement", "transfer", "successor {given}"]
+      .map(stage => "draw {stage}\nwon {given}\nlost {given}\n")
+      .join("")
+}
+
+test "on every line, any apostrophe matches any other, and so do hyphens, but no other look-alikes" {
+  // The Greek varia and oxia are other ways to type ` and ´.
+  groups: List<Text> = [apostrophes + "\u{1fef}\u{1ffd}", hyphens]
+    + "A\u{410}\u{2bb}\u{2016}\u{201b}\u{2032}\u{ff0d}".char_list().map(char => "{char}")
+  marks = groups.join("").char_list()
+  for one in marks {
+    for other in marks {
+      (entered, given) = ("O{one}Brien", "O{other}Brien")
+      is_same = groups.any(group => group.contains("{one}") and group.contains("{other}"))
+      for again in ["man {given}", "list {given}"] {
+        mistake = mistake_in("list {entered}\nvotes 5\nman {entered}\n{again}")
+        expect (entered, given, mistake.contains("there's already")) == (entered, given, is_same)
+      }
+
+      if is_same {
+        expect read_election(file_naming(entered, given))
+          == read_election(file_naming(entered, entered))
+      } else {
+        expect read_election(file_naming(entered, given)) fails Mistake { line: 7, .. }
       }
     }
   }
