@@ -14,6 +14,7 @@ None.
 6. Nobody who is waiting is passed over for someone further down the same list, except for the minimum.
 7. A resignation changes only that one seat, and whoever resigned never comes back.
 8. Whoever has withdrawn never takes a seat afterwards, and a withdrawal changes nobody's seat.
+9. One person can't stand twice because an apostrophe or a hyphen was typed another way.
 
 ## Other rules
 SPEC.md is a short brief. Where it's silent, the count follows the Works Constitution Act (BetrVG)
@@ -53,6 +54,8 @@ and its election rules (WO), as the programmer knew them. No lawyer has checked 
 - A tie over the successor to a member who hasn't resigned is shown, and doesn't stop the count.
 - Names that differ only in case, in the kind or number of spaces, in invisible characters or in how an
   accent was typed are the same name. So are Weiß and Weiss, or Yılmaz and Yilmaz, whose capitals agree.
+- In names, U+0027, U+0060, U+00B4, U+02BC, U+2018 and U+2019 are one apostrophe, and U+002D, U+2010 to
+  U+2015 and U+2212 are one hyphen. Leaving one out, or putting a space for it, makes another name.
 - Lines end in LF or CR LF. Any other line break within a line is refused, even in a comment. A `#` after
   a name is part of the name.
 - More votes than workers get a warning and are still counted, since the workforce is counted on an

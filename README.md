@@ -41,6 +41,10 @@ Give `-` as the file to read standard input.
 | `resigned NAME` | A member who has resigned. Put these below the lists, from the earliest on. |
 | `withdrawn NAME` | A candidate without a seat who has left or won't serve. Put these among the `resigned` lines, in the order that things happened. |
 
+Names match whatever their case and spacing, and whichever apostrophe (' ` ´ ʼ ‘ ’) or hyphen (- ‐ ‑ ‒ – — ― −)
+was typed. The report spells each as on the candidate's or list's own line. Other look-alikes, such as
+Cyrillic А and Latin A, stay different, so someone who is entered with each would count as two people.
+
 Check two things before you count, since the program won't point them out:
 - **A single list** is counted like several, in its order. The law then has individuals elected by
   majority (§ 14 (2) BetrVG), which this program doesn't do.

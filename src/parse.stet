@@ -27,8 +27,17 @@ fn Line.group(self, word: Str) -> Gender {
     else fail @mistake("expected women, men or diverse, but found \"{word}\"")
 }
 
-// Case, spacing, invisible characters and how an accent was typed don't tell two names apart, since
-// a reader of the report couldn't rely on them either.
+// Word processors swap one apostrophe or hyphen for another unasked.
+fn plain_mark(char: Char) -> Char {
+  match char {
+    '\u{60}' | '\u{b4}' | '\u{2bc}' | '\u{2018}' | '\u{2019}' => '\''
+    '\u{2010}'..='\u{2015}' | '\u{2212}' => '-'
+    else => char
+  }
+}
+
+// Case, spacing, invisible characters and how an accent, an apostrophe or a hyphen was typed don't
+// tell two names apart, since a reader of the report couldn't rely on them either.
 fn key_of(name: Str) -> Text {
   var visible = ""
   for char in name.chars {
@@ -36,7 +45,13 @@ fn key_of(name: Str) -> Text {
   }
 
   // Turkish capitalizes ı as I and i as İ, which name_key doesn't allow for.
-  unicode.name_key(unicode.words(visible).join(" ")).replace("ı", "i").replace("i\u{307}", "i")
+  folded =
+    unicode.name_key(unicode.words(visible).join(" ")).replace("ı", "i").replace("i\u{307}", "i")
+
+  // This comes last, since name_key turns some other characters into apostrophes.
+  var key = ""
+  for char in folded.chars { key.push_char(plain_mark(char)) }
+  key
 }
 
 fn Line.name(self) -> Str {
