@@ -96,6 +96,10 @@ They assume that the functions which they call return, so they say nothing of a 
   first who is waiting on the member's list, or else on a list with the highest next quotient. Only the
   protected gender counts there, if it would fall short and has anyone waiting. The seat stays empty
   only if nobody is waiting.
+- **Withdrawals.** Each is applied in its turn among the resignations, and changes nobody's seat. That person
+  is never again a member or a successor, nor shown as a possible one. Everyone else without a seat is
+  still waiting, unless they've resigned. So after each resignation, the protected gender has its minimum,
+  or else a seat for each of its eligible candidates who has neither resigned nor withdrawn.
 - **If one member resigns next.** Each member's row has exactly those who could succeed them. The
   resignation would seat that person, or of several the one whose list wins the draw.
 - **Ties.** For the minimum, for the last seats, for who gives way, for a seat that a list gains and for
@@ -103,8 +107,10 @@ They assume that the functions which they call return, so they say nothing of a 
   other won.
 
 These are only tested:
-- Reading the file, including that a name is recognized when it's typed another way.
+- Reading the file, including that a name is recognized when it's typed another way. So it's only tested
+  that nobody can stand twice by another apostrophe or hyphen.
 - The statutory size.
+- That anyone without a seat can withdraw, and that nobody can after withdrawing or resigning.
 - That a valid election is counted to the end, that the count stops for no tie but a deciding one, and
   that a draw has to name exactly those who are tied. A program that refused every election would meet
   the rules above.
@@ -115,9 +121,9 @@ These are only tested:
 
 The main test compares generated elections with a separate model of the statute, for every result of
 every draw. They have up to 5 lists and 9 seats, each kind of minimum, either source of the size,
-diverse workers, and resignations by any member. A second reader (src/audit.tests) checks every line of
-each report against the election, including a request for a draw, and answers that don't fit the request
-have to be refused. Different quotients only print alike in larger councils, so the note on them is tested
-on elections that are built for it, at each stage.
+diverse workers, resignations by any member, and withdrawals by anyone else. A second reader
+(src/audit.tests) checks every line of each report against the election, including a request for a draw,
+and answers that don't fit the request have to be refused. Different quotients only print alike in larger
+councils, so the note on them is tested on elections that are built for it, at each stage.
 
 NOTES.md says how the law was read where the brief is silent. Check that before relying on a count.

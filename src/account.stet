@@ -145,3 +145,82 @@ proof fn progress_is_lawful(election: Election, steps: [Step]) {
 
   if steps.size > 0 { progress_is_lawful(election, steps[..steps.size - 1]) }
 }
+
+// The step gives the person with this name a seat, shows them in one, or puts them in line for one.
+spec fn Step.counts_on(self, name: Str) -> Bool {
+  match self {
+    :seats(council, _) | :elected(council) | :remaining(council) => {
+      council.people.any(person => person.is_seated() and person.name == name)
+    }
+    :substitution(handover) => handover.incoming.name == name
+    :succession(outcome) => outcome.handover is some(handover) and handover.incoming.name == name
+    :prospects(shown) => shown.any(each => {
+      each.member.name == name or each.successors.any(person => person.name == name)
+    })
+    else => false
+  }
+}
+
+// Whoever has withdrawn never takes a seat afterwards, and a withdrawal changes nobody's seat.
+pub proof fn withdrawals_are_final(election: Election, steps: [Step]) {
+  require is_true_account(election, steps)
+  claim every at, step in steps {
+    if step is :withdrawal(name, after) {
+      (every later in at..steps.size { not steps[later].counts_on(name) })
+        and progress(steps[..at]).council is some(before)
+        and after.has_people_of(before)
+        and every id, person in before.people { after.people[id].is_seated() == person.is_seated() }
+    }
+  }
+
+  if steps.size > 0 {
+    withdrawals_are_final(election, steps[..steps.size - 1])
+    only_those_who_left_are_struck_off(election, steps[..steps.size - 1])
+  }
+}
+
+// After each resignation, the protected gender has its minimum, or else a seat for each of its
+// candidates whom the file doesn't say has resigned or withdrawn by then.
+pub proof fn those_who_remain_meet_the_minimum(election: Election, steps: [Step]) {
+  require is_true_account(election, steps)
+  require steps.last() is some(:succession(_))
+
+  spec now = progress(steps)
+  claim now.council is some(council)
+    and if now.guarantee is some(Guarantee { gender, seats }) {
+      council.seats_held_by(gender) >= seats or every person in council.people {
+        if person.gender == gender {
+          person.is_seated() or has_left(election, now.departures, person.name)
+        }
+      }
+    }
+
+  progress_is_lawful(election, steps)
+  only_those_who_left_are_struck_off(election, steps)
+}
+
+// One of the first `count` departures in the file has this name.
+spec fn has_left(election: Election, count: Int, name: Str) -> Bool {
+  any at, departure in election.departures { at < count and departure.name == name }
+}
+
+proof fn only_those_who_left_are_struck_off(election: Election, steps: [Step]) {
+  require is_true_account(election, steps)
+
+  spec now = progress(steps)
+  claim now.departures >= 0
+  claim if now.council is none or now.phase is :seats_awarded { now.departures == 0 }
+  claim if now.council is some(council) {
+    every person in council.people {
+      (person.standing is :struck_off) == has_left(election, now.departures, person.name)
+    }
+  }
+
+  claim every step in steps {
+    if step is :withdrawal(name, _) { has_left(election, now.departures, name) }
+  }
+
+  if steps.size > 0 {
+    only_those_who_left_are_struck_off(election, steps[..steps.size - 1])
+  }
+}
