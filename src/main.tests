@@ -349,7 +349,8 @@ test "a member can't withdraw, however they came by the seat" with scenarios {
     member = each("Otto Brandt", "Tanja Keller")
     expect run_command("-", input: small_plant() + "resigned Paula Neumann\nwithdrawn {member}")
       == refusal(
-        "line 19: \"{member}\" holds a seat. To give it up, write \"resigned\" in place of \"withdrawn\""
+        "line 19: \"{member}\" holds a seat, and gives it up by a \"resigned\" line. "
+          + "Someone who declined to succeed goes above that resignation"
       )
   })
 }

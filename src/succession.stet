@@ -245,7 +245,8 @@ pub fn withdraw(edit council: Council, withdrawal: Departure) {
   if council.people[id].is_seated() {
     fail Mistake {
       line: withdrawal.line,
-      message: "\"{name}\" holds a seat. To give it up, write \"resigned\" in place of \"withdrawn\"",
+      message: "\"{name}\" holds a seat, and gives it up by a \"resigned\" line. "
+        + "Someone who declined to succeed goes above that resignation",
     }
   }
 
