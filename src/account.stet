@@ -180,7 +180,8 @@ pub proof fn withdrawals_are_final(election: Election, steps: [Step]) {
 }
 
 // After each resignation, the protected gender has its minimum, or else a seat for each of its
-// candidates whom the file doesn't say has resigned or withdrawn by then.
+// candidates whom the file doesn't say has resigned or withdrawn by then. This speaks of the last
+// step, since the steps up to any earlier one are a true account too.
 pub proof fn those_who_remain_meet_the_minimum(election: Election, steps: [Step]) {
   require is_true_account(election, steps)
   require steps.last() is some(:succession(_))

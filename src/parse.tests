@@ -130,8 +130,7 @@ test "however names are typed, they match exactly if they read the same" (seed: 
   }
 }
 
-// Each line that gives a name gives the one, after the list and its candidate were entered as the
-// other.
+// A list and its candidate have the name `entered`, and every later line calls them `given`.
 fn file_naming(entered: Str, given: Str) -> Text {
   "{heading}list {entered}\nvotes 5\nman {entered}\nwithdrawn {given}\nresigned {given}\n"
     + ["seats", "replacement", "transfer", "successor {given}"]
