@@ -1,7 +1,9 @@
 # Notes
 
 ## Open questions about the spec
-None.
+1. A tie for the last reserved seats needs no draw if all who are tied "would be elected anyway, with no
+   other draw". Does any other draw count, or only one that they'd be part of? It's read as the second: a
+   `draw seats` among candidates with fewer votes doesn't bring on a `draw reserved`, which would decide nothing.
 
 ## Rules that must always hold
 1. A higher quotient always beats a lower one, however alike their decimals look.
@@ -10,19 +12,25 @@ None.
 3. The program never settles a deciding tie itself. It stops, and only a draw among exactly those
    who are tied lets it go on.
 4. The count fills every seat, and nobody holds two.
-5. Nobody loses a seat unless the minimum needs it, and the weakest winners lose theirs first.
+5. In a list election, nobody loses a seat unless the minimum needs it, and the weakest winners lose
+   theirs first.
 6. Nobody who is waiting is passed over for someone further down the same list, except for the minimum.
 7. A resignation changes only that one seat, and whoever resigned never comes back.
 8. Whoever has withdrawn never takes a seat afterwards, and a withdrawal changes nobody's seat.
 9. One person can't stand twice because an apostrophe or a hyphen was typed another way.
+10. In a majority election, nobody holds a seat while someone with more votes is waiting, unless the
+    minimum needs them.
+11. In a majority election, the order of the candidates in the file never decides who sits. Only votes,
+    the minimum and the committee's draws do.
 
 ## Other rules
 SPEC.md is a short brief. Where it's silent, the count follows the Works Constitution Act (BetrVG)
 and its election rules (WO), as the programmer knew them. No lawyer has checked these readings.
 
-- The candidates of a list with no votes aren't eligible. They get no seat, even to meet the minimum or
-  as successors.
-- A single list is counted like several, in its order.
+- The candidates of a list with no votes aren't eligible, nor is a candidate with no votes in a majority
+  election. They get no seat, even to meet the minimum or as successors.
+- A single list is counted like several, in its order, with a warning that the law calls for a majority
+  election. A second list, even one with no votes, ends the warning.
 - Diverse workers count toward the council's size, but the proportional minimum compares only women and
   men (§ 5 WO). A diverse winner can be replaced like anyone else outside the protected gender. A fixed
   minimum can protect any one gender.
@@ -41,11 +49,11 @@ and its election rules (WO), as the programmer knew them. No lawyer has checked 
   give way, the one entered later is shown first.
 - A draw fits any tie in its stage among the same names for the same number of places. So it still counts
   after the figures are corrected, even if two lists' votes were swapped.
-- A tie that changes the result of its own stage stops the count, even if the minimum would even it out.
-  A man and a woman who tie for the last seat draw, even if she would replace him.
-- A successor is the first person waiting on the member's list, who may be someone who was replaced
-  for the minimum. Only the protected gender is considered if the council would otherwise fall short
-  and any such person is waiting (§ 25 (2) BetrVG).
+- In a list election, a tie that changes the result of its own stage stops the count, even if the minimum
+  would even it out. A man and a woman who tie for the last seat draw, even if she would replace him.
+- In a list election, a successor is the first person waiting on the member's list, who may be someone
+  who was replaced for the minimum. Only the protected gender is considered if the council would otherwise
+  fall short and any such person is waiting (§ 25 (2) BetrVG).
 - A successor who has to come from another list comes from the one with the highest
   votes / (seats that it holds now + 1). An earlier substitution is never undone by a resignation.
 - A withdrawal by a member, or by someone who has already withdrawn or resigned, is a mistake in the file.
@@ -61,3 +69,11 @@ and its election rules (WO), as the programmer knew them. No lawyer has checked 
 - More votes than workers get a warning and are still counted, since the workforce is counted on an
   earlier day.
 - Printed quotients are cut off after two places, and not rounded.
+- A majority election's lines end where a list's would, as at `seats` or `resigned`. Among them, `ballots`
+  can come anywhere. Nothing may follow the word `majority` on its line.
+- A missing `votes` is reported at the candidate's line, and a missing `ballots`, or having no candidates,
+  at the `majority` line. Of `list` and `majority`, the later line is the mistake.
+- A draw that only the other kind of election has is refused before any tie can stop the count.
+- A majority election's tables run from the most votes down. Equal votes are in the file's order, except
+  that each of the two tables of seats puts its own draw's winners first. One with nobody in it still has
+  its headings.
