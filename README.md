@@ -45,11 +45,12 @@ Names match whatever their case and spacing, and whichever apostrophe (' ` ´ ʼ
 was typed. The report spells each as on the candidate's or list's own line. Other look-alikes, such as
 Cyrillic А and Latin A, stay different, so someone who is entered with each would count as two people.
 
-Check two things before you count, since the program won't point them out:
-- **A single list** is counted like several, in its order. The law then has individuals elected by
-  majority (§ 14 (2) BetrVG), which this program doesn't do.
-- **The council's size** follows from the whole workforce, as if everyone were regular and entitled to
-  vote. That can make it too large (§ 9 BetrVG). Give any other size in a `seats` line.
+A single list is counted like several, in its order, but gets a warning. The law then has individuals
+elected by majority (§ 14 (2) BetrVG).
+
+Check **the council's size** before you count, since the program won't point this out. It follows from the
+whole workforce, as if everyone were regular and entitled to vote. That can make it too large (§ 9 BetrVG).
+Give any other size in a `seats` line.
 
 ## Withdrawals
 From a `withdrawn` line on, that person can't become a successor, even for the minimum, and takes no part

@@ -146,6 +146,12 @@ fn Audit.check_figures(edit self) {
     )
   }
 
+  if ballot.votes.size == 1 {
+    @must_say(
+      "Please check: with a single list, the law calls for a majority election (§ 14 (2) BetrVG)."
+    )
+  }
+
   source = if ballot.seats is none { "for this workforce (§ 9 BetrVG)" } else { "as entered" }
   @must_say("The council has {plural(ballot.size(), "seat")}, {source}.")
   @history.add("{ballot.size()}; ")

@@ -36,6 +36,55 @@ test "more votes than workers are pointed out" with scenarios {
   })
 }
 
+test "a single list is counted in its order, with a warning" with scenarios {
+  with_tool(() => {
+    file = """
+      workforce women 8
+      workforce men 7
+      minimum proportional
+
+      list Workshop
+        votes 14
+        man Otto Brandt
+        woman Paula Neumann
+      """
+    stdout = """
+      WORKS COUNCIL SEAT COUNT
+
+      Workforce: 15 (women 8, men 7)
+
+      List      Votes  Candidates
+      Workshop     14           2
+
+      Please check: with a single list, the law calls for a majority election (§ 14 (2) BetrVG).
+
+      The council has 1 seat, for this workforce (§ 9 BetrVG).
+
+      MINIMUM
+
+      There's no minimum with fewer than 3 seats (§ 15 (2) BetrVG).
+
+      SEATS BY HIGHEST QUOTIENTS
+
+      Seat  List and candidate               Division  Quotient
+         1  Workshop: Otto Brandt (man)        14 / 1     14.00
+         -  Workshop: Paula Neumann (woman)    14 / 2      7.00  next in line
+
+      ELECTED COUNCIL
+
+      Member             List      Position  Why
+      Otto Brandt (man)  Workshop         1  won seat 1 with 14 / 1 = 14.00
+
+      IF ONE MEMBER RESIGNS NEXT
+
+      Member       Successor
+      Otto Brandt  Paula Neumann (Workshop)
+
+      """
+    expect run_command("-", input: file) == CommandResult { stdout }
+  })
+}
+
 fn refusal(message: Str) -> CommandResult {
   CommandResult { exit_code: 1, stderr: "seatcount: {message}\n" }
 }

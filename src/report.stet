@@ -69,6 +69,11 @@ fn figures(election: Election) -> Text {
     text.add("\nPlease check: there are {votes} votes, which is more than the workforce.\n")
   }
 
+  if election.lists.size == 1 {
+    text.add("\nPlease check: with a single list, the law calls for a majority election ")
+    text.add("(§ 14 (2) BetrVG).\n")
+  }
+
   text
 }
 
