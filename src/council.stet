@@ -135,6 +135,17 @@ fn eligible_people(lists: [CandidateList]) -> List<Person> {
   people
 }
 
+// Everyone who is eligible, before any seat is filled.
+pub fn nominate(lists: [CandidateList]) -> Council {
+  proved require have_distinct_names(lists)
+
+  Council { people: eligible_people(lists) }
+}
+
+pub fn Council.seat(edit self, winners: [Contender]) {
+  for winner in winners { @people[winner.id].standing = :seated }
+}
+
 // The seats are filled from the lists as entered, each in its order. Nobody who is left waiting has
 // a higher quotient than a member, or an equal one unless their list lost the draw to the member's.
 pub spec fn Council.is_elected_from(self, lists: [CandidateList], seats: Int, draw: Draw?) -> Bool {
@@ -212,7 +223,7 @@ pub fn elect(lists: [CandidateList], seats: Seats, draw: Draw?) -> (Council, Ran
 
 pub fn Council.members(self) -> List<Person> { @people.filter(person => person.is_seated()) }
 
-pub spec fn Council.seats_filled(self) -> Int { @people.count(person => person.is_seated()) }
+pub fn Council.seats_filled(self) -> Size { @people.count(person => person.is_seated()) }
 
 pub fn Council.seats_held_by(self, gender: Gender) -> Size {
   @people.count(person => person.is_seated() and person.gender == gender)

@@ -219,7 +219,7 @@ fn Parser.read_lot(edit self, line: Line) {
   if edit @section is :draw(stage, draw) {
     name: Text = match stage {
       :minimum => line.group(line.value).plural
-      :replacement => @candidate_names.look_up(line)
+      :reserved | :replacement => @candidate_names.look_up(line)
       :seats | :transfer | :successor(_) => @list_names.look_up(line)
     }
 

@@ -3,11 +3,12 @@
 import ./quotient { Quotient }
 
 // The steps that can end in a tie. An election file has their `words` after "draw".
-pub type Stage = minimum | seats | replacement | transfer | successor(of: Text)
+pub type Stage = minimum | reserved | seats | replacement | transfer | successor(of: Text)
 
 pub fn Stage.words(self) -> Text {
   match self {
     :minimum => "minimum"
+    :reserved => "reserved"
     :seats => "seats"
     :replacement => "replacement"
     :transfer => "transfer"

@@ -277,6 +277,7 @@ fn prospect_table(prospects: [Prospect]) -> Text {
 // What the winners of a draw get.
 table prize(stage: Stage) -> Str {
   :minimum       => "gets the last seat when the minimum is worked out"
+  :reserved      => "gets a reserved seat"
   :seats         => "gets a seat"
   :replacement   => "keeps a seat, which the others give up for the minimum"
   :transfer      => "gets a seat that passes between lists for the minimum"
