@@ -2,7 +2,7 @@
 part account
 
 import ./council { Council, Handover, are_candidates_of, elect }
-import ./election { Election, Guarantee, Seats, have_distinct_names }
+import ./election { Election, Guarantee, Mistake, Seats, have_distinct_names }
 import ./minimum { Minimum, find_minimum }
 import ./ranking { Draw, Ranking, Stage, refuse_unneeded }
 import ./size { council_size }
@@ -157,6 +157,10 @@ pub fn run(election: Election, edit steps: List<Step>) {
   proved require have_distinct_names(election.lists) and steps.is_empty()
   claim is_true_account(election, steps)
   claim if succeeds { progress(steps).phase is :finished }
+
+  if election.is_by_majority() {
+    fail Mistake { message: "a majority election can't be counted yet" }
+  }
 
   seats = council_size(election)
   steps.push(:size(seats))

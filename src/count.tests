@@ -1,7 +1,6 @@
 import random
 import ./audit { history_told }
 import ./ballots { file_of, random_ballot }
-import ./election { Mistake }
 import ./fixtures { member_names }
 import ./model { Ballot }
 import ./parse { read_election }

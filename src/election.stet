@@ -35,6 +35,10 @@ pub spec fn have_distinct_names(lists: [CandidateList]) -> Bool {
   }
 }
 
+// In a majority election each candidate has their own votes, and so stands as a list of one, under
+// their own name. Such a list's quotient is those votes, and a draw that names it names them.
+pub type Voting = by_list | majority(ballots: Tally)
+
 pub type Seats = Int where it >= 1
 
 // A member leaves by resigning, and a candidate without a seat by withdrawing.
@@ -46,10 +50,13 @@ pub data Election {
   workforce: Workforce,
   seats: Seats?,  // None leaves the council's size to the statute.
   rule: Rule,
+  voting: Voting,
   lists: List<CandidateList>,
   departures: List<Departure> = [],  // From the earliest on.
   draws: Map<Stage, Draw> = Map(),
 }
+
+pub fn Election.is_by_majority(self) -> Bool { @voting is :majority(_) }
 
 // Something that the committee has to correct in its file.
 pub data Mistake { line: Int? = none, message: Text }

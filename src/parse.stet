@@ -1,7 +1,7 @@
 // Reads an election file. Each line is a keyword and its value, as README.md describes.
 import unicode
 import ./election { Candidate, CandidateList, Departure, Election, Gender, Guarantee }
-import ./election { Leaving, Mistake, Rule, Seats, Workforce, have_distinct_names }
+import ./election { Leaving, Mistake, Rule, Seats, Voting, Workforce, have_distinct_names }
 import ./quotient { Tally }
 import ./ranking { Draw, Stage }
 
@@ -106,13 +106,33 @@ fn Names.look_up(self, line: Line) -> Text {
 
 data OpenList { line: Int, name: Text, votes: Tally? = none, candidates: List<Candidate> = [] }
 
-// The list or the draw that the latest lines belong to.
-type Section = outside | list(OpenList) | draw(Stage, Draw)
+data Votes { line: Int, count: Tally }
+
+// A candidate in a majority election.
+data Individual { line: Int, candidate: Candidate, votes: Votes? = none }
+
+fn Individual.as_list(self, ballots: Tally) -> CandidateList {
+  votes = @votes else fail Mistake { line: @line, message: "this candidate has no \"votes\" line" }
+  if votes.count > ballots {
+    fail Mistake {
+      line: votes.line,
+      message: "a candidate can't have more votes than there are ballots ({ballots})",
+    }
+  }
+
+  CandidateList { name: @candidate.name, votes: votes.count, candidates: [@candidate] }
+}
+
+data OpenMajority { line: Int, ballots: Tally? = none, individuals: List<Individual> = [] }
+
+// The list, the majority election or the draw that the latest lines belong to.
+type Section = outside | list(OpenList) | majority(OpenMajority) | draw(Stage, Draw)
 
 type Parser {
   workforce: Map<Gender, Tally> = Map(),
   seats: Seats? = none,
   rule: Rule? = none,
+  voting: Voting = :by_list,
   lists: List<CandidateList> = [],
   departures: List<Departure> = [],
   draws: Map<Stage, Draw> = Map(),
@@ -136,6 +156,8 @@ type Parser {
       }
   }
 
+fn Parser.has_majority(self) -> Bool { @section is :majority(_) or @voting is :majority(_) }
+
 fn Parser.close_section(edit self) {
   match replace(edit @section, :outside) {
     :outside => {}
@@ -146,6 +168,16 @@ fn Parser.close_section(edit self) {
 
       counted = votes else fail Mistake { line, message: "this list has no \"votes\" line" }
       @lists.push(CandidateList { name, votes: counted, candidates })
+    }
+    :majority(OpenMajority { line, ballots, individuals }) => {
+      if individuals.is_empty() {
+        fail Mistake { line, message: "this majority election has no candidates" }
+      }
+
+      valid = ballots
+        else fail Mistake { line, message: "this majority election has no \"ballots\" line" }
+      @lists = individuals.map(individual => individual.as_list(valid))
+      @voting = :majority(valid)
     }
     :draw(stage, draw) => @draws[stage] = draw
   }
@@ -168,10 +200,25 @@ fn Parser.read_rule(edit self, line: Line) {
   @rule = line.rule()
 }
 
+fn Parser.read_ballots(edit self, line: Line) {
+  if edit @section is :majority(majority) {
+    if majority.ballots is not none { fail line.mistake("\"ballots\" is given twice") }
+    majority.ballots = line.tally(line.value)
+  } else {
+    fail line.mistake("ballots belong below a \"majority\" line")
+  }
+}
+
 fn Parser.read_votes(edit self, line: Line) {
   if edit @section is :list(list) {
     if list.votes is not none { fail line.mistake("this list's votes are given twice") }
     list.votes = line.tally(line.value)
+  } else if edit @section is :majority(majority)
+      and edit majority.individuals.last() is some(individual) {
+    if individual.votes is not none { fail line.mistake("this candidate's votes are given twice") }
+    individual.votes = Votes { line: line.number, count: line.tally(line.value) }
+  } else if @has_majority() {
+    fail line.mistake("votes belong below a candidate")
   } else {
     fail line.mistake("votes belong below a \"list\" line")
   }
@@ -180,8 +227,12 @@ fn Parser.read_votes(edit self, line: Line) {
 fn Parser.read_candidate(edit self, line: Line, gender: Gender) {
   if edit @section is :list(list) {
     list.candidates.push(Candidate { name: @candidate_names.declare(line), gender })
+  } else if edit @section is :majority(majority) {
+    candidate = Candidate { name: @candidate_names.declare(line), gender }
+    majority.individuals.push(Individual { line: line.number, candidate })
   } else {
-    fail line.mistake("a candidate belongs below a \"list\" line")
+    heading = if @has_majority() { "majority" } else { "list" }
+    fail line.mistake("a candidate belongs below a \"{heading}\" line")
   }
 }
 
@@ -192,6 +243,7 @@ fn Parser.read_departure(edit self, line: Line, kind: Leaving) {
 fn Parser.stage(self, line: Line) -> Stage {
   match split_first_word(line.value) {
     ("minimum", "") => :minimum
+    ("reserved", "") => :reserved
     ("seats", "") => :seats
     ("replacement", "") => :replacement
     ("transfer", "") => :transfer
@@ -203,9 +255,10 @@ fn Parser.stage(self, line: Line) -> Stage {
 
       :successor(name)
     }
-    else => fail line.mistake(
-      "expected minimum, seats, replacement, transfer or successor after \"draw\""
-    )
+    else => {
+      stages = if @has_majority() { "reserved, seats" } else { "seats, replacement, transfer" }
+      fail line.mistake("expected minimum, {stages} or successor after \"draw\"")
+    }
   }
 }
 
@@ -220,7 +273,10 @@ fn Parser.read_lot(edit self, line: Line) {
     name: Text = match stage {
       :minimum => line.group(line.value).plural
       :reserved | :replacement => @candidate_names.look_up(line)
-      :seats | :transfer | :successor(_) => @list_names.look_up(line)
+      :seats | :transfer | :successor(_) => match @voting {
+        :by_list => @list_names.look_up(line)
+        :majority(_) => @candidate_names.look_up(line)
+      }
     }
 
     if line.keyword == "won" { draw.won.push(name) } else { draw.lost.push(name) }
@@ -229,13 +285,24 @@ fn Parser.read_lot(edit self, line: Line) {
   }
 }
 
+const both_kinds = "a file can't have both \"list\" and \"majority\" lines"
+
 fn Parser.open_list(edit self, line: Line) {
+  if @has_majority() { fail line.mistake(both_kinds) }
+  @close_section()
   @section = :list(OpenList { line: line.number, name: @list_names.declare(line) })
 }
 
+fn Parser.open_majority(edit self, line: Line) {
+  if @has_majority() { fail line.mistake("\"majority\" is given twice") }
+  if @section is :list(_) or not @lists.is_empty() { fail line.mistake(both_kinds) }
+  if not line.value.is_empty() { fail line.mistake("expected nothing after \"majority\"") }
+  @close_section()
+  @section = :majority(OpenMajority { line: line.number })
+}
+
 fn Parser.read(edit self, line: Line) {
-  if line.keyword is "workforce" | "seats" | "minimum" | "list" | "resigned" | "withdrawn"
-      | "draw" {
+  if line.keyword is "workforce" | "seats" | "minimum" | "resigned" | "withdrawn" | "draw" {
     @close_section()
   }
 
@@ -244,6 +311,8 @@ fn Parser.read(edit self, line: Line) {
     "seats" => @read_seats(line)
     "minimum" => @read_rule(line)
     "list" => @open_list(line)
+    "majority" => @open_majority(line)
+    "ballots" => @read_ballots(line)
     "votes" => @read_votes(line)
     "woman" => @read_candidate(line, :woman)
     "man" => @read_candidate(line, :man)
@@ -268,8 +337,19 @@ fn Parser.finish(edit self) -> Election {
   }
 
   rule = @rule else fail missing("minimum")
-  if @lists.is_empty() { fail missing("list") }
-  Election { workforce, seats: @seats, rule, lists: @lists, departures: @departures, draws: @draws }
+  if @lists.is_empty() {
+    fail Mistake { message: "there's no \"list\" line, and no \"majority\" line" }
+  }
+
+  Election {
+    workforce,
+    seats: @seats,
+    rule,
+    voting: @voting,
+    lists: @lists,
+    departures: @departures,
+    draws: @draws,
+  }
 }
 
 // Some editors begin a new line at these and some don't, so there's no telling where a comment

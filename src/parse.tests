@@ -33,7 +33,7 @@ test mistake_in {
   ""                                     => `0: there's no "workforce women" line`
   "workforce women 1"                    => `0: there's no "workforce men" line`
   "workforce women 1\nworkforce men 1"   => `0: there's no "minimum" line`
-  heading                                => `0: there's no "list" line`
+  heading                                => `0: there's no "list" line, and no "majority" line`
   "Votes 3"                              => `1: a line can't begin with "Votes". See --help`
   "workforce kids 3"                     => `1: expected women, men or diverse, but found "kids"`
   "workforce men 1.200"                  => `1: expected a whole number in plain digits, but found "1.200"`
@@ -65,6 +65,63 @@ test mistake_in {
   one_list + "withdrawn Jördis\nman Bo"  => `5: a candidate belongs below a "list" line`
   one_list + "draw successor"            => `4: expected a name after "successor"`
   one_list + "draw successor Jördis"     => `4: no line above this one says that "Jördis" resigned`
+}
+
+const majority = "majority\nballots 5\nwoman Jördis\nvotes 5\n"
+
+test "in a majority election, each candidate stands alone, and the draws name candidates" {
+  candidates = each(
+    majority + "man Bo\nvotes 0\n",
+    "majority\nwoman Jördis\nvotes 5\nman Bo\nvotes 0\nballots 5\n",
+  )
+  (words, stage) = each(
+    ("reserved", Stage.reserved),
+    ("seats", Stage.seats),
+    ("replacement", Stage.replacement),
+    ("transfer", Stage.transfer),
+    ("successor bo", Stage.successor("Bo")),
+  )
+  read = read_election("{heading}{candidates}resigned Bo\ndraw {words}\nwon BO\nlost jördis")
+  expect read.voting == :majority(5)
+    and read.lists == [
+      CandidateList {
+        name: "Jördis",
+        votes: 5,
+        candidates: [Candidate { name: "Jördis", gender: :woman }],
+      },
+      CandidateList { name: "Bo", votes: 0, candidates: [Candidate { name: "Bo", gender: :man }] },
+    ]
+  expect read.draws.get(stage) == Draw { line: 11, won: ["Bo"], lost: ["Jördis"] }
+}
+
+fn majority_mistake(text: Str) -> Text { mistake_in(text) }
+
+test majority_mistake {
+  majority + "list A"                    => `5: a file can't have both "list" and "majority" lines`
+  majority + "seats 1\nlist A"           => `6: a file can't have both "list" and "majority" lines`
+  "majority\nlist A"                     => `2: a file can't have both "list" and "majority" lines`
+  "list A\nmajority"                     => `2: a file can't have both "list" and "majority" lines`
+  one_list + "seats 1\nmajority"         => `5: a file can't have both "list" and "majority" lines`
+  "majority\nmajority"                   => `2: "majority" is given twice`
+  majority + "seats 1\nmajority"         => `6: "majority" is given twice`
+  "majority 40"                          => `1: expected nothing after "majority"`
+  "ballots 5"                            => `1: ballots belong below a "majority" line`
+  one_list + "ballots 5"                 => `4: ballots belong below a "majority" line`
+  majority + "ballots 5"                 => `5: "ballots" is given twice`
+  "majority\nballots many"               => `2: expected a whole number in plain digits, but found "many"`
+  "majority\nman Bo\nvotes 1"            => `1: this majority election has no "ballots" line`
+  "majority\nballots 5"                  => "1: this majority election has no candidates"
+  "majority\nballots 5\nvotes 1"         => "3: votes belong below a candidate"
+  majority + "seats 1\nvotes 1"          => "6: votes belong below a candidate"
+  majority + "seats 1\nman Bo"           => `6: a candidate belongs below a "majority" line`
+  majority + "man Bo"                    => `5: this candidate has no "votes" line`
+  majority + "man Bo\nman Cy\nvotes 1"   => `5: this candidate has no "votes" line`
+  majority + "votes 5"                   => "5: this candidate's votes are given twice"
+  majority + "man Bo\nvotes 6"           => "6: a candidate can't have more votes than there are ballots (5)"
+  "majority\nman Bo\nvotes 6\nballots 5" => "3: a candidate can't have more votes than there are ballots (5)"
+  majority + "man JÖRDIS"                => `5: there's already a candidate called "JÖRDIS"`
+  majority + "draw seats\nwon Bo"        => `6: no candidate above this line is called "Bo"`
+  majority + "draw"                      => `5: expected minimum, reserved, seats or successor after "draw"`
 }
 
 test "a withdrawal has no successor to draw for" {
