@@ -26,7 +26,7 @@ spec fn Progress.after(self, step: Step) -> Progress {
     :size(seats) => Progress { ..self, phase: :sized, seats }
     :minimum(minimum) => Progress { ..self, phase: :minimum_known, guarantee: minimum.guarantee() }
     :seats(council, _) => Progress { ..self, phase: :seats_awarded, council }
-    :shortfall(_) | :replaceable(_) | :substitution(_) => self
+    :shortfall(_) | :replaceable(_) | :substitution(_) | :reserved(_) | :most_votes(..) => self
     :elected(council) => Progress { ..self, phase: :sitting, council }
     :resignation(_) => Progress { ..self, phase: :resigning }
     :succession(outcome) => {
@@ -55,7 +55,7 @@ spec fn Progress.allows(self, step: Step, election: Election) -> Bool {
 
   next = election.departures.get(@departures)
   match step {
-    :size(_) | :minimum(_) | :seats(..) => false
+    :size(_) | :minimum(_) | :seats(..) | :reserved(_) | :most_votes(..) => false
     :shortfall(shortfall) => @phase is :seats_awarded and @guarantee == shortfall.guarantee
     // These only explain how the elected council came about, and what they say is only tested.
     :replaceable(_) | :substitution(_) => @phase is :seats_awarded

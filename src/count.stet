@@ -1,8 +1,9 @@
 // Runs the stages of the count in order.
 part account
 
-import ./council { Council, Handover, are_candidates_of, elect }
-import ./election { Election, Guarantee, Mistake, Seats, have_distinct_names }
+import ./council { Council, Handover, are_candidates_of, elect, nominate }
+import ./election { Election, Guarantee, Seats, Voting, have_distinct_names }
+import ./majority { Reservation, fill_seats, reserve_seats }
 import ./minimum { Minimum, find_minimum }
 import ./ranking { Draw, Ranking, Stage, refuse_unneeded }
 import ./size { council_size }
@@ -19,6 +20,8 @@ pub type Step =
   | shortfall(Shortfall)
   | replaceable(Ranking)
   | substitution(Handover)
+  | reserved(Reservation)
+  | most_votes(Council, Ranking)
   | elected(Council)
   | resignation(Text)
   | succession(Succession)
@@ -114,6 +117,26 @@ fn elect_council(
   council
 }
 
+fn elect_by_majority(
+  election: Election,
+  seats: Seats,
+  guarantee: Guarantee?,
+  edit steps: List<Step>,
+) -> Council {
+  var council = nominate(election.lists)
+  draw = election.draws.get(:reserved)
+  if guarantee is some(promised) and promised.seats > 0 {
+    steps.push(:reserved(reserve_seats(edit council, promised, seats, draw)))
+  } else {
+    refuse_unneeded(draw)
+  }
+
+  ranking = fill_seats(edit council, seats, election.draws.get(:seats))
+  steps.push(:most_votes(council, ranking))
+  steps.push(:elected(council))
+  council
+}
+
 fn apply_departures(
   edit council: Council,
   election: Election,
@@ -152,22 +175,29 @@ fn apply_departures(
   }
 }
 
+// The stages that only the other kind of election has.
+table foreign_stages(voting: Voting) -> List<Stage> {
+  :by_list     => [:reserved]
+  :majority(_) => [:replacement, :transfer]
+}
+
 // If a tie stops the count, `steps` has the stages that came before it.
 pub fn run(election: Election, edit steps: List<Step>) {
   proved require have_distinct_names(election.lists) and steps.is_empty()
   claim is_true_account(election, steps)
   claim if succeeds { progress(steps).phase is :finished }
 
-  if election.is_by_majority() {
-    fail Mistake { message: "a majority election can't be counted yet" }
-  }
-
+  for stage in foreign_stages(election.voting) { refuse_unneeded(election.draws.get(stage)) }
   seats = council_size(election)
   steps.push(:size(seats))
   minimum = find_minimum(election.rule, election.workforce, seats, election.draws.get(:minimum))
   steps.push(:minimum(minimum))
   guarantee = minimum.guarantee()
-  var council = elect_council(election, seats, guarantee, edit steps)
+  var council = match election.voting {
+    :by_list => elect_council(election, seats, guarantee, edit steps)
+    :majority(_) => elect_by_majority(election, seats, guarantee, edit steps)
+  }
+
   apply_departures(edit council, election, guarantee, edit steps)
   if election.departures.any(departure => departure.kind is :resigned) {
     steps.push(:remaining(council))

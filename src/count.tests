@@ -1,6 +1,7 @@
 import random
 import ./audit { history_told }
 import ./ballots { file_of, random_ballot }
+import ./election { Mistake }
 import ./fixtures { member_names }
 import ./model { Ballot }
 import ./parse { read_election }
@@ -78,7 +79,7 @@ fn program_histories(ballot: Ballot) -> List<Text> {
     run(election, edit steps) catch e {
       match e {
         DrawNeeded(needed) => {
-          printed = report.of(election, steps) + report.draw_request(needed)
+          printed = report.of(election, steps) + report.draw_request(election, needed)
           expect history_told(printed, ballot, text) fails :asks_for_a_draw
           answers = answers_to(printed)
           for draw in answers.fitting { files.push(text + draw) }

@@ -58,5 +58,7 @@ pub data Election {
 
 pub fn Election.is_by_majority(self) -> Bool { @voting is :majority(_) }
 
+pub fn Election.total_votes(self) -> i128 { @lists.sum(list => i128(list.votes)) }
+
 // Something that the committee has to correct in its file.
 pub data Mistake { line: Int? = none, message: Text }

@@ -63,7 +63,7 @@ fn count_and_report(election: Election) -> u8 {
       Mistake(mistake) => refuse(mistake)
       WrongDraw(draw) => refuse(report.wrong_draw(draw))
       DrawNeeded(tie) => {
-        print_report(report.of(election, steps) + report.draw_request(tie), :draw_needed)
+        print_report(report.of(election, steps) + report.draw_request(election, tie), :draw_needed)
       }
     }
   }

@@ -481,3 +481,218 @@ test "a reader that goes away ends the tool with 141" with scenarios {
     expect process.wait_for_exit(1m) == 141
   })
 }
+
+// Majority elections.
+
+fn expect_count(file: Str, expected: CommandResult) {
+  with_tool(() => { expect run_command("-", input: file) == expected })
+}
+
+test "a tie for a reserved seat needs no draw if all who are tied are elected" with scenarios {
+  file = """
+    workforce women 16
+    workforce men 31
+    minimum proportional
+
+    majority
+    ballots 40
+    woman Tanja Keller
+      votes 24
+    man Otto Brandt
+      votes 31
+    woman Paula Neumann
+      votes 24
+    man Rainer Busch
+      votes 18
+    man Stefan Haas
+      votes 18
+
+    """
+  stdout = """
+    WORKS COUNCIL SEAT COUNT
+
+    Workforce: 47 (women 16, men 31)
+
+    Majority election: 40 valid ballots, 5 candidates.
+
+    The council has 3 seats, for this workforce (§ 9 BetrVG).
+
+    MINIMUM
+
+    Seat  Gender  Division  Quotient
+       1  men       31 / 1     31.00
+       2  women     16 / 1     16.00
+       3  men       31 / 2     15.50
+       -  men       31 / 3     10.33  next in line
+
+    The minimum for women is 1 seat, by the workforce (§ 5 WO).
+
+    SEATS RESERVED FOR THE MINIMUM
+
+    Seat  Candidate             Votes
+       1  Tanja Keller (woman)     24
+
+    The tie for the last reserved seat needs no draw, since all who are tied are elected.
+
+    SEATS BY MOST VOTES
+
+    Seat  Candidate              Votes
+       2  Otto Brandt (man)         31
+       3  Paula Neumann (woman)     24
+       -  Rainer Busch (man)        18
+       -  Stefan Haas (man)         18
+
+    ELECTED COUNCIL
+
+    Member                 Votes  Why
+    Otto Brandt (man)         31  won seat 2 by most votes
+    Tanja Keller (woman)      24  won seat 1, reserved for women
+    Paula Neumann (woman)     24  won seat 3 by most votes
+
+    IF ONE MEMBER RESIGNS NEXT
+
+    Member         Successor
+    Otto Brandt    Rainer Busch (18 votes) or Stefan Haas (18 votes), by a draw
+    Tanja Keller   Rainer Busch (18 votes) or Stefan Haas (18 votes), by a draw
+    Paula Neumann  Rainer Busch (18 votes) or Stefan Haas (18 votes), by a draw
+
+    """
+  expect_count(file, CommandResult { stdout })
+}
+
+test "any other tie for a reserved seat stops the count" with scenarios {
+  file = """
+    workforce women 32
+    workforce men 47
+    minimum proportional
+
+    majority
+    ballots 64
+    man Otto Brandt
+      votes 51
+    woman Paula Neumann
+      votes 44
+    man Rainer Busch
+      votes 38
+    woman Tanja Keller
+      votes 21
+    woman Vera Sommer
+      votes 21
+    man Stefan Haas
+      votes 27
+    man Uwe Lorenz
+      votes 21
+    diverse Kim Berger
+      votes 21
+
+    """
+  stdout = """
+    WORKS COUNCIL SEAT COUNT
+
+    Workforce: 79 (women 32, men 47)
+
+    Majority election: 64 valid ballots, 8 candidates.
+
+    The council has 5 seats, for this workforce (§ 9 BetrVG).
+
+    MINIMUM
+
+    Seat  Gender  Division  Quotient
+       1  men       47 / 1     47.00
+       2  women     32 / 1     32.00
+       3  men       47 / 2     23.50
+       4  women     32 / 2     16.00
+       5  men       47 / 3     15.66
+       -  men       47 / 4     11.75  next in line
+
+    The minimum for women is 2 seats, by the workforce (§ 5 WO).
+
+    THE COUNT IS STOPPED FOR A DRAW
+
+      Paula Neumann  44 votes  ahead of the tie
+      Tanja Keller   21 votes  tied
+      Vera Sommer    21 votes  tied
+
+    Draw 1 of the 2 who are tied. Whoever is drawn gets a reserved seat.
+    Add these lines at the end of the file, with "won" or "lost" on each, and count again:
+
+    draw reserved
+      won/lost Tanja Keller
+      won/lost Vera Sommer
+
+    """
+  expect_count(file, CommandResult { exit_code: 3, stdout })
+}
+
+test "nobody can have more votes than there are ballots" with scenarios {
+  file = """
+    workforce women 16
+    workforce men 31
+    minimum proportional
+
+    majority
+    ballots 40
+    man Otto Brandt
+      votes 31
+    man Rainer Busch
+      votes 52
+    woman Paula Neumann
+      votes 12
+
+    """
+  expect_count(
+    file,
+    refusal("line 10: a candidate can't have more votes than there are ballots (40)"),
+  )
+}
+
+// Three seats, and on lines 1 to 11 a woman and two men with these votes.
+fn three_stand(woman: Int, man: Int, other_man: Int) -> Text {
+  "workforce women 16\nworkforce men 31\nminimum proportional\nmajority\nballots 40\n"
+    + "woman Al\nvotes {woman}\nman Bo\nvotes {man}\nman Cy\nvotes {other_man}\n"
+}
+
+test "a council that the candidates with votes can't fill is refused" with scenarios {
+  (file, message) = each(
+    (three_stand(0, 0, 0), "no candidate has any votes"),
+    (
+      three_stand(0, 9, 8),
+      "there are 3 seats, but only 2 candidates with votes. "
+        + "Enter the size of a smaller council (§ 11 BetrVG) in a \"seats\" line",
+    ),
+  )
+  expect_count(file, refusal(message))
+}
+
+test "a majority election refuses a draw that has no tie" with scenarios {
+  stage = each("reserved", "seats", "replacement", "transfer")
+  minimum = each("proportional", "none", "0 women")
+  file = three_stand(9, 9, 9).replace("proportional", minimum) + "draw {stage}\nwon Bo\nlost Cy"
+  expect_count(file, refusal("line 12: no tie needs this draw. Check the figures, or remove it"))
+}
+
+test "a draw from the other kind of election is refused, even ahead of a tie" with scenarios {
+  (file, line) = each(
+    (three_stand(9, 9, 9) + "seats 1\ndraw transfer\nwon Bo\nlost Cy", 13),
+    (file_of(1, "1 women", "A:9:w B:9:w") + "draw reserved\nwon A1\nlost B1", 11),
+  )
+  expect_count(
+    file,
+    refusal("line {line}: no tie needs this draw. Check the figures, or remove it"),
+  )
+}
+
+test "the largest tallies are added and multiplied exactly, and printed in plain digits"
+    with scenarios {
+  most = Int.max_value()
+  file = three_stand(most, most, most - 1).replace("ballots 40", "ballots {most}") + "seats 2"
+  with_tool(() => {
+    printed = run_command("-", input: file).stdout
+    expect printed.contains("Majority election: 9223372036854775807 valid ballots, 3 candidates.")
+    expect printed.contains(
+      "there are 27670116110564327420 votes, but the ballots allow "
+        + "9223372036854775807 × 2 = 18446744073709551614."
+    )
+    expect printed.ends_with("Bo      Cy (9223372036854775806 votes)\n")
+  })
+}

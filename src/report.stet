@@ -1,10 +1,13 @@
 // Words the count for the committee.
+part tallies
+
 import unicode
 import ./council { Council, Handover, Person, Transfer }
 import ./count { Step, is_true_account }
-import ./election { Election, Guarantee, Mistake, Seats }
+import ./election { Election, Gender, Guarantee, Mistake, Seats }
+import ./majority { Reservation }
 import ./minimum { Minimum }
-import ./quotient { Quotient }
+import ./quotient { Quotient, Tally }
 import ./ranking { Contender, DrawNeeded, Ranking, Stage, WrongDraw }
 import ./substitution { Shortfall }
 import ./succession { Prospect, Succession }
@@ -16,18 +19,21 @@ pub fn of(election: Election, steps: [Step]) -> Text {
   for step in steps {
     note_reasons(step, edit reasons)
     text.add(match step {
-      :size(seats) => council_size(election, seats)
+      :size(seats) => council_size(election, seats) + excess_votes(election, seats)
       :minimum(minimum) => "\nMINIMUM\n\n{minimum_and_reason(minimum)}"
       :seats(council, ranking) => seats_by_quotient(election, council, ranking)
       :shortfall(shortfall) => "\nMEETING THE MINIMUM\n\n{shortfall_summary(shortfall)}"
       :replaceable(ranking) => weakest_winners(ranking)
       :substitution(handover) => substitution(handover)
-      :elected(council) => "\nELECTED COUNCIL\n\n{member_table(council, reasons)}"
+      :reserved(reservation) => reserved_seats(reservation)
+      :most_votes(council, ranking) => seats_by_most_votes(election, council, ranking)
+      :elected(council) => "\nELECTED COUNCIL\n\n{member_table(election, council, reasons)}"
       :resignation(name) => "\nRESIGNATION OF {name}\n"
       :succession(outcome) => succession(outcome)
       :withdrawal(name, _) => withdrawal(election, name)
-      :remaining(council) => "\nCOUNCIL AFTER THE RESIGNATIONS\n\n{member_table(council, reasons)}"
-      :prospects(prospects) => prospect_table(prospects)
+      :remaining(council) =>
+        "\nCOUNCIL AFTER THE RESIGNATIONS\n\n{member_table(election, council, reasons)}"
+      :prospects(prospects) => prospect_table(election, prospects)
     })
   }
 
@@ -47,6 +53,21 @@ fn note_reasons(step: Step, edit reasons: Map<Text, Text>) {
     :substitution(handover) => {
       reasons[handover.incoming.name] = "replaces {handover.outgoing.name} for the minimum"
     }
+    :reserved(Reservation {
+      guarantee,
+      ranking,
+      is_by_draw,
+    }) => for at, winner in ranking.winners() {
+      by_draw = if is_by_draw and ranking.is_tied(winner) { ", by draw" } else { "" }
+      reasons[winner.name] = "won seat {at + 1}, reserved for {guarantee.gender.plural}{by_draw}"
+    }
+    :most_votes(council, ranking) => {
+      first = first_open_seat(council, ranking)
+      for at, winner in ranking.winners() {
+        by_draw = if ranking.is_tied(winner) { ", by draw" } else { "" }
+        reasons[winner.name] = "won seat {first + at} by most votes{by_draw}"
+      }
+    }
     :succession(outcome) => if outcome.handover is some(handover) {
       reasons[handover.incoming.name] = "succeeds {handover.outgoing.name}"
     }
@@ -58,15 +79,16 @@ fn figures(election: Election) -> Text {
   var text = "WORKS COUNCIL SEAT COUNT\n\n"
   text.add("Workforce: {workforce.total()} (women {workforce.women}, men {workforce.men}")
   text.add(if workforce.diverse > 0 { ", diverse {workforce.diverse})\n\n" } else { ")\n\n" })
+  if election.voting is :majority(ballots) { return text + ballots_cast(election, ballots) }
   var rows: List<List<Text>> = [["List", "Votes", "Candidates"]]
   for list in election.lists {
     rows.push([list.name, "{list.votes}", "{list.candidates.size}"])
   }
 
   text.add(unicode.format_table(rows, [:left, :right, :right]))
-  votes = election.lists.sum(list => i128(list.votes))
-  if votes > workforce.total() {
-    text.add("\nPlease check: there are {votes} votes, which is more than the workforce.\n")
+  cast = election.total_votes()
+  if cast > workforce.total() {
+    text.add("\nPlease check: there are {cast} votes, which is more than the workforce.\n")
   }
 
   if election.lists.size == 1 {
@@ -241,21 +263,32 @@ fn withdrawal(election: Election, name: Str) -> Text {
     + "{name} is struck off {list.name}, and can't become a successor. No seat changes.\n"
 }
 
-fn member_table(council: Council, reasons: Map<Text, Text>) -> Text {
+fn reason_of(member: Person, reasons: Map<Text, Text>) -> Text {
+  reasons.get(member.name) else panic("an earlier step seated each member")
+}
+
+fn member_table(election: Election, council: Council, reasons: Map<Text, Text>) -> Text {
+  if election.is_by_majority() { return members_by_votes(council, reasons) }
   var rows: List<List<Text>> = [["Member", "List", "Position", "Why"]]
   for member in council.members() {
-    reason = reasons.get(member.name) else panic("an earlier step seated each member")
-    rows.push([with_gender(member), member.list, "{member.position}", reason])
+    rows.push([with_gender(member), member.list, "{member.position}", reason_of(member, reasons)])
   }
 
   unicode.format_table(rows, [:left, :left, :right])
 }
 
-fn prospect_table(prospects: [Prospect]) -> Text {
+fn with_backing(election: Election, person: Person) -> Text {
+  backing = if election.is_by_majority() { votes(person.list_votes) } else { person.list }
+  "{person.name} ({backing})"
+}
+
+fn prospect_table(election: Election, prospects: [Prospect]) -> Text {
   if prospects.is_empty() { return "" }
   var rows: List<List<Text>> = [["Member", "Successor"]]
-  for Prospect { member, need, successors } in prospects {
-    names = successors.map(person => "{person.name} ({person.list})").join(" or ")
+  var order = copy prospects
+  if election.is_by_majority() { order.sort_by(each => -each.member.list_votes) }
+  for Prospect { member, need, successors } in order {
+    names = successors.map(person => with_backing(election, person)).join(" or ")
     successor: Text = match successors.size {
       0 => "nobody"
       1 => names
@@ -284,14 +317,16 @@ table prize(stage: Stage) -> Str {
   :successor(..) => "provides the successor"
 }
 
-pub fn draw_request(needed: DrawNeeded) -> Text {
+pub fn draw_request(election: Election, needed: DrawNeeded) -> Text {
   ranking = needed.ranking
   tied = ranking.tied_winners() + ranking.tied_losers()
   var text = "\nTHE COUNT IS STOPPED FOR A DRAW\n\n", rows = List<List<Text>>()
   for at, contender in ranking.winners() + ranking.tied_losers() {
     note: Text = if ranking.is_tied(contender) { "tied" } else { "ahead of the tie" }
     lead: Text = if ranking.is_tied(contender) { "" } else { close_call(ranking, at, "the next") }
-    rows.push(["  {contender.name}", contender.quotient.equation(), note, lead])
+    quotient = contender.quotient
+    strength = if election.is_by_majority() { votes(quotient.tally) } else { quotient.equation() }
+    rows.push(["  {contender.name}", strength, note, lead])
   }
 
   text.add(unicode.format_table(rows, []))

@@ -20,12 +20,22 @@ pub fn council_size(election: Election) -> Seats {
     else fail Mistake { message: "a workforce of fewer than 5 has no council (§ 1 BetrVG)" }
 
   eligible = election.lists.sum(list => if list.is_eligible() { list.candidates.size } else { 0 })
-  if eligible == 0 { fail Mistake { message: "no list has any votes" } }
+  if eligible == 0 {
+    contender = if election.is_by_majority() { "candidate" } else { "list" }
+    fail Mistake { message: "no {contender} has any votes" }
+  }
+
   if eligible < seats {
+    few = "only {eligible.with_noun("candidate")}"
+    lack = if election.is_by_majority() {
+      "{few} with votes"
+    } else {
+      "the lists with votes have {few}"
+    }
+
     fail Mistake {
-      message: "there are {seats} seats, but the lists with votes have only "
-        + "{eligible.with_noun("candidate")}. Enter the size of a smaller council (§ 11 BetrVG) "
-        + "in a \"seats\" line",
+      message: "there are {seats} seats, but {lack}. Enter the size of a smaller council "
+        + "(§ 11 BetrVG) in a \"seats\" line",
     }
   }
 

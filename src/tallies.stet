@@ -1,0 +1,95 @@
+// The parts of the report that only a majority election has.
+part of report
+
+// Unlike with_noun, this puts no comma in 1200, which a German reader would take for a decimal.
+fn number_of(count: Int, noun: Str) -> Text { "{count} {noun}{if count == 1 { "" } else { "s" }}" }
+
+fn votes(count: Tally) -> Text { number_of(count, "vote") }
+
+fn ballots_cast(election: Election, ballots: Tally) -> Text {
+  var text = "Majority election: {number_of(ballots, "valid ballot")}, "
+  text.add("{number_of(election.lists.size, "candidate")}.\n")
+  if ballots > election.workforce.total() {
+    text.add("\nPlease check: there are {ballots} ballots, which is more than the workforce.\n")
+  }
+
+  text
+}
+
+// Each ballot can give as many votes as there are seats.
+fn excess_votes(election: Election, seats: Seats) -> Text {
+  :majority(ballots) = election.voting else return ""
+  (cast, allowed) = (election.total_votes(), i128(ballots) * seats)
+  if cast <= allowed { return "" }
+  "\nPlease check: there are {cast} votes, but the ballots allow {ballots} × {seats} = {allowed}.\n"
+}
+
+fn tally_table(rows: [List<Text>]) -> Text {
+  heading: List<List<Text>> = [["Seat", "Candidate", "Votes"]]
+  unicode.format_table(heading + rows, [:right, :left, :right])
+}
+
+// The row for the contender at this place of a ranking, whose winners' seats begin at `first`.
+fn tally_row(
+  ranking: Ranking,
+  at: Size,
+  first: Int,
+  gender: Gender,
+  is_by_draw: Bool,
+) -> List<Text> {
+  contender = ranking.order[at]
+  has_won = at < ranking.places
+  seat: Text = if has_won { "{first + at}" } else { "-" }
+  lot = if has_won { "won the draw" } else { "lost the draw" }
+  note: Text = if is_by_draw and ranking.is_tied(contender) { lot } else { "" }
+  [seat, "{contender.name} ({gender.name})", "{contender.quotient.tally}", note]
+}
+
+fn reserved_seats(reservation: Reservation) -> Text {
+  Reservation { guarantee, ranking, is_by_draw } = reservation
+  shown = ranking.places + if is_by_draw { ranking.tied_losers().size } else { 0 }
+  rows = List.filled_by(shown, at => tally_row(ranking, at, 1, guarantee.gender, is_by_draw))
+  var text = "\nSEATS RESERVED FOR THE MINIMUM\n\n{tally_table(rows)}"
+  if ranking.places < guarantee.seats {
+    text.add(
+      "\nTHE MINIMUM CAN'T BE MET: there's no other {guarantee.gender.singular} with votes. "
+    )
+    text.add("The other seats are open to all (§ 22 (4) WO).\n")
+  } else if not is_by_draw and ranking.deciding_tie() is not none {
+    text.add("\nThe tie for the last reserved seat needs no draw, ")
+    text.add("since all who are tied are elected.\n")
+  }
+
+  text
+}
+
+// The reserved seats have the first numbers.
+fn first_open_seat(council: Council, ranking: Ranking) -> Int {
+  council.seats_filled() - ranking.places + 1
+}
+
+fn seats_by_most_votes(election: Election, council: Council, ranking: Ranking) -> Text {
+  first = first_open_seat(council, ranking)
+  var rows = List<List<Text>>()
+  for at, contender in ranking.order {
+    rows.push(tally_row(ranking, at, first, council.people[contender.id].gender, is_by_draw: true))
+  }
+
+  for list in election.lists {
+    if list.is_eligible() { continue }
+    for candidate in list.candidates {
+      rows.push(["-", "{candidate.name} ({candidate.gender.name})", "0", "not eligible"])
+    }
+  }
+
+  "\nSEATS BY MOST VOTES\n\n{tally_table(rows)}"
+}
+
+fn members_by_votes(council: Council, reasons: Map<Text, Text>) -> Text {
+  var rows: List<List<Text>> = [["Member", "Votes", "Why"]]
+  for member in council.members().sorted_by(each => -each.list_votes) {
+    rows.push([with_gender(member), "{member.list_votes}", reason_of(member, reasons)])
+  }
+
+  unicode.format_table(rows, [:left, :right])
+}
