@@ -6,6 +6,8 @@ const plant: [u8] = embed "../examples/plant.txt"
 const plant_report: [u8] = embed "../examples/plant.out"
 const declined: [u8] = embed "../examples/declined.txt"
 const declined_report: [u8] = embed "../examples/declined.out"
+const majority: [u8] = embed "../examples/majority.txt"
+const majority_report: [u8] = embed "../examples/majority.out"
 
 fn with_tool(scene: fn()) {
   scenarios.run(main, autostart: false, files: [("plant.txt", plant)], scene)
@@ -695,4 +697,287 @@ test "the largest tallies are added and multiplied exactly, and printed in plain
     )
     expect printed.ends_with("Bo      Cy (9223372036854775806 votes)\n")
   })
+}
+
+test "a successor is whoever is waiting with the most votes, but for the minimum" with scenarios {
+  expect_count(majority.utf8_lossy(), CommandResult { stdout: majority_report.utf8_lossy() })
+}
+
+test "a tie for a successor stops the count, whatever an earlier draw said" with scenarios {
+  file = """
+    workforce women 32
+    workforce men 47
+    minimum proportional
+
+    majority
+    ballots 64
+    man Otto Brandt
+      votes 51
+    woman Paula Neumann
+      votes 44
+    man Rainer Busch
+      votes 38
+    woman Tanja Keller
+      votes 21
+    woman Vera Sommer
+      votes 21
+    man Stefan Haas
+      votes 27
+    man Uwe Lorenz
+      votes 21
+    diverse Kim Berger
+      votes 21
+
+    resigned Rainer Busch
+
+    draw reserved
+      lost Tanja Keller
+      won Vera Sommer
+
+    """
+  stdout = """
+    WORKS COUNCIL SEAT COUNT
+
+    Workforce: 79 (women 32, men 47)
+
+    Majority election: 64 valid ballots, 8 candidates.
+
+    The council has 5 seats, for this workforce (§ 9 BetrVG).
+
+    MINIMUM
+
+    Seat  Gender  Division  Quotient
+       1  men       47 / 1     47.00
+       2  women     32 / 1     32.00
+       3  men       47 / 2     23.50
+       4  women     32 / 2     16.00
+       5  men       47 / 3     15.66
+       -  men       47 / 4     11.75  next in line
+
+    The minimum for women is 2 seats, by the workforce (§ 5 WO).
+
+    SEATS RESERVED FOR THE MINIMUM
+
+    Seat  Candidate              Votes
+       1  Paula Neumann (woman)     44
+       2  Vera Sommer (woman)       21  won the draw
+       -  Tanja Keller (woman)      21  lost the draw
+
+    SEATS BY MOST VOTES
+
+    Seat  Candidate             Votes
+       3  Otto Brandt (man)        51
+       4  Rainer Busch (man)       38
+       5  Stefan Haas (man)        27
+       -  Tanja Keller (woman)     21
+       -  Uwe Lorenz (man)         21
+       -  Kim Berger (diverse)     21
+
+    ELECTED COUNCIL
+
+    Member                 Votes  Why
+    Otto Brandt (man)         51  won seat 3 by most votes
+    Paula Neumann (woman)     44  won seat 1, reserved for women
+    Rainer Busch (man)        38  won seat 4 by most votes
+    Stefan Haas (man)         27  won seat 5 by most votes
+    Vera Sommer (woman)       21  won seat 2, reserved for women, by draw
+
+    RESIGNATION OF Rainer Busch
+
+    THE COUNT IS STOPPED FOR A DRAW
+
+      Tanja Keller  21 votes  tied
+      Uwe Lorenz    21 votes  tied
+      Kim Berger    21 votes  tied
+
+    Draw 1 of the 3 who are tied. Whoever is drawn is the successor.
+    Add these lines at the end of the file, with "won" or "lost" on each, and count again:
+
+    draw successor Rainer Busch
+      won/lost Tanja Keller
+      won/lost Uwe Lorenz
+      won/lost Kim Berger
+
+    """
+  expect_count(file, CommandResult { exit_code: 3, stdout })
+}
+
+test "the draws for a seat and a successor name candidates" with scenarios {
+  file = """
+    workforce women 8
+    workforce men 7
+    minimum proportional
+
+    majority
+    ballots 14
+    man Otto Brandt
+      votes 4
+    woman Paula Neumann
+      votes 4
+    man Rainer Busch
+      votes 4
+    woman Tanja Keller
+      votes 1
+
+    resigned Paula Neumann
+
+    draw seats
+      lost Otto Brandt
+      won Paula Neumann
+      lost Rainer Busch
+
+    draw successor Paula Neumann
+      lost Otto Brandt
+      won Rainer Busch
+
+    """
+  stdout = """
+    WORKS COUNCIL SEAT COUNT
+
+    Workforce: 15 (women 8, men 7)
+
+    Majority election: 14 valid ballots, 4 candidates.
+
+    The council has 1 seat, for this workforce (§ 9 BetrVG).
+
+    MINIMUM
+
+    There's no minimum with fewer than 3 seats (§ 15 (2) BetrVG).
+
+    SEATS BY MOST VOTES
+
+    Seat  Candidate              Votes
+       1  Paula Neumann (woman)      4  won the draw
+       -  Otto Brandt (man)          4  lost the draw
+       -  Rainer Busch (man)         4  lost the draw
+       -  Tanja Keller (woman)       1
+
+    ELECTED COUNCIL
+
+    Member                 Votes  Why
+    Paula Neumann (woman)      4  won seat 1 by most votes, by draw
+
+    RESIGNATION OF Paula Neumann
+
+    Rainer Busch succeeds Paula Neumann.
+      Rainer Busch has 4 votes, the most of any candidate waiting, and won the draw.
+
+    COUNCIL AFTER THE RESIGNATIONS
+
+    Member              Votes  Why
+    Rainer Busch (man)      4  succeeds Paula Neumann
+
+    IF ONE MEMBER RESIGNS NEXT
+
+    Member        Successor
+    Rainer Busch  Otto Brandt (4 votes)
+
+    """
+  expect_count(file, CommandResult { stdout })
+}
+
+test "doubtful figures get warnings, and a candidate with no votes never sits" with scenarios {
+  file = """
+    workforce women 16
+    workforce men 19
+    minimum 2 women
+
+    majority
+    ballots 36
+    man Otto Brandt
+      votes 36
+    man Rainer Busch
+      votes 33
+    man Stefan Haas
+      votes 30
+    woman Paula Neumann
+      votes 11
+    woman Tanja Keller
+      votes 0
+
+    resigned Paula Neumann
+    resigned Otto Brandt
+
+    """
+  stdout = """
+    WORKS COUNCIL SEAT COUNT
+
+    Workforce: 35 (women 16, men 19)
+
+    Majority election: 36 valid ballots, 5 candidates.
+
+    Please check: there are 36 ballots, which is more than the workforce.
+
+    The council has 3 seats, for this workforce (§ 9 BetrVG).
+
+    Please check: there are 110 votes, but the ballots allow 36 × 3 = 108.
+
+    MINIMUM
+
+    The minimum for women is 2 seats, by the committee's rule.
+
+    SEATS RESERVED FOR THE MINIMUM
+
+    Seat  Candidate              Votes
+       1  Paula Neumann (woman)     11
+
+    THE MINIMUM CAN'T BE MET: there's no other woman with votes. The other seats are open to all (§ 22 (4) WO).
+
+    SEATS BY MOST VOTES
+
+    Seat  Candidate             Votes
+       2  Otto Brandt (man)        36
+       3  Rainer Busch (man)       33
+       -  Stefan Haas (man)        30
+       -  Tanja Keller (woman)      0  not eligible
+
+    ELECTED COUNCIL
+
+    Member                 Votes  Why
+    Otto Brandt (man)         36  won seat 2 by most votes
+    Rainer Busch (man)        33  won seat 3 by most votes
+    Paula Neumann (woman)     11  won seat 1, reserved for women
+
+    RESIGNATION OF Paula Neumann
+
+    Stefan Haas succeeds Paula Neumann.
+      THE MINIMUM CAN'T BE MET: no woman with votes is waiting.
+      Stefan Haas has 30 votes, the most of any candidate waiting.
+
+    RESIGNATION OF Otto Brandt
+
+    Nobody with votes is left, so the seat stays empty (see § 13 (2) no. 2 BetrVG).
+      THE MINIMUM CAN'T BE MET: no woman with votes is waiting.
+
+    COUNCIL AFTER THE RESIGNATIONS
+
+    Member              Votes  Why
+    Rainer Busch (man)     33  won seat 3 by most votes
+    Stefan Haas (man)      30  succeeds Paula Neumann
+
+    IF ONE MEMBER RESIGNS NEXT
+
+    Member        Successor
+    Rainer Busch  nobody     the minimum can't be met
+    Stefan Haas   nobody     the minimum can't be met
+
+    """
+  expect_count(file, CommandResult { stdout })
+}
+
+test "a departure is refused for the same mistakes as in a list election" with scenarios {
+  (departures, message) = each(
+    ("resigned Cy", `line 13: "Cy" has no seat to resign from`),
+    ("withdrawn Cy\nwithdrawn Cy", `line 14: "Cy" has already withdrawn`),
+    ("resigned Al\nwithdrawn Al", `line 14: "Al" has already resigned`),
+    (
+      "resigned Al\nwithdrawn Bo",
+      `line 14: "Bo" holds a seat, and gives it up by a "resigned" line. Someone who declined to succeed goes above that resignation`,
+    ),
+    (
+      "resigned Al\ndraw successor Al\nwon Bo\nlost Cy",
+      "line 14: no tie needs this draw. Check the figures, or remove it",
+    ),
+  )
+  expect_count(three_stand(9, 8, each(0, 7)) + "seats 1\n{departures}", refusal(message))
 }

@@ -4,7 +4,7 @@ part tallies
 import unicode
 import ./council { Council, Handover, Person, Transfer }
 import ./count { Step, is_true_account }
-import ./election { Election, Gender, Guarantee, Mistake, Seats }
+import ./election { Election, Gender, Guarantee, Mistake, Seats, Voting }
 import ./majority { Reservation }
 import ./minimum { Minimum }
 import ./quotient { Quotient, Tally }
@@ -29,7 +29,7 @@ pub fn of(election: Election, steps: [Step]) -> Text {
       :most_votes(council, ranking) => seats_by_most_votes(election, council, ranking)
       :elected(council) => "\nELECTED COUNCIL\n\n{member_table(election, council, reasons)}"
       :resignation(name) => "\nRESIGNATION OF {name}\n"
-      :succession(outcome) => succession(outcome)
+      :succession(outcome) => succession(election, outcome)
       :withdrawal(name, _) => withdrawal(election, name)
       :remaining(council) =>
         "\nCOUNCIL AFTER THE RESIGNATIONS\n\n{member_table(election, council, reasons)}"
@@ -239,28 +239,40 @@ fn substitution(handover: Handover) -> Text {
     + origin(handover, handover.incoming.gender.singular)
 }
 
-fn succession(outcome: Succession) -> Text {
+fn succession(election: Election, outcome: Succession) -> Text {
+  (waiting, left) = if election.is_by_majority() {
+    ("with votes is waiting", "with votes is left")
+  } else {
+    ("is waiting on any list with votes", "is left on any list with votes")
+  }
+
   need: Text = match outcome.need {
     :nothing => ""
     :gender(gender) => "  The minimum calls for a {gender.singular}.\n"
     :cannot_be_met(gender) => {
-      "  THE MINIMUM CAN'T BE MET: no {gender.singular} is waiting on any list with votes.\n"
+      "  THE MINIMUM CAN'T BE MET: no {gender.singular} {waiting}.\n"
     }
   }
 
-  empty =
-    "Nobody is left on any list with votes, so the seat stays empty (see § 13 (2) no. 2 BetrVG)."
+  empty = "Nobody {left}, so the seat stays empty (see § 13 (2) no. 2 BetrVG)."
   handover = outcome.handover else return "\n{empty}\n{need}"
-  "\n{handover.incoming.name} succeeds {handover.outgoing.name}.\n{need}"
-    + origin(handover, outcome.need.wanted()?.singular else "candidate")
+  sought = outcome.need.wanted()?.singular else "candidate"
+  why = if election.is_by_majority() {
+    most_waiting(handover, sought)
+  } else {
+    origin(handover, sought)
+  }
+
+  "\n{handover.incoming.name} succeeds {handover.outgoing.name}.\n{need}{why}"
 }
 
 fn withdrawal(election: Election, name: Str) -> Text {
   list = election.lists.first_where(
     each => each.candidates.any(candidate => candidate.name == name)
   ) else panic("only a candidate can withdraw")
+  from: Text = if election.is_by_majority() { "" } else { " {list.name}" }
   "\nWITHDRAWAL OF {name}\n\n"
-    + "{name} is struck off {list.name}, and can't become a successor. No seat changes.\n"
+    + "{name} is struck off{from}, and can't become a successor. No seat changes.\n"
 }
 
 fn reason_of(member: Person, reasons: Map<Text, Text>) -> Text {
@@ -308,13 +320,14 @@ fn prospect_table(election: Election, prospects: [Prospect]) -> Text {
 }
 
 // What the winners of a draw get.
-table prize(stage: Stage) -> Str {
-  :minimum       => "gets the last seat when the minimum is worked out"
-  :reserved      => "gets a reserved seat"
-  :seats         => "gets a seat"
-  :replacement   => "keeps a seat, which the others give up for the minimum"
-  :transfer      => "gets a seat that passes between lists for the minimum"
-  :successor(..) => "provides the successor"
+table prize(stage: Stage, voting: Voting) -> Str {
+  :minimum       | _            => "gets the last seat when the minimum is worked out"
+  :reserved      | _            => "gets a reserved seat"
+  :seats         | _            => "gets a seat"
+  :replacement   | _            => "keeps a seat, which the others give up for the minimum"
+  :transfer      | _            => "gets a seat that passes between lists for the minimum"
+  :successor(..) | :by_list     => "provides the successor"
+  :successor(..) | :majority(_) => "is the successor"
 }
 
 pub fn draw_request(election: Election, needed: DrawNeeded) -> Text {
@@ -331,7 +344,7 @@ pub fn draw_request(election: Election, needed: DrawNeeded) -> Text {
 
   text.add(unicode.format_table(rows, []))
   text.add("\nDraw {ranking.tied_winners().size} of the {tied.size} who are tied. ")
-  text.add("Whoever is drawn {prize(needed.stage)}.\n")
+  text.add("Whoever is drawn {prize(needed.stage, election.voting)}.\n")
   text.add("Add these lines at the end of the file, with \"won\" or \"lost\" on each, ")
   text.add("and count again:\n\ndraw {needed.stage.words()}\n")
   for contender in tied { text.add("  won/lost {contender.name}\n") }
