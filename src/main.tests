@@ -981,3 +981,10 @@ test "a departure is refused for the same mistakes as in a list election" with s
   )
   expect_count(three_stand(9, 8, each(0, 7)) + "seats 1\n{departures}", refusal(message))
 }
+
+test "a tie over the minimum shows the workforce's quotients, and not votes" with scenarios {
+  with_tool(() => {
+    result = run_command("-", input: three_stand(9, 8, 7).replace("men 31", "men 48") + "seats 3")
+    expect result.exit_code == 3 and result.stdout.contains("  women  16 / 1 = 16.00  tied\n")
+  })
+}

@@ -333,12 +333,13 @@ table prize(stage: Stage, voting: Voting) -> Str {
 pub fn draw_request(election: Election, needed: DrawNeeded) -> Text {
   ranking = needed.ranking
   tied = ranking.tied_winners() + ranking.tied_losers()
+  is_by_votes = election.is_by_majority() and needed.stage is not :minimum
   var text = "\nTHE COUNT IS STOPPED FOR A DRAW\n\n", rows = List<List<Text>>()
   for at, contender in ranking.winners() + ranking.tied_losers() {
     note: Text = if ranking.is_tied(contender) { "tied" } else { "ahead of the tie" }
     lead: Text = if ranking.is_tied(contender) { "" } else { close_call(ranking, at, "the next") }
     quotient = contender.quotient
-    strength = if election.is_by_majority() { votes(quotient.tally) } else { quotient.equation() }
+    strength = if is_by_votes { votes(quotient.tally) } else { quotient.equation() }
     rows.push(["  {contender.name}", strength, note, lead])
   }
 
