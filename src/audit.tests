@@ -1,7 +1,7 @@
 // Reads a report as a suspicious committee would, and checks each line against the ballot and the
 // lines above it. It sees only the printed text, and shares no code with the program.
 import ./ballots { gender_words }
-import ./model { Ballot, Spot, value }
+import ./model { Ballot, Poll, Spot, value }
 
 pub type Finding = untrue(Text) | ends_early | asks_for_a_draw
 
@@ -13,6 +13,7 @@ data Audit {
   minimum: Int = 0,
   reasons: Map<Spot, Text> = Map(),  // Why each member has their seat.
   gone: List<Spot> = [],             // Those who have resigned or withdrawn.
+  promised: List<Spot> = [],         // Those whose tie for a reserved seat is said to need no draw.
   history: Text = "",
 }
 
@@ -66,6 +67,8 @@ fn Share.decimal(self) -> Text {
 
 fn Share.equation(self) -> Text { "{@tally} / {@divisor} = {@decimal()}" }
 
+fn Audit.is_majority(self) -> Bool { @ballot.poll is not none }
+
 // Whether this quotient is found both among the first `places` and among the rest.
 fn is_drawn(share: Share, order: [Share], places: Int) -> Bool {
   order[..places].any(other => other.worth() == share.worth())
@@ -80,10 +83,16 @@ fn Audit.rank(self, stage: Str, share: Share) -> (Int, Bool) {
 fn Audit.check_any_request(edit self, stage: Str, prize: Str, order: [Share], places: Int) {
   if not @says("THE COUNT IS STOPPED FOR A DRAW") { return }
   for at, share in order {
+    figure = if @is_majority() and stage != "minimum" {
+      plural(share.tally, "vote")
+    } else {
+      share.equation()
+    }
+
     if is_drawn(share, order, places) {
-      @must_say("{share.name} {share.equation()} tied")
+      @must_say("{share.name} {figure} tied")
     } else if at < places {
-      @must_say("{share.name} {share.equation()} ahead of the tie")
+      @must_say("{share.name} {figure} ahead of the tie")
     }
   }
 
@@ -103,7 +112,8 @@ fn Audit.eligible(self) -> List<Spot> {
   var spots = List<Spot>()
   for list, genders in @ballot.genders {
     for index in 0..genders.size {
-      if @ballot.votes[list] > 0 { spots.push(Spot { list, index }) }
+      spot = Spot { list, index }
+      if @ballot.votes_for(spot) > 0 { spots.push(spot) }
     }
   }
 
@@ -120,11 +130,11 @@ fn Audit.own_share(self, spot: Spot) -> Share {
   Share { name, label, tally: @ballot.votes[spot.list], divisor: spot.index + 1 }
 }
 
-// The first who is waiting on each list.
+// The first who is waiting on each list, or in a majority election, all who are waiting.
 fn Audit.first_in_line(self, only_protected: Bool) -> List<Spot> {
   var waiting = @eligible().filter(spot => not @reasons.has(spot) and not @gone.has(spot))
   if only_protected { waiting.retain(spot => @is_protected(spot)) }
-  waiting.dedup_by(spot => spot.list)
+  if not @is_majority() { waiting.dedup_by(spot => spot.list) }
   waiting
 }
 
@@ -138,7 +148,16 @@ fn Audit.check_figures(edit self) {
   diverse: Text = if ballot.diverse > 0 { ", diverse {ballot.diverse}" } else { "" }
   @must_say("WORKS COUNCIL SEAT COUNT")
   @must_say("Workforce: {workers} (women {ballot.women}, men {ballot.men}{diverse})")
-  @must_say("List Votes Candidates")
+  if ballot.poll is some(poll) {
+    candidates = plural(poll.votes.size, "candidate")
+    @must_say("Majority election: {plural(poll.ballots, "valid ballot")}, {candidates}.")
+    if poll.ballots > workers {
+      @must_say("Please check: there are {poll.ballots} ballots, which is more than the workforce.")
+    }
+  } else {
+    @must_say("List Votes Candidates")
+  }
+
   for list, votes in ballot.votes { @must_say("List {list} {votes} {ballot.genders[list].size}") }
   if ballot.votes.sum() > workers {
     @must_say(
@@ -154,6 +173,11 @@ fn Audit.check_figures(edit self) {
 
   source = if ballot.seats is none { "for this workforce (§ 9 BetrVG)" } else { "as entered" }
   @must_say("The council has {plural(ballot.size(), "seat")}, {source}.")
+  if ballot.poll is some(Poll { ballots, votes }) and votes.sum() > ballots * ballot.size() {
+    product = "{ballots} × {ballot.size()} = {ballots * ballot.size()}"
+    @must_say("Please check: there are {votes.sum()} votes, but the ballots allow {product}.")
+  }
+
   @history.add("{ballot.size()}; ")
 }
 
@@ -249,7 +273,9 @@ fn Audit.check_seats(edit self) {
   @note_members()
 }
 
+// What someone who is waiting contends with.
 fn Audit.next_share(self, spot: Spot) -> Share {
+  if @is_majority() { return @tally_of(spot) }
   Share { ..@own_share(spot), divisor: @members().count(member => member.list == spot.list) + 1 }
 }
 
@@ -278,6 +304,18 @@ fn Audit.check_transfer(edit self, stage: Str, incoming: Spot, rivals: [Spot]) -
   fail Finding.untrue("\"{@next_line()}\" isn't why the seat passed to {own.name}")
 }
 
+fn Audit.check_most_waiting(edit self, stage: Str, incoming: Spot, rivals: [Spot], sought: Str) {
+  votes = @ballot.votes_for(incoming)
+  has_drawn = rivals.any(spot => @ballot.votes_for(spot) == votes)
+  line = "{incoming.name()} has {plural(votes, "vote")}, the most of any {sought} waiting"
+    + if has_drawn { ", and won the draw." } else { "." }
+  @must_say(line)
+  if rivals.any(spot => @ballot.votes_for(spot) > votes)
+      or (has_drawn and @lot(stage, incoming.name()) != "won") {
+    fail Finding.untrue(line)
+  }
+}
+
 // Checks the lines on where the incoming member is from. Returns those who are said to be seated
 // either way.
 fn Audit.check_origin(
@@ -289,6 +327,11 @@ fn Audit.check_origin(
 ) -> List<Spot> {
   sought: Text = if only_protected { person_noun(@protected) } else { "candidate" }
   rivals = @first_in_line(only_protected).filter(spot => spot != incoming)
+  if @is_majority() {
+    @check_most_waiting(stage, incoming, rivals, sought)
+    return []
+  }
+
   var promised = List<Spot>()
   if incoming.list != outgoing.list {
     passing =
@@ -377,8 +420,102 @@ fn Audit.check_substitutions(edit self) {
   }
 }
 
+// A candidate's own votes, in a majority election.
+fn Audit.tally_of(self, spot: Spot) -> Share {
+  label = "{spot.name()} ({gender_words(@ballot.gender(spot)).0})"
+  Share { name: spot.name(), label, tally: @ballot.votes_for(spot), divisor: 1 }
+}
+
+fn Audit.by_votes(self, stage: Str, spots: [Spot]) -> List<Spot> {
+  spots.sorted_by(spot => @rank(stage, @tally_of(spot)))
+}
+
+fn Audit.check_reserved(edit self) {
+  spots = @by_votes("reserved", @first_in_line(true))
+  order = spots.map(spot => @tally_of(spot))
+  places = min(@minimum, order.size)
+  @check_any_request("reserved", "gets a reserved seat", order, places)
+  @must_say("SEATS RESERVED FOR THE MINIMUM")
+  @must_say("Seat Candidate Votes")
+  has_draw = @file.contains("draw reserved\n")
+  for at, share in order {
+    has_drawn = has_draw and is_drawn(share, order, places)
+    note: Text = if has_drawn { "{@lot("reserved", share.name)} the draw" } else { "" }
+    if at < places {
+      @must_say("{at + 1} {share.label} {share.tally} {note}")
+      by_draw = if has_drawn { ", by draw" } else { "" }
+      @reasons[spots[at]] = "won seat {at + 1}, reserved for {gender_words(@protected).1}{by_draw}"
+    } else if has_drawn {
+      @must_say("- {share.label} {share.tally} {note}")
+    }
+  }
+
+  if places < @minimum {
+    @must_say(
+      "THE MINIMUM CAN'T BE MET: there's no other {person_noun(@protected)} with votes. "
+        + "The other seats are open to all (§ 22 (4) WO)."
+    )
+  }
+
+  if not has_draw {
+    @promised = spots.filter(spot => is_drawn(@tally_of(spot), order, places))
+  }
+
+  if not @promised.is_empty() {
+    @must_say(
+      "The tie for the last reserved seat needs no draw, since all who are tied are elected."
+    )
+  }
+
+  @note_members()
+}
+
+fn Audit.check_most_votes(edit self, poll: Poll) {
+  reserved = @members().size
+  spots = @by_votes("seats", @first_in_line(false))
+  order = spots.map(spot => @tally_of(spot))
+  places = @ballot.size() - reserved
+  @check_any_request("seats", "gets a seat", order, places)
+  @must_say("SEATS BY MOST VOTES")
+  @must_say("Seat Candidate Votes")
+  for at, share in order {
+    has_drawn = is_drawn(share, order, places)
+    note: Text = if has_drawn { "{@lot("seats", share.name)} the draw" } else { "" }
+    seat: Text = if at < places { "{reserved + at + 1}" } else { "-" }
+    @must_say("{seat} {share.label} {share.tally} {note}")
+    if at < places {
+      @reasons[spots[at]] =
+        "won seat {seat} by most votes{if has_drawn { ", by draw" } else { "" }}"
+    }
+  }
+
+  for index, votes in poll.votes {
+    if votes == 0 {
+      @must_say("- {@tally_of(Spot { list: 0, index }).label} 0 not eligible")
+    }
+  }
+
+  if @promised.first_where(spot => not @reasons.has(spot)) is some(spot) {
+    fail Finding.untrue("{spot.name()} was tied, and isn't elected")
+  }
+}
+
+// The members, in the order that the report's tables have them.
+fn Audit.members_shown(self) -> List<Spot> {
+  @members().sorted_by(spot => if @is_majority() { -@ballot.votes_for(spot) } else { 0 })
+}
+
 fn Audit.check_members(edit self, heading: Str) {
   @must_say(heading)
+  if @is_majority() {
+    @must_say("Member Votes Why")
+    for spot in @members_shown() {
+      @must_say("{@tally_of(spot).label} {@ballot.votes_for(spot)} {@reasons[spot]}")
+    }
+
+    return
+  }
+
   @must_say("Member List Position Why")
   for spot in @members() {
     gender = gender_words(@ballot.gender(spot)).0
@@ -389,15 +526,20 @@ fn Audit.check_members(edit self, heading: Str) {
 fn Audit.check_resignation(edit self, member: Spot) {
   is_short = @falls_short_without(member)
   only_protected = is_short and not @first_in_line(true).is_empty()
-  unmet =
-    "THE MINIMUM CAN'T BE MET: no {person_noun(@protected)} is waiting on any list with votes."
+  (with_votes, on_lists, prize) = if @is_majority() {
+    (" with votes", "", "is the successor")
+  } else {
+    ("", " on any list with votes", "provides the successor")
+  }
+
+  unmet = "THE MINIMUM CAN'T BE MET: no {person_noun(@protected)}{with_votes} is waiting{on_lists}."
   @must_say("RESIGNATION OF {member.name()}")
   offers = @first_in_line(only_protected).map(spot => @next_share(spot))
   order = offers.sorted_by(share => -share.worth())
-  @check_any_request("successor {member.name()}", "provides the successor", order, 1)
+  @check_any_request("successor {member.name()}", prize, order, 1)
   if @first_in_line(false).is_empty() {
     @must_say(
-      "Nobody is left on any list with votes, so the seat stays empty (see § 13 (2) no. 2 BetrVG)."
+      "Nobody{with_votes} is left{on_lists}, so the seat stays empty (see § 13 (2) no. 2 BetrVG)."
     )
     if is_short { @must_say(unmet) }
     @history.add("nobody; ")
@@ -422,11 +564,15 @@ fn Audit.check_resignation(edit self, member: Spot) {
 
 fn Audit.check_withdrawal(edit self, candidate: Spot) {
   @must_say("WITHDRAWAL OF {candidate.name()}")
+  list: Text = if @is_majority() { "" } else { " List {candidate.list}" }
   @must_say(
-    "{candidate.name()} is struck off List {candidate.list}, and can't become a successor. "
-      + "No seat changes."
+    "{candidate.name()} is struck off{list}, and can't become a successor. " + "No seat changes."
   )
   @gone.push(candidate)
+}
+
+fn Audit.backing(self, spot: Spot) -> Text {
+  if @is_majority() { plural(@ballot.votes_for(spot), "vote") } else { "List {spot.list}" }
 }
 
 fn Audit.check_prospects(edit self) {
@@ -434,14 +580,17 @@ fn Audit.check_prospects(edit self) {
   @must_say("IF ONE MEMBER RESIGNS NEXT")
   @must_say("Member Successor")
   var outlook = List<Text>()
-  for member in @members() {
+  for member in @members_shown() {
     is_short = @falls_short_without(member)
     only_protected = is_short and not @first_in_line(true).is_empty()
     var next = @first_in_line(only_protected)
-    if next.any(spot => spot.list == member.list) { next.retain(spot => spot.list == member.list) }
+    if not @is_majority() and next.any(spot => spot.list == member.list) {
+      next.retain(spot => spot.list == member.list)
+    }
+
     best = next.map(spot => @next_share(spot).worth()).max()
     next.retain(spot => @next_share(spot).worth() == best)
-    var row = next.map(spot => "{spot.name()} (List {spot.list})").join(" or ")
+    var row = next.map(spot => "{spot.name()} ({@backing(spot)})").join(" or ")
     if next.is_empty() { row = "nobody" } else if next.size > 1 { row.add(", by a draw") }
     if is_short {
       row.add(if only_protected { " for the minimum" } else { " the minimum can't be met" })
@@ -451,7 +600,7 @@ fn Audit.check_prospects(edit self) {
     outlook.push("{member.name()}>{next.map(spot => spot.name()).join(" ")}")
   }
 
-  @history.add(outlook.join(", "))
+  @history.add(outlook.sorted().join(", "))
 }
 
 // Only the lists with votes are searched, so no line may speak for the others.
@@ -472,8 +621,14 @@ pub fn history_told(report: Str, ballot: Ballot, file: Str) -> Text {
   audit.check_sweeping_statements()
   audit.check_figures()
   audit.check_minimum()
-  audit.check_seats()
-  if audit.protected != '-' { audit.check_substitutions() }
+  if ballot.poll is some(poll) {
+    if audit.minimum > 0 { audit.check_reserved() }
+    audit.check_most_votes(poll)
+  } else {
+    audit.check_seats()
+    if audit.protected != '-' { audit.check_substitutions() }
+  }
+
   audit.check_members("ELECTED COUNCIL")
   audit.note_members()
   for event in ballot.events {

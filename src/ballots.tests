@@ -1,6 +1,6 @@
 // Generates elections for the model, and writes them as files for the program.
 import random
-import ./model { Ballot, Event, Rule, Spot }
+import ./model { Ballot, Event, Poll, Rule, Spot }
 
 // Most of these share quotients, so that ties are common.
 const tallies: List<Int> = [0, 6, 6, 12, 12, 18, 24, 24, 25, 36, 60]
@@ -44,6 +44,34 @@ pub fn random_ballot(edit rng: random.Rng) -> Ballot {
     genders.push(letters)
   }
 
+  with_candidates(edit rng, eligible, votes, genders, none)
+}
+
+// Up to 8 candidates in a majority election, who often have equal votes or none.
+pub fn random_majority_ballot(edit rng: random.Rng) -> Ballot {
+  mix = pick(edit rng, ["m", "mmw", "mww", "mmwwd", "w"])
+  pools: List<List<Int>> = [tallies, [0, 1, 1, 2], [9, 10, 10, 11, 12]]
+  choices = pick(edit rng, pools)
+  var votes = List<Int>(), letters = ""
+  for _ in 0..1 + rng.below(8) {
+    votes.push(pick(edit rng, choices))
+    letters.push_char(Char(pick(edit rng, mix.bytes)))
+  }
+
+  ballots =
+    votes.max().map(most => most + pick(edit rng, [0, 0, 1, 6, 40])) else panic("someone stands")
+  eligible = max(votes.count(each => each > 0), 1)
+  with_candidates(edit rng, eligible, [], [letters], Poll { ballots, votes })
+}
+
+// Makes up the rest of an election: its workforce, size and minimum, and who leaves afterwards.
+fn with_candidates(
+  edit rng: random.Rng,
+  eligible: Int,
+  take votes: List<Int>,
+  take genders: List<Text>,
+  take poll: Poll?,
+) -> Ballot {
   seats = 1 + rng.below(min(eligible, 9))
   rule: Rule = match rng.below(9) {
     0 => :no_minimum
@@ -60,6 +88,7 @@ pub fn random_ballot(edit rng: random.Rng) -> Ballot {
     votes,
     genders,
     events: [],
+    poll,
   }
 
   for _ in 0..rng.below(7) { ballot.events.push(next_event(edit rng, ballot)) }
@@ -72,6 +101,16 @@ pub table gender_words(letter: u8) -> (Str, Str) {
   else => ("diverse", "diverse")
 }
 
+fn candidate_line(ballot: Ballot, spot: Spot) -> Text {
+  "{gender_words(ballot.gender(spot)).0} {spot.name()}\n"
+}
+
+// The lines of one candidate in a majority election.
+pub fn individual_lines(ballot: Ballot, index: Int) -> Text {
+  spot = Spot { list: 0, index }
+  "{candidate_line(ballot, spot)}votes {ballot.votes_for(spot)}\n"
+}
+
 pub fn file_of(ballot: Ballot) -> Text {
   var text = "workforce women {ballot.women}\nworkforce men {ballot.men}\n"
   if ballot.diverse > 0 { text.add("workforce diverse {ballot.diverse}\n") }
@@ -82,11 +121,16 @@ pub fn file_of(ballot: Ballot) -> Text {
     :fixed(letter, seats) => "minimum {seats} {gender_words(letter).1}\n"
   })
 
-  for list, genders in ballot.genders {
-    text.add("list List {list}\nvotes {ballot.votes[list]}\n")
-    for index, letter in genders.bytes {
-      text.add("{gender_words(letter).0} {Spot { list, index }.name()}\n")
+  for list, votes in ballot.votes {
+    text.add("list List {list}\nvotes {votes}\n")
+    for index in 0..ballot.genders[list].size {
+      text.add(candidate_line(ballot, Spot { list, index }))
     }
+  }
+
+  if ballot.poll is some(poll) {
+    text.add("majority\nballots {poll.ballots}\n")
+    for index in 0..poll.votes.size { text.add(individual_lines(ballot, index)) }
   }
 
   for event in ballot.events {

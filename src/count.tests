@@ -1,6 +1,6 @@
 import random
 import ./audit { history_told }
-import ./ballots { file_of, random_ballot }
+import ./ballots { file_of, random_ballot, random_majority_ballot }
 import ./election { Mistake }
 import ./fixtures { member_names }
 import ./model { Ballot }
@@ -15,6 +15,9 @@ fn history_of(steps: [Step]) -> Text {
       :size(seats) => history.add("{seats}; ")
       :minimum(minimum) => history.add("{minimum.guarantee()?.seats else 0}; ")
       :seats(council, _) | :elected(council) => history.add("{member_names(council)}; ")
+      :reserved(reservation) => {
+        history.add("{reservation.ranking.winners().map(each => each.name).sorted().join(" ")}; ")
+      }
       :succession(outcome) => {
         history.add("{outcome.handover.map(each => "{each.incoming.name}") else "nobody"}; ")
       }
@@ -110,6 +113,15 @@ test "the count takes exactly the courses that the statute allows, and reports t
   var rng = random.new(seed)
   for _ in 0..50 {
     ballot = random_ballot(edit rng)
+    file = file_of(ballot)
+    expect (file, program_histories(ballot)) == (file, ballot.histories())
+  }
+}
+
+test "so does a majority election" (seed: u32) {
+  var rng = random.new(seed)
+  for _ in 0..20 {
+    ballot = random_majority_ballot(edit rng)
     file = file_of(ballot)
     expect (file, program_histories(ballot)) == (file, ballot.histories())
   }

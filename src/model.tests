@@ -13,7 +13,12 @@ pub data Ballot {
   votes: List<Int>,
   genders: List<Text>,
   events: List<Event>,
+  poll: Poll? = none,
 }
+
+// A majority election's ballot has one row of genders and no votes for lists. These are the votes
+// of each candidate in that row.
+pub data Poll { ballots: Int, votes: List<Int> }
 
 // What happens after the election.
 pub type Event = resigns(Spot) | withdraws(Spot)
@@ -54,6 +59,10 @@ fn branch(worlds: [World], step: fn(World) -> List<World>) -> List<World> {
 
 pub fn Ballot.gender(self, spot: Spot) -> u8 { @genders[spot.list][spot.index] }
 
+pub fn Ballot.votes_for(self, spot: Spot) -> Int {
+  if @poll is some(poll) { poll.votes[spot.index] } else { @votes[spot.list] }
+}
+
 // § 9 BetrVG, as far as the generated workforces go. It's 0 where there's no council.
 pub fn Ballot.size(self) -> Int {
   workers = @women + @men + @diverse
@@ -86,16 +95,17 @@ fn Ballot.possible_minimums(self) -> List<World> {
   worlds
 }
 
-// The first person waiting on each list that has votes and such a person.
+// The first person waiting on each list that has votes and such a person. In a majority election,
+// it's everyone with votes who is waiting.
 fn World.next_up(self, ballot: Ballot, only_protected: Bool) -> List<Spot> {
   var spots = List<Spot>()
   for list, genders in ballot.genders {
     for index, gender in genders.bytes {
       spot = Spot { list, index }
-      if ballot.votes[list] == 0 or @seated.has(spot) or @gone.has(spot) { continue }
+      if ballot.votes_for(spot) == 0 or @seated.has(spot) or @gone.has(spot) { continue }
       if only_protected and gender != @protected { continue }
       spots.push(spot)
-      break
+      if ballot.poll is none { break }
     }
   }
 
@@ -142,6 +152,7 @@ fn World.replace_weakest(self, ballot: Ballot) -> List<World> {
 fn World.successors(self, ballot: Ballot, member: Spot) -> List<Spot> {
   var spots = @next_up(ballot, @without(member).is_short(ballot))
   if spots.is_empty() { spots = @next_up(ballot, false) }
+  if ballot.poll is not none { return all_highest(spots, spot => ballot.votes_for(spot)) }
   if spots.first_where(spot => spot.list == member.list) is some(colleague) { return [colleague] }
   all_highest(spots, spot => {
     value(ballot.votes[spot.list], @seated.count(held => held.list == spot.list) + 1)
@@ -178,12 +189,66 @@ fn World.ending(self, ballot: Ballot) -> Text {
   @history + @seated.map(spot => "{spot.name()}>{names(@successors(ballot, spot))}").join(", ")
 }
 
+// Seats one more by their votes, if anyone is left.
+fn World.seat_most_votes(self, ballot: Ballot, only_protected: Bool) -> List<World> {
+  best = all_highest(@next_up(ballot, only_protected), spot => ballot.votes_for(spot))
+  if best.is_empty() { [self] } else { best.map(spot => @seating(spot)) }
+}
+
+fn World.fill_other_seats(self, ballot: Ballot) -> List<World> {
+  var worlds: List<World> = [self]
+  for _ in @seated.size..ballot.size() {
+    worlds = branch(worlds, world => world.seat_most_votes(ballot, false))
+  }
+
+  worlds
+}
+
+fn World.elect_by_majority(self, ballot: Ballot) -> List<World> {
+  var worlds: List<World> = [self]
+  for _ in 0..@minimum {
+    worlds = branch(worlds, world => world.seat_most_votes(ballot, true))
+  }
+
+  // If all who could get a reserved seat are elected however the lots fall, there's no draw, and
+  // the seats go to those entered first.
+  hopefuls = worlds.flat_map(world => world.seated)
+  endings = branch(worlds, world => world.fill_other_seats(ballot))
+  if endings.all(ending => hopefuls.all(spot => ending.seated.has(spot))) {
+    worlds.sort_by(world => names(world.seated))
+    worlds.truncate(1)
+  }
+
+  if @minimum > 0 {
+    worlds = worlds.map(world => world.noting(names(world.seated)))
+  }
+
+  branch(worlds, world => world.fill_other_seats(ballot))
+}
+
+fn World.elect_by_lists(self, ballot: Ballot) -> List<World> {
+  var worlds: List<World> = [self]
+  for _ in 0..ballot.size() {
+    worlds =
+      branch(worlds, world => world.award_next_quotient(ballot, world.next_up(ballot, false)))
+  }
+
+  worlds = worlds.map(world => world.noting(names(world.seated)))
+  for _ in 0..ballot.size() {
+    worlds = branch(worlds, world => world.replace_weakest(ballot))
+  }
+
+  worlds
+}
+
 fn Ballot.final_worlds(self) -> List<World> {
   seats = @size()
   uncounted = World { quotients_used: [] }
   var eligible = 0
   for list, genders in @genders {
-    if @votes[list] > 0 { eligible += genders.size }
+    for index in 0..genders.size {
+      if @votes_for(Spot { list, index }) > 0 { eligible += 1 }
+    }
   }
 
   if seats == 0 or seats > eligible { return [uncounted.noting("refused")] }
@@ -192,14 +257,9 @@ fn Ballot.final_worlds(self) -> List<World> {
   }
 
   var worlds = @possible_minimums().map(world => world.noting("{seats}").noting("{world.minimum}"))
-  for _ in 0..seats {
-    worlds = branch(worlds, world => world.award_next_quotient(self, world.next_up(self, false)))
-  }
-
-  worlds = worlds.map(world => world.noting(names(world.seated)))
-  for _ in 0..seats {
-    worlds = branch(worlds, world => world.replace_weakest(self))
-  }
+  worlds = branch(worlds, world => {
+    if @poll is none { world.elect_by_lists(self) } else { world.elect_by_majority(self) }
+  })
 
   worlds = worlds.map(world => world.noting(names(world.seated)))
   for event in @events { worlds = branch(worlds, world => world.after(self, event)) }
