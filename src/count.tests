@@ -1,6 +1,6 @@
 import random
 import ./audit { history_told }
-import ./ballots { file_of, random_ballot, random_majority_ballot }
+import ./ballots { file_of, individual_lines, random_ballot, random_majority_ballot }
 import ./election { Mistake }
 import ./fixtures { member_names }
 import ./model { Ballot }
@@ -127,6 +127,87 @@ test "so does a majority election" (seed: u32) {
   }
 }
 
+// Who sits after each stage, or else the draw that stops the count, with the names in order.
+fn course_of(text: Str) -> (List<List<Text>>, Text?) {
+  election = read_election(text)
+  var steps = List<Step>(), request: Text? = none
+  run(election, edit steps) catch e {
+    if e is DrawNeeded(needed) { request = report.draw_request(election, needed) }
+  }
+
+  var course = List<List<Text>>()
+  for step in steps {
+    match step {
+      :elected(council) | :remaining(council) => {
+        course.push(council.members().map(member => member.name).sorted())
+      }
+      :succession(outcome) => course.push([outcome.handover?.incoming.name else "nobody"])
+      else => {}
+    }
+  }
+
+  if request is some(printed) {
+    course.push(
+      printed.lines()
+        .filter(line => not line.contains("ahead of"))
+        .map(line => line.words().list().join(" "))
+        .sorted()
+    )
+  }
+
+  (course, request)
+}
+
+test "the order of a majority election's candidates never decides who sits, or who draws" (
+  seed: u32,
+) {
+  var rng = random.new(seed)
+  for _ in 0..20 {
+    ballot = random_majority_ballot(edit rng)
+    var lines = List.filled_by(ballot.genders[0].size, index => individual_lines(ballot, index))
+    entered = lines.join("")
+    rng.shuffle(edit lines)
+    var text = file_of(ballot)
+    loop {
+      (course, request) = course_of(text)
+      expect (text, course_of(text.replace(entered, lines.join(""))).0) == (text, course)
+      some(printed) = request else break
+      answers = answers_to(printed).fitting
+      text.add(answers[rng.below(answers.size)])
+    }
+  }
+}
+
+test "the generated majority elections reach each kind of tie and warning" {
+  var rng = random.new(1), printed = ""
+  for _ in 0..500 {
+    election = read_election(file_of(random_majority_ballot(edit rng)))
+    var steps = List<Step>()
+    run(election, edit steps) catch e {
+      if e is DrawNeeded(needed) { printed.add(report.draw_request(election, needed)) }
+    }
+
+    printed.add(report.of(election, steps))
+  }
+
+  for words in [
+    "draw minimum",
+    "draw reserved",
+    "draw seats",
+    "draw successor",
+    "needs no draw",
+    "by a draw",
+    "no other woman",
+    "calls for a woman",
+    "stays empty",
+    "not eligible",
+    "more than the workforce",
+    "the ballots allow",
+  ] {
+    expect (words, printed.contains(words)) == (words, true)
+  }
+}
+
 test "substitutes and successors from far down a list resign in the generated elections" {
   var rng = random.new(1), substitutes = 0, successors = 0
   for _ in 0..300 {
@@ -171,9 +252,10 @@ test "the replaced, and candidates with no votes, withdraw in the generated elec
 }
 
 const plant: [u8] = embed "../examples/plant.txt"
+const small_firm: [u8] = embed "../examples/majority.txt"
 
 test "a damaged file is counted or refused, and never panics" (position: u16, new_byte: u8?) {
-  var input = copy plant
+  var input = copy each(plant, small_firm)
   index = Int(position) % input.size
   if new_byte is some(byte) { input[index] = byte } else { input.truncate(index) }
   election = read_election(input) catch _ { return }
