@@ -1,0 +1,22 @@
+#!/bin/sh
+# Counts a majority election far larger than any real one: 20,000 candidates for 1,001 seats, with
+# 5,000 withdrawals and 50 resignations. Person N has N votes, and only the weaker half are women.
+set -eu
+
+awk 'BEGIN {
+  print "workforce women 700001\nworkforce men 800000\nseats 1001\nminimum proportional"
+  print "majority\nballots 1000000"
+  for (at = 0; at < 20000; at++) {
+    n = at * 7919 % 20000 + 1
+    print (n <= 10000 ? "woman" : "man") " Person " n "\nvotes " n
+  }
+  for (n = 10001; n <= 15000; n++) print "withdrawn Person " n
+  for (n = 0; n < 25; n++) print "resigned Person " 10000 - n "\nresigned Person " 20000 - n
+}' > election
+
+"$PROGRAM" election > out
+sed -n '/^COUNCIL AFTER/,/^IF ONE/p' out | awk '/^Person/ { print $2 }' > members
+
+# The minimum is 467, which leaves 534 seats to the men.
+{ seq 19975 -1 19442; seq 9975 -1 9509; } | diff - members
+[ "$(grep -c '^WITHDRAWAL OF' out)" = 5000 ]
