@@ -47,9 +47,18 @@ spec fn Progress.allows(self, step: Step, election: Election) -> Bool {
       and minimum.follows(election.rule, election.workforce, @seats, election.draws.get(:minimum))
     :seats(winners, ranking) => {
       @phase is :minimum_known
+        and election.voting is :by_list
         and winners.is_elected_from(election.lists, @seats, election.draws.get(:seats))
         and winners.is_shown_by(ranking)
     }
+    // The next two only explain how the elected council came about, and the rest of what they say
+    // is only tested.
+    :reserved(reservation) =>
+      @phase is :minimum_known and election.is_by_majority() and @guarantee == reservation.guarantee
+    :most_votes(..) => @phase is :minimum_known and election.is_by_majority()
+    :elected(elected) => @phase is :minimum_known
+      and election.is_by_majority()
+      and is_elected_by_majority(elected, election, @seats, @guarantee)
     else => false
   }
 
@@ -128,7 +137,7 @@ proof fn progress_is_lawful(election: Election, steps: [Step]) {
 
   spec now = progress(steps)
   claim (now.phase is :start) == steps.is_empty() and (now.phase is :sized) == (steps.size == 1)
-  claim (now.council is none) == (steps.size <= 2)
+  claim (now.council is none) == (now.phase is :start | :sized | :minimum_known)
   claim if steps.size > 0 { steps[0] is :size(seats) and seats == now.seats }
   claim if steps.size > 1 {
     steps[1] is :minimum(minimum) and minimum.guarantee() == now.guarantee
@@ -149,7 +158,8 @@ proof fn progress_is_lawful(election: Election, steps: [Step]) {
 // The step gives the person with this name a seat, shows them in one, or puts them in line for one.
 spec fn Step.counts_on(self, name: Str) -> Bool {
   match self {
-    :seats(council, _) | :elected(council) | :remaining(council) => {
+    :reserved(reservation) => reservation.ranking.winners().any(winner => winner.name == name)
+    :seats(council, _) | :most_votes(council, _) | :elected(council) | :remaining(council) => {
       council.people.any(person => person.is_seated() and person.name == name)
     }
     :substitution(handover) => handover.incoming.name == name

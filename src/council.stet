@@ -138,12 +138,35 @@ fn eligible_people(lists: [CandidateList]) -> List<Person> {
 // Everyone who is eligible, before any seat is filled.
 pub fn nominate(lists: [CandidateList]) -> Council {
   proved require have_distinct_names(lists)
+  claim are_candidates_of(result.people, lists)
+  claim every person in result.people { person.standing is :waiting }
 
   Council { people: eligible_people(lists) }
 }
 
+// The winners are seated, and nothing else has changed.
+pub spec fn Council.has_seated(self, winners: [Contender], before: Council) -> Bool {
+  @has_people_of(before) and every id, person in @people {
+    person.standing
+      == if winners.any(winner => winner.id == id) { :seated } else { before.people[id].standing }
+  }
+}
+
 pub fn Council.seat(edit self, winners: [Contender]) {
-  for winner in winners { @people[winner.id].standing = :seated }
+  proved require winners.all_distinct(winner => winner.id)
+  proved require every winner in winners {
+    @people.get(winner.id) is some(person) and person.standing is :waiting
+  }
+
+  claim @has_seated(winners, old self)
+    and @seats_filled() == (old self).seats_filled() + winners.size
+
+  for at, winner in winners {
+    invariant @has_seated(winners[..at], old self)
+      and @seats_filled() == (old self).seats_filled() + at
+
+    @people[winner.id].standing = :seated
+  }
 }
 
 // The seats are filled from the lists as entered, each in its order. Nobody who is left waiting has

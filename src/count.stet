@@ -4,6 +4,7 @@ part account
 import ./council { Council, Handover, are_candidates_of, elect, nominate }
 import ./election { Election, Guarantee, Seats, Voting, have_distinct_names }
 import ./majority { Reservation, fill_seats, reserve_seats }
+import ./majority { both_stages_follow_the_votes, is_elected_by_majority }
 import ./minimum { Minimum, find_minimum }
 import ./ranking { Draw, Ranking, Stage, refuse_unneeded }
 import ./size { council_size }
@@ -90,7 +91,7 @@ fn elect_council(
   guarantee: Guarantee?,
   edit steps: List<Step>,
 ) -> Council {
-  proved require have_distinct_names(election.lists)
+  proved require have_distinct_names(election.lists) and election.voting is :by_list
   proved require is_true_account(election, steps)
   proved require progress(steps) == Progress { phase: :minimum_known, seats, guarantee }
   claim is_true_account(election, steps)
@@ -123,6 +124,14 @@ fn elect_by_majority(
   guarantee: Guarantee?,
   edit steps: List<Step>,
 ) -> Council {
+  proved require election.is_well_formed() and election.is_by_majority()
+  proved require is_true_account(election, steps)
+  proved require progress(steps) == Progress { phase: :minimum_known, seats, guarantee }
+  claim is_true_account(election, steps)
+  claim if succeeds {
+    progress(steps) == Progress { phase: :sitting, seats, guarantee, council: result }
+  }
+
   var council = nominate(election.lists)
   draw = election.draws.get(:reserved)
   if guarantee is some(promised) and promised.seats > 0 {
@@ -131,7 +140,10 @@ fn elect_by_majority(
     refuse_unneeded(draw)
   }
 
+  spec before = council
   ranking = fill_seats(edit council, seats, election.draws.get(:seats))
+  proof both_stages_follow_the_votes(before, council, guarantee, draw, election.draws.get(:seats))
+  prove is_elected_by_majority(council, election, seats, guarantee)
   steps.push(:most_votes(council, ranking))
   steps.push(:elected(council))
   council
@@ -183,7 +195,7 @@ table foreign_stages(voting: Voting) -> List<Stage> {
 
 // If a tie stops the count, `steps` has the stages that came before it.
 pub fn run(election: Election, edit steps: List<Step>) {
-  proved require have_distinct_names(election.lists) and steps.is_empty()
+  proved require election.is_well_formed() and steps.is_empty()
   claim is_true_account(election, steps)
   claim if succeeds { progress(steps).phase is :finished }
 

@@ -39,6 +39,12 @@ pub spec fn have_distinct_names(lists: [CandidateList]) -> Bool {
 // their own name. Such a list's quotient is those votes, and a draw that names it names them.
 pub type Voting = by_list | majority(ballots: Tally)
 
+pub spec fn are_individuals(lists: [CandidateList]) -> Bool {
+  every list in lists {
+    list.candidates.size == 1 and list.candidates[0].name == list.name
+  }
+}
+
 pub type Seats = Int where it >= 1
 
 // A member leaves by resigning, and a candidate without a seat by withdrawing.
@@ -59,6 +65,11 @@ pub data Election {
 pub fn Election.is_by_majority(self) -> Bool { @voting is :majority(_) }
 
 pub fn Election.total_votes(self) -> i128 { @lists.sum(list => i128(list.votes)) }
+
+// The count relies on this, and reading a file gives no other election.
+pub spec fn Election.is_well_formed(self) -> Bool {
+  have_distinct_names(@lists) and if @is_by_majority() { are_individuals(@lists) }
+}
 
 // Something that the committee has to correct in its file.
 pub data Mistake { line: Int? = none, message: Text }

@@ -5,7 +5,7 @@ import cli
 import io
 import system
 import ./count
-import ./election { Election, Mistake, have_distinct_names }
+import ./election { Election, Mistake }
 import ./parse
 import ./ranking { DrawNeeded, WrongDraw }
 import ./report
@@ -55,7 +55,7 @@ fn print_report(text: Str, exit: Exit) -> u8 {
 }
 
 fn count_and_report(election: Election) -> u8 {
-  proved require have_distinct_names(election.lists)
+  proved require election.is_well_formed()
 
   var steps = List<count.Step>()
   count.run(election, edit steps) catch e {

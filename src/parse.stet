@@ -1,7 +1,8 @@
 // Reads an election file. Each line is a keyword and its value, as README.md describes.
 import unicode
 import ./election { Candidate, CandidateList, Departure, Election, Gender, Guarantee }
-import ./election { Leaving, Mistake, Rule, Seats, Voting, Workforce, have_distinct_names }
+import ./election { Leaving, Mistake, Rule, Seats, Voting, Workforce }
+import ./election { are_individuals, have_distinct_names }
 import ./quotient { Tally }
 import ./ranking { Draw, Stage }
 
@@ -141,8 +142,9 @@ type Parser {
   section: Section = :outside,
 }
   claim have_distinct_names(@lists)
+  claim if @voting is :majority(_) { are_individuals(@lists) and @section is not :list(_) }
   claim every list in @lists {
-    @list_names.has(list.name)
+    (@voting is :majority(_) or @list_names.has(list.name))
       and every candidate in list.candidates { @candidate_names.has(candidate.name) }
   }
   claim if @section is :list(open) {
@@ -154,6 +156,10 @@ type Parser {
           every other in open.candidates { one.name != other.name }
         }
       }
+  }
+  claim if @section is :majority(open) {
+    (every each in open.individuals { @candidate_names.has(each.candidate.name) })
+      and open.individuals.all_distinct(each => each.candidate.name)
   }
 
 fn Parser.has_majority(self) -> Bool { @section is :majority(_) or @voting is :majority(_) }
@@ -359,7 +365,7 @@ fn is_unusual_line_break(char: Char) -> Bool {
 }
 
 pub fn read_election(input: [u8]) -> Election {
-  claim if succeeds { have_distinct_names(result.lists) }
+  claim if succeeds { result.is_well_formed() }
 
   text = input.utf8() else fail Mistake { message: "the file has to be saved as UTF-8 text" }
   var parser = Parser {}
