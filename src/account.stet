@@ -235,3 +235,30 @@ proof fn only_those_who_left_are_struck_off(election: Election, steps: [Step]) {
     only_those_who_left_are_struck_off(election, steps[..steps.size - 1])
   }
 }
+
+// In a majority election, nobody holds a seat while someone with more votes is waiting, unless the
+// minimum needs them. That's so after the count and after each departure, since the steps up to any
+// earlier one are a true account too.
+pub proof fn seats_follow_the_votes(election: Election, steps: [Step]) {
+  require is_true_account(election, steps) and election.is_by_majority()
+
+  spec now = progress(steps)
+  claim now.phase is not :seats_awarded
+  claim if now.council is some(council) {
+    stand_alone(council.people) and follows_votes(council, now.guarantee)
+  }
+
+  if steps.last() is some(last) {
+    seats_follow_the_votes(election, steps[..steps.size - 1])
+    spec earlier = progress(steps[..steps.size - 1])
+    if earlier.council is some(before)
+        and election.departures.get(earlier.departures) is some(due) {
+      if last is :succession(outcome) {
+        spec draw = election.draws.get(Stage.successor(due.name))
+        resignation_follows_votes(before, due.name, earlier.guarantee, draw, outcome)
+      } else if last is :withdrawal(name, after) {
+        withdrawal_follows_votes(before, name, earlier.guarantee, after)
+      }
+    }
+  }
+}

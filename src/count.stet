@@ -4,7 +4,9 @@ part account
 import ./council { Council, Handover, are_candidates_of, elect, nominate }
 import ./election { Election, Guarantee, Seats, Voting, have_distinct_names }
 import ./majority { Reservation, fill_seats, reserve_seats }
-import ./majority { both_stages_follow_the_votes, is_elected_by_majority }
+import ./majority {
+  both_stages_follow_the_votes, follows_votes, is_elected_by_majority, stand_alone,
+}
 import ./minimum { Minimum, find_minimum }
 import ./ranking { Draw, Ranking, Stage, refuse_unneeded }
 import ./size { council_size }
@@ -12,6 +14,7 @@ import ./substitution { Shortfall, find_shortfall, rank_replaceable, substitute 
 import ./substitution { brings_in_by_list_order, passes_by_highest_quotients, unseats_the_weakest }
 import ./succession { Prospect, Succession, are_prospects_of, is_withdrawal, prospects }
 import ./succession { refuse_repeat, resign, withdraw }
+import ./succession { resignation_follows_votes, withdrawal_follows_votes }
 
 // What a stage decided, with all that the report needs to explain it.
 pub type Step =

@@ -1,6 +1,9 @@
 // § 25 BetrVG: who takes the seat of a member who resigns, and who no longer can.
+part proofs/successors
+
 import ./council { Council, Handover, Person, Transfer }
 import ./election { Departure, Gender, Guarantee, Mistake }
+import ./majority { follows_votes, stand_alone }
 import ./ranking { Contender, Draw, Stage, award, refuse_unneeded, strongest_first }
 import ./ranking { is_drawn_over, lead, lead_carries_over }
 
