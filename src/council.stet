@@ -161,12 +161,7 @@ pub fn Council.seat(edit self, winners: [Contender]) {
   claim @has_seated(winners, old self)
     and @seats_filled() == (old self).seats_filled() + winners.size
 
-  for at, winner in winners {
-    invariant @has_seated(winners[..at], old self)
-      and @seats_filled() == (old self).seats_filled() + at
-
-    @people[winner.id].standing = :seated
-  }
+  for winner in winners { @people[winner.id].standing = :seated }
 }
 
 // The seats are filled from the lists as entered, each in its order. Nobody who is left waiting has

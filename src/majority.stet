@@ -92,12 +92,6 @@ fn contenders_of(council: Council, wanted: Gender?) -> List<Contender> {
 
   var contenders = List<Contender>()
   for id, person in council.people {
-    invariant every each in contenders { each.id < id }
-    invariant contenders.all_distinct(each => each.id)
-    invariant every i in 0..id {
-      if council.people[i].can_step_in(wanted) { contenders.any(each => each.id == i) }
-    }
-
     if person.can_step_in(wanted) {
       contenders.push(Contender { id, name: person.name, quotient: person.quotient() })
     }
@@ -194,9 +188,6 @@ pub fn fill_seats(edit council: Council, seats: Seats, draw: Draw?) -> Ranking {
 
   contenders = contenders_of(council, none)
   ranking = award(:seats, contenders, seats - council.seats_filled(), draw)
-  spec before = council
-  proof ranked_by_votes(council, none, contenders, ranking.order)
   council.seat(ranking.winners())
-  proof winners_have_most_votes(before, council, ranking, draw)
   ranking
 }

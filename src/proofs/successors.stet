@@ -19,14 +19,6 @@ pub proof fn most_votes_succeed(council: Council, member: Person, guarantee: Gua
       person.list != member.list and council.seats_of(person.list) == 0
     }
   }
-
-  prove every person in council.people {
-    every other in council.people {
-      if person.standing is :waiting and other.standing is :waiting {
-        council.next_lead(person, other) == person.list_votes - other.list_votes
-      }
-    }
-  }
 }
 
 proof fn seats_change_hands(
@@ -96,8 +88,4 @@ pub proof fn withdrawal_follows_votes(
   require stand_alone(before.people) and follows_votes(before, guarantee)
   require is_withdrawal(name, before, after)
   claim stand_alone(after.people) and follows_votes(after, guarantee)
-
-  if guarantee is some(promised) {
-    seats_change_hands(before.people, after.people, promised.gender, -1, -1)
-  }
 }

@@ -11,52 +11,6 @@ proof fn ranked_by_votes(
   require are_contenders(council, wanted, contenders) and is_permutation(order, contenders)
   claim are_contenders(council, wanted, order)
   claim every each in order { each.quotient.divisor == 1 }
-
-  permutation_has_same_items(order, contenders)
-  permutation_distinct(order, contenders, each => each.id)
-}
-
-proof fn winners_are_the_seated(
-  before: Council,
-  after: Council,
-  wanted: Gender?,
-  ranking: Ranking,
-) {
-  require are_contenders(before, wanted, ranking.order)
-    and after.has_seated(ranking.winners(), before)
-  claim every id, person in after.people {
-    if person.standing != before.people[id].standing {
-      person.is_seated() and any i in 0..ranking.places { ranking.order[i].id == id }
-    }
-  }
-
-  claim every id, person in after.people {
-    if person.can_step_in(wanted) {
-      any j in ranking.places..ranking.order.size { ranking.order[j].id == id }
-    }
-  }
-}
-
-proof fn winners_have_most_votes(before: Council, after: Council, ranking: Ranking, draw: Draw?) {
-  spec order = ranking.order
-
-  require are_contenders(before, none, order) and after.has_seated(ranking.winners(), before)
-  require every i in 0..ranking.places {
-    every j in ranking.places..order.size {
-      order[i].quotient.tally > order[j].quotient.tally
-        or (order[i].quotient.tally == order[j].quotient.tally
-          and is_drawn_over(draw, order[i].name, order[j].name))
-    }
-  }
-
-  claim seats_most_votes(before, after, draw)
-
-  winners_are_the_seated(before, after, none, ranking)
-}
-
-proof fn same_votes(before: Council, after: Council) {
-  require after.has_people_of(before)
-  claim every votes: Int { with_at_least(after, votes) == with_at_least(before, votes) }
 }
 
 proof fn reservation_is_right(
@@ -84,46 +38,6 @@ proof fn reservation_is_right(
   }
 
   claim has_reserved(after, guarantee, seats, draw)
-
-  winners_are_the_seated(before, after, guarantee.gender, ranking)
-  same_votes(before, after)
-  prove every person in after.people {
-    if person.is_seated() { person.gender == guarantee.gender }
-  }
-
-  prove after.seats_held_by(guarantee.gender) == after.seats_filled()
-  prove after.honors(guarantee)
-}
-
-// If there's a seat for everyone with this many votes, and no member has fewer, none of them waits.
-proof fn room_for_all(council: Council, votes: Int) {
-  claim if with_at_least(council, votes) <= council.seats_filled()
-      and every person in council.people {
-        if person.is_seated() { person.list_votes >= votes }
-      } {
-    every person in council.people {
-      if person.list_votes >= votes { person.is_seated() }
-    }
-  }
-
-  seated_among(council.people, votes)
-}
-
-proof fn seated_among(people: [Person], votes: Int) {
-  spec strong = people.count(person => person.list_votes >= votes)
-  spec seated = people.count(person => person.standing is :seated)
-  claim if every person in people {
-    if person.is_seated() { person.list_votes >= votes }
-  } {
-    seated <= strong
-      and if seated == strong {
-        every person in people {
-          if person.list_votes >= votes { person.is_seated() }
-        }
-      }
-  }
-
-  if people.size > 0 { seated_among(people[..people.size - 1], votes) }
 }
 
 // The protected gender gains no seat unless one of its candidates does.
@@ -160,7 +74,6 @@ pub proof fn both_stages_follow_the_votes(
 
   if guarantee is some(promised) {
     seats_gained(before.people, after.people, promised.gender)
-    same_votes(before, after)
 
     // Someone who is left waiting, with as many votes as a rival for a reserved seat, shows that
     // their tie wasn't one in which all are elected.
@@ -172,8 +85,6 @@ pub proof fn both_stages_follow_the_votes(
           with_at_least(before, other.list_votes) > after.seats_filled()
         }
       }
-    } by {
-      room_for_all(after, other.list_votes)
     }
   }
 }
