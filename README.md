@@ -1,13 +1,15 @@
 # Works Council Seat Count
 
-Counts a German works council's list election, and says why each member won. It awards the seats by
-highest quotients (d'Hondt), replaces the weakest winners until the minority gender has its minimum,
-and names the successor for any resignation.
+Counts a German works council's election, and says why each member won. In a list election, it awards the
+seats by highest quotients (d'Hondt), and replaces the weakest winners until the minority gender has its
+minimum. In a majority election of individuals, it reserves the minimum's seats and gives the others by
+most votes. In both, it names the successor for any resignation.
 
     stet build                      # writes tmp/main
     tmp/main examples/plant.txt     # prints the report in examples/plant.out
     tmp/main examples/tie.txt       # stops for a draw
     tmp/main examples/declined.txt  # strikes off a candidate who won't serve
+    tmp/main examples/majority.txt  # elects individuals, as in examples/majority.out
 
 ## The election file
 It's UTF-8 text. Indents and blank lines don't matter, and a line that begins with `#` is a comment.
@@ -37,8 +39,9 @@ Give `-` as the file to read standard input.
 | `minimum proportional` | The smaller of women and men gets its share of the seats by highest quotients (§ 5 WO). |
 | `minimum 2 women`, `minimum none` | A fixed minimum for `women`, `men` or `diverse`, or no minimum. One `minimum` line is required. |
 | `list NAME` | Begins a list. Below it go `votes N`, and its candidates in order. |
+| `majority` | In place of lists, begins a [majority election](#a-majority-election). Below it go `ballots N`, and the candidates, each followed by `votes N`. |
 | `woman NAME`, `man NAME`, `diverse NAME` | A candidate. No two can have the same name, so add something like a department to tell namesakes apart. |
-| `resigned NAME` | A member who has resigned. Put these below the lists, from the earliest on. |
+| `resigned NAME` | A member who has resigned. Put these below the candidates, from the earliest on. |
 | `withdrawn NAME` | A candidate without a seat who has left or won't serve. Put these among the `resigned` lines, in the order that things happened. |
 
 Names match whatever their case and spacing, and whichever apostrophe (' ` ´ ʼ ‘ ’) or hyphen (- ‐ ‑ ‒ – — ― −)
@@ -52,6 +55,37 @@ Check **the council's size** before you count, since the program won't point thi
 whole workforce, as if everyone were regular and entitled to vote. That can make it too large (§ 9 BetrVG).
 Give any other size in a `seats` line.
 
+## A majority election
+Small firms, and any firm with a single list, elect individuals by majority (§ 14 (2) BetrVG). In place of
+lists, the file has a `majority` line, the number of valid ballot papers, and each candidate's own votes:
+
+    workforce women 16
+    workforce men 31
+    minimum proportional
+
+    majority
+    ballots 40
+    man Otto Brandt
+      votes 31
+    man Rainer Busch
+      votes 25
+    man Stefan Haas
+      votes 20
+    woman Paula Neumann
+      votes 12
+
+The size and the minimum are worked out as for lists. The count follows § 22 WO:
+1. The minimum's seats are reserved for the protected gender's candidates with the most votes. If there
+   are too few, the report says so, and the leftover seats are open to all.
+2. The other seats go to the remaining candidates with the most votes, of any gender.
+
+So Paula Neumann, Otto Brandt and Rainer Busch are elected here. A candidate with no votes isn't eligible,
+even for the minimum or as a successor. A successor is whoever is waiting with the most votes. Only the
+protected gender is considered if the council would otherwise fall short and any such person is waiting.
+
+A candidate with more votes than there are ballots is a mistake in the file. More ballots than workers, or
+more votes in all than ballots times seats, get a warning and are still counted.
+
 ## Withdrawals
 From a `withdrawn` line on, that person can't become a successor, even for the minimum, and takes no part
 in a tie. No seat changes: the election and all earlier successions stand, and everyone keeps their
@@ -60,7 +94,7 @@ position. If someone declines a particular seat, enter them above that resignati
     withdrawn Tanja Keller
     resigned Paula Neumann
 
-Anyone without a seat can withdraw, once, even from a list with no votes. A member has to resign instead.
+Anyone without a seat can withdraw, once, even if they or their list had no votes. A member has to resign instead.
 
 ## Draws
 When a tie decides something, the count prints how far it got, and the lines to add to the file.
@@ -70,8 +104,14 @@ The committee draws lots, marks each name `won` or `lost`, and counts again. For
       lost Workshop
       won Sales
 
-A draw can be needed for the `minimum`, the last `seats`, who stays in a `replacement`, the list that
-gets a `transfer`, or a `successor`. One that doesn't fit the tie, or has no tie, is refused.
+In a list election, a draw can be needed for the `minimum`, the last `seats`, who stays in a `replacement`,
+the list that gets a `transfer`, or a `successor`. One that doesn't fit the tie, or has no tie, is refused.
+
+In a majority election, it can be for the `minimum`, the last `reserved` seats, the last of the other
+`seats`, or a `successor`. All but the first name candidates. Whoever loses `draw reserved` still competes
+for the other seats. That draw isn't needed if all who are tied would be elected anyway, with no other draw,
+and then those entered first are shown in the reserved seats. A tie for a successor is drawn afresh,
+whatever an earlier draw said.
 
 The exit code is 0 for a finished count, 1 for a mistake in the file, 2 for a wrong command line or
 a failure to read or write, and 3 when a draw is needed. A closed pipe, as after `| head`, gives 141.
@@ -80,17 +120,18 @@ a failure to read or write, and 3 when a draw is needed. A closed pipe, as after
 The proofs begin with the election as it was read from the file, and end with the results that the
 report is given to word (src/account.stet). They also cover the stages before a draw stops the count.
 They assume that the functions which they call return, so they say nothing of a run that crashes.
+In a majority election, each candidate counts as a list of one, with their own name and votes.
 - **The people.** No two lists and no two candidates have the same name, character for character. Each
   council is chosen from exactly the candidates of the lists with votes, each once, with the gender,
   list, votes and position that were read.
-- **The quotients.** They're compared exactly. Before the substitutions, nobody without a seat has a
-  higher quotient than a member. The count fills exactly the council's seats.
+- **The quotients.** They're compared exactly. Before a list election's substitutions, nobody without a
+  seat has a higher quotient than a member. Either kind of count fills exactly the council's seats.
 - **The minimum.** It's the one that the rule asks for. A proportional one splits the seats so that
   neither gender's next quotient beats the other's last. The protected gender has its minimum, or else
   none of its candidates is left waiting, after the count and after each resignation.
-- **The substitutions.** That gender gains no more seats than the minimum takes, and those who lose
-  theirs are the weakest of the other winners. A list that still has such a candidate waiting has lost
-  no seat, and its next quotient doesn't beat one by which another list gained a seat.
+- **The substitutions.** In a list election, that gender gains no more seats than the minimum takes, and
+  those who lose theirs are the weakest of the other winners. A list that still has such a candidate waiting
+  has lost no seat, and its next quotient doesn't beat one by which another list gained a seat.
 - **The order of a list.** In the elected council, someone is passed over on their list only if they're
   outside the protected gender and the member is of it. Before the substitutions, nobody is.
 - **Resignations.** Each is applied in turn, changes only that seat, and is final. The successor is the
@@ -103,14 +144,22 @@ They assume that the functions which they call return, so they say nothing of a 
   or else a seat for each of its eligible candidates who has neither resigned nor withdrawn.
 - **If one member resigns next.** Each member's row has exactly those who could succeed them. The
   resignation would seat that person, or of several the one whose list wins the draw.
-- **Ties.** For the minimum, for the last seats, for who gives way, for a seat that a list gains and for
-  a successor, nobody loses to an equal quotient unless that stage's draw says that they lost and the
-  other won.
+- **Ties.** For the minimum and for a successor, and in a list election for the last seats, for who gives
+  way and for a seat that a list gains, nobody loses to an equal quotient unless that stage's draw says
+  that they lost and the other won.
+- **A majority election.** After the count and after each resignation or withdrawal, nobody holds a seat
+  while someone with more votes is waiting, unless the minimum needs them. That means that they're of the
+  protected gender, the other isn't, and that gender has no seat beyond its minimum. Nor is anyone elected
+  over someone with equal votes, unless the minimum needs them or they won a draw. That's a draw which the
+  other lost, or one for a reserved seat that the other couldn't have. Those who may succeed a member are
+  exactly those waiting with the most votes, of the protected gender where it's required as above.
 
 These are only tested:
 - Reading the file, including that a name is recognized when it's typed another way. So it's only tested
   that nobody can stand twice by another apostrophe or hyphen.
 - The statutory size.
+- That a majority election's candidates, entered in another order, give the same members and the same draws.
+- Which of its members are shown in the reserved seats, the order of its tables, and the warnings.
 - That anyone without a seat can withdraw, and that nobody can after withdrawing or resigning.
 - That a valid election is counted to the end, that the count stops for no tie but a deciding one, and
   that a draw has to name exactly those who are tied. A program that refused every election would meet
@@ -121,8 +170,8 @@ These are only tested:
 - That nothing crashes. Some indexes and sums are checked at run time, and would stop the program.
 
 The main test compares generated elections with a separate model of the statute, for every result of
-every draw. They have up to 5 lists and 9 seats, each kind of minimum, either source of the size,
-diverse workers, resignations by any member, and withdrawals by anyone else. A second reader
+every draw. They have up to 5 lists and 9 seats, or up to 8 individuals, each kind of minimum, either source
+of the size, diverse workers, resignations by any member, and withdrawals by anyone else. A second reader
 (src/audit.tests) checks every line of each report against the election, including a request for a draw,
 and answers that don't fit the request have to be refused. Different quotients only print alike in larger
 councils, so the note on them is tested on elections that are built for it, at each stage.

@@ -19,10 +19,28 @@ import ./report
 // list NAME                  for each list, followed by:
 // votes NUMBER               the list's votes
 // woman|man|diverse NAME     each of its candidates, in order
+// majority                   in place of lists, to elect individuals, followed by:
+// ballots NUMBER             the valid ballot papers
+// woman|man|diverse NAME     each candidate, followed by:
+// votes NUMBER               that candidate's own votes
 // resigned NAME              for each resignation, from the earliest on
 // withdrawn NAME             among those, for anyone without a seat who won't serve
 // draw STAGE                 when the count asks for one, followed by:
 // won|lost NAME              each of those who were tied
+//
+// Small firms, and any with a single list, elect individuals by majority. Here's such a file:
+// workforce women 8
+// workforce men 7
+// minimum proportional
+// majority
+// ballots 14
+// woman Paula Neumann
+// votes 9
+// man Otto Brandt
+// votes 5
+//
+// There the minimum's seats go to the protected gender's candidates with the most votes, and the
+// other seats to those with the most votes, of any gender. Nobody with no votes is eligible.
 data Options {
   file: cli.FileOrDash,  // the election file, or - for standard input
 }

@@ -476,6 +476,14 @@ test "a missing file or argument" with scenarios {
   })
 }
 
+test "the help has an example of a majority election that can be counted" with scenarios {
+  with_tool(() => {
+    rest = run_command("--help").stdout.cut_text("such a file:\n").1 else ""
+    result = run_command("-", input: rest.cut_text("\n\n").0)
+    expect result.exit_code == 0 and result.stdout.contains("9  won seat 1 by most votes")
+  })
+}
+
 test "a reader that goes away ends the tool with 141" with scenarios {
   with_tool(() => {
     process = start_command("plant.txt")

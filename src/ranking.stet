@@ -1,5 +1,5 @@
-// Gives a number of places to the highest quotients. Every step of the count decides through
-// `award`, so this is the one place where a deciding tie is found and a draw is applied.
+// Gives a number of places to the highest quotients. Every step of the count that needs a draw
+// decides through `award`, so this is the one place where one is asked for and applied.
 import ./quotient { Quotient }
 
 // The steps that can end in a tie. An election file has their `words` after "draw".

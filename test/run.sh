@@ -23,6 +23,9 @@ examples=$(dirname "$0")/../examples
 expect_exit 0 "$PROGRAM" "$examples/plant.txt"
 diff "$examples/plant.out" out
 
+expect_exit 0 "$PROGRAM" "$examples/majority.txt"
+diff "$examples/majority.out" out
+
 # A tie stops the count. The lines that it prints, once filled in, let it go on.
 expect_exit 3 "$PROGRAM" "$examples/tie.txt"
 expect_text out 'Workshop  33 / 2 = 16.50  ahead of the tie'
