@@ -1,9 +1,7 @@
 # Notes
 
 ## Open questions about the spec
-1. A tie for the last reserved seats needs no draw if all who are tied "would be elected anyway, with no
-   other draw". Does any other draw count, or only one that they'd be part of? It's read as the second: a
-   `draw seats` among candidates with fewer votes doesn't bring on a `draw reserved`, which would decide nothing.
+None.
 
 ## Rules that must always hold
 1. A higher quotient always beats a lower one, however alike their decimals look.
@@ -73,6 +71,9 @@ and its election rules (WO), as the programmer knew them. No lawyer has checked 
   can come anywhere. Nothing may follow the word `majority` on its line.
 - A missing `votes` is reported at the candidate's line, and a missing `ballots`, or having no candidates,
   at the `majority` line. Of `list` and `majority`, the later line is the mistake.
+- A tie for the last reserved seats needs no draw if all who are tied would be elected anyway, with no other
+  draw that they'd be part of. So a `draw seats` among candidates with fewer votes doesn't bring on a
+  `draw reserved`. The owner has settled this.
 - A draw that only the other kind of election has is refused before any tie can stop the count.
 - A majority election's tables run from the most votes down. Equal votes are in the file's order, except
   that each of the two tables of seats puts its own draw's winners first. One with nobody in it still has
