@@ -1,15 +1,25 @@
 # Notes
 
 ## Open questions about the spec
-None.
+1. Who stands in when several members are absent, and their successors clash? The ticket gives each the
+   successor in IF ONE MEMBER RESIGNS NEXT, but that table often has one person for several members. The rules
+   below outrank the ticket, so in a clash the seats are filled in turn, as if the absent had resigned in
+   the order of their lines. Is that the order that the owner wants? The successors clash if, for some
+   result of their draws:
+   - one person would hold two seats (rule 4), or a list would gain two by one quotient (rule 1);
+   - the meeting would be short of the minimum, with someone of that gender still waiting (rule 2); or
+   - someone would be passed over on their list, though the meeting has more than the minimum (rule 6).
+2. Should the stand-ins' notes speak of the whole meeting? Without a clash they're the successors' notes, as
+   the ticket says. So if none of the protected gender is waiting, and only several absences together leave
+   it short, no row says that the minimum can't be met.
 
 ## Rules that must always hold
 1. A higher quotient always beats a lower one, however alike their decimals look.
-2. The minimum is met whenever enough eligible candidates exist, after the count and after every
-   resignation. Whoever has resigned or withdrawn by then no longer counts as one.
+2. The minimum is met whenever enough eligible candidates exist, after the count, after every resignation
+   and at the next meeting. Whoever has resigned or withdrawn by then, or is absent, doesn't count as one.
 3. The program never settles a deciding tie itself. It stops, and only a draw among exactly those
    who are tied lets it go on.
-4. The count fills every seat, and nobody holds two.
+4. The count fills every seat, and nobody holds two, even as a stand-in.
 5. In a list election, nobody loses a seat unless the minimum needs it, and the weakest winners lose
    theirs first.
 6. Nobody who is waiting is passed over for someone further down the same list, except for the minimum.
@@ -20,6 +30,8 @@ None.
     minimum needs them.
 11. In a majority election, the order of the candidates in the file never decides who sits. Only votes,
     the minimum and the committee's draws do.
+12. Everything above STAND-INS FOR THE NEXT MEETING reads the same with and without the `absent` lines.
+13. Whoever has resigned or withdrawn is never a stand-in.
 
 ## Other rules
 SPEC.md is a short brief. Where it's silent, the count follows the Works Constitution Act (BetrVG)
@@ -78,3 +90,7 @@ and its election rules (WO), as the programmer knew them. No lawyer has checked 
 - A majority election's tables run from the most votes down. Equal votes are in the file's order, except
   that each of the two tables of seats puts its own draw's winners first. One with nobody in it still has
   its headings.
+- When stand-ins are named in turn, each row has the note and the draw that such a resignation would have,
+  and a later row never changes an earlier one. Someone who lost one draw can still stand in for another member.
+- The `absent` lines are checked against the council once all departures are through, and before any draw for
+  a stand-in is asked for. Of two lines for one member, the later is the mistake.
