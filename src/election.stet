@@ -52,6 +52,9 @@ pub type Leaving = resigned | withdrawn
 
 pub data Departure { line: Int, name: Text, kind: Leaving }
 
+// A member who'll miss the next meeting, which comes after all departures.
+pub data Absence { line: Int, name: Text }
+
 pub data Election {
   workforce: Workforce,
   seats: Seats?,  // None leaves the council's size to the statute.
@@ -59,6 +62,7 @@ pub data Election {
   voting: Voting,
   lists: List<CandidateList>,
   departures: List<Departure> = [],  // From the earliest on.
+  absences: List<Absence> = [],
   draws: Map<Stage, Draw> = Map(),
 }
 

@@ -1,6 +1,6 @@
 // Reads an election file. Each line is a keyword and its value, as README.md describes.
 import unicode
-import ./election { Candidate, CandidateList, Departure, Election, Gender, Guarantee }
+import ./election { Absence, Candidate, CandidateList, Departure, Election, Gender, Guarantee }
 import ./election { Leaving, Mistake, Rule, Seats, Voting, Workforce }
 import ./election { are_individuals, have_distinct_names }
 import ./quotient { Tally }
@@ -136,6 +136,7 @@ type Parser {
   voting: Voting = :by_list,
   lists: List<CandidateList> = [],
   departures: List<Departure> = [],
+  absences: List<Absence> = [],
   draws: Map<Stage, Draw> = Map(),
   list_names: Names = Names { noun: "list" },
   candidate_names: Names = Names { noun: "candidate" },
@@ -246,6 +247,10 @@ fn Parser.read_departure(edit self, line: Line, kind: Leaving) {
   @departures.push(Departure { line: line.number, name: @candidate_names.look_up(line), kind })
 }
 
+fn Parser.read_absence(edit self, line: Line) {
+  @absences.push(Absence { line: line.number, name: @candidate_names.look_up(line) })
+}
+
 fn Parser.stage(self, line: Line) -> Stage {
   match split_first_word(line.value) {
     ("minimum", "") => :minimum
@@ -261,9 +266,17 @@ fn Parser.stage(self, line: Line) -> Stage {
 
       :successor(name)
     }
+    ("stand-in", member) => {
+      name = @candidate_names.look_up(Line { ..line, keyword: "stand-in", value: member })
+      if not @absences.any(absence => absence.name == name) {
+        fail line.mistake("no line above this one says that \"{name}\" is absent")
+      }
+
+      :stand_in(name)
+    }
     else => {
       stages = if @has_majority() { "reserved, seats" } else { "seats, replacement, transfer" }
-      fail line.mistake("expected minimum, {stages} or successor after \"draw\"")
+      fail line.mistake("expected minimum, {stages}, successor or stand-in after \"draw\"")
     }
   }
 }
@@ -279,7 +292,7 @@ fn Parser.read_lot(edit self, line: Line) {
     name: Text = match stage {
       :minimum => line.group(line.value).plural
       :reserved | :replacement => @candidate_names.look_up(line)
-      :seats | :transfer | :successor(_) => match @voting {
+      :seats | :transfer | :successor(_) | :stand_in(_) => match @voting {
         :by_list => @list_names.look_up(line)
         :majority(_) => @candidate_names.look_up(line)
       }
@@ -308,7 +321,8 @@ fn Parser.open_majority(edit self, line: Line) {
 }
 
 fn Parser.read(edit self, line: Line) {
-  if line.keyword is "workforce" | "seats" | "minimum" | "resigned" | "withdrawn" | "draw" {
+  if line.keyword is "workforce" | "seats" | "minimum" | "resigned" | "withdrawn" | "absent"
+      | "draw" {
     @close_section()
   }
 
@@ -325,6 +339,7 @@ fn Parser.read(edit self, line: Line) {
     "diverse" => @read_candidate(line, :diverse)
     "resigned" => @read_departure(line, :resigned)
     "withdrawn" => @read_departure(line, :withdrawn)
+    "absent" => @read_absence(line)
     "draw" => @open_draw(line)
     "won" | "lost" => @read_lot(line)
     "won/lost" => fail line.mistake("write either \"won\" or \"lost\" here, as the draw came out")
@@ -354,6 +369,7 @@ fn Parser.finish(edit self) -> Election {
     voting: @voting,
     lists: @lists,
     departures: @departures,
+    absences: @absences,
     draws: @draws,
   }
 }

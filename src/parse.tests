@@ -58,7 +58,7 @@ test mistake_in {
   "draw seats\ndraw seats"               => `2: "draw seats" is given twice`
   one_list + "draw seats\nwon B"         => `5: no list above this line is called "B"`
   "draw seats\nwon/lost A"               => `2: write either "won" or "lost" here, as the draw came out`
-  "draw"                                 => `1: expected minimum, seats, replacement, transfer or successor after "draw"`
+  "draw"                                 => `1: expected minimum, seats, replacement, transfer, successor or stand-in after "draw"`
   one_list + "resigned Bo"               => `4: no candidate above this line is called "Bo"`
   one_list + "withdrawn Bo"              => `4: no candidate above this line is called "Bo"`
   one_list + "withdrawn"                 => `4: expected a name after "withdrawn"`
@@ -121,12 +121,35 @@ test majority_mistake {
   "majority\nman Bo\nvotes 6\nballots 5" => "3: a candidate can't have more votes than there are ballots (5)"
   majority + "man JÖRDIS"                => `5: there's already a candidate called "JÖRDIS"`
   majority + "draw seats\nwon Bo"        => `6: no candidate above this line is called "Bo"`
-  majority + "draw"                      => `5: expected minimum, reserved, seats or successor after "draw"`
+  majority + "draw"                      => `5: expected minimum, reserved, seats, successor or stand-in after "draw"`
 }
 
 test "a withdrawal has no successor to draw for" {
   expect mistake_in(one_list + "withdrawn Jördis\ndraw successor Jördis")
     == `5: no line above this one says that "Jördis" resigned`
+}
+
+test "absences keep their order, and a stand-in's draw names lists or else candidates" {
+  (candidates, drawn) =
+    each((one_list + "man Bo\n\n\n", "A"), (majority + "man Bo\nvotes 1\n", "Jördis"))
+  read = read_election(
+    "{heading}{candidates}absent BO\nabsent jördis\ndraw stand-in bo\nwon {unicode.lower(drawn)}"
+  )
+  expect read.absences == [Absence { line: 10, name: "Bo" }, Absence { line: 11, name: "Jördis" }]
+  expect read.draws.get(Stage.stand_in("Bo")) == Draw { line: 12, won: [drawn], lost: [] }
+}
+
+fn absence_mistake(lines: Str) -> Text { mistake_in(one_list + "man Bo\n" + lines) }
+
+test absence_mistake {
+  "absent"                                        => `5: expected a name after "absent"`
+  "absent Cy"                                     => `5: no candidate above this line is called "Cy"`
+  "absent Bo\nman Cy"                             => `6: a candidate belongs below a "list" line`
+  "absent Bo\ndraw stand-in"                      => `6: expected a name after "stand-in"`
+  "draw stand-in Bo\nabsent Bo"                   => `5: no line above this one says that "Bo" is absent`
+  "resigned Bo\ndraw stand-in Bo"                 => `6: no line above this one says that "Bo" is absent`
+  "absent Bo\ndraw successor Bo"                  => `6: no line above this one says that "Bo" resigned`
+  "absent Bo\ndraw stand-in Bo\ndraw stand-in bo" => `7: "draw stand-in Bo" is given twice`
 }
 
 test "one person can't stand on two lists under names that read the same" {
@@ -180,7 +203,12 @@ test "however names are typed, they match exactly if they read the same" (seed: 
         expect mistake_in(file + declaration).contains("there's already") == (first == second)
       }
 
-      for mention in ["resigned {other}", "withdrawn {other}", "draw seats\nwon {other}"] {
+      for mention in [
+        "resigned {other}",
+        "withdrawn {other}",
+        "absent {other}",
+        "draw seats\nwon {other}",
+      ] {
         expect (mistake_in(file + mention) == "no mistake") == (first == second)
       }
     }
@@ -190,7 +218,8 @@ test "however names are typed, they match exactly if they read the same" (seed: 
 // A list and its candidate have the name `entered`, and every later line calls them `given`.
 fn file_naming(entered: Str, given: Str) -> Text {
   "{heading}list {entered}\nvotes 5\nman {entered}\nwithdrawn {given}\nresigned {given}\n"
-    + ["seats", "replacement", "transfer", "successor {given}"]
+    + "absent {given}\n"
+    + ["seats", "replacement", "transfer", "successor {given}", "stand-in {given}"]
       .map(stage => "draw {stage}\nwon {given}\nlost {given}\n")
       .join("")
 }

@@ -3,7 +3,14 @@
 import ./quotient { Quotient }
 
 // The steps that can end in a tie. An election file has their `words` after "draw".
-pub type Stage = minimum | reserved | seats | replacement | transfer | successor(of: Text)
+pub type Stage =
+  | minimum
+  | reserved
+  | seats
+  | replacement
+  | transfer
+  | successor(of: Text)
+  | stand_in(of: Text)
 
 pub fn Stage.words(self) -> Text {
   match self {
@@ -13,6 +20,7 @@ pub fn Stage.words(self) -> Text {
     :replacement => "replacement"
     :transfer => "transfer"
     :successor(member) => "successor {member}"
+    :stand_in(member) => "stand-in {member}"
   }
 }
 

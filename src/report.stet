@@ -328,6 +328,8 @@ table prize(stage: Stage, voting: Voting) -> Str {
   :transfer      | _            => "gets a seat that passes between lists for the minimum"
   :successor(..) | :by_list     => "provides the successor"
   :successor(..) | :majority(_) => "is the successor"
+  :stand_in(..)  | :by_list     => "provides the stand-in"
+  :stand_in(..)  | :majority(_) => "is the stand-in"
 }
 
 pub fn draw_request(election: Election, needed: DrawNeeded) -> Text {
