@@ -10,6 +10,7 @@ type Phase =
   | sitting
   | resigning
   | settled
+  | prospects_shown
   | finished
 
 // What the steps so far have established.
@@ -34,7 +35,8 @@ spec fn Progress.after(self, step: Step) -> Progress {
     }
     :withdrawal(_, council) => Progress { ..self, council, departures: @departures + 1 }
     :remaining(_) => Progress { ..self, phase: :settled }
-    :prospects(_) => Progress { ..self, phase: :finished }
+    :prospects(_) => Progress { ..self, phase: :prospects_shown }
+    :stand_ins(_) => Progress { ..self, phase: :finished }
   }
 }
 
@@ -98,6 +100,7 @@ spec fn Progress.allows(self, step: Step, election: Election) -> Bool {
         and next is none
         and are_prospects_of(shown, council, @guarantee)
     }
+    :stand_ins(_) => @phase is :prospects_shown
   }
 }
 

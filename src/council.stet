@@ -341,6 +341,8 @@ pub data Transfer { quotient: Quotient, runner_up: Contender?, is_by_draw: Bool 
 // A seat that changed hands. It has no transfer if it stayed with its list.
 pub data Handover { outgoing: Person, incoming: Person, transfer: Transfer? }
 
+pub fn Handover.is_by_draw(self) -> Bool { @transfer is some(transfer) and transfer.is_by_draw }
+
 pub fn Council.hand_over(
   edit self,
   outgoing: Size,

@@ -7,6 +7,7 @@ import ./majority { Reservation, fill_seats, reserve_seats }
 import ./majority {
   both_stages_follow_the_votes, follows_votes, is_elected_by_majority, stand_alone,
 }
+import ./meeting { StandIn, name_stand_ins }
 import ./minimum { Minimum, find_minimum }
 import ./ranking { Draw, Ranking, Stage, refuse_unneeded }
 import ./size { council_size }
@@ -32,6 +33,7 @@ pub type Step =
   | withdrawal(Text, ProofOnly<Council>)
   | remaining(Council)
   | prospects(List<Prospect>)
+  | stand_ins(List<StandIn>)
 
 // All that holds of a council once the winners by quotient have given way for the minimum.
 spec fn meets_minimum(
@@ -179,8 +181,9 @@ fn apply_departures(
     match departure.kind {
       :resigned => {
         steps.push(:resignation(departure.name))
-        draw = election.draws.get(Stage.successor(departure.name))
-        steps.push(:succession(resign(edit council, departure, guarantee, draw)))
+        stage = Stage.successor(departure.name)
+        draw = election.draws.get(stage)
+        steps.push(:succession(resign(edit council, departure, guarantee, stage, draw)))
       }
       :withdrawn => {
         withdraw(edit council, departure)
@@ -219,4 +222,5 @@ pub fn run(election: Election, edit steps: List<Step>) {
   }
 
   steps.push(:prospects(prospects(council, guarantee)))
+  steps.push(:stand_ins(name_stand_ins(council, election.absences, guarantee, election.draws)))
 }

@@ -996,3 +996,172 @@ test "a tie over the minimum shows the workforce's quotients, and not votes" wit
     expect result.exit_code == 3 and result.stdout.contains("  women  16 / 1 = 16.00  tied\n")
   })
 }
+
+// Stand-ins.
+
+// On lines 1 to 16.
+const two_lists = """
+  workforce women 16
+  workforce men 31
+  minimum proportional
+
+  list Workshop
+    votes 30
+    man Otto Brandt
+    woman Paula Neumann
+    man Rainer Busch
+
+  list Sales
+    votes 14
+    man Stefan Haas
+    man Uwe Lorenz
+    woman Tanja Keller
+
+
+  """
+
+const six_individuals = """
+  workforce women 16
+  workforce men 31
+  minimum proportional
+
+  majority
+  ballots 40
+  man Otto Brandt
+    votes 31
+  man Rainer Busch
+    votes 25
+  man Stefan Haas
+    votes 20
+  man Uwe Lorenz
+    votes 18
+  woman Paula Neumann
+    votes 12
+  woman Tanja Keller
+    votes 9
+
+
+  """
+
+// The `absences` leave the election's report as it was, and add this ending.
+fn expect_ending(election: Str, absences: Str, ending: Str, exit_code: u8 = 0) {
+  with_tool(() => {
+    stdout = "{run_command("-", input: election).stdout}\n{ending}"
+    expect run_command("-", input: election + absences) == CommandResult { exit_code, stdout }
+  })
+}
+
+test "the stand-ins are the successors, in the order of the absent lines" with scenarios {
+  ending = """
+    STAND-INS FOR THE NEXT MEETING
+
+    Absent      Stand-in
+    Jan Vogel   Kim Berger (Office)
+    Bernd Koch  Dieter Braun (Production)
+
+    """
+  expect_ending(plant.utf8_lossy(), "absent Jan Vogel\nabsent Bernd Koch\n", ending)
+}
+
+test "a stand-in has the successor's note, however the member's name is typed" with scenarios {
+  ending = """
+    STAND-INS FOR THE NEXT MEETING
+
+    Absent         Stand-in
+    Paula Neumann  Tanja Keller (Sales)  for the minimum
+
+    """
+  expect_ending(two_lists, "absent paula  NEUMANN\n", ending)
+}
+
+test "an absence refers to the council after all departures, wherever it stands" with scenarios {
+  var lines: List<Text> = ["resigned Otto Brandt\n", "withdrawn Uwe Lorenz\n"]
+  without = six_individuals + lines.join("")
+  lines.insert(each(0..3), "absent Stefan Haas\n")
+  ending = """
+    STAND-INS FOR THE NEXT MEETING
+
+    Absent       Stand-in
+    Stefan Haas  Tanja Keller (9 votes)
+
+    """
+  with_tool(() => {
+    stdout = "{run_command("-", input: without).stdout}\n{ending}"
+    expect run_command("-", input: six_individuals + lines.join("")) == CommandResult { stdout }
+  })
+}
+
+test "a tie for a stand-in stops the count before the heading" with scenarios {
+  ending = """
+    THE COUNT IS STOPPED FOR A DRAW
+
+      Stefan Haas  20 votes  tied
+      Uwe Lorenz   20 votes  tied
+
+    Draw 1 of the 2 who are tied. Whoever is drawn is the stand-in.
+    Add these lines at the end of the file, with "won" or "lost" on each, and count again:
+
+    draw stand-in Rainer Busch
+      won/lost Stefan Haas
+      won/lost Uwe Lorenz
+
+    """
+  expect_ending(
+    six_individuals.replace("votes 18", "votes 20"),
+    "absent Rainer Busch\n",
+    ending,
+    exit_code: 3,
+  )
+}
+
+test "whoever is drawn is the stand-in" with scenarios {
+  lines =
+    "absent Rainer Busch\n\ndraw stand-in Rainer Busch\n  lost Stefan Haas\n  won Uwe Lorenz\n"
+  ending = """
+    STAND-INS FOR THE NEXT MEETING
+
+    Absent        Stand-in
+    Rainer Busch  Uwe Lorenz (20 votes), by draw
+
+    """
+  expect_ending(six_individuals.replace("votes 18", "votes 20"), lines, ending)
+}
+
+test "those who have resigned or withdrawn leave nobody to stand in" with scenarios {
+  departures = "withdrawn Rainer Busch\nwithdrawn Uwe Lorenz\nresigned Stefan Haas\n"
+  ending = """
+    STAND-INS FOR THE NEXT MEETING
+
+    Absent       Stand-in
+    Otto Brandt  nobody
+
+    """
+  expect_ending(two_lists + departures, "absent Otto Brandt\n", ending)
+}
+
+test "only a member can be absent, and only once" with scenarios {
+  no_seat = "has no seat to be absent from, after all resignations and withdrawals"
+  (lines, message) = each(
+    ("absent Otto Brandt\nresigned Otto Brandt\n", "line 17: \"Otto Brandt\" {no_seat}"),
+    ("absent Otto Brandt\nabsent Rainer Busch\n", "line 18: \"Rainer Busch\" {no_seat}"),
+    ("withdrawn Uwe Lorenz\nabsent Uwe Lorenz\n", "line 18: \"Uwe Lorenz\" {no_seat}"),
+    ("list Office\nvotes 0\nman Jan\nabsent Jan\n", "line 20: \"Jan\" {no_seat}"),
+    ("absent Stefan Haas\nabsent stefan haas\n", "line 18: \"Stefan Haas\" is already absent"),
+  )
+  expect_count(two_lists + lines, refusal(message))
+}
+
+test "lists draw to provide a stand-in, once the absent lines are right" with scenarios {
+  with_tool(() => {
+    file = file_of(1, "1 women", "A:70:w B:9:mw C:9:w") + "absent A1\n"
+    stopped = run_command("-", input: file)
+    expect stopped.exit_code == 3 and stopped.stdout.contains("is drawn provides the stand-in.\n")
+    expect stopped.stdout.ends_with("draw stand-in A1\n  won/lost B\n  won/lost C\n")
+    expect run_command("-", input: file + "absent A1") == refusal(`line 16: "A1" is already absent`)
+    drawn = file + "draw stand-in A1\nwon C\nlost B\n"
+    expect run_command("-", input: drawn).stdout
+      .ends_with("A1      C1 (C), by draw  for the minimum\n")
+    expect run_command("-", input: drawn + "withdrawn B2")
+      == refusal("line 16: no tie needs this draw. Check the figures, or remove it")
+  })
+}

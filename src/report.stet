@@ -6,11 +6,12 @@ import ./council { Council, Handover, Person, Transfer }
 import ./count { Step, is_true_account }
 import ./election { Election, Gender, Guarantee, Mistake, Seats, Voting }
 import ./majority { Reservation }
+import ./meeting { StandIn }
 import ./minimum { Minimum }
 import ./quotient { Quotient, Tally }
 import ./ranking { Contender, DrawNeeded, Ranking, Stage, WrongDraw }
 import ./substitution { Shortfall }
-import ./succession { Prospect, Succession }
+import ./succession { Need, Prospect, Succession }
 
 pub fn of(election: Election, steps: [Step]) -> Text {
   proved require is_true_account(election, steps)
@@ -34,6 +35,7 @@ pub fn of(election: Election, steps: [Step]) -> Text {
       :remaining(council) =>
         "\nCOUNCIL AFTER THE RESIGNATIONS\n\n{member_table(election, council, reasons)}"
       :prospects(prospects) => prospect_table(election, prospects)
+      :stand_ins(stand_ins) => stand_in_table(election, stand_ins)
     })
   }
 
@@ -44,7 +46,7 @@ pub fn of(election: Election, steps: [Step]) -> Text {
 fn note_reasons(step: Step, edit reasons: Map<Text, Text>) {
   match step {
     :size(_) | :minimum(_) | :shortfall(_) | :replaceable(_) | :elected(_) => {}
-    :resignation(_) | :withdrawal(..) | :remaining(_) | :prospects(_) => {}
+    :resignation(_) | :withdrawal(..) | :remaining(_) | :prospects(_) | :stand_ins(_) => {}
     :seats(council, ranking) => for at, winner in ranking.winners() {
       by_draw = if ranking.is_tied(winner) { ", by draw" } else { "" }
       name = council.people[winner.id].name
@@ -294,6 +296,12 @@ fn with_backing(election: Election, person: Person) -> Text {
   "{person.name} ({backing})"
 }
 
+table need_note(need: Need) -> Str {
+  :nothing          => ""
+  :gender(_)        => "for the minimum"
+  :cannot_be_met(_) => "the minimum can't be met"
+}
+
 fn prospect_table(election: Election, prospects: [Prospect]) -> Text {
   if prospects.is_empty() { return "" }
   var rows: List<List<Text>> = [["Member", "Successor"]]
@@ -307,16 +315,27 @@ fn prospect_table(election: Election, prospects: [Prospect]) -> Text {
       else => "{names}, by a draw"
     }
 
-    note: Text = match need {
-      :nothing => ""
-      :gender(_) => "for the minimum"
-      :cannot_be_met(_) => "the minimum can't be met"
-    }
-
-    rows.push([member.name, successor, note])
+    rows.push([member.name, successor, need_note(need)])
   }
 
   "\nIF ONE MEMBER RESIGNS NEXT\n\n{unicode.format_table(rows, [])}"
+}
+
+fn stand_in_table(election: Election, stand_ins: [StandIn]) -> Text {
+  if stand_ins.is_empty() { return "" }
+  var rows: List<List<Text>> = [["Absent", "Stand-in"]]
+  for StandIn { absent, outcome } in stand_ins {
+    stand_in: Text = if outcome.handover is some(handover) {
+      by_draw = if handover.is_by_draw() { ", by draw" } else { "" }
+      with_backing(election, handover.incoming) + by_draw
+    } else {
+      "nobody"
+    }
+
+    rows.push([absent, stand_in, need_note(outcome.need)])
+  }
+
+  "\nSTAND-INS FOR THE NEXT MEETING\n\n{unicode.format_table(rows, [])}"
 }
 
 // What the winners of a draw get.

@@ -162,10 +162,12 @@ pub spec fn Succession.is_right(
     and if guarantee is some(promised) and before.honors(promised) { @council.honors(promised) }
 }
 
+// A tie asks for the draw of this `stage`.
 pub fn resign(
   edit council: Council,
   resignation: Departure,
   guarantee: Guarantee?,
+  stage: Stage,
   draw: Draw?,
 ) -> Succession {
   spec before = (old council).people
@@ -211,7 +213,7 @@ pub fn resign(
       council.hand_over(id, colleague, none)
     }
     :other_lists(offers) => {
-      ranking = award(Stage.successor(name), offers, 1, draw)
+      ranking = award(stage, offers, 1, draw)
       proof highest_offers_are_next(council, council.people[id], need.wanted(), ranking.order)
       best = ranking.order[0]
       is_by_draw = ranking.is_tied(best)

@@ -14,7 +14,8 @@ fn after_resigning(
   var council = elect(lists_of(outline), seats, none).0
   guarantee = Guarantee { gender: :woman, seats: women }
   for name in names.words() {
-    _ = resign(edit council, Departure { line: 9, name, kind: :resigned }, guarantee, draw)
+    resignation = Departure { line: 9, name, kind: :resigned }
+    _ = resign(edit council, resignation, guarantee, Stage.successor(name), draw)
   }
 
   member_names(council)

@@ -97,7 +97,6 @@ fn members_by_votes(council: Council, reasons: Map<Text, Text>) -> Text {
 // Says why this person succeeds. `sought` is the kind of person that was looked for.
 fn most_waiting(handover: Handover, sought: Str) -> Text {
   incoming = handover.incoming
-  has_drawn = handover.transfer is some(transfer) and transfer.is_by_draw
-  by_draw = if has_drawn { ", and won the draw" } else { "" }
+  by_draw = if handover.is_by_draw() { ", and won the draw" } else { "" }
   "  {incoming.name} has {votes(incoming.list_votes)}, the most of any {sought} waiting{by_draw}.\n"
 }

@@ -1,0 +1,46 @@
+import ./council { elect }
+import ./election { Seats }
+import ./fixtures { drawn, lists_of }
+import ./ranking { DrawNeeded }
+
+// The stand-ins for those who are named, with a * if they're there for the minimum.
+fn stand_ins(
+  outline: Str,
+  seats: Seats,
+  women: Size,
+  names: Str,
+  draws: Map<Stage, Draw> = Map(),
+) -> Text {
+  council = elect(lists_of(outline), seats, none).0
+  absences = names.words().map(name => Absence { line: 9, name })
+  name_stand_ins(council, absences, Guarantee { gender: :woman, seats: women }, draws)
+    .map(row => {
+      mark = if row.outcome.need is :gender(_) { "*" } else { "" }
+      "{row.outcome.handover?.incoming.name else "nobody"}{mark}"
+    })
+    .join(" ")
+}
+
+test "nobody stands in for two members, and the earlier line is served first" {
+  expect stand_ins("A:70:mmmm", 2, 0, each("A1 A2", "A2 A1")) == "A3 A4"
+  expect stand_ins("A:70:m B:40:mm C:9:m", 2, 0, each("A1 B1", "B1 A1")) == "B2 C1"
+}
+
+test "one absent member doesn't stand in for another" {
+  expect stand_ins("A:70:mmm", 2, 0, "A1 A2") == "A3 nobody"
+}
+
+test "absences that only together fall short of the minimum bring in a woman" {
+  expect stand_ins("A:70:wmw B:60:wmw", 2, 1, "B1") == "B2"
+  expect stand_ins("A:70:wmw B:60:wmw", 2, 1, "A1 B1") == "A2 B3*"
+}
+
+test "the loser of one draw can stand in for the next member, and the winner can't" {
+  draws = Map.of_pairs([(Stage.stand_in("A1"), drawn("C", "B"))])
+  expect stand_ins("A:70:mm B:9:m C:9:m", 2, 0, "A1 A2") fails DrawNeeded {
+    stage: :stand_in("A1"),
+    ..,
+  }
+
+  expect stand_ins("A:70:mm B:9:m C:9:m", 2, 0, "A1 A2", draws) == "C1 B1"
+}
