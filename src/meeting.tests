@@ -44,3 +44,24 @@ test "the loser of one draw can stand in for the next member, and the winner can
 
   expect stand_ins("A:70:mm B:9:m C:9:m", 2, 0, "A1 A2", draws) == "C1 B1"
 }
+
+test "successors who don't clash stand in as they're shown, with their notes" {
+  expect stand_ins("A:70:ww B:60:ww", 2, 1, "A1 B1") == "A2 B2"
+  expect stand_ins("A:70:mw B:60:wm C:40:w", 2, 1, "A1 B1") == "A2 C1*"
+  expect stand_ins("A:70:wm B:60:wm C:50:mw", 3, 1, "A1 B1 C1") == "A2 B2 C2"
+}
+
+test "nobody is passed over for a minimum that an earlier stand-in has met" {
+  expect stand_ins("A:70:mw B:60:wmw", 2, 1, "B1") == "B3*"
+  expect stand_ins("A:70:mw B:60:wmw", 2, 1, "A1 B1") == "A2 B2"
+}
+
+test "a list doesn't gain two seats by one quotient" {
+  expect stand_ins("A:70:mw B:20:mw C:15:w", 2, 1, "A2") == "B2*"
+  expect stand_ins("A:70:mw B:20:mw C:15:w", 2, 1, "A1 A2") == "B1 C1*"
+}
+
+test "no draw is held that could leave the meeting short of the minimum" {
+  expect stand_ins("A:16:wm B:16:w C:9:m D:9:w", 2, 1, "B1") fails DrawNeeded { .. }
+  expect stand_ins("A:16:wm B:16:w C:9:m D:9:w", 2, 1, "A1 B1") == "A2 D1*"
+}

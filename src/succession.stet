@@ -281,7 +281,7 @@ spec fn Prospect.names_the_next(self, council: Council, guarantee: Guarantee?) -
   }
 }
 
-fn prospect(council: Council, member: Person, guarantee: Guarantee?) -> Prospect {
+pub fn prospect(council: Council, member: Person, guarantee: Guarantee?) -> Prospect {
   claim result.member == member and result.names_the_next(council, guarantee)
 
   need = need_without(council, member, guarantee)
