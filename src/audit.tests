@@ -1,7 +1,7 @@
 // Reads a report as a suspicious committee would, and checks each line against the ballot and the
 // lines above it. It sees only the printed text, and shares no code with the program.
 import ./ballots { gender_words }
-import ./model { Ballot, Poll, Spot, value }
+import ./model { Ballot, Poll, Spot, World, value }
 
 pub type Finding = untrue(Text) | ends_early | asks_for_a_draw
 
@@ -575,32 +575,93 @@ fn Audit.backing(self, spot: Spot) -> Text {
   if @is_majority() { plural(@ballot.votes_for(spot), "vote") } else { "List {spot.list}" }
 }
 
+// Those who contend for the member's seat, and the note on the minimum.
+fn Audit.in_line_for(self, member: Spot) -> (List<Spot>, Text) {
+  is_short = @falls_short_without(member)
+  only_protected = is_short and not @first_in_line(true).is_empty()
+  var next = @first_in_line(only_protected)
+  if not @is_majority() and next.any(spot => spot.list == member.list) {
+    next.retain(spot => spot.list == member.list)
+  }
+
+  if not is_short { return (next, "") }
+  (next, if only_protected { "for the minimum" } else { "the minimum can't be met" })
+}
+
+fn Audit.strongest(self, spots: [Spot]) -> List<Spot> {
+  best = spots.map(spot => @next_share(spot).worth()).max()
+  spots.filter(spot => @next_share(spot).worth() == best)
+}
+
 fn Audit.check_prospects(edit self) {
-  if @members().is_empty() { return }
-  @must_say("IF ONE MEMBER RESIGNS NEXT")
-  @must_say("Member Successor")
+  if not @members().is_empty() {
+    @must_say("IF ONE MEMBER RESIGNS NEXT")
+    @must_say("Member Successor")
+  }
+
   var outlook = List<Text>()
   for member in @members_shown() {
-    is_short = @falls_short_without(member)
-    only_protected = is_short and not @first_in_line(true).is_empty()
-    var next = @first_in_line(only_protected)
-    if not @is_majority() and next.any(spot => spot.list == member.list) {
-      next.retain(spot => spot.list == member.list)
-    }
-
-    best = next.map(spot => @next_share(spot).worth()).max()
-    next.retain(spot => @next_share(spot).worth() == best)
+    (in_line, note) = @in_line_for(member)
+    next = @strongest(in_line)
     var row = next.map(spot => "{spot.name()} ({@backing(spot)})").join(" or ")
     if next.is_empty() { row = "nobody" } else if next.size > 1 { row.add(", by a draw") }
-    if is_short {
-      row.add(if only_protected { " for the minimum" } else { " the minimum can't be met" })
-    }
-
-    @must_say("{member.name()} {row}")
+    @must_say("{member.name()} {row} {note}")
     outlook.push("{member.name()}>{next.map(spot => spot.name()).join(" ")}")
   }
 
-  @history.add(outlook.sorted().join(", "))
+  @history.add("{outlook.sorted().join(", ")}; ")
+}
+
+// The strongest of those in line, or the one who won their draw. If the file has no such draw, the
+// report has to ask for it.
+fn Audit.stand_in_for(edit self, member: Spot, in_line: [Spot]) -> Spot? {
+  next = @strongest(in_line)
+  if next.size <= 1 { return next.first() }
+  stage = "stand-in {member.name()}"
+  if next.first_where(spot => @lot(stage, @next_share(spot).name) == "won") is some(winner) {
+    return winner
+  }
+
+  prize = if @is_majority() { "is the stand-in" } else { "provides the stand-in" }
+  order = in_line.map(spot => @next_share(spot)).sorted_by(share => -share.worth())
+  @check_any_request(stage, prize, order, 1)
+  fail Finding.untrue("the tie for {member.name()}'s stand-in doesn't stop the count")
+}
+
+fn Audit.check_stand_ins(edit self) {
+  ballot = @ballot
+  if ballot.absent.is_empty() { return }
+  council = World {
+    protected: @protected,
+    minimum: @minimum,
+    seated: @members(),
+    gone: @gone,
+    quotients_used: [],
+  }
+
+  is_in_turn = not council.can_successors_stand_in(ballot)
+  var rows = List<Text>()
+  for member in ballot.absent {
+    (in_line, note) = @in_line_for(member)
+    by_draw = if @strongest(in_line).size > 1 { ", by draw" } else { "" }
+    if @stand_in_for(member, in_line) is some(spot) {
+      rows.push("{member.name()} {spot.name()} ({@backing(spot)}){by_draw} {note}")
+      @history.add("{spot.name()}; ")
+      if is_in_turn { @reasons[spot] = "stands in" }
+    } else {
+      rows.push("{member.name()} nobody {note}")
+      @history.add("nobody; ")
+    }
+
+    if is_in_turn {
+      _ = @reasons.swap_remove(member)
+      @gone.push(member)
+    }
+  }
+
+  @must_say("STAND-INS FOR THE NEXT MEETING")
+  @must_say("Absent Stand-in")
+  for row in rows { @must_say(row) }
 }
 
 // Only the lists with votes are searched, so no line may speak for the others.
@@ -643,6 +704,7 @@ pub fn history_told(report: Str, ballot: Ballot, file: Str) -> Text {
   }
 
   audit.check_prospects()
+  audit.check_stand_ins()
   audit.check_end()
   audit.history
 }

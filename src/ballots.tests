@@ -33,6 +33,19 @@ fn next_event(edit rng: random.Rng, ballot: Ballot) -> Event {
   }
 }
 
+// Up to four members, and now and then any candidate at all.
+fn absences(edit rng: random.Rng, ballot: Ballot) -> List<Spot> {
+  var absent = Set.of(ballot.possible_members()).keys()
+  rng.shuffle(edit absent)
+  absent.truncate(rng.below(5))
+  if rng.below(20) == 0 {
+    list = rng.below(ballot.genders.size)
+    absent.push(Spot { list, index: rng.below(ballot.genders[list].size) })
+  }
+
+  absent
+}
+
 pub fn random_ballot(edit rng: random.Rng) -> Ballot {
   var votes = List<Int>(), genders = List<Text>(), eligible = 0
   for list in 0..1 + rng.below(5) {
@@ -64,7 +77,7 @@ pub fn random_majority_ballot(edit rng: random.Rng) -> Ballot {
   with_candidates(edit rng, eligible, [], [letters], Poll { ballots, votes })
 }
 
-// Makes up the rest of an election: its workforce, size and minimum, and who leaves afterwards.
+// Makes up the rest of an election: its workforce, size and minimum, and who leaves or is absent.
 fn with_candidates(
   edit rng: random.Rng,
   eligible: Int,
@@ -92,6 +105,7 @@ fn with_candidates(
   }
 
   for _ in 0..rng.below(7) { ballot.events.push(next_event(edit rng, ballot)) }
+  ballot.absent = absences(edit rng, ballot)
   ballot
 }
 
@@ -133,6 +147,7 @@ pub fn file_of(ballot: Ballot) -> Text {
     for index in 0..poll.votes.size { text.add(individual_lines(ballot, index)) }
   }
 
+  for spot in ballot.absent { text.add("absent {spot.name()}\n") }
   for event in ballot.events {
     text.add(match event {
       :resigns(spot) => "resigned {spot.name()}\n"

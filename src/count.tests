@@ -23,11 +23,15 @@ fn history_of(steps: [Step]) -> Text {
       }
       :prospects(all) => history.add(
         all
-          .map(each => {
-            "{each.member.name}>{each.successors.map(person => person.name).join(" ")}"
-          })
-          .join(", ")
+            .map(each => {
+              "{each.member.name}>{each.successors.map(person => person.name).join(" ")}"
+            })
+            .join(", ")
+          + "; "
       )
+      :stand_ins(rows) => for row in rows {
+        history.add("{row.outcome.handover?.incoming.name else "nobody"}; ")
+      }
       else => {}
     }
   }
@@ -142,6 +146,9 @@ fn course_of(text: Str) -> (List<List<Text>>, Text?) {
         course.push(council.members().map(member => member.name).sorted())
       }
       :succession(outcome) => course.push([outcome.handover?.incoming.name else "nobody"])
+      :stand_ins(rows) => for row in rows {
+        course.push([row.outcome.handover?.incoming.name else "nobody"])
+      }
       else => {}
     }
   }
@@ -195,6 +202,7 @@ test "the generated majority elections reach each kind of tie and warning" {
     "draw reserved",
     "draw seats",
     "draw successor",
+    "draw stand-in",
     "needs no draw",
     "by a draw",
     "no other woman",
@@ -249,6 +257,33 @@ test "the replaced, and candidates with no votes, withdraw in the generated elec
   }
 
   expect replaced > 0 and ineligible > 0
+}
+
+// The report, as far as the count gets.
+fn report_on(text: Str) -> Text {
+  election = read_election(text)
+  var steps = List<Step>()
+  run(election, edit steps) catch _ {}
+  report.of(election, steps)
+}
+
+test "absences change nothing above their table, where nobody has two seats or comes back" (
+  seed: u32,
+) {
+  var rng = random.new(seed)
+  for round in 0..20 {
+    ballot = if round % 2 == 0 { random_ballot(edit rng) } else { random_majority_ballot(edit rng) }
+    printed = report_on(file_of(ballot))
+    (above, below) = printed.cut_text("\nSTAND-INS FOR THE NEXT MEETING\n\n")
+    expect above == report_on(file_of(Ballot { ..ballot, absent: [] }))
+    rows = below else continue
+    invited =
+      rows.lines()[1..].filter_map(row => row.words().get(1)).filter(name => name != "nobody")
+    expect Set.of(invited).size == invited.size
+    for event in ballot.events {
+      if event is :resigns(spot) | :withdraws(spot) { expect not invited.has(spot.name()) }
+    }
+  }
 }
 
 const plant: [u8] = embed "../examples/plant.txt"
