@@ -25,3 +25,12 @@ sed -n '/^COUNCIL AFTER/,/^IF ONE/p' out > members
 [ "$(grep -c '^Person' members)" = 1001 ]
 [ "$(grep -c '(woman)' members)" = 467 ]
 [ "$(grep -c '^WITHDRAWAL OF' out)" = 5000 ]
+
+# With the whole council absent, the meeting has 1,001 other people. They include all 433 women who
+# have neither a seat nor withdrawn.
+awk '/^Person/ { print "absent Person " $2 }' members >> election
+"$PROGRAM" election > meeting
+head -n "$(wc -l < out)" meeting | diff out -
+sed -n '/^STAND-INS/,$p' meeting | awk '/^Person/ { print $4 }' | sort -u > invited
+[ "$(grep -c . invited)" = 1001 ]
+[ "$(awk -F- '$1 % 10 == 0 && $2 > 100' invited | grep -c .)" = 433 ]

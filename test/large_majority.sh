@@ -20,3 +20,10 @@ sed -n '/^COUNCIL AFTER/,/^IF ONE/p' out | awk '/^Person/ { print $2 }' > member
 # The minimum is 467, which leaves 534 seats to the men.
 { seq 19975 -1 19442; seq 9975 -1 9509; } | diff - members
 [ "$(grep -c '^WITHDRAWAL OF' out)" = 5000 ]
+
+# With the whole council absent, the next 534 men and 467 women stand in.
+sed 's/^/absent Person /' members >> election
+"$PROGRAM" election > meeting
+head -n "$(wc -l < out)" meeting | diff out -
+sed -n '/^STAND-INS/,$p' meeting | awk '/^Person/ { print $4 }' > invited
+{ seq 19441 -1 18908; seq 9508 -1 9042; } | diff - invited
