@@ -77,6 +77,29 @@ pub fn random_majority_ballot(edit rng: random.Rng) -> Ballot {
   with_candidates(edit rng, eligible, [], [letters], Poll { ballots, votes })
 }
 
+// Short, mixed lists of about one seat each. So the absent seldom share a successor, and clash in
+// the rarer ways.
+pub fn random_meeting_ballot(edit rng: random.Rng) -> Ballot {
+  lists = 3 + rng.below(3)
+  seats = lists - 1 + rng.below(2)
+  var ballot = Ballot {
+    women: 60,
+    men: 90,
+    diverse: 0,
+    seats,
+    rule: :fixed('w', 1 + rng.below(2)),
+    votes: List.filled_by(lists, _ => 10 + rng.below(9)),
+    genders: List.filled_by(
+      lists,
+      _ => "{pick(edit rng, ["m", "w", "mm", "mw", "wm", "ww", "mmw", "wmw"])}",
+    ),
+    events: [],
+  }
+
+  ballot.absent = absences(edit rng, ballot)
+  ballot
+}
+
 // Makes up the rest of an election: its workforce, size and minimum, and who leaves or is absent.
 fn with_candidates(
   edit rng: random.Rng,

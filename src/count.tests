@@ -1,6 +1,7 @@
 import random
 import ./audit { history_told }
 import ./ballots { file_of, individual_lines, random_ballot, random_majority_ballot }
+import ./ballots { random_meeting_ballot }
 import ./election { Mistake }
 import ./fixtures { member_names }
 import ./model { Ballot }
@@ -126,6 +127,15 @@ test "so does a majority election" (seed: u32) {
   var rng = random.new(seed)
   for _ in 0..20 {
     ballot = random_majority_ballot(edit rng)
+    file = file_of(ballot)
+    expect (file, program_histories(ballot)) == (file, ballot.histories())
+  }
+}
+
+test "so does a meeting that members of several lists will miss" (seed: u32) {
+  var rng = random.new(seed)
+  for _ in 0..20 {
+    ballot = random_meeting_ballot(edit rng)
     file = file_of(ballot)
     expect (file, program_histories(ballot)) == (file, ballot.histories())
   }

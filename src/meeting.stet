@@ -44,8 +44,16 @@ fn overlap(shown: [Prospect]) -> Bool {
   false
 }
 
-fn passes_someone_over(council: Council, person: Person) -> Bool {
-  council.first_waiting(person.list, none) is some(id) and council.people[id].name != person.name
+// A successor is further down their list than someone who could be left waiting.
+fn pass_someone_over(council: Council, shown: [Prospect]) -> Bool {
+  left = council.people.filter(person => {
+    person.standing is :waiting
+      and not shown.any(each => each.successors is [only] and only == person)
+  })
+
+  shown.any(each => each.successors.any(person => {
+    left.any(other => other.list == person.list and other.position < person.position)
+  }))
 }
 
 // Each successor is right for one absence. Together they clash if they'd break a rule, for some
@@ -62,8 +70,7 @@ fn clash(council: Council, shown: [Prospect], guarantee: Guarantee?) -> Bool {
 
   // Only the minimum is a reason to pass someone over.
   most = shown.count(each => each.successors.any(person => person.gender == gender))
-  present + most > seats
-    and shown.any(each => each.successors.any(person => passes_someone_over(council, person)))
+  present + most > seats and pass_someone_over(council, shown)
 }
 
 // Each stand-in is the member's successor. If those clash, the seats are filled in turn, so that

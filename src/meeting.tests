@@ -56,6 +56,10 @@ test "nobody is passed over for a minimum that an earlier stand-in has met" {
   expect stand_ins("A:70:mw B:60:wmw", 2, 1, "A1 B1") == "A2 B2"
 }
 
+test "someone who stands in for another member isn't passed over" {
+  expect stand_ins("A:70:mw B:70:wm C:80:mmw", 3, 1, "A1 B1 C1") == "A2 C3* C2"
+}
+
 test "a list doesn't gain two seats by one quotient" {
   expect stand_ins("A:70:mw B:20:mw C:15:w", 2, 1, "A2") == "B2*"
   expect stand_ins("A:70:mw B:20:mw C:15:w", 2, 1, "A1 A2") == "B1 C1*"
