@@ -100,7 +100,8 @@ spec fn Progress.allows(self, step: Step, election: Election) -> Bool {
         and next is none
         and are_prospects_of(shown, council, @guarantee)
     }
-    :stand_ins(_) => @phase is :prospects_shown
+    :stand_ins(rows) => @phase is :prospects_shown
+      and are_stand_ins(rows, council, election.absences, @guarantee, election.draws)
   }
 }
 
@@ -170,6 +171,7 @@ spec fn Step.counts_on(self, name: Str) -> Bool {
     :prospects(shown) => shown.any(each => {
       each.member.name == name or each.successors.any(person => person.name == name)
     })
+    :stand_ins(rows) => rows.any(row => row.absent == name or row.invites(name))
     else => false
   }
 }
@@ -213,6 +215,21 @@ pub proof fn those_who_remain_meet_the_minimum(election: Election, steps: [Step]
   only_those_who_left_are_struck_off(election, steps)
 }
 
+// Whoever the file says has resigned or withdrawn, on any line, is never a stand-in.
+pub proof fn those_who_left_never_stand_in(election: Election, steps: [Step]) {
+  require is_true_account(election, steps)
+  claim every step in steps {
+    if step is :stand_ins(rows) {
+      every departure in election.departures { not rows.any(row => row.invites(departure.name)) }
+    }
+  }
+
+  if steps.size > 0 {
+    those_who_left_never_stand_in(election, steps[..steps.size - 1])
+    only_those_who_left_are_struck_off(election, steps[..steps.size - 1])
+  }
+}
+
 // One of the first `count` departures in the file has this name.
 spec fn has_left(election: Election, count: Int, name: Str) -> Bool {
   any at, departure in election.departures { at < count and departure.name == name }
@@ -223,6 +240,7 @@ proof fn only_those_who_left_are_struck_off(election: Election, steps: [Step]) {
 
   spec now = progress(steps)
   claim now.departures >= 0
+  claim if now.phase is :prospects_shown { now.departures >= election.departures.size }
   claim if now.council is none or now.phase is :seats_awarded { now.departures == 0 }
   claim if now.council is some(council) {
     every person in council.people {

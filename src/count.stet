@@ -7,7 +7,7 @@ import ./majority { Reservation, fill_seats, reserve_seats }
 import ./majority {
   both_stages_follow_the_votes, follows_votes, is_elected_by_majority, stand_alone,
 }
-import ./meeting { StandIn, name_stand_ins }
+import ./meeting { StandIn, are_stand_ins, name_stand_ins }
 import ./minimum { Minimum, find_minimum }
 import ./ranking { Draw, Ranking, Stage, refuse_unneeded }
 import ./size { council_size }

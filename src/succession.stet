@@ -113,6 +113,10 @@ fn find_source(council: Council, member: Person, wanted: Gender?) -> Source {
 // It has no handover if the seat stays empty. `council` is the one that it leaves.
 pub data Succession { need: Need, handover: Handover?, council: ProofOnly<Council> }
 
+pub spec fn Succession.brings_in(self, gender: Gender) -> Bool {
+  @handover is some(handover) and handover.incoming.gender == gender
+}
+
 // Whoever takes the member's seat may succeed, and won the draw against any other who may.
 spec fn Succession.seats_the_next(
   self,
@@ -179,6 +183,18 @@ pub fn resign(
   claim if succeeds {
     council.seats_filled()
       == (old council).seats_filled() - Int(not before.any(person => person.standing is :waiting))
+  }
+
+  claim if succeeds and guarantee is some(Guarantee { gender, .. }) {
+    council.waiting_of(gender) == (old council).waiting_of(gender) - Int(result.brings_in(gender))
+      and every member in before {
+        if member.name == resignation.name {
+          council.seats_held_by(gender)
+            == (old council).seats_held_by(gender)
+              - Int(member.gender == gender)
+              + Int(result.brings_in(gender))
+        }
+      }
   }
 
   // Nobody else loses a seat, and nobody who was struck off comes back.
@@ -275,7 +291,7 @@ pub fn refuse_repeat(departure: Departure, earlier: [Departure]) {
 // Who would succeed a member who resigned next. Several successors would have to draw lots.
 pub data Prospect { member: Person, need: Need, successors: List<Person> }
 
-spec fn Prospect.names_the_next(self, council: Council, guarantee: Guarantee?) -> Bool {
+pub spec fn Prospect.names_the_next(self, council: Council, guarantee: Guarantee?) -> Bool {
   every person: Person {
     @successors.has(person) == may_succeed(council, @member, guarantee, person)
   }

@@ -1,0 +1,114 @@
+// What it means for the stand-ins to be right. None of it runs.
+part of meeting
+
+spec fn StandIn.person(self) -> Person? {
+  handover = try @outcome.handover
+  Person { ..handover.incoming, standing: :waiting }
+}
+
+pub spec fn StandIn.invites(self, name: Str) -> Bool {
+  @outcome.handover is some(handover) and handover.incoming.name == name
+}
+
+// The row has what the member's resignation from this council would come to.
+spec fn StandIn.succeeds_in(
+  self,
+  council: Council,
+  guarantee: Guarantee?,
+  draws: Map<Stage, Draw>,
+) -> Bool {
+  @outcome.is_right(council, @absent, guarantee, draws.get(Stage.stand_in(@absent)))
+}
+
+spec fn succeed_in_turn(
+  rows: [StandIn],
+  council: Council,
+  guarantee: Guarantee?,
+  draws: Map<Stage, Draw>,
+) -> Bool {
+  every at, row in rows {
+    if at == 0 {
+      row.succeeds_in(council, guarantee, draws)
+    } else {
+      row.succeeds_in(rows[at - 1].outcome.council, guarantee, draws)
+    }
+  }
+}
+
+// Each absence is a member's, and has its row. Each stand-in was waiting, and holds just one seat.
+spec fn cover(rows: [StandIn], council: Council, absences: [Absence]) -> Bool {
+  rows.size == absences.size and every at, row in rows {
+    row.absent == absences[at].name
+      and council.people.any(member => member.is_seated() and member.name == row.absent)
+      and if row.person() is some(person) {
+        council.people.has(person)
+          and every earlier in 0..at { not rows[earlier].invites(person.name) }
+      }
+  }
+}
+
+spec fn absent_of(gender: Gender, council: Council, absences: [Absence]) -> Int {
+  absences.count(
+    absence => council.people.any(member => member.name == absence.name and member.gender == gender)
+  )
+}
+
+// Those at the meeting make up the minimum, or else all of that gender who were waiting are there.
+spec fn keep_the_minimum(
+  rows: [StandIn],
+  council: Council,
+  absences: [Absence],
+  guarantee: Guarantee?,
+) -> Bool {
+  some(Guarantee { gender, seats }) = guarantee else return true
+  present = council.seats_held_by(gender) - absent_of(gender, council, absences)
+  invited = rows.count(row => row.outcome.brings_in(gender))
+  present + invited >= seats or invited >= council.waiting_of(gender)
+}
+
+// All that's proved of the stand-ins. When they're named in turn is only tested.
+pub spec fn are_stand_ins(
+  rows: [StandIn],
+  council: Council,
+  absences: [Absence],
+  guarantee: Guarantee?,
+  draws: Map<Stage, Draw>,
+) -> Bool {
+  cover(rows, council, absences)
+    and keep_the_minimum(rows, council, absences, guarantee)
+    and (succeed_in_turn(rows, council, guarantee, draws)
+      or every row in rows { row.succeeds_in(council, guarantee, draws) })
+}
+
+spec fn are_prospects_for(
+  shown: [Prospect],
+  council: Council,
+  absences: [Absence],
+  guarantee: Guarantee?,
+) -> Bool {
+  shown.size == absences.size and every at, each in shown {
+    each.member.name == absences[at].name
+      and council.people.has(each.member)
+      and each.member.is_seated()
+      and each.names_the_next(council, guarantee)
+  }
+}
+
+spec fn share_nobody(shown: [Prospect]) -> Bool {
+  every j, later in shown {
+    every i in 0..j {
+      every one in shown[i].successors {
+        every other in later.successors { one.name != other.name }
+      }
+    }
+  }
+}
+
+spec fn can_sit_together(council: Council, shown: [Prospect], guarantee: Guarantee?) -> Bool {
+  share_nobody(shown)
+    and if guarantee is some(Guarantee { gender, seats }) {
+      present = council.seats_held_by(gender) - shown.count(each => each.member.gender == gender)
+      shown.count(each => is_sure_to_be(gender, each))
+        >= min(seats - present, council.waiting_of(gender))
+    }
+}
