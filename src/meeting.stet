@@ -18,9 +18,7 @@ fn prospects_of_absent(
   claim if succeeds { are_prospects_for(result, council, absences, guarantee) }
 
   var shown = List<Prospect>()
-  for at, Absence { line, name } in absences {
-    invariant are_prospects_for(shown, council, absences[..at], guarantee)
-
+  for Absence { line, name } in absences {
     if shown.any(earlier => earlier.member.name == name) {
       fail Mistake { line, message: "\"{name}\" is already absent" }
     }
@@ -43,7 +41,6 @@ fn overlap(shown: [Prospect]) -> Bool {
 
   var people = Set<Text>(), gaining_lists = Set<Text>()
   for at, Prospect { member, successors, .. } in shown {
-    invariant share_nobody(shown[..at])
     invariant every i in 0..at {
       every one in shown[i].successors { people.has(one.name) }
     }
@@ -176,7 +173,6 @@ fn name_in_turn(
     invariant cover(rows, council, absences[..at])
     invariant succeed_in_turn(rows, council, guarantee, draws)
     invariant if at == 0 { meeting == council } else { meeting == rows[at - 1].outcome.council }
-    invariant meeting.has_people_of(council)
     invariant every id, person in meeting.people {
       if person.standing is :waiting {
         council.people[id] == person and every row in rows { not row.invites(person.name) }
