@@ -11,7 +11,8 @@
    - someone would be passed over on their list, though the meeting has more than the minimum (rule 6).
 2. Should the stand-ins' notes speak of the whole meeting? Without a clash they're the successors' notes, as
    the ticket says. So if none of the protected gender is waiting, and only several absences together leave
-   it short, no row says that the minimum can't be met.
+   it short, no row says that the minimum can't be met. And a seat can pass to another list "for the minimum"
+   although another member's stand-in meets it.
 
 ## Rules that must always hold
 1. A higher quotient always beats a lower one, however alike their decimals look.
@@ -91,6 +92,7 @@ and its election rules (WO), as the programmer knew them. No lawyer has checked 
   that each of the two tables of seats puts its own draw's winners first. One with nobody in it still has
   its headings.
 - When stand-ins are named in turn, each row has the note and the draw that such a resignation would have,
-  and a later row never changes an earlier one. Someone who lost one draw can still stand in for another member.
+  and a later row never changes an earlier one. So someone who was called for the minimum stays, even if a
+  later stand-in would have met it. Someone who lost one draw can still stand in for another member.
 - The `absent` lines are checked against the council once all departures are through, and before any draw for
   a stand-in is asked for. Of two lines for one member, the later is the mistake.

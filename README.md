@@ -3,7 +3,7 @@
 Counts a German works council's election, and says why each member won. In a list election, it awards the
 seats by highest quotients (d'Hondt), and replaces the weakest winners until the minority gender has its
 minimum. In a majority election of individuals, it reserves the minimum's seats and gives the others by
-most votes. In both, it names the successor for any resignation.
+most votes. In both, it names the successor for any resignation, and the stand-ins for a meeting.
 
     stet build                      # writes tmp/main
     tmp/main examples/plant.txt     # prints the report in examples/plant.out
@@ -43,6 +43,7 @@ Give `-` as the file to read standard input.
 | `woman NAME`, `man NAME`, `diverse NAME` | A candidate. No two can have the same name, so add something like a department to tell namesakes apart. |
 | `resigned NAME` | A member who has resigned. Put these below the candidates, from the earliest on. |
 | `withdrawn NAME` | A candidate without a seat who has left or won't serve. Put these among the `resigned` lines, in the order that things happened. |
+| `absent NAME` | A member who'll miss the next meeting, and needs a [stand-in](#stand-ins). Put these below the candidates. |
 
 Names match whatever their case and spacing, and whichever apostrophe (' ` ´ ʼ ‘ ’) or hyphen (- ‐ ‑ ‒ – — ― −)
 was typed. The report spells each as on the candidate's or list's own line. Other look-alikes, such as
@@ -96,6 +97,35 @@ position. If someone declines a particular seat, enter them above that resignati
 
 Anyone without a seat can withdraw, once, even if they or their list had no votes. A member has to resign instead.
 
+## Stand-ins
+When members are ill or on holiday, stand-ins hold their seats for that meeting (§ 25 (1) BetrVG). Enter
+each member who'll miss it, in either kind of election. With these lines below examples/plant.txt:
+
+    absent Jan Vogel
+    absent Bernd Koch
+    absent Carsten Wolf
+
+the report is the same as without them, and then ends with:
+
+    STAND-INS FOR THE NEXT MEETING
+
+    Absent        Stand-in
+    Jan Vogel     Kim Berger (Office)
+    Bernd Koch    Dieter Braun (Production)
+    Carsten Wolf  Emil Schäfer (Production)
+
+The lines refer to the council after all resignations and withdrawals, wherever they stand among those.
+Naming anyone who has no seat by then, or a member twice, is a mistake.
+
+A stand-in is the member's successor in IF ONE MEMBER RESIGNS NEXT, with the same note, or "nobody".
+But **the successors of several members can clash.** Dieter Braun is next for both Bernd Koch and Carsten
+Wolf, and can't hold two seats. Two absent women could leave the meeting short of the minimum, where one
+wouldn't. In a clash, the seats are filled in turn, as if the absent had resigned in the order of their
+lines, so that order can decide who is invited. NOTES.md lists all that counts as a clash.
+
+A tie stops the count for `draw stand-in NAME`, which goes below that member's `absent` line. Like a
+successor's draw, it names lists, or in a majority election candidates. The row then says ", by draw".
+
 ## Draws
 When a tie decides something, the count prints how far it got, and the lines to add to the file.
 The committee draws lots, marks each name `won` or `lost`, and counts again. For examples/tie.txt:
@@ -105,13 +135,14 @@ The committee draws lots, marks each name `won` or `lost`, and counts again. For
       won Sales
 
 In a list election, a draw can be needed for the `minimum`, the last `seats`, who stays in a `replacement`,
-the list that gets a `transfer`, or a `successor`. One that doesn't fit the tie, or has no tie, is refused.
+the list that gets a `transfer`, a `successor` or a `stand-in`. One that doesn't fit the tie, or has no tie,
+is refused.
 
 In a majority election, it can be for the `minimum`, the last `reserved` seats, the last of the other
-`seats`, or a `successor`. All but the first name candidates. Whoever loses `draw reserved` still competes
-for the other seats. That draw isn't needed if all who are tied would be elected anyway, with no other draw,
-and then those entered first are shown in the reserved seats. A tie for a successor is drawn afresh,
-whatever an earlier draw said.
+`seats`, a `successor` or a `stand-in`. All but the first name candidates. Whoever loses `draw reserved` still
+competes for the other seats. That draw isn't needed if all who are tied would be elected anyway, with no other
+draw that they'd be part of, and then those entered first are shown in the reserved seats. A tie for a
+successor or a stand-in is drawn afresh, whatever an earlier draw said.
 
 The exit code is 0 for a finished count, 1 for a mistake in the file, 2 for a wrong command line or
 a failure to read or write, and 3 when a draw is needed. A closed pipe, as after `| head`, gives 141.
@@ -144,7 +175,11 @@ In a majority election, each candidate counts as a list of one, with their own n
   or else a seat for each of its eligible candidates who has neither resigned nor withdrawn.
 - **If one member resigns next.** Each member's row has exactly those who could succeed them. The
   resignation would seat that person, or of several the one whose list wins the draw.
-- **Ties.** For the minimum and for a successor, and in a list election for the last seats, for who gives
+- **Stand-ins.** Each `absent` line names a member and has its row, in order. Each stand-in was waiting, so is
+  neither a member nor anyone who has resigned or withdrawn, and nobody stands in twice. With them, the meeting
+  has the minimum, or else all of the protected gender who were waiting. Either each row has that member's
+  successor, or the rows have those who'd succeed if the absent resigned in turn. Which it is, is only tested.
+- **Ties.** For the minimum, a successor or a stand-in, and in a list election for the last seats, for who gives
   way and for a seat that a list gains, nobody loses to an equal quotient unless that stage's draw says
   that they lost and the other won.
 - **A majority election.** After the count and after each resignation or withdrawal, nobody holds a seat
@@ -161,6 +196,8 @@ These are only tested:
 - That a majority election's candidates, entered in another order, give the same members and the same draws.
 - Which of its members are shown in the reserved seats, the order of its tables, and the warnings.
 - That anyone without a seat can withdraw, and that nobody can after withdrawing or resigning.
+- That stand-ins are named in turn exactly when the successors clash, that nobody can be absent twice, and
+  that the `absent` lines change nothing above their table.
 - That a valid election is counted to the end, that the count stops for no tie but a deciding one, and
   that a draw has to name exactly those who are tied. A program that refused every election would meet
   the rules above.
@@ -171,7 +208,7 @@ These are only tested:
 
 The main test compares generated elections with a separate model of the statute, for every result of
 every draw. They have up to 5 lists and 9 seats, or up to 8 individuals, each kind of minimum, either source
-of the size, diverse workers, resignations by any member, and withdrawals by anyone else. A second reader
+of the size, diverse workers, resignations by any member, withdrawals by anyone else, and absences. A second reader
 (src/audit.tests) checks every line of each report against the election, including a request for a draw,
 and answers that don't fit the request have to be refused. Different quotients only print alike in larger
 councils, so the note on them is tested on elections that are built for it, at each stage.

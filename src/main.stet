@@ -25,8 +25,14 @@ import ./report
 // votes NUMBER               that candidate's own votes
 // resigned NAME              for each resignation, from the earliest on
 // withdrawn NAME             among those, for anyone without a seat who won't serve
+// absent NAME                for each member who'll miss the next meeting
 // draw STAGE                 when the count asks for one, followed by:
 // won|lost NAME              each of those who were tied
+//
+// With any absent line, the report ends with the stand-ins. Each is the member's successor, after
+// all resignations and withdrawals. If those clash, as when two members have the same one, the
+// seats are filled in the order of the lines. A tie needs "draw stand-in NAME", which goes below
+// that member's absent line.
 //
 // Small firms, and any with a single list, elect individuals by majority. Here's such a file:
 // workforce women 8

@@ -473,6 +473,8 @@ test "a missing file or argument" with scenarios {
     expect run_command("").exit_code == 2
     expect run_command("--help").stdout.contains("usage")
     expect run_command("--help").stdout.contains("\nwithdrawn NAME ")
+    expect run_command("--help").stdout.contains("\nabsent NAME ")
+    expect run_command("--help").stdout.contains("draw stand-in NAME")
   })
 }
 
