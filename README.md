@@ -148,53 +148,57 @@ The exit code is 0 for a finished count, 1 for a mistake in the file, 2 for a wr
 a failure to read or write, and 3 when a draw is needed. A closed pipe, as after `| head`, gives 141.
 
 ## What's proved, and what's tested
-The proofs begin with the election as it was read from the file, and end with the results that the
-report is given to word (src/account.stet). They also cover the stages before a draw stops the count.
-They assume that the functions which they call return, so they say nothing of a run that crashes.
-In a majority election, each candidate counts as a list of one, with their own name and votes.
+The proofs cover the count itself (src/account.stet), including the stages before a draw stops it. They don't
+cover reading the file or wording the report, and they say nothing of a run that crashes.
+
+Below, the *protected gender* is the one that has a minimum. A candidate is *waiting* if they have no seat,
+their list has votes, and they've neither resigned nor withdrawn. A list's *next quotient* is its votes divided
+by one more than the seats that it holds. In a majority election, each candidate counts as a list of one.
 - **The people.** No two lists and no two candidates have the same name, character for character. Each
   council is chosen from exactly the candidates of the lists with votes, each once, with the gender,
   list, votes and position that were read.
 - **The quotients.** They're compared exactly. Before a list election's substitutions, nobody without a
   seat has a higher quotient than a member. Either kind of count fills exactly the council's seats.
-- **The minimum.** It's the one that the rule asks for. A proportional one splits the seats so that
-  neither gender's next quotient beats the other's last. The protected gender has its minimum, or else
-  none of its candidates is left waiting, after the count and after each resignation.
-- **The substitutions.** In a list election, that gender gains no more seats than the minimum takes, and
-  those who lose theirs are the weakest of the other winners. A list that still has such a candidate waiting
-  has lost no seat, and its next quotient doesn't beat one by which another list gained a seat.
-- **The order of a list.** In the elected council, someone is passed over on their list only if they're
-  outside the protected gender and the member is of it. Before the substitutions, nobody is.
+- **The minimum.** It's the one that the rule asks for. A proportional one shares the seats between women and
+  men by highest quotients. After the count and after each resignation, the protected gender has its minimum,
+  or else none of its candidates is waiting.
+- **The substitutions.** In a list election, the protected gender gains no more seats than the minimum takes, and
+  those who lose theirs are the weakest of the other winners. If a list still has someone of that gender
+  waiting, it has lost no seat, and no list has gained one by a quotient below that list's next.
+- **The order of a list.** In the elected council, nobody is passed over for someone further down their list,
+  unless that person is of the protected gender and they aren't. Before the substitutions, nobody is passed over.
 - **Resignations.** Each is applied in turn, changes only that seat, and is final. The successor is the
   first who is waiting on the member's list, or else on a list with the highest next quotient. Only the
-  protected gender counts there, if it would fall short and has anyone waiting. The seat stays empty
+  protected gender is considered if it would otherwise fall short and has anyone waiting. The seat stays empty
   only if nobody is waiting.
 - **Withdrawals.** Each is applied in its turn among the resignations, and changes nobody's seat. That person
-  is never again a member or a successor, nor shown as a possible one. Everyone else without a seat is
-  still waiting, unless they've resigned. So after each resignation, the protected gender has its minimum,
-  or else a seat for each of its eligible candidates who has neither resigned nor withdrawn.
+  is never again a member or a successor, nor shown as a possible one. Nobody is struck off unless the file
+  says that they resigned or withdrew.
 - **If one member resigns next.** Each member's row has exactly those who could succeed them. The
   resignation would seat that person, or of several the one whose list wins the draw.
-- **Stand-ins.** Each `absent` line names a member and has its row, in order. Each stand-in was waiting, so is
-  neither a member nor anyone who has resigned or withdrawn, and nobody stands in twice. With them, the meeting
-  has the minimum, or else all of the protected gender who were waiting. Either each row has that member's
-  successor, or the rows have those who'd succeed if the absent resigned in turn. Which it is, is only tested.
-- **Ties.** For the minimum, a successor or a stand-in, and in a list election for the last seats, for who gives
-  way and for a seat that a list gains, nobody loses to an equal quotient unless that stage's draw says
-  that they lost and the other won.
+- **Stand-ins.** Each absent member has a row, in the order of the lines. Each stand-in was waiting, and nobody
+  stands in twice. The meeting has the minimum, or else everyone of the protected gender who was waiting
+  stands in. Either every row has that member's successor, or the rows have those who'd succeed if the absent
+  resigned in turn.
+- **Ties.** Of two who both qualify with equal quotients, one only loses to the other by that stage's draw. That's
+  proved for the size of the minimum, a successor and a stand-in. In a list election, it's also proved for the
+  last seats, for who gives way, and for which list gains a seat.
 - **A majority election.** After the count and after each resignation or withdrawal, nobody holds a seat
   while someone with more votes is waiting, unless the minimum needs them. That means that they're of the
   protected gender, the other isn't, and that gender has no seat beyond its minimum. Nor is anyone elected
-  over someone with equal votes, unless the minimum needs them or they won a draw. That's a draw which the
-  other lost, or one for a reserved seat that the other couldn't have. Those who may succeed a member are
-  exactly those waiting with the most votes, of the protected gender where it's required as above.
+  over someone with equal votes, unless the minimum needs them or they won a draw, either against that person
+  or for a reserved seat that wasn't open to that person. A successor has the most votes of those considered.
+
+**With several members absent, the quotients and the lists' order are kept for each row, but not always for the
+meeting as a whole.** Someone can be passed over "for the minimum" although a later stand-in meets it. And a list
+can provide a stand-in while one with more votes has nobody at the meeting. REVIEWS.md has examples.
 
 These are only tested:
 - Reading the file, including that a name is recognized when it's typed another way. So it's only tested
   that nobody can stand twice by another apostrophe or hyphen.
-- The statutory size.
+- The council's size, where it follows from the workforce.
 - That a majority election's candidates, entered in another order, give the same members and the same draws.
-- Which of its members are shown in the reserved seats, the order of its tables, and the warnings.
+- Who is shown in a majority election's reserved seats, the order of its tables, and the warnings.
 - That anyone without a seat can withdraw, and that nobody can after withdrawing or resigning.
 - That stand-ins are named in turn exactly when the successors clash, that nobody can be absent twice, and
   that the `absent` lines change nothing above their table.
