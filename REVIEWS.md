@@ -67,3 +67,67 @@ Each follows the ticket or a line of NOTES.md, so none is counted as a bug. The 
 
 6. **A comment after a name hides a double entry.** `woman Anna Roth # chair` on one list and `woman Anna Roth`
    on another are both elected, since the `#` is part of the name. Should such a name be refused?
+
+## 2027-01-08, at 74fcb21
+**No bug found.** This second review looked where the one above didn't. It adds five cases for the owner.
+
+Tried, with the built program:
+- About 38,000 generated elections of both kinds, with up to 41 seats, 12 lists and each bound of § 9 BetrVG.
+  Some 53,000 requests for a draw were filled in and pasted back. None was refused, and no draw, resignation,
+  withdrawal or absence changed an earlier stage's text.
+- Each of those again, with the lists or individuals shuffled, the votes multiplied by up to 10^9, and the
+  `absent` lines moved among the departures. The members, successors, stand-ins and draws stayed the same.
+- The reason given for each substitution and succession in those list elections. Where no `draw transfer` was asked
+  for, every way of breaking the substitutions' ties gave the same council.
+- The order of equal votes in the tables of 1,500 majority elections, with up to 120 seats, and each warning on
+  too many votes or ballots at its edge.
+- 3,392 letters in either case and with their accents typed apart, and wide and right-to-left names in the tables.
+- A slow pipe, a named pipe, closed streams, a folder, odd file names, and 6,000 resignations, which took under 1 s.
+
+### For the owner to decide
+None breaks a ticket or seats anyone against the rules as they're written, so none is counted as a bug. The worst
+is first, and the numbers go on from above. Each input begins with `minimum proportional`, and all but case 8's
+with `workforce women 16; workforce men 31`.
+
+7. **One person can still win two seats by a look-alike that's easily typed.**
+
+       list A; votes 30; woman Anna; man Jan van 't Hof
+       list B; votes 17; man Jan van ‚t Hof
+
+   He's elected twice. The second mark is U+201A, the German opening quote, which a word processor can put for
+   an apostrophe after a space. It isn't among the ticket's six, though rule 9 speaks of any way of typing one.
+   Ștefan and Ştefan (comma or cedilla), and Müller and Mueller, are two people as well. README.md warns of
+   look-alikes, but the report doesn't. Should such names match, or get a "Please check"?
+
+8. **A small firm's list election gets no warning.**
+
+       workforce women 6; workforce men 9
+       list A; votes 8; man Otto
+       list B; votes 6; woman Anna
+
+   It's counted with no "Please check", though README.md and `--help` say that small firms elect individuals by
+   majority. A single list does get one. Should this, and up to how many workers?
+
+9. **There's no line for a stand-in who is ill too.**
+
+       list A; votes 30; woman Anna; man Otto; man Udo; man Veit
+       list B; votes 17; man Jan
+       absent Otto; absent Udo
+
+   Udo would stand in, and his line is refused since he has no seat, as the ticket says. To get Veit, the chair has
+   to enter `withdrawn Udo`. Then the report records a withdrawal that never happened, and if that line stays in
+   the file, Udo loses the next seat that falls vacant. Should `absent` take someone who is waiting?
+
+10. **"Next in line" hides a tie, and goes by the file's order.**
+
+        list A; votes 26; woman Anna; man Otto
+        list B; votes 14; man Jan; man Udo
+        list C; votes 7; man Veit
+
+    The table of quotients calls Udo "next in line" with 14 / 2, and leaves out Veit with 7 / 1. With C entered
+    above B, it names Veit alone. No seat depends on it, and IF ONE MEMBER RESIGNS NEXT has both, "by a draw".
+    Should the table show all who are tied?
+
+11. **Some invisible characters are refused, where NOTES.md says that they don't change a name.** With a
+    left-to-right mark (U+200E) before Otto in `resigned Otto`, the answer is "a name can't hold a tab or another
+    control character". The line is named, but nothing shows in it. Should the mark be ignored, or the message name it?
