@@ -431,6 +431,15 @@ test "one person can't win two seats by another apostrophe or hyphen" with scena
   })
 }
 
+const small_workforce = "workforce women 16\nworkforce men 31\nminimum proportional\n"
+
+test "nor by the German opening quote, which a word processor puts after a space" with scenarios {
+  file = small_workforce
+    + "list A\nvotes 30\nwoman Anna\nman Jan van 't Hof\n"
+    + "list B\nvotes 17\nman Jan van ‚t Hof\n"
+  expect_count(file, refusal(`line 10: there's already a candidate called "Jan van ‚t Hof"`))
+}
+
 test "a member is found by another apostrophe and hyphen, and printed as entered" with scenarios {
   with_tool(() => {
     election = small_plant().replace("Otto Brandt", "Hans–Peter O’Brien")
