@@ -158,8 +158,13 @@ test "one person can't stand on two lists under names that read the same" {
     == "9: there's already a candidate called \"{again}\""
 }
 
-const apostrophes = "\u{27}\u{60}\u{b4}\u{2bc}\u{2018}\u{2019}"
+const apostrophes =
+  "\u{27}\u{60}\u{b4}\u{2b9}\u{2bc}\u{2018}\u{2019}\u{201a}\u{201b}\u{2032}\u{ff07}"
+
 const hyphens = "\u{2d}\u{2010}\u{2011}\u{2012}\u{2013}\u{2014}\u{2015}\u{2212}"
+
+// Unicode defines the Greek varia, oxia and numeral sign as other ways to type `, ´ and ʹ.
+const greek_apostrophes = "\u{1fef}\u{1ffd}\u{374}"
 
 // Types a name again, in ways that don't change whom a reader takes it for.
 fn retyped(edit rng: random.Rng, name: Str) -> Text {
@@ -225,9 +230,8 @@ fn file_naming(entered: Str, given: Str) -> Text {
 }
 
 test "on every line, any apostrophe matches any other, and so do hyphens, but no other look-alikes" {
-  // The Greek varia and oxia are other ways to type ` and ´.
-  groups: List<Text> = [apostrophes + "\u{1fef}\u{1ffd}", hyphens]
-    + "A\u{410}\u{2bb}\u{2016}\u{201b}\u{2032}\u{ff0d}".char_list().map(char => "{char}")
+  groups: List<Text> = [apostrophes + greek_apostrophes, hyphens]
+    + "A\u{410}\u{2bb}\u{2016}\u{201e}\u{2033}\u{ff0d}".char_list().map(char => "{char}")
   marks = groups.join("").char_list()
   for one in marks {
     for other in marks {
@@ -246,6 +250,27 @@ test "on every line, any apostrophe matches any other, and so do hyphens, but no
       }
     }
   }
+}
+
+test "of all characters, exactly the listed ones match an apostrophe or a hyphen" {
+  (plain, listed) = each(("'", apostrophes + greek_apostrophes), ("-", hyphens))
+  key = key_of(plain)
+  var matching = List<Char>()
+  for code in 0..=0x10ffff {
+    if Char.of(u32(code)) is some(char) and key_of("{char}") == key { matching.push(char) }
+  }
+
+  expect matching == listed.char_list().sorted()
+}
+
+test "marks of text direction in a name are refused" {
+  mark = each(
+    "\u{61c}\u{200e}\u{200f}\u{202a}\u{202b}\u{202c}\u{202d}\u{202e}\u{2066}\u{2067}\u{2068}\u{2069}".char_list()
+  )
+  keyword = each("list", "man", "resigned", "withdrawn", "absent")
+  name = each("{mark}Jördis", "Jör{mark}dis", "Jördis{mark}")
+  expect mistake_in("{one_list}{keyword} {name}")
+    == "4: a name can't hold a tab or another control character"
 }
 
 test "an invisible name is no name" {
