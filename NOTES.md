@@ -26,7 +26,7 @@
 6. Nobody who is waiting is passed over for someone further down the same list, except for the minimum.
 7. A resignation changes only that one seat, and whoever resigned never comes back.
 8. Whoever has withdrawn never takes a seat afterwards, and a withdrawal changes nobody's seat.
-9. One person can't stand twice because an apostrophe or a hyphen was typed another way.
+9. One person can't stand twice because an apostrophe or a hyphen was typed as another of those listed below.
 10. In a majority election, nobody holds a seat while someone with more votes is waiting, unless the
     minimum needs them.
 11. In a majority election, the order of the candidates in the file never decides who sits. Only votes,
@@ -73,8 +73,10 @@ and its election rules (WO), as the programmer knew them. No lawyer has checked 
 - A tie over the successor to a member who hasn't resigned is shown, and doesn't stop the count.
 - Names that differ only in case, in the kind or number of spaces, in invisible characters or in how an
   accent was typed are the same name. So are Weiß and Weiss, or Yılmaz and Yilmaz, whose capitals agree.
-- In names, U+0027, U+0060, U+00B4, U+02BC, U+2018 and U+2019 are one apostrophe, and U+002D, U+2010 to
-  U+2015 and U+2212 are one hyphen. Leaving one out, or putting a space for it, makes another name.
+  Marks of text direction are invisible too, but are refused.
+- In names, U+0027, U+0060, U+00B4, U+02B9, U+02BC, U+2018 to U+201B, U+2032 and U+FF07 are one apostrophe,
+  and U+002D, U+2010 to U+2015 and U+2212 are one hyphen. Leaving one out, or putting a space for it, makes
+  another name. The Greek U+0374, U+1FEF and U+1FFD count too, since Unicode defines each as one of those listed.
 - Lines end in LF or CR LF. Any other line break within a line is refused, even in a comment. A `#` after
   a name is part of the name.
 - More votes than workers get a warning and are still counted, since the workforce is counted on an

@@ -45,9 +45,13 @@ Give `-` as the file to read standard input.
 | `withdrawn NAME` | A candidate without a seat who has left or won't serve. Put these among the `resigned` lines, in the order that things happened. |
 | `absent NAME` | A member who'll miss the next meeting, and needs a [stand-in](#stand-ins). Put these below the candidates. |
 
-Names match whatever their case and spacing, and whichever apostrophe (' ` ´ ʼ ‘ ’) or hyphen (- ‐ ‑ ‒ – — ― −)
-was typed. The report spells each as on the candidate's or list's own line. Other look-alikes, such as
-Cyrillic А and Latin A, stay different, so someone who is entered with each would count as two people.
+Names match whatever their case and spacing, and whichever of these apostrophes (' ` ´ ʹ ʼ ‘ ’ ‚ ‛ ′ ＇) or
+hyphens (- ‐ ‑ ‒ – — ― −) was typed. The report spells each as on the candidate's or list's own line.
+**Only the listed apostrophes and hyphens match.** Other look-alikes, such as Cyrillic А and Latin A, stay
+different, so someone who is entered with each would count as two people.
+
+A name with a mark of text direction, such as the invisible U+200E, is refused for holding a control character.
+Type that name again, and don't paste it.
 
 A single list is counted like several, in its order, but gets a warning. The law then has individuals
 elected by majority (§ 14 (2) BetrVG).
@@ -195,7 +199,7 @@ can provide a stand-in while one with more votes has nobody at the meeting. REVI
 
 These are only tested:
 - Reading the file, including that a name is recognized when it's typed another way. So it's only tested
-  that nobody can stand twice by another apostrophe or hyphen.
+  that nobody can stand twice by another of the listed apostrophes or hyphens.
 - The council's size, where it follows from the workforce.
 - That a majority election's candidates, entered in another order, give the same members and the same draws.
 - Who is shown in a majority election's reserved seats, the order of its tables, and the warnings.

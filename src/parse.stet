@@ -31,7 +31,8 @@ fn Line.group(self, word: Str) -> Gender {
 // Word processors swap one apostrophe or hyphen for another unasked.
 fn plain_mark(char: Char) -> Char {
   match char {
-    '\u{60}' | '\u{b4}' | '\u{2bc}' | '\u{2018}' | '\u{2019}' => '\''
+    '\u{60}' | '\u{b4}' | '\u{2b9}' | '\u{2bc}' | '\u{2018}'..='\u{201b}' | '\u{2032}'
+      | '\u{ff07}' => '\''
     '\u{2010}'..='\u{2015}' | '\u{2212}' => '-'
     else => char
   }
