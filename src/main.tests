@@ -509,6 +509,15 @@ fn expect_count(file: Str, expected: CommandResult) {
   with_tool(() => { expect run_command("-", input: file) == expected })
 }
 
+// The count finishes, and its report has these whole paragraphs.
+fn expect_section(file: Str, section: Str) {
+  with_tool(() => {
+    result = run_command("-", input: file)
+    expect result.exit_code == 0
+    expect result.stdout.contains("\n\n{section}\n\n")
+  })
+}
+
 test "a tie for a reserved seat needs no draw if all who are tied are elected" with scenarios {
   file = """
     workforce women 16
@@ -982,6 +991,20 @@ test "doubtful figures get warnings, and a candidate with no votes never sits" w
 
     """
   expect_count(file, CommandResult { stdout })
+}
+
+test "with no reserved seat filled, the report doesn't speak of another woman" with scenarios {
+  file = small_workforce
+    + "majority\nballots 40\nwoman Paula\nvotes 0\n"
+    + "man Otto\nvotes 25\nman Rainer\nvotes 20\nman Udo\nvotes 9\nman Veit\nvotes 8\n"
+  section = """
+    SEATS RESERVED FOR THE MINIMUM
+
+    Seat  Candidate  Votes
+
+    THE MINIMUM CAN'T BE MET: there's no woman with votes. The other seats are open to all (§ 22 (4) WO).
+    """
+  expect_section(file, section)
 }
 
 test "a departure is refused for the same mistakes as in a list election" with scenarios {
