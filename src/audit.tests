@@ -451,8 +451,9 @@ fn Audit.check_reserved(edit self) {
   }
 
   if places < @minimum {
+    other = if @members().any(spot => @is_protected(spot)) { "other " } else { "" }
     @must_say(
-      "THE MINIMUM CAN'T BE MET: there's no other {person_noun(@protected)} with votes. "
+      "THE MINIMUM CAN'T BE MET: there's no {other}{person_noun(@protected)} with votes. "
         + "The other seats are open to all (§ 22 (4) WO)."
     )
   }

@@ -216,6 +216,9 @@ test "the generated majority elections reach each kind of tie and warning" {
     "needs no draw",
     "by a draw",
     "no other woman",
+    "there's no woman",
+    "there's no man",
+    "there's no diverse person",
     "calls for a woman",
     "stays empty",
     "not eligible",
