@@ -89,6 +89,8 @@ and its election rules (WO), as the programmer knew them. No lawyer has checked 
 - A tie for the last reserved seats needs no draw if all who are tied would be elected anyway, with no other
   draw that they'd be part of. So a `draw seats` among candidates with fewer votes doesn't bring on a
   `draw reserved`. The owner has settled this.
+- Where the reserved seats can't all be filled, the report says that there's "no other" such candidate with
+  votes, or just "no" such candidate if none is filled.
 - A draw that only the other kind of election has is refused before any tie can stop the count.
 - A majority election's tables run from the most votes down. Equal votes are in the file's order, except
   that each of the two tables of seats puts its own draw's winners first. One with nobody in it still has

@@ -51,8 +51,9 @@ fn reserved_seats(reservation: Reservation) -> Text {
   rows = List.filled_by(shown, at => tally_row(ranking, at, 1, guarantee.gender, is_by_draw))
   var text = "\nSEATS RESERVED FOR THE MINIMUM\n\n{tally_table(rows)}"
   if ranking.places < guarantee.seats {
+    other = if ranking.places > 0 { "other " } else { "" }
     text.add(
-      "\nTHE MINIMUM CAN'T BE MET: there's no other {guarantee.gender.singular} with votes. "
+      "\nTHE MINIMUM CAN'T BE MET: there's no {other}{guarantee.gender.singular} with votes. "
     )
     text.add("The other seats are open to all (§ 22 (4) WO).\n")
   } else if not is_by_draw and ranking.deciding_tie() is not none {
