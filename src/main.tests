@@ -183,6 +183,64 @@ test "every stage multiplies out the quotients that print alike, and no others" 
   })
 }
 
+// With these few women, the men win every seat when the minimum is worked out.
+const few_women = "workforce women 3\nworkforce men 44\nminimum proportional\n"
+  + "list A\nvotes 30\nwoman Anna\nman Otto\nman Udo\nman Veit\nlist B\nvotes 17\nman Jan\n"
+
+test "a gender that wins every seat can be next in line too" with scenarios {
+  section = """
+    Seat  Gender  Division  Quotient
+       1  men       44 / 1     44.00
+       2  men       44 / 2     22.00
+       3  men       44 / 3     14.66
+       -  men       44 / 4     11.00  next in line
+    """
+  expect_section(few_women, section)
+}
+
+test "both tables of quotients show all who are tied for next in line" with scenarios {
+  file = "workforce women 10\nworkforce men 40\nminimum proportional\n"
+    + "list A\nvotes 26\nwoman Anna\nman Otto\n"
+    + "list B\nvotes 14\nman Jan\nman Udo\nlist C\nvotes 7\nman Veit\n"
+  section = """
+    Seat  Gender  Division  Quotient
+       1  men       40 / 1     40.00
+       2  men       40 / 2     20.00
+       3  men       40 / 3     13.33
+       -  women     10 / 1     10.00  tied for next in line
+       -  men       40 / 4     10.00  tied for next in line
+
+    The minimum for women is 0 seats, by the workforce (§ 5 WO).
+
+    SEATS BY HIGHEST QUOTIENTS
+
+    Seat  List and candidate  Division  Quotient
+       1  A: Anna (woman)       26 / 1     26.00
+       2  B: Jan (man)          14 / 1     14.00
+       3  A: Otto (man)         26 / 2     13.00
+       -  B: Udo (man)          14 / 2      7.00  tied for next in line
+       -  C: Veit (man)          7 / 1      7.00  tied for next in line
+    """
+  expect_section(file, section)
+}
+
+test "a list with no candidate left isn't next in line, though its quotient is higher"
+    with scenarios {
+  file = "workforce women 16\nworkforce men 31\nminimum none\n"
+    + "list Workshop\nvotes 20\nman Otto Brandt\n"
+    + "list Sales\nvotes 12\nman Stefan Haas\nman Uwe Lorenz\n"
+    + "list Office\nvotes 12\nman Jan Vogel\nwoman Lena Krüger\n"
+  section = """
+    Seat  List and candidate           Division  Quotient
+       1  Workshop: Otto Brandt (man)    20 / 1     20.00
+       2  Sales: Stefan Haas (man)       12 / 1     12.00  equal to the next, which also wins
+       3  Office: Jan Vogel (man)        12 / 1     12.00
+       -  Sales: Uwe Lorenz (man)        12 / 2      6.00  tied for next in line
+       -  Office: Lena Krüger (woman)    12 / 2      6.00  tied for next in line
+    """
+  expect_section(file, section)
+}
+
 test "a tie that goes on to need a draw isn't said to decide nothing" with scenarios {
   with_tool(() => {
     printed = run_command("-", input: file_of(3, "1 women", "A:60:mmw B:30:mw")).stdout
