@@ -183,15 +183,16 @@ fn Audit.check_figures(edit self) {
 
 fn Audit.check_quotients(edit self, stage: Str, heading: Str, order: [Share]) {
   seats = @ballot.size()
+  unused = order[seats..].map(share => share.worth())
   @must_say("Seat {heading} Division Quotient")
   for at, share in order {
     var note = ""
     if is_drawn(share, order, seats) {
       note = "{@lot(stage, share.name)} the draw"
-    } else if at > seats {
-      break
-    } else if at == seats {
-      note = "next in line"
+    } else if at >= seats {
+      if share.worth() != unused.max() { continue }
+      is_alone = unused.count(worth => worth == share.worth()) == 1
+      note = if is_alone { "next in line" } else { "tied for next in line" }
     } else if order.get(at + 1) is some(next) and next.decimal() == share.decimal() {
       note = "above the next: {share.tally} × {next.divisor} = {share.tally * next.divisor} > "
         + "{next.tally} × {share.divisor} = {next.tally * share.divisor}"
@@ -215,7 +216,8 @@ fn Audit.check_minimum(edit self) {
   ballot = @ballot
   var order = List<Share>()
   for (name, tally) in [("women", ballot.women), ("men", ballot.men)] {
-    for divisor in 1..=ballot.size() { order.push(Share { name, label: name, tally, divisor }) }
+    // A gender never runs out of quotients, so these go well beyond the largest council.
+    for divisor in 1..=12 { order.push(Share { name, label: name, tally, divisor }) }
   }
 
   order.sort_by(share => @rank("minimum", share))
