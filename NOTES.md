@@ -81,6 +81,9 @@ and its election rules (WO), as the programmer knew them. No lawyer has checked 
   a name is part of the name.
 - More votes than workers get a warning and are still counted, since the workforce is counted on an
   earlier day.
+- Both tables of quotients end with the highest that won no seat, as "next in line". If several are equal, each is
+  "tied for next in line", with lists in the file's order and women before men. A list has no more quotients than
+  candidates. A table with a draw ends with those who lost it.
 - Printed quotients are cut off after two places, and not rounded.
 - A majority election's lines end where a list's would, as at `seats` or `resigned`. Among them, `ballots`
   can come anywhere. Nothing may follow the word `majority` on its line.

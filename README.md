@@ -211,7 +211,7 @@ These are only tested:
   the rules above.
 - The exit codes, and that a count which stops for a draw says so.
 - The report's text, and the details that only explain a result: who is said to replace whom, the table
-  of the weakest winners, the notes on the minimum, and what is said of a quotient and its rival.
+  of the weakest winners, who is next in line, the notes on the minimum, and what is said of a quotient and its rival.
 - That nothing crashes. Some indexes and sums are checked at run time, and would stop the program.
 
 The main test compares generated elections with a separate model of the statute, for every result of

@@ -62,11 +62,12 @@ pub spec fn Minimum.follows(
   }
 }
 
+// There's one more than the seats, since a gender that wins them all can still be next in line.
 fn quotients_of(gender: Gender, workers: Tally, seats: Seats) -> List<Contender> {
   claim are_quotients_of(result, gender, workers, seats)
 
   var contenders = List<Contender>()
-  for earlier in 0..seats {
+  for earlier in 0..seats + 1 {
     quotient = Quotient { tally: workers, divisor: earlier + 1 }
     contenders.push(Contender { id: Int(gender), name: gender.plural, quotient })
   }
@@ -83,7 +84,13 @@ fn proportional_share(workforce: Workforce, seats: Seats, draw: Draw?) -> Minimu
   contenders =
     quotients_of(:woman, workforce.women, seats) + quotients_of(:man, workforce.men, seats)
   shares = award(:minimum, contenders, seats, draw)
-  proof winners_are_proportional(contenders[..seats], contenders[seats..], workforce, shares, draw)
+  proof winners_are_proportional(
+    contenders[..seats + 1],
+    contenders[seats + 1..],
+    workforce,
+    shares,
+    draw,
+  )
   minority: Gender = if workforce.women < workforce.men { :woman } else { :man }
   won = shares.winners().count(winner => winner.id == Int(minority))
   :proportional(Guarantee { gender: minority, seats: won }, shares)

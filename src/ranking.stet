@@ -42,6 +42,12 @@ pub fn Ranking.winners(self) -> [Contender] { @order[..@places] }
 
 pub fn Ranking.losers(self) -> [Contender] { @order[@places..] }
 
+// All who have the highest quotient that won no place.
+pub fn Ranking.strongest_losers(self) -> List<Contender> {
+  first = @losers().first() else return []
+  @losers().filter(each => each.quotient.ties(first.quotient))
+}
+
 // The quotient that a winner shares with a loser, if any does.
 pub fn Ranking.deciding_tie(self) -> Quotient? {
   if @places == 0 or @places == @order.size { return none }

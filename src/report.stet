@@ -137,16 +137,16 @@ fn close_call(ranking: Ranking, at: Size, neighbor: Str) -> Text {
   "above {neighbor}: {products}"
 }
 
-// Shows the winners, and then the runner-up or all who lost the draw.
+// Shows the winners, and then all who are next in line or lost the draw.
 fn quotient_table(ranking: Ranking, heading: Str, label: fn(Contender) -> Text) -> Text {
   var rows: List<List<Text>> = [["Seat", heading, "Division", "Quotient"]]
-  for at, contender in ranking.order {
+  runners_up = ranking.strongest_losers()
+  for at, contender in ranking.winners() + runners_up {
     has_won = at < ranking.places
-    if at > ranking.places and not ranking.is_tied(contender) { break }
     note: Text = if ranking.is_tied(contender) {
       if has_won { "won the draw" } else { "lost the draw" }
     } else if not has_won {
-      "next in line"
+      if runners_up.size > 1 { "tied for next in line" } else { "next in line" }
     } else if ranking.order.get(at + 1) is some(next) and next.quotient.ties(contender.quotient) {
       "equal to the next, which also wins"
     } else {

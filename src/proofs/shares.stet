@@ -8,7 +8,7 @@ spec fn are_quotients_of(
   workers: Int,
   seats: Int,
 ) -> Bool {
-  contenders.size == seats and every at, each in contenders {
+  contenders.size == seats + 1 and every at, each in contenders {
     each.id == Int(gender)
       and each.name == gender.plural
       and each.quotient.tally == workers
