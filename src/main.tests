@@ -1231,6 +1231,21 @@ test "those who have resigned or withdrawn leave nobody to stand in" with scenar
   expect_ending(two_lists + departures, "absent Otto Brandt\n", ending)
 }
 
+test "a row says so if only several absences together leave the minimum unmet" with scenarios {
+  election = small_workforce
+    + "list A\nvotes 28\nwoman Anna\nman Otto\nman Udo\n"
+    + "list B\nvotes 17\nwoman Tanja\nman Stefan\n"
+  ending = """
+    STAND-INS FOR THE NEXT MEETING
+
+    Absent  Stand-in
+    Anna    Udo (A)
+    Tanja   Stefan (B)  the minimum can't be met
+
+    """
+  expect_ending(election, "absent Anna\nabsent Tanja\n", ending)
+}
+
 test "only a member can be absent, and only once" with scenarios {
   no_seat = "has no seat to be absent from, after all resignations and withdrawals"
   (lines, message) = each(
