@@ -66,6 +66,24 @@ spec fn keep_the_minimum(
   present + invited >= seats or invited >= council.waiting_of(gender)
 }
 
+// The person is a member who isn't absent, or a stand-in.
+spec fn attends(person: Person, rows: [StandIn]) -> Bool {
+  (person.is_seated() and not rows.any(row => row.absent == person.name))
+    or rows.any(row => row.invites(person.name))
+}
+
+// How many more of the protected gender attend than its minimum. It's below zero if they're short.
+spec fn surplus(rows: [StandIn], council: Council, guarantee: Guarantee) -> Int {
+  council.people.count(person => person.gender == guarantee.gender and attends(person, rows))
+    - guarantee.seats
+}
+
+// If any member is absent, a row says that the minimum can't be met exactly when it isn't.
+spec fn warn_of_a_shortfall(rows: [StandIn], council: Council, guarantee: Guarantee?) -> Bool {
+  is_short = guarantee is some(promised) and surplus(rows, council, promised) < 0
+  rows.is_empty() or rows.any(row => row.outcome.need is :cannot_be_met(_)) == is_short
+}
+
 // All that's proved of the stand-ins. When they're named in turn is only tested.
 pub spec fn are_stand_ins(
   rows: [StandIn],
@@ -76,6 +94,7 @@ pub spec fn are_stand_ins(
 ) -> Bool {
   cover(rows, council, absences)
     and keep_the_minimum(rows, council, absences, guarantee)
+    and warn_of_a_shortfall(rows, council, guarantee)
     and (succeed_in_turn(rows, council, guarantee, draws)
       or every row in rows { row.succeeds_in(council, guarantee, draws) })
 }
