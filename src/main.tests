@@ -1231,6 +1231,42 @@ test "those who have resigned or withdrawn leave nobody to stand in" with scenar
   expect_ending(two_lists + departures, "absent Otto Brandt\n", ending)
 }
 
+test "nobody is passed over for a minimum that a later line's stand-in meets" with scenarios {
+  election = small_workforce
+    + "list A\nvotes 30\nwoman Anna\nman Carl\nman Dirk\nwoman Fay\n"
+    + "list B\nvotes 17\nman Hans\nwoman Jana\n"
+  ending = """
+    STAND-INS FOR THE NEXT MEETING
+
+    Absent  Stand-in
+    Anna    Dirk (A)
+    Hans    Jana (B)
+
+    """
+  expect_ending(election, "absent Anna\nabsent Hans\n", ending)
+}
+
+test "nor when a whole council of five is absent" with scenarios {
+  election = "workforce women 20\nworkforce men 70\nminimum proportional\n"
+    + "list A\nvotes 36\nman Otto\nman Rainer\nman Udo\nman Veit\n"
+    + "list B\nvotes 19\nwoman Anna\nman Bernd\n"
+    + "list C\nvotes 17\nwoman Tanja\nman Stefan\nwoman Ute\n"
+    + "list D\nvotes 16\nman Jan\nwoman Paula\n"
+  absences = "absent Anna\nabsent Tanja\nabsent Jan\nabsent Otto\nabsent Rainer\n"
+  ending = """
+    STAND-INS FOR THE NEXT MEETING
+
+    Absent  Stand-in
+    Anna    Bernd (B)
+    Tanja   Stefan (C)
+    Jan     Paula (D)
+    Otto    Udo (A)
+    Rainer  Veit (A)
+
+    """
+  expect_ending(election, absences, ending)
+}
+
 test "a row says so if only several absences together leave the minimum unmet" with scenarios {
   election = small_workforce
     + "list A\nvotes 28\nwoman Anna\nman Otto\nman Udo\n"
