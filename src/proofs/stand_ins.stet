@@ -84,6 +84,13 @@ spec fn warn_of_a_shortfall(rows: [StandIn], council: Council, guarantee: Guaran
   rows.is_empty() or rows.any(row => row.outcome.need is :cannot_be_met(_)) == is_short
 }
 
+// Nobody stands in for the minimum at a meeting that has more than it.
+spec fn call_nobody_needlessly(rows: [StandIn], council: Council, guarantee: Guarantee?) -> Bool {
+  if rows.any(row => row.outcome.need is :gender(_)) {
+    guarantee is some(promised) and surplus(rows, council, promised) <= 0
+  }
+}
+
 // All that's proved of the stand-ins. When they're named in turn is only tested.
 pub spec fn are_stand_ins(
   rows: [StandIn],
@@ -94,6 +101,7 @@ pub spec fn are_stand_ins(
 ) -> Bool {
   cover(rows, council, absences)
     and keep_the_minimum(rows, council, absences, guarantee)
+    and call_nobody_needlessly(rows, council, guarantee)
     and warn_of_a_shortfall(rows, council, guarantee)
     and (succeed_in_turn(rows, council, guarantee, draws)
       or every row in rows { row.succeeds_in(council, guarantee, draws) })
