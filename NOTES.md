@@ -1,18 +1,7 @@
 # Notes
 
 ## Open questions about the spec
-1. Who stands in when several members are absent, and their successors clash? The ticket gives each the
-   successor in IF ONE MEMBER RESIGNS NEXT, but that table often has one person for several members. The rules
-   below outrank the ticket, so in a clash the seats are filled in turn, as if the absent had resigned in
-   the order of their lines. Is that the order that the owner wants? The successors clash if, for some
-   result of their draws:
-   - one person would hold two seats (rule 4), or a list would gain two by one quotient (rule 1);
-   - the meeting would be short of the minimum, with someone of that gender still waiting (rule 2); or
-   - someone would be passed over on their list, though the meeting has more than the minimum (rule 6).
-2. Should the stand-ins' notes speak of the whole meeting? Without a clash they're the successors' notes, as
-   the ticket says. So if none of the protected gender is waiting, and only several absences together leave
-   it short, no row says that the minimum can't be met. And a seat can pass to another list "for the minimum"
-   although another member's stand-in meets it.
+None.
 
 ## Rules that must always hold
 1. A higher quotient always beats a lower one, however alike their decimals look.
@@ -33,6 +22,8 @@
     the minimum and the committee's draws do.
 12. Everything above STAND-INS FOR THE NEXT MEETING reads the same with and without the `absent` lines.
 13. Whoever has resigned or withdrawn is never a stand-in.
+14. If any member is absent, a row says "the minimum can't be met" exactly when the meeting is short of it.
+15. Nobody stands in "for the minimum" at a meeting that has more than the minimum.
 
 ## Other rules
 SPEC.md is a short brief. Where it's silent, the count follows the Works Constitution Act (BetrVG)
@@ -98,8 +89,10 @@ and its election rules (WO), as the programmer knew them. No lawyer has checked 
 - A majority election's tables run from the most votes down. Equal votes are in the file's order, except
   that each of the two tables of seats puts its own draw's winners first. One with nobody in it still has
   its headings.
-- When stand-ins are named in turn, each row has the note and the draw that such a resignation would have,
-  and a later row never changes an earlier one. So someone who was called for the minimum stays, even if a
-  later stand-in would have met it. Someone who lost one draw can still stand in for another member.
+- The absent members' seats are filled in turn, as if they had resigned: first those outside the protected gender,
+  and then those of it, each group in the order of its lines. With no minimum, or one of 0 seats, there's one group.
+  Each row has the note and the draw that such a resignation would have, and the rows are in the order of the lines.
+- A stand-in's quotient is judged when that seat is filled, and an earlier stand-in is never undone. Someone who lost
+  one draw can still stand in for another member.
 - The `absent` lines are checked against the council once all departures are through, and before any draw for
   a stand-in is asked for. Of two lines for one member, the later is the mistake.

@@ -1,7 +1,7 @@
 // Reads a report as a suspicious committee would, and checks each line against the ballot and the
 // lines above it. It sees only the printed text, and shares no code with the program.
 import ./ballots { gender_words }
-import ./model { Ballot, Poll, Spot, World, value }
+import ./model { Ballot, Poll, Spot, value }
 
 pub type Finding = untrue(Text) | ends_early | asks_for_a_draw
 
@@ -634,37 +634,27 @@ fn Audit.stand_in_for(edit self, member: Spot, in_line: [Spot]) -> Spot? {
 fn Audit.check_stand_ins(edit self) {
   ballot = @ballot
   if ballot.absent.is_empty() { return }
-  council = World {
-    protected: @protected,
-    minimum: @minimum,
-    seated: @members(),
-    gone: @gone,
-    quotients_used: [],
-  }
-
-  is_in_turn = not council.can_successors_stand_in(ballot)
-  var rows = List<Text>()
-  for member in ballot.absent {
+  var rows = Map<Spot, Text>()
+  for member in ballot.absent.sorted_by(spot => @minimum > 0 and @is_protected(spot)) {
     (in_line, note) = @in_line_for(member)
     by_draw = if @strongest(in_line).size > 1 { ", by draw" } else { "" }
     if @stand_in_for(member, in_line) is some(spot) {
-      rows.push("{member.name()} {spot.name()} ({@backing(spot)}){by_draw} {note}")
-      @history.add("{spot.name()}; ")
-      if is_in_turn { @reasons[spot] = "stands in" }
+      rows[member] = "{spot.name()} ({@backing(spot)}){by_draw} {note}"
+      @reasons[spot] = "stands in"
     } else {
-      rows.push("{member.name()} nobody {note}")
-      @history.add("nobody; ")
+      rows[member] = "nobody {note}"
     }
 
-    if is_in_turn {
-      _ = @reasons.swap_remove(member)
-      @gone.push(member)
-    }
+    _ = @reasons.swap_remove(member)
+    @gone.push(member)
   }
 
   @must_say("STAND-INS FOR THE NEXT MEETING")
   @must_say("Absent Stand-in")
-  for row in rows { @must_say(row) }
+  for spot in ballot.absent {
+    @must_say("{spot.name()} {rows[spot]}")
+    @history.add("{rows[spot].cut(' ').0}; ")
+  }
 }
 
 // Only the lists with votes are searched, so no line may speak for the others.

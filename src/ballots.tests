@@ -77,8 +77,8 @@ pub fn random_majority_ballot(edit rng: random.Rng) -> Ballot {
   with_candidates(edit rng, eligible, [], [letters], Poll { ballots, votes })
 }
 
-// Short, mixed lists of about one seat each. So the absent seldom share a successor, and clash in
-// the rarer ways.
+// Short, mixed lists of about one seat each. So the absent seldom share a successor, and it's
+// the minimum or a quotient that ties one stand-in to another.
 pub fn random_meeting_ballot(edit rng: random.Rng) -> Ballot {
   lists = 3 + rng.below(3)
   seats = lists - 1 + rng.below(2)

@@ -1143,7 +1143,7 @@ fn expect_ending(election: Str, absences: Str, ending: Str, exit_code: u8 = 0) {
   })
 }
 
-test "the stand-ins are the successors, in the order of the absent lines" with scenarios {
+test "the stand-ins are shown in the order of the absent lines" with scenarios {
   ending = """
     STAND-INS FOR THE NEXT MEETING
 

@@ -45,19 +45,27 @@ test "the loser of one draw can stand in for the next member, and the winner can
   expect stand_ins("A:70:mm B:9:m C:9:m", 2, 0, "A1 A2", draws) == "C1 B1"
 }
 
-test "successors who don't clash stand in as they're shown, with their notes" {
+test "the next on each list stands in, with no note, as long as the minimum is kept" {
   expect stand_ins("A:70:ww B:60:ww", 2, 1, "A1 B1") == "A2 B2"
-  expect stand_ins("A:70:mw B:60:wm C:40:w", 2, 1, "A1 B1") == "A2 C1*"
   expect stand_ins("A:70:wm B:60:wm C:50:mw", 3, 1, "A1 B1 C1") == "A2 B2 C2"
+}
+
+test "the protected gender's seats are filled last, unless its minimum is 0" {
+  expect stand_ins("A:70:wmww", 2, 1, "A1 A2") == "A4 A3"
+  expect stand_ins("A:70:wmww", 2, 0, "A1 A2") == "A3 A4"
+}
+
+test "the draws are asked for in that order too" {
+  outline = "A:70:wm B:9:w C:9:w"
+  expect stand_ins(outline, 2, 1, "A1 A2") fails DrawNeeded { stage: :stand_in("A2"), .. }
+  expect stand_ins(outline, 2, 0, "A1 A2") fails DrawNeeded { stage: :stand_in("A1"), .. }
 }
 
 test "nobody is passed over for a minimum that an earlier stand-in has met" {
   expect stand_ins("A:70:mw B:60:wmw", 2, 1, "B1") == "B3*"
   expect stand_ins("A:70:mw B:60:wmw", 2, 1, "A1 B1") == "A2 B2"
-}
-
-test "someone who stands in for another member isn't passed over" {
-  expect stand_ins("A:70:mw B:70:wm C:80:mmw", 3, 1, "A1 B1 C1") == "A2 C3* C2"
+  expect stand_ins("A:70:mw B:60:wm C:40:w", 2, 1, "A1 B1") == "A2 B2"
+  expect stand_ins("A:70:mw B:70:wm C:80:mmw", 3, 1, "A1 B1 C1") == "A2 B2 C2"
 }
 
 test "a list doesn't gain two seats by one quotient" {

@@ -29,7 +29,7 @@ pub data Spot { list: Int, index: Int }
 pub fn Spot.name(self) -> Text { "{"ABCDE"[@list..@list + 1]}{@index + 1}" }
 
 // One way in which the lots have fallen so far.
-pub data World {
+data World {
   protected: u8 = '-',
   minimum: Int = 0,
   seated: List<Spot> = [],
@@ -62,11 +62,6 @@ pub fn Ballot.gender(self, spot: Spot) -> u8 { @genders[spot.list][spot.index] }
 
 pub fn Ballot.votes_for(self, spot: Spot) -> Int {
   if @poll is some(poll) { poll.votes[spot.index] } else { @votes[spot.list] }
-}
-
-fn Ballot.is_ahead(self, one: Spot, other: Spot) -> Bool {
-  if @poll is not none { return @votes_for(one) > @votes_for(other) }
-  one.list == other.list and one.index < other.index
 }
 
 // § 9 BetrVG, as far as the generated workforces go. It's 0 where there's no council.
@@ -169,16 +164,12 @@ fn World.noting(self, event: Str) -> World { World { ..self, history: "{@history
 
 fn names(spots: [Spot]) -> Text { spots.map(spot => spot.name()).join(" ") }
 
-// Each way to give the member's seat to one of the `successors`.
-fn World.replace(self, member: Spot, successors: [Spot]) -> List<World> {
+fn World.resign(self, ballot: Ballot, member: Spot) -> List<World> {
+  if not @seated.has(member) { return [@noting("refused")] }
+  successors = @successors(ballot, member)
   left = World { ..@without(member), gone: @gone + [member] }
   if successors.is_empty() { return [left.noting("nobody")] }
   successors.map(spot => left.seating(spot).noting(spot.name()))
-}
-
-fn World.resign(self, ballot: Ballot, member: Spot) -> List<World> {
-  if not @seated.has(member) { return [@noting("refused")] }
-  @replace(member, @successors(ballot, member))
 }
 
 fn World.withdraw(self, candidate: Spot) -> World {
@@ -194,53 +185,25 @@ fn World.after(self, ballot: Ballot, event: Event) -> List<World> {
   }
 }
 
-// The meetings in which each absent member has a successor of their own as their stand-in.
-fn World.meetings_of_successors(self, ballot: Ballot) -> List<World> {
-  var meetings: List<World> = [self]
-  for member in ballot.absent {
-    meetings = meetings.flat_map(meeting => meeting.replace(member, @successors(ballot, member)))
-  }
-
-  meetings
-}
-
-fn World.is_lawful_meeting_of(self, council: World, ballot: Ballot) -> Bool {
-  if @seated.any(spot => @seated.count(other => other == spot) > 1) { return false }
-  if @is_short(ballot) { return @next_up(ballot, true).is_empty() }
-  @seated.all(spot => {
-    council.seated.has(spot)
-      or @without(spot).is_short(ballot)
-      or not @next_up(ballot, false).any(waiting => ballot.is_ahead(waiting, spot))
-  })
-}
-
-pub fn World.can_successors_stand_in(self, ballot: Ballot) -> Bool {
-  gains = ballot.absent.flat_map(member => {
-    @successors(ballot, member).map(spot => spot.list).filter(list => list != member.list)
-  })
-
-  Set.of(gains).size == gains.size
-    and @meetings_of_successors(ballot).all(meeting => meeting.is_lawful_meeting_of(self, ballot))
-}
-
-fn World.meetings(self, ballot: Ballot) -> List<World> {
-  if @seated.count(spot => ballot.absent.has(spot)) < ballot.absent.size {
-    return [@noting("refused")]
-  }
-
-  if @can_successors_stand_in(ballot) { return @meetings_of_successors(ballot) }
-  var meetings: List<World> = [self]
-  for member in ballot.absent {
+// Each way to fill the absent members' seats, as the stand-ins in the order of the lines.
+fn World.meetings(self, ballot: Ballot) -> List<Text> {
+  if @seated.count(spot => ballot.absent.has(spot)) < ballot.absent.size { return ["refused; "] }
+  turns = ballot.absent.sorted_by(spot => @minimum > 0 and ballot.gender(spot) == @protected)
+  var meetings: List<World> = [World { ..self, history: "" }]
+  for member in turns {
     meetings = branch(meetings, world => world.resign(ballot, member))
   }
 
-  meetings
+  meetings.map(meeting => {
+    named = meeting.history.words().list()
+    ballot.absent.map(spot => "{named[turns.find(spot) else panic("each has a turn")]} ").join("")
+  })
 }
 
 fn World.endings(self, ballot: Ballot) -> List<Text> {
   if @history.ends_with("refused; ") { return [@history] }
   outlook = @seated.map(spot => "{spot.name()}>{names(@successors(ballot, spot))}").join(", ")
-  @noting(outlook).meetings(ballot).map(meeting => meeting.history)
+  @meetings(ballot).map(stand_ins => @noting(outlook).history + stand_ins)
 }
 
 // Seats one more by their votes, if anyone is left.

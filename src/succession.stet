@@ -291,13 +291,13 @@ pub fn refuse_repeat(departure: Departure, earlier: [Departure]) {
 // Who would succeed a member who resigned next. Several successors would have to draw lots.
 pub data Prospect { member: Person, need: Need, successors: List<Person> }
 
-pub spec fn Prospect.names_the_next(self, council: Council, guarantee: Guarantee?) -> Bool {
+spec fn Prospect.names_the_next(self, council: Council, guarantee: Guarantee?) -> Bool {
   every person: Person {
     @successors.has(person) == may_succeed(council, @member, guarantee, person)
   }
 }
 
-pub fn prospect(council: Council, member: Person, guarantee: Guarantee?) -> Prospect {
+fn prospect(council: Council, member: Person, guarantee: Guarantee?) -> Prospect {
   claim result.member == member and result.names_the_next(council, guarantee)
 
   need = need_without(council, member, guarantee)

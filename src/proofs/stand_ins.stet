@@ -35,6 +35,18 @@ spec fn succeed_in_turn(
   }
 }
 
+// The person with this name is of a gender that has a minimum of at least one seat.
+spec fn is_protected(name: Str, council: Council, guarantee: Guarantee?) -> Bool {
+  guarantee is some(Guarantee { gender, seats })
+    and seats > 0
+    and council.people.any(person => person.name == name and person.gender == gender)
+}
+
+spec fn turns_of(rows: [StandIn], council: Council, guarantee: Guarantee?) -> [StandIn] {
+  rows.filter(row => not is_protected(row.absent, council, guarantee))
+    + rows.filter(row => is_protected(row.absent, council, guarantee))
+}
+
 // Each absence is a member's, and has its row. Each stand-in was waiting, and holds just one seat.
 spec fn cover(rows: [StandIn], council: Council, absences: [Absence]) -> Bool {
   rows.size == absences.size and every at, row in rows {
@@ -45,25 +57,6 @@ spec fn cover(rows: [StandIn], council: Council, absences: [Absence]) -> Bool {
           and every earlier in 0..at { not rows[earlier].invites(person.name) }
       }
   }
-}
-
-spec fn absent_of(gender: Gender, council: Council, absences: [Absence]) -> Int {
-  absences.count(
-    absence => council.people.any(member => member.name == absence.name and member.gender == gender)
-  )
-}
-
-// Those at the meeting make up the minimum, or else all of that gender who were waiting are there.
-spec fn keep_the_minimum(
-  rows: [StandIn],
-  council: Council,
-  absences: [Absence],
-  guarantee: Guarantee?,
-) -> Bool {
-  some(Guarantee { gender, seats }) = guarantee else return true
-  present = council.seats_held_by(gender) - absent_of(gender, council, absences)
-  invited = rows.count(row => row.outcome.brings_in(gender))
-  present + invited >= seats or invited >= council.waiting_of(gender)
 }
 
 // The person is a member who isn't absent, or a stand-in.
@@ -84,6 +77,14 @@ spec fn warn_of_a_shortfall(rows: [StandIn], council: Council, guarantee: Guaran
   rows.is_empty() or rows.any(row => row.outcome.need is :cannot_be_met(_)) == is_short
 }
 
+// Those at the meeting make up the minimum, or else all of that gender who were waiting are there.
+spec fn keep_the_minimum(rows: [StandIn], council: Council, guarantee: Guarantee?) -> Bool {
+  some(promised) = guarantee else return true
+  surplus(rows, council, promised) >= 0 or every person in council.people {
+    if person.can_step_in(promised.gender) { attends(person, rows) }
+  }
+}
+
 // Nobody stands in for the minimum at a meeting that has more than it.
 spec fn call_nobody_needlessly(rows: [StandIn], council: Council, guarantee: Guarantee?) -> Bool {
   if rows.any(row => row.outcome.need is :gender(_)) {
@@ -91,7 +92,7 @@ spec fn call_nobody_needlessly(rows: [StandIn], council: Council, guarantee: Gua
   }
 }
 
-// All that's proved of the stand-ins. When they're named in turn is only tested.
+// All that's proved of the stand-ins.
 pub spec fn are_stand_ins(
   rows: [StandIn],
   council: Council,
@@ -100,42 +101,8 @@ pub spec fn are_stand_ins(
   draws: Map<Stage, Draw>,
 ) -> Bool {
   cover(rows, council, absences)
-    and keep_the_minimum(rows, council, absences, guarantee)
+    and keep_the_minimum(rows, council, guarantee)
     and call_nobody_needlessly(rows, council, guarantee)
     and warn_of_a_shortfall(rows, council, guarantee)
-    and (succeed_in_turn(rows, council, guarantee, draws)
-      or every row in rows { row.succeeds_in(council, guarantee, draws) })
-}
-
-spec fn are_prospects_for(
-  shown: [Prospect],
-  council: Council,
-  absences: [Absence],
-  guarantee: Guarantee?,
-) -> Bool {
-  shown.size == absences.size and every at, each in shown {
-    each.member.name == absences[at].name
-      and council.people.has(each.member)
-      and each.member.is_seated()
-      and each.names_the_next(council, guarantee)
-  }
-}
-
-spec fn share_nobody(shown: [Prospect]) -> Bool {
-  every j, later in shown {
-    every i in 0..j {
-      every one in shown[i].successors {
-        every other in later.successors { one.name != other.name }
-      }
-    }
-  }
-}
-
-spec fn can_sit_together(council: Council, shown: [Prospect], guarantee: Guarantee?) -> Bool {
-  share_nobody(shown)
-    and if guarantee is some(Guarantee { gender, seats }) {
-      present = council.seats_held_by(gender) - shown.count(each => each.member.gender == gender)
-      shown.count(each => is_sure_to_be(gender, each))
-        >= min(seats - present, council.waiting_of(gender))
-    }
+    and succeed_in_turn(turns_of(rows, council, guarantee), council, guarantee, draws)
 }
