@@ -1282,6 +1282,33 @@ test "a row says so if only several absences together leave the minimum unmet" w
   expect_ending(election, "absent Anna\nabsent Tanja\n", ending)
 }
 
+test "a stand-in who is ill too is left out, wherever that line stands" with scenarios {
+  member = "Otto    Veit (A)\n"
+  stand_in = "Udo     none needed  has no seat\n"
+  (absences, rows) = each(
+    ("absent Otto\nabsent Udo\n", member + stand_in),
+    ("absent Udo\nabsent Otto\n", stand_in + member),
+  )
+  expect_ending(few_women, absences, "STAND-INS FOR THE NEXT MEETING\n\nAbsent  Stand-in\n{rows}")
+}
+
+test "whoever is absent takes no part in a tie, and isn't called for the minimum" with scenarios {
+  election = small_workforce
+    + "majority\nballots 40\nwoman Paula\nvotes 30\nman Otto\nvotes 25\nman Rainer\nvotes 20\n"
+    + "man Udo\nvotes 9\nman Veit\nvotes 9\nman Jan\nvotes 7\nwoman Tanja\nvotes 5\n"
+  ending = """
+    STAND-INS FOR THE NEXT MEETING
+
+    Absent  Stand-in
+    Veit    none needed    has no seat
+    Paula   Jan (7 votes)  the minimum can't be met
+    Otto    Udo (9 votes)
+    Tanja   none needed    has no seat
+
+    """
+  expect_ending(election, "absent Veit\nabsent Paula\nabsent Otto\nabsent Tanja\n", ending)
+}
+
 test "only a member can be absent, and only once" with scenarios {
   no_seat = "has no seat to be absent from, after all resignations and withdrawals"
   (lines, message) = each(
