@@ -635,7 +635,14 @@ fn Audit.check_stand_ins(edit self) {
   ballot = @ballot
   if ballot.absent.is_empty() { return }
   var rows = Map<Spot, Text>()
-  for member in ballot.absent.sorted_by(spot => @minimum > 0 and @is_protected(spot)) {
+  for spot in ballot.absent {
+    if @reasons.has(spot) { continue }
+    rows[spot] = "none needed has no seat"
+    @gone.push(spot)
+  }
+
+  members = ballot.absent.filter(spot => @reasons.has(spot))
+  for member in members.sorted_by(spot => @minimum > 0 and @is_protected(spot)) {
     (in_line, note) = @in_line_for(member)
     by_draw = if @strongest(in_line).size > 1 { ", by draw" } else { "" }
     if @stand_in_for(member, in_line) is some(spot) {

@@ -10,6 +10,10 @@ const diverse_workers: List<Int> = [0, 0, 0, 1, 2, 3, 4, 5, 40, 170]
 
 fn pick<T: Copy>(edit rng: random.Rng, choices: [T]) -> T { choices[rng.below(choices.size)] }
 
+fn has_left(ballot: Ballot, spot: Spot) -> Bool {
+  ballot.events.has(:withdraws(spot)) or ballot.events.has(:resigns(spot))
+}
+
 // Mostly a member resigns, however they came by their seat, or someone without one withdraws. Now
 // and then, any candidate at all does either.
 fn next_event(edit rng: random.Rng, ballot: Ballot) -> Event {
@@ -20,8 +24,7 @@ fn next_event(edit rng: random.Rng, ballot: Ballot) -> Event {
     for index in 0..genders.size {
       spot = Spot { list, index }
       event: Event = if is_withdrawal { :withdraws(spot) } else { :resigns(spot) }
-      has_left = ballot.events.has(:withdraws(spot)) or ballot.events.has(:resigns(spot))
-      if members.has(spot) != is_withdrawal and not has_left { possible.push(event) }
+      if members.has(spot) != is_withdrawal and not has_left(ballot, spot) { possible.push(event) }
       all.push(event)
     }
   }
@@ -33,11 +36,22 @@ fn next_event(edit rng: random.Rng, ballot: Ballot) -> Event {
   }
 }
 
-// Up to four members, and now and then any candidate at all.
+// Up to four members, often some others who haven't left, and now and then any candidate at all.
 fn absences(edit rng: random.Rng, ballot: Ballot) -> List<Spot> {
-  var absent = Set.of(ballot.possible_members()).keys()
+  members = Set.of(ballot.possible_members())
+  var absent = members.keys()
   rng.shuffle(edit absent)
   absent.truncate(rng.below(5))
+  has_others = rng.below(2) == 0
+  for list, genders in ballot.genders {
+    for index in 0..genders.size {
+      spot = Spot { list, index }
+      if has_others and not members.has(spot) and not has_left(ballot, spot) and rng.below(3) == 0 {
+        absent.insert(rng.below(absent.size + 1), spot)
+      }
+    }
+  }
+
   if rng.below(20) == 0 {
     list = rng.below(ballot.genders.size)
     absent.push(Spot { list, index: rng.below(ballot.genders[list].size) })

@@ -213,6 +213,7 @@ test "the generated majority elections reach each kind of tie and warning" {
     "draw seats",
     "draw successor",
     "draw stand-in",
+    "none needed",
     "needs no draw",
     "by a draw",
     "no other woman",
@@ -290,9 +291,11 @@ test "absences change nothing above their table, where nobody has two seats or c
     (above, below) = printed.cut_text("\nSTAND-INS FOR THE NEXT MEETING\n\n")
     expect above == report_on(file_of(Ballot { ..ballot, absent: [] }))
     rows = below else continue
-    invited =
-      rows.lines()[1..].filter_map(row => row.words().get(1)).filter(name => name != "nobody")
+    invited = rows.lines()[1..]
+      .filter_map(row => row.words().get(1))
+      .filter(name => name is not "nobody" | "none")
     expect Set.of(invited).size == invited.size
+    for spot in ballot.absent { expect not invited.has(spot.name()) }
     for event in ballot.events {
       if event is :resigns(spot) | :withdraws(spot) { expect not invited.has(spot.name()) }
     }

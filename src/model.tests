@@ -187,16 +187,18 @@ fn World.after(self, ballot: Ballot, event: Event) -> List<World> {
 
 // Each way to fill the absent members' seats, as the stand-ins in the order of the lines.
 fn World.meetings(self, ballot: Ballot) -> List<Text> {
-  if @seated.count(spot => ballot.absent.has(spot)) < ballot.absent.size { return ["refused; "] }
-  turns = ballot.absent.sorted_by(spot => @minimum > 0 and ballot.gender(spot) == @protected)
-  var meetings: List<World> = [World { ..self, history: "" }]
+  is_repeated = Set.of(ballot.absent).size < ballot.absent.size
+  if is_repeated or ballot.absent.any(spot => @gone.has(spot)) { return ["refused; "] }
+  turns = ballot.absent.filter(spot => @seated.has(spot)).sorted_by(spot => @minimum > 0 and ballot.gender(spot) == @protected)
+  others = ballot.absent.filter(spot => not @seated.has(spot))
+  var meetings: List<World> = [World { ..self, gone: @gone + others, history: "" }]
   for member in turns {
     meetings = branch(meetings, world => world.resign(ballot, member))
   }
 
   meetings.map(meeting => {
     named = meeting.history.words().list()
-    ballot.absent.map(spot => "{named[turns.find(spot) else panic("each has a turn")]} ").join("")
+    ballot.absent.map(spot => if turns.find(spot) is some(at) { "{named[at]} " } else { "none; " }).join("")
   })
 }
 
