@@ -21,7 +21,7 @@ None.
 11. In a majority election, the order of the candidates in the file never decides who sits. Only votes,
     the minimum and the committee's draws do.
 12. Everything above STAND-INS FOR THE NEXT MEETING reads the same with and without the `absent` lines.
-13. Whoever has resigned or withdrawn is never a stand-in.
+13. Whoever has resigned or withdrawn, or is absent, is never a stand-in.
 14. If any member is absent, a row says "the minimum can't be met" exactly when the meeting is short of it.
 15. Nobody stands in "for the minimum" at a meeting that has more than the minimum.
 
@@ -94,5 +94,8 @@ and its election rules (WO), as the programmer knew them. No lawyer has checked 
   Each row has the note and the draw that such a resignation would have, and the rows are in the order of the lines.
 - A stand-in's quotient is judged when that seat is filled, and an earlier stand-in is never undone. Someone who lost
   one draw can still stand in for another member.
-- The `absent` lines are checked against the council once all departures are through, and before any draw for
-  a stand-in is asked for. Of two lines for one member, the later is the mistake.
+- Any candidate can be absent, even one with no votes, unless they've resigned or withdrawn on any line. Someone
+  without a seat is left out of that meeting alone, and their row reads "none needed" and "has no seat". So if only
+  such people are absent, no row speaks of the minimum. A `draw stand-in` for one of them is refused.
+- The `absent` lines are checked once all departures are through, and before any draw for a stand-in is asked for.
+  Of two lines for one person, the later is the mistake.

@@ -101,7 +101,9 @@ spec fn Progress.allows(self, step: Step, election: Election) -> Bool {
         and are_prospects_of(shown, council, @guarantee)
     }
     :stand_ins(rows) => @phase is :prospects_shown
-      and are_stand_ins(rows, council, election.absences, @guarantee, election.draws)
+      and are_stand_ins(
+        rows, council, election.departures, election.absences, @guarantee, election.draws,
+      )
   }
 }
 

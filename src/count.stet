@@ -222,5 +222,6 @@ pub fn run(election: Election, edit steps: List<Step>) {
   }
 
   steps.push(:prospects(prospects(council, guarantee)))
-  steps.push(:stand_ins(name_stand_ins(council, election.absences, guarantee, election.draws)))
+  rows = name_stand_ins(council, election.departures, election.absences, guarantee, election.draws)
+  steps.push(:stand_ins(rows))
 }

@@ -9,6 +9,11 @@ import ./parse { read_election }
 import ./ranking { DrawNeeded, WrongDraw }
 import ./report
 
+fn stand_in_of(row: StandIn) -> Text {
+  outcome = row.outcome else return "none"
+  outcome.handover?.incoming.name else "nobody"
+}
+
 fn history_of(steps: [Step]) -> Text {
   var history = ""
   for step in steps {
@@ -30,9 +35,7 @@ fn history_of(steps: [Step]) -> Text {
             .join(", ")
           + "; "
       )
-      :stand_ins(rows) => for row in rows {
-        history.add("{row.outcome.handover?.incoming.name else "nobody"}; ")
-      }
+      :stand_ins(rows) => for row in rows { history.add("{stand_in_of(row)}; ") }
       else => {}
     }
   }
@@ -156,9 +159,7 @@ fn course_of(text: Str) -> (List<List<Text>>, Text?) {
         course.push(council.members().map(member => member.name).sorted())
       }
       :succession(outcome) => course.push([outcome.handover?.incoming.name else "nobody"])
-      :stand_ins(rows) => for row in rows {
-        course.push([row.outcome.handover?.incoming.name else "nobody"])
-      }
+      :stand_ins(rows) => for row in rows { course.push([stand_in_of(row)]) }
       else => {}
     }
   }

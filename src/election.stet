@@ -52,7 +52,7 @@ pub type Leaving = resigned | withdrawn
 
 pub data Departure { line: Int, name: Text, kind: Leaving }
 
-// A member who'll miss the next meeting, which comes after all departures.
+// A member or another candidate who'll miss the next meeting, which comes after all departures.
 pub data Absence { line: Int, name: Text }
 
 pub data Election {

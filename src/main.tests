@@ -1309,16 +1309,52 @@ test "whoever is absent takes no part in a tie, and isn't called for the minimum
   expect_ending(election, "absent Veit\nabsent Paula\nabsent Otto\nabsent Tanja\n", ending)
 }
 
-test "only a member can be absent, and only once" with scenarios {
-  no_seat = "has no seat to be absent from, after all resignations and withdrawals"
+const no_votes = "list Office\nvotes 0\nman Jan\n"
+
+test "a candidate with no votes can be absent" with scenarios {
+  election = each(two_lists + no_votes, six_individuals + "man Jan\nvotes 0\n")
+  ending = """
+    STAND-INS FOR THE NEXT MEETING
+
+    Absent  Stand-in
+    Jan     none needed  has no seat
+
+    """
+  expect_ending(election, "absent Jan\n", ending)
+}
+
+test "an absence doesn't cost anyone a seat that falls vacant" with scenarios {
+  with_tool(() => {
+    printed = run_command("-", input: few_women + "absent Udo\nresigned Otto\n").stdout
+    expect printed.contains("Udo succeeds Otto.") and printed.ends_with("\nUdo     Veit (A)\n")
+  })
+}
+
+test "nobody can be absent after leaving, or twice" with scenarios {
   (lines, message) = each(
-    ("absent Otto Brandt\nresigned Otto Brandt\n", "line 17: \"Otto Brandt\" {no_seat}"),
-    ("absent Otto Brandt\nabsent Rainer Busch\n", "line 18: \"Rainer Busch\" {no_seat}"),
-    ("withdrawn Uwe Lorenz\nabsent Uwe Lorenz\n", "line 18: \"Uwe Lorenz\" {no_seat}"),
-    ("list Office\nvotes 0\nman Jan\nabsent Jan\n", "line 20: \"Jan\" {no_seat}"),
-    ("absent Stefan Haas\nabsent stefan haas\n", "line 18: \"Stefan Haas\" is already absent"),
+    (
+      "absent Otto Brandt\nresigned Otto Brandt\n",
+      `line 17: "Otto Brandt" has resigned, and so can't be absent`,
+    ),
+    (
+      "withdrawn Uwe Lorenz\nabsent Uwe Lorenz\n",
+      `line 18: "Uwe Lorenz" has withdrawn, and so can't be absent`,
+    ),
+    (
+      no_votes + "absent Jan\nwithdrawn Jan\n",
+      `line 20: "Jan" has withdrawn, and so can't be absent`,
+    ),
+    ("absent Stefan Haas\nabsent stefan haas\n", `line 18: "Stefan Haas" is already absent`),
+    ("absent Uwe Lorenz\nabsent Uwe Lorenz\n", `line 18: "Uwe Lorenz" is already absent`),
+    (no_votes + "absent Jan\nabsent Jan\n", `line 21: "Jan" is already absent`),
   )
   expect_count(two_lists + lines, refusal(message))
+}
+
+test "there's no stand-in to draw for someone without a seat" with scenarios {
+  name = each("Uwe Lorenz", "Jan")
+  file = two_lists + no_votes + "absent {name}\ndraw stand-in {name}\nwon Sales\nlost Workshop\n"
+  expect_count(file, refusal("line 21: no tie needs this draw. Check the figures, or remove it"))
 }
 
 test "lists draw to provide a stand-in, once the absent lines are right" with scenarios {

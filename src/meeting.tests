@@ -3,7 +3,8 @@ import ./election { Seats }
 import ./fixtures { drawn, lists_of }
 import ./ranking { DrawNeeded }
 
-// The stand-ins for those who are named, with a * if they're there for the minimum.
+// The stand-ins for those who are named, with a * if they're there for the minimum. Someone
+// without a seat gets a -.
 fn stand_ins(
   outline: Str,
   seats: Seats,
@@ -13,10 +14,11 @@ fn stand_ins(
 ) -> Text {
   council = elect(lists_of(outline), seats, none).0
   absences = names.words().map(name => Absence { line: 9, name })
-  name_stand_ins(council, absences, Guarantee { gender: :woman, seats: women }, draws)
+  name_stand_ins(council, [], absences, Guarantee { gender: :woman, seats: women }, draws)
     .map(row => {
-      mark = if row.outcome.need is :gender(_) { "*" } else { "" }
-      "{row.outcome.handover?.incoming.name else "nobody"}{mark}"
+      outcome = row.outcome else return "-"
+      mark = if outcome.need is :gender(_) { "*" } else { "" }
+      "{outcome.handover?.incoming.name else "nobody"}{mark}"
     })
     .join(" ")
 }
@@ -76,4 +78,11 @@ test "a list doesn't gain two seats by one quotient" {
 test "no draw is held that could leave the meeting short of the minimum" {
   expect stand_ins("A:16:wm B:16:w C:9:m D:9:w", 2, 1, "B1") fails DrawNeeded { .. }
   expect stand_ins("A:16:wm B:16:w C:9:m D:9:w", 2, 1, "A1 B1") == "A2 D1*"
+}
+
+test "someone who is absent without a seat stands in for nobody, even for the minimum" {
+  expect stand_ins("A:70:mm B:9:m", 1, 0, "A1 A2") == "B1 -"
+  expect stand_ins("A:70:mm", 1, 0, "A2 A1") == "- nobody"
+  expect stand_ins("A:70:wmww", 1, 1, "A1 A3") == "A4* -"
+  expect stand_ins("A:70:wmw", 1, 1, "A1 A3") == "A2 -"
 }

@@ -189,7 +189,9 @@ fn World.after(self, ballot: Ballot, event: Event) -> List<World> {
 fn World.meetings(self, ballot: Ballot) -> List<Text> {
   is_repeated = Set.of(ballot.absent).size < ballot.absent.size
   if is_repeated or ballot.absent.any(spot => @gone.has(spot)) { return ["refused; "] }
-  turns = ballot.absent.filter(spot => @seated.has(spot)).sorted_by(spot => @minimum > 0 and ballot.gender(spot) == @protected)
+  turns = ballot.absent
+    .filter(spot => @seated.has(spot))
+    .sorted_by(spot => @minimum > 0 and ballot.gender(spot) == @protected)
   others = ballot.absent.filter(spot => not @seated.has(spot))
   var meetings: List<World> = [World { ..self, gone: @gone + others, history: "" }]
   for member in turns {
@@ -198,7 +200,9 @@ fn World.meetings(self, ballot: Ballot) -> List<Text> {
 
   meetings.map(meeting => {
     named = meeting.history.words().list()
-    ballot.absent.map(spot => if turns.find(spot) is some(at) { "{named[at]} " } else { "none; " }).join("")
+    ballot.absent
+      .map(spot => if turns.find(spot) is some(at) { "{named[at]} " } else { "none; " })
+      .join("")
   })
 }
 

@@ -324,7 +324,12 @@ fn prospect_table(election: Election, prospects: [Prospect]) -> Text {
 fn stand_in_table(election: Election, stand_ins: [StandIn]) -> Text {
   if stand_ins.is_empty() { return "" }
   var rows: List<List<Text>> = [["Absent", "Stand-in"]]
-  for StandIn { absent, outcome } in stand_ins {
+  for row in stand_ins {
+    some(outcome) = row.outcome else {
+      rows.push([row.absent, "none needed", "has no seat"])
+      continue
+    }
+
     stand_in: Text = if outcome.handover is some(handover) {
       by_draw = if handover.is_by_draw() { ", by draw" } else { "" }
       with_backing(election, handover.incoming) + by_draw
@@ -332,7 +337,7 @@ fn stand_in_table(election: Election, stand_ins: [StandIn]) -> Text {
       "nobody"
     }
 
-    rows.push([absent, stand_in, need_note(outcome.need)])
+    rows.push([row.absent, stand_in, need_note(outcome.need)])
   }
 
   "\nSTAND-INS FOR THE NEXT MEETING\n\n{unicode.format_table(rows, [])}"

@@ -1,60 +1,36 @@
 // What it means for the stand-ins to be right. None of it runs.
 part of meeting
 
-spec fn StandIn.person(self) -> Person? {
-  handover = try @outcome.handover
-  Person { ..handover.incoming, standing: :waiting }
-}
-
 pub spec fn StandIn.invites(self, name: Str) -> Bool {
-  @outcome.handover is some(handover) and handover.incoming.name == name
+  @outcome is some(outcome)
+    and outcome.handover is some(handover)
+    and handover.incoming.name == name
 }
 
-// The row has what the member's resignation from this council would come to.
-spec fn StandIn.succeeds_in(
-  self,
-  council: Council,
-  guarantee: Guarantee?,
-  draws: Map<Stage, Draw>,
-) -> Bool {
-  @outcome.is_right(council, @absent, guarantee, draws.get(Stage.stand_in(@absent)))
+spec fn is_absent(name: Str, absences: [Absence]) -> Bool {
+  absences.any(absence => absence.name == name)
 }
 
-spec fn succeed_in_turn(
-  rows: [StandIn],
-  council: Council,
-  guarantee: Guarantee?,
-  draws: Map<Stage, Draw>,
-) -> Bool {
-  every at, row in rows {
-    if at == 0 {
-      row.succeeds_in(council, guarantee, draws)
-    } else {
-      row.succeeds_in(rows[at - 1].outcome.council, guarantee, draws)
-    }
-  }
+spec fn is_member(name: Str, council: Council) -> Bool {
+  council.people.any(person => person.name == name and person.is_seated())
 }
 
-// The person with this name is of a gender that has a minimum of at least one seat.
-spec fn is_protected(name: Str, council: Council, guarantee: Guarantee?) -> Bool {
-  guarantee is some(Guarantee { gender, seats })
-    and seats > 0
-    and council.people.any(person => person.name == name and person.gender == gender)
+// Nobody is absent twice, or after leaving.
+spec fn are_valid(absences: [Absence], departures: [Departure]) -> Bool {
+  absences.all_distinct(absence => absence.name)
+    and every departure in departures { not is_absent(departure.name, absences) }
 }
 
-spec fn turns_of(rows: [StandIn], council: Council, guarantee: Guarantee?) -> [StandIn] {
-  rows.filter(row => not is_protected(row.absent, council, guarantee))
-    + rows.filter(row => is_protected(row.absent, council, guarantee))
-}
-
-// Each absence is a member's, and has its row. Each stand-in was waiting, and holds just one seat.
+// Each absence has its row, with an outcome if it's a member's. Each stand-in was waiting, isn't
+// absent, and holds just one seat.
 spec fn cover(rows: [StandIn], council: Council, absences: [Absence]) -> Bool {
   rows.size == absences.size and every at, row in rows {
     row.absent == absences[at].name
-      and council.people.any(member => member.is_seated() and member.name == row.absent)
-      and if row.person() is some(person) {
-        council.people.has(person)
-          and every earlier in 0..at { not rows[earlier].invites(person.name) }
+      and (row.outcome is not none) == is_member(row.absent, council)
+      and if row.outcome is some(outcome) and outcome.handover is some(handover) {
+        council.people.has(Person { ..handover.incoming, standing: :waiting })
+          and not is_absent(handover.incoming.name, absences)
+          and every earlier in 0..at { not rows[earlier].invites(handover.incoming.name) }
       }
   }
 }
@@ -74,21 +50,71 @@ spec fn surplus(rows: [StandIn], council: Council, guarantee: Guarantee) -> Int 
 // If any member is absent, a row says that the minimum can't be met exactly when it isn't.
 spec fn warn_of_a_shortfall(rows: [StandIn], council: Council, guarantee: Guarantee?) -> Bool {
   is_short = guarantee is some(promised) and surplus(rows, council, promised) < 0
-  rows.is_empty() or rows.any(row => row.outcome.need is :cannot_be_met(_)) == is_short
+  if rows.any(row => is_member(row.absent, council)) {
+    rows.any(row => row.outcome?.need is some(:cannot_be_met(_))) == is_short
+  }
 }
 
-// Those at the meeting make up the minimum, or else all of that gender who were waiting are there.
-spec fn keep_the_minimum(rows: [StandIn], council: Council, guarantee: Guarantee?) -> Bool {
+// Those at the meeting make up the minimum, or else all of that gender who were waiting are there
+// or absent.
+spec fn keep_the_minimum(
+  rows: [StandIn],
+  council: Council,
+  absences: [Absence],
+  guarantee: Guarantee?,
+) -> Bool {
   some(promised) = guarantee else return true
   surplus(rows, council, promised) >= 0 or every person in council.people {
-    if person.can_step_in(promised.gender) { attends(person, rows) }
+    if person.can_step_in(promised.gender) {
+      attends(person, rows) or is_absent(person.name, absences)
+    }
   }
 }
 
 // Nobody stands in for the minimum at a meeting that has more than it.
 spec fn call_nobody_needlessly(rows: [StandIn], council: Council, guarantee: Guarantee?) -> Bool {
-  if rows.any(row => row.outcome.need is :gender(_)) {
+  if rows.any(row => row.outcome?.need is some(:gender(_))) {
     guarantee is some(promised) and surplus(rows, council, promised) <= 0
+  }
+}
+
+// Those who are waiting but absent are struck off, and nothing else has changed.
+spec fn leaves_out(start: Council, council: Council, absences: [Absence]) -> Bool {
+  start.has_people_of(council) and every id, person in council.people {
+    is_left_out = person.standing is :waiting and is_absent(person.name, absences)
+    start.people[id].standing == if is_left_out { :struck_off } else { person.standing }
+  }
+}
+
+// The person with this name is of a gender that has a minimum of at least one seat.
+spec fn is_protected(name: Str, council: Council, guarantee: Guarantee?) -> Bool {
+  guarantee is some(Guarantee { gender, seats })
+    and seats > 0
+    and council.people.any(person => person.name == name and person.gender == gender)
+}
+
+spec fn turns_of(rows: [StandIn], council: Council, guarantee: Guarantee?) -> [StandIn] {
+  members = rows.filter(row => is_member(row.absent, council))
+  members.filter(row => not is_protected(row.absent, council, guarantee))
+    + members.filter(row => is_protected(row.absent, council, guarantee))
+}
+
+// Each has what the member's resignation would come to, after those before it.
+spec fn succeed_in_turn(
+  turns: [StandIn],
+  start: Council,
+  guarantee: Guarantee?,
+  draws: Map<Stage, Draw>,
+) -> Bool {
+  every at, turn in turns {
+    draw = draws.get(Stage.stand_in(turn.absent))
+    turn.outcome is some(outcome)
+      and if at == 0 {
+        outcome.is_right(start, turn.absent, guarantee, draw)
+      } else {
+        turns[at - 1].outcome is some(earlier)
+          and outcome.is_right(earlier.council, turn.absent, guarantee, draw)
+      }
   }
 }
 
@@ -96,13 +122,18 @@ spec fn call_nobody_needlessly(rows: [StandIn], council: Council, guarantee: Gua
 pub spec fn are_stand_ins(
   rows: [StandIn],
   council: Council,
+  departures: [Departure],
   absences: [Absence],
   guarantee: Guarantee?,
   draws: Map<Stage, Draw>,
 ) -> Bool {
-  cover(rows, council, absences)
-    and keep_the_minimum(rows, council, guarantee)
+  are_valid(absences, departures)
+    and cover(rows, council, absences)
+    and keep_the_minimum(rows, council, absences, guarantee)
     and call_nobody_needlessly(rows, council, guarantee)
     and warn_of_a_shortfall(rows, council, guarantee)
-    and succeed_in_turn(turns_of(rows, council, guarantee), council, guarantee, draws)
+    and any start: Council {
+      leaves_out(start, council, absences)
+        and succeed_in_turn(turns_of(rows, council, guarantee), start, guarantee, draws)
+    }
 }
