@@ -34,3 +34,12 @@ head -n "$(wc -l < out)" meeting | diff out -
 sed -n '/^STAND-INS/,$p' meeting | awk '/^Person/ { print $4 }' | sort -u > invited
 [ "$(grep -c . invited)" = 1001 ]
 [ "$(awk -F- '$1 % 10 == 0 && $2 > 100' invited | grep -c .)" = 433 ]
+
+# With everyone else absent too, nobody is left to stand in.
+awk '/^(man|woman)/ { free[$3] } /^(resigned|withdrawn|absent)/ { delete free[$3] }
+  END { for (name in free) print "absent Person " name }' election > others
+cat others >> election
+"$PROGRAM" election > meeting
+head -n "$(wc -l < out)" meeting | diff out -
+[ "$(grep -c 'none needed  has no seat$' meeting)" = 13949 ]
+[ "$(sed -n '/^STAND-INS/,$p' meeting | grep -c ' nobody')" = 1001 ]

@@ -27,3 +27,10 @@ sed 's/^/absent Person /' members >> election
 head -n "$(wc -l < out)" meeting | diff out -
 sed -n '/^STAND-INS/,$p' meeting | awk '/^Person/ { print $4 }' > invited
 { seq 19441 -1 18908; seq 9508 -1 9042; } | diff - invited
+
+# With all of those absent too, the next ones stand in.
+sed 's/^/absent Person /' invited >> election
+"$PROGRAM" election > meeting
+[ "$(grep -c 'none needed  *has no seat$' meeting)" = 1001 ]
+sed -n '/^STAND-INS/,$p' meeting | awk '/^Person/ && $3 == "Person" { print $4 }' > invited
+{ seq 18907 -1 18374; seq 9041 -1 8575; } | diff - invited
