@@ -197,6 +197,25 @@ pub fn resign(
       }
   }
 
+  // The minimum is said to be unmet exactly if it is, and to call for someone only if it's then
+  // just met, in the place of one of that gender.
+  claim if succeeds {
+    match guarantee {
+      none => result.need is :nothing
+      some(promised) => if (old council).honors(promised) {
+        held = council.seats_held_by(promised.gender)
+        (result.need is :cannot_be_met(_)) == (held < promised.seats)
+          and if result.need is :gender(_) {
+            held == promised.seats
+              and held > 0
+              and before.any(
+                member => member.name == resignation.name and member.gender == promised.gender
+              )
+          }
+      }
+    }
+  }
+
   // Nobody else loses a seat, and nobody who was struck off comes back.
   claim council.has_people_of(old council)
   claim every i, person in before {

@@ -86,17 +86,20 @@ spec fn leaves_out(start: Council, council: Council, absences: [Absence]) -> Boo
   }
 }
 
-// The person with this name is of a gender that has a minimum of at least one seat.
-spec fn is_protected(name: Str, council: Council, guarantee: Guarantee?) -> Bool {
-  guarantee is some(Guarantee { gender, seats })
-    and seats > 0
-    and council.people.any(person => person.name == name and person.gender == gender)
+spec type Group = without_seat | unprotected | protected
+
+// A minimum of 0 seats protects nobody.
+spec fn group_of(name: Str, council: Council, guarantee: Guarantee?) -> Group {
+  if not is_member(name, council) { return :without_seat }
+  some(Guarantee { gender, seats }) = guarantee else return :unprotected
+  is_of_gender = council.people.any(person => person.name == name and person.gender == gender)
+  if seats > 0 and is_of_gender { :protected } else { :unprotected }
 }
 
+// The members' rows, in the order that their seats are filled.
 spec fn turns_of(rows: [StandIn], council: Council, guarantee: Guarantee?) -> [StandIn] {
-  members = rows.filter(row => is_member(row.absent, council))
-  members.filter(row => not is_protected(row.absent, council, guarantee))
-    + members.filter(row => is_protected(row.absent, council, guarantee))
+  rows.filter(row => group_of(row.absent, council, guarantee) == :unprotected)
+    + rows.filter(row => group_of(row.absent, council, guarantee) == :protected)
 }
 
 // Each has what the member's resignation would come to, after those before it.
