@@ -19,7 +19,6 @@ fn names_of(absences: [Absence], departures: [Departure]) -> Set<Text> {
 
   var names = Set<Text>()
   for at, Absence { line, name } in absences {
-    invariant are_valid(absences[..at], departures)
     invariant every other: Text { names.has(other) == is_absent(other, absences[..at]) }
 
     if departures.first_where(each => each.name == name) is some(departure) {
@@ -69,17 +68,6 @@ fn in_turn(council: Council, absences: [Absence], guarantee: Guarantee?) -> List
     prove every name: Text {
       last.has(name) == (group_of(name, council, guarantee) is :protected)
     }
-
-    filter_same(
-      absences,
-      each => seated.has(each.name) and not last.has(each.name),
-      each => group_of(each.name, council, guarantee) == :unprotected,
-    )
-    filter_same(
-      absences,
-      each => last.has(each.name),
-      each => group_of(each.name, council, guarantee) == :protected,
-    )
   }
 
   absences.filter(each => seated.has(each.name) and not last.has(each.name))

@@ -84,11 +84,6 @@ proof fn one_more_turn(
     outcome.council,
     absences,
   )
-
-  unfold outcome.is_right(before, name, guarantee, draw)
-  prove if outcome.handover is some(handover) {
-    before.people.has(Person { ..handover.incoming, standing: :waiting })
-  }
 }
 
 proof fn turns_can_begin(
@@ -111,9 +106,6 @@ proof fn turns_can_begin(
   }
 
   prove every name: Text { is_member(name, start) == is_member(name, council) }
-  prove every name: Text {
-    group_of(name, start, guarantee) == group_of(name, council, guarantee)
-  }
 }
 
 spec fn have_names_of(rows: [StandIn], absences: [Absence]) -> Bool {
@@ -165,9 +157,7 @@ proof fn rows_are_the_turns(
   groups_agree(:unprotected, rows, absences, council, guarantee)
   groups_agree(:protected, rows, absences, council, guarantee)
   spec sorted = turns_of(rows, council, guarantee)
-  prove have_names_of(sorted, members)
   prove every row in sorted { rows.has(row) and turns.has(row) }
-  prove every at, row in sorted { row == turns[at] }
 }
 
 proof fn rows_tell_who_attends(
@@ -194,22 +184,12 @@ proof fn rows_tell_who_attends(
   claim call_nobody_needlessly(rows, council, guarantee)
   claim warn_of_a_shortfall(rows, council, guarantee)
 
-  prove every name: Text {
-    rows.any(row => row.invites(name)) == turns.any(turn => turn.invites(name))
-  }
-
-  prove every name: Text {
-    rows.any(row => row.absent == name) == is_absent(name, absences)
-  }
-
   prove every id, person in council.people {
     meeting.people[id].is_seated() == attends(person, rows)
   }
 
   if guarantee is some(promised) {
     attendance_is_counted(council.people, meeting.people, rows, promised.gender)
-    prove surplus(rows, council, promised)
-      == meeting.seats_held_by(promised.gender) - promised.seats
   }
 }
 
