@@ -4,7 +4,8 @@
 None.
 
 ## Rules that must always hold
-1. A higher quotient always beats a lower one, however alike their decimals look.
+1. A higher quotient always beats a lower one, however alike their decimals look. For a stand-in, it's
+   judged when that seat is filled, and an earlier stand-in is never undone.
 2. The minimum is met whenever enough eligible candidates exist, after the count, after every resignation
    and at the next meeting. Whoever has resigned or withdrawn by then, or is absent, doesn't count as one.
 3. The program never settles a deciding tie itself. It stops, and only a draw among exactly those
@@ -13,6 +14,7 @@ None.
 5. In a list election, nobody loses a seat unless the minimum needs it, and the weakest winners lose
    theirs first.
 6. Nobody who is waiting is passed over for someone further down the same list, except for the minimum.
+   At a meeting, whoever is absent isn't waiting.
 7. A resignation changes only that one seat, and whoever resigned never comes back.
 8. Whoever has withdrawn never takes a seat afterwards, and a withdrawal changes nobody's seat.
 9. One person can't stand twice because an apostrophe or a hyphen was typed as another of those listed below.
@@ -89,13 +91,9 @@ and its election rules (WO), as the programmer knew them. No lawyer has checked 
 - A majority election's tables run from the most votes down. Equal votes are in the file's order, except
   that each of the two tables of seats puts its own draw's winners first. One with nobody in it still has
   its headings.
-- The absent members' seats are filled in turn, as if they had resigned: first those outside the protected gender,
-  and then those of it, each group in the order of its lines. With no minimum, or one of 0 seats, there's one group.
-  Each row has the note and the draw that such a resignation would have, and the rows are in the order of the lines.
-- A stand-in's quotient is judged when that seat is filled, and an earlier stand-in is never undone. Someone who lost
-  one draw can still stand in for another member.
-- Any candidate can be absent, even one with no votes, unless they've resigned or withdrawn on any line. Someone
-  without a seat is left out of that meeting alone, and their row reads "none needed" and "has no seat". So if only
-  such people are absent, no row speaks of the minimum. A `draw stand-in` for one of them is refused.
+- The draws for stand-ins are asked for in the turns that README.md gives. Someone who lost one draw can still stand
+  in for another member.
+- A candidate with no votes can be absent too. If only people without a seat are absent, no row speaks of the
+  minimum. A `draw stand-in` for someone without a seat is refused, ahead of any tie for a stand-in.
 - The `absent` lines are checked once all departures are through, and before any draw for a stand-in is asked for.
   Of two lines for one person, the later is the mistake.

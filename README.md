@@ -43,7 +43,7 @@ Give `-` as the file to read standard input.
 | `woman NAME`, `man NAME`, `diverse NAME` | A candidate. No two can have the same name, so add something like a department to tell namesakes apart. |
 | `resigned NAME` | A member who has resigned. Put these below the candidates, from the earliest on. |
 | `withdrawn NAME` | A candidate without a seat who has left or won't serve. Put these among the `resigned` lines, in the order that things happened. |
-| `absent NAME` | A member who'll miss the next meeting, and needs a [stand-in](#stand-ins). Put these below the candidates. |
+| `absent NAME` | A member who'll miss the next meeting and needs a [stand-in](#stand-ins), or another candidate who can't be one. Put these below the candidates. |
 
 Names match whatever their case and spacing, and whichever of these apostrophes (' ` ´ ʹ ʼ ‘ ’ ‚ ‛ ′ ＇) or
 hyphens (- ‐ ‑ ‒ – — ― −) was typed. The report spells each as on the candidate's or list's own line.
@@ -103,11 +103,12 @@ Anyone without a seat can withdraw, once, even if they or their list had no vote
 
 ## Stand-ins
 When members are ill or on holiday, stand-ins hold their seats for that meeting (§ 25 (1) BetrVG). Enter
-each member who'll miss it, in either kind of election. With these lines below examples/plant.txt:
+each member who'll miss it, and anyone without a seat who can't come either. That works in both kinds of
+election. With these lines below examples/plant.txt:
 
     absent Jan Vogel
     absent Bernd Koch
-    absent Carsten Wolf
+    absent Dieter Braun
 
 the report is the same as without them, and then ends with:
 
@@ -115,17 +116,25 @@ the report is the same as without them, and then ends with:
 
     Absent        Stand-in
     Jan Vogel     Kim Berger (Office)
-    Bernd Koch    Dieter Braun (Production)
-    Carsten Wolf  Emil Schäfer (Production)
+    Bernd Koch    Emil Schäfer (Production)
+    Dieter Braun  none needed                has no seat
 
 The lines refer to the council after all resignations and withdrawals, wherever they stand among those.
-Naming anyone who has no seat by then, or a member twice, is a mistake.
+Naming someone who has resigned or withdrawn, someone unknown, or anyone twice is a mistake.
 
-A stand-in is the member's successor in IF ONE MEMBER RESIGNS NEXT, with the same note, or "nobody".
-But **the successors of several members can clash.** Dieter Braun is next for both Bernd Koch and Carsten
-Wolf, and can't hold two seats. Two absent women could leave the meeting short of the minimum, where one
-wouldn't. In a clash, the seats are filled in turn, as if the absent had resigned in the order of their
-lines, so that order can decide who is invited. NOTES.md lists all that counts as a clash.
+**Someone without a seat** is left out for this meeting alone, wherever their line stands. They stand in for
+nobody, even for the minimum, and take no part in a stand-in's tie. So Dieter Braun is still Bernd Koch's
+successor. Don't enter such a person as `withdrawn`, which would cost them any seat that falls vacant later.
+
+**The seats are filled in turn,** as if the absent members had resigned: first those outside the gender that
+has a minimum, and then those of it, each group in the order of its lines. With no minimum, or one of 0 seats,
+there's one group. So the order of the lines can decide who is invited, and a stand-in needn't be the
+successor in IF ONE MEMBER RESIGNS NEXT. The rows stay in the order of the lines. Each has the note that such
+a resignation would have, and "nobody" if there's no one left. If any member is absent, a row says "the minimum
+can't be met" exactly when the meeting is short of it.
+
+A quotient is judged when its seat is filled, and an earlier stand-in is never undone. So a list can provide
+a stand-in while one with more votes ends up with nobody at the meeting.
 
 A tie stops the count for `draw stand-in NAME`, which goes below that member's `absent` line. Like a
 successor's draw, it names lists, or in a majority election candidates. The row then says ", by draw".
@@ -180,10 +189,13 @@ by one more than the seats that it holds. In a majority election, each candidate
   says that they resigned or withdrew.
 - **If one member resigns next.** Each member's row has exactly those who could succeed them. The
   resignation would seat that person, or of several the one whose list wins the draw.
-- **Stand-ins.** Each absent member has a row, in the order of the lines. Each stand-in was waiting, and nobody
-  stands in twice. The meeting has the minimum, or else everyone of the protected gender who was waiting
-  stands in. Either every row has that member's successor, or the rows have those who'd succeed if the absent
-  resigned in turn.
+- **Stand-ins.** Each `absent` line has a row, in the order of the lines. None names someone who has left, or
+  anyone twice. The members' rows have those who'd succeed if they resigned in the turns given above, with the
+  other absent candidates left out. Each stand-in was waiting and isn't absent, and nobody stands in twice.
+- **The minimum at a meeting.** The meeting has it, or else everyone of the protected gender who was waiting
+  stands in or is absent. Nobody is marked as standing in for the minimum at a meeting that has more than it. If any
+  member is absent, a row is marked as unable to meet it exactly when the meeting is short. Putting those marks
+  into words is only tested.
 - **Ties.** Of two who both qualify with equal quotients, one only loses to the other by that stage's draw. That's
   proved for the size of the minimum, a successor and a stand-in. In a list election, it's also proved for the
   last seats, for who gives way, and for which list gains a seat.
@@ -193,10 +205,6 @@ by one more than the seats that it holds. In a majority election, each candidate
   over someone with equal votes, unless the minimum needs them or they won a draw, either against that person
   or for a reserved seat that wasn't open to that person. A successor has the most votes of those considered.
 
-**With several members absent, the quotients and the lists' order are kept for each row, but not always for the
-meeting as a whole.** Someone can be passed over "for the minimum" although a later stand-in meets it. And a list
-can provide a stand-in while one with more votes has nobody at the meeting. REVIEWS.md has examples.
-
 These are only tested:
 - Reading the file, including that a name is recognized when it's typed another way. So it's only tested
   that nobody can stand twice by another of the listed apostrophes or hyphens.
@@ -204,8 +212,7 @@ These are only tested:
 - That a majority election's candidates, entered in another order, give the same members and the same draws.
 - Who is shown in a majority election's reserved seats, the order of its tables, and the warnings.
 - That anyone without a seat can withdraw, and that nobody can after withdrawing or resigning.
-- That stand-ins are named in turn exactly when the successors clash, that nobody can be absent twice, and
-  that the `absent` lines change nothing above their table.
+- That the `absent` lines change nothing above their table.
 - That a valid election is counted to the end, that the count stops for no tie but a deciding one, and
   that a draw has to name exactly those who are tied. A program that refused every election would meet
   the rules above.
@@ -216,9 +223,9 @@ These are only tested:
 
 The main test compares generated elections with a separate model of the statute, for every result of
 every draw. They have up to 5 lists and 9 seats, or up to 8 individuals, each kind of minimum, either source
-of the size, diverse workers, resignations by any member, withdrawals by anyone else, and absences. A second reader
-(src/audit.tests) checks every line of each report against the election, including a request for a draw,
-and answers that don't fit the request have to be refused. Different quotients only print alike in larger
-councils, so the note on them is tested on elections that are built for it, at each stage.
+of the size, diverse workers, resignations by any member, withdrawals by anyone else, and absences with or without
+a seat. A second reader (src/audit.tests) checks every line of each report against the election, including a
+request for a draw, and answers that don't fit the request have to be refused. Different quotients only print
+alike in larger councils, so the note on them is tested on elections that are built for it, at each stage.
 
 NOTES.md says how the law was read where the brief is silent. Check that before relying on a count.

@@ -25,14 +25,15 @@ import ./report
 // votes NUMBER               that candidate's own votes
 // resigned NAME              for each resignation, from the earliest on
 // withdrawn NAME             among those, for anyone without a seat who won't serve
-// absent NAME                for each member who'll miss the next meeting
+// absent NAME                for each member or other candidate who'll miss the next meeting
 // draw STAGE                 when the count asks for one, followed by:
 // won|lost NAME              each of those who were tied
 //
-// With any absent line, the report ends with the stand-ins. Each is the member's successor, after
-// all resignations and withdrawals. If those clash, as when two members have the same one, the
-// seats are filled in the order of the lines. A tie needs "draw stand-in NAME", which goes below
-// that member's absent line.
+// With any absent line, the report ends with the stand-ins. After all resignations and withdrawals,
+// the absent members' seats are filled in turn, as if they had resigned: first those outside the
+// protected gender, and then those of it, each group in the order of its lines. With no minimum, or
+// one of 0 seats, there's one group. Someone who is absent and has no seat stands in for nobody, at
+// this meeting alone. A tie needs "draw stand-in NAME", which goes below that member's absent line.
 //
 // Small firms, and any with a single list, elect individuals by majority. Here's such a file:
 // workforce women 8

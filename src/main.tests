@@ -542,6 +542,7 @@ test "a missing file or argument" with scenarios {
     expect run_command("--help").stdout.contains("\nwithdrawn NAME ")
     expect run_command("--help").stdout.contains("\nabsent NAME ")
     expect run_command("--help").stdout.contains("draw stand-in NAME")
+    expect run_command("--help").stdout.contains("absent and has no seat")
   })
 }
 
