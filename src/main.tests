@@ -1,4 +1,5 @@
 // These tests run the real main on a simulated machine.
+import arrays
 import server/scenarios { CommandResult, run_command, start_command }
 import ./fixtures { lists_of }
 
@@ -13,6 +14,48 @@ fn with_tool(scene: fn()) {
   scenarios.run(main, autostart: false, files: [("plant.txt", plant)], scene)
 }
 
+// Counts each file, from standard input. A test should start the tool's machine just once, by this
+// or a helper below, since `--thorough` only tries damaged input on a test's first machine.
+fn run_counts<n>(files: [Str; n]) -> [CommandResult; n] {
+  var results = arrays.map(files, _ => CommandResult {})
+  with_tool(() => {
+    for at, file in files { results[at] = run_command("-", input: file) }
+  })
+
+  results
+}
+
+fn run_count(file: Str) -> CommandResult { run_counts([file])[0] }
+
+fn expect_report(file: Str, stdout: Str, exit_code: Int = 0) {
+  expect run_count(file) == CommandResult { exit_code, stdout }
+}
+
+fn expect_refusal(file: Str, message: Str) {
+  expect run_count(file) == CommandResult { exit_code: 1, stderr: "seatcount: {message}\n" }
+}
+
+// The count finishes, and its report has these whole paragraphs.
+fn expect_section(file: Str, section: Str) {
+  result = run_count(file)
+  expect result.exit_code == 0
+  expect result.stdout.contains("\n\n{section}\n\n")
+}
+
+// The `later` lines leave the election's report as it was, and add this ending. If the ending has a
+// table of successors, it takes the place of the old one.
+fn expect_ending(election: Str, later: Str, ending: Str, exit_code: Int = 0) {
+  successors = "\nIF ONE MEMBER RESIGNS NEXT"
+  [before, after] = run_counts([election, election + later])
+  kept: Str = if ending.contains(successors) {
+    before.stdout.cut_text(successors).0
+  } else {
+    before.stdout
+  }
+
+  expect after == CommandResult { exit_code, stdout: "{kept}\n{ending}" }
+}
+
 test "the example's whole report, from a file or from standard input" with scenarios {
   with_tool(() => {
     expected = CommandResult { stdout: plant_report.utf8_lossy() }
@@ -22,105 +65,101 @@ test "the example's whole report, from a file or from standard input" with scena
 }
 
 test "a mistake is named by its line, and nothing is counted" with scenarios {
-  with_tool(() => {
-    expect run_command("-", input: "# Plant\nseats 0") == CommandResult {
-      exit_code: 1,
-      stderr: "seatcount: line 2: a council has at least 1 seat\n",
-    }
-  })
+  expect_refusal("# Plant\nseats 0", "line 2: a council has at least 1 seat")
 }
 
 test "more votes than workers are pointed out" with scenarios {
-  with_tool(() => {
-    result = run_command("-", input: plant.utf8_lossy().replace("votes 78", "votes 780"))
-    expect result.exit_code == 0
-    expect result.stdout.contains("there are 852 votes, which is more than the workforce")
-  })
+  result = run_count(plant.utf8_lossy().replace("votes 78", "votes 780"))
+  expect result.exit_code == 0
+  expect result.stdout.contains("there are 852 votes, which is more than the workforce")
 }
 
 test "a single list is counted in its order, with a warning" with scenarios {
-  with_tool(() => {
-    file = """
-      workforce women 8
-      workforce men 7
-      minimum proportional
+  file = """
+    workforce women 8
+    workforce men 7
+    minimum proportional
 
-      list Workshop
-        votes 14
-        man Otto Brandt
-        woman Paula Neumann
-      """
-    stdout = """
-      WORKS COUNCIL SEAT COUNT
+    list Workshop
+      votes 14
+      man Otto Brandt
+      woman Paula Neumann
+    """
+  stdout = """
+    WORKS COUNCIL SEAT COUNT
 
-      Workforce: 15 (women 8, men 7)
+    Workforce: 15 (women 8, men 7)
 
-      List      Votes  Candidates
-      Workshop     14           2
+    List      Votes  Candidates
+    Workshop     14           2
 
-      Please check: with a single list, the law calls for a majority election (§ 14 (2) BetrVG).
+    Please check: with a single list, the law calls for a majority election (§ 14 (2) BetrVG).
 
-      The council has 1 seat, for this workforce (§ 9 BetrVG).
+    The council has 1 seat, for this workforce (§ 9 BetrVG).
 
-      MINIMUM
+    MINIMUM
 
-      There's no minimum with fewer than 3 seats (§ 15 (2) BetrVG).
+    There's no minimum with fewer than 3 seats (§ 15 (2) BetrVG).
 
-      SEATS BY HIGHEST QUOTIENTS
+    SEATS BY HIGHEST QUOTIENTS
 
-      Seat  List and candidate               Division  Quotient
-         1  Workshop: Otto Brandt (man)        14 / 1     14.00
-         -  Workshop: Paula Neumann (woman)    14 / 2      7.00  next in line
+    Seat  List and candidate               Division  Quotient
+       1  Workshop: Otto Brandt (man)        14 / 1     14.00
+       -  Workshop: Paula Neumann (woman)    14 / 2      7.00  next in line
 
-      ELECTED COUNCIL
+    ELECTED COUNCIL
 
-      Member             List      Position  Why
-      Otto Brandt (man)  Workshop         1  won seat 1 with 14 / 1 = 14.00
+    Member             List      Position  Why
+    Otto Brandt (man)  Workshop         1  won seat 1 with 14 / 1 = 14.00
 
-      IF ONE MEMBER RESIGNS NEXT
+    IF ONE MEMBER RESIGNS NEXT
 
-      Member       Successor
-      Otto Brandt  Paula Neumann (Workshop)
+    Member       Successor
+    Otto Brandt  Paula Neumann (Workshop)
 
-      """
-    expect run_command("-", input: file) == CommandResult { stdout }
-  })
-}
-
-fn refusal(message: Str) -> CommandResult {
-  CommandResult { exit_code: 1, stderr: "seatcount: {message}\n" }
+    """
+  expect_report(file, stdout)
 }
 
 test "a council that can't be filled is refused" with scenarios {
-  with_tool(() => {
-    heading = "workforce men 2\nminimum none\nlist B\nvotes 0\nman Bo\nman Cy\nlist A\nman Al\n"
-    expect run_command("-", input: heading + "votes 1\nworkforce women 2")
-      == refusal("a workforce of fewer than 5 has no council (§ 1 BetrVG)")
-    expect run_command("-", input: heading + "votes 0\nworkforce women 3")
-      == refusal("no list has any votes")
-    expect run_command("-", input: heading + "votes 1\nworkforce women 30") == refusal(
+  heading = "workforce men 2\nminimum none\nlist B\nvotes 0\nman Bo\nman Cy\nlist A\nman Al\n"
+  (rest, message) = each(
+    ("votes 1\nworkforce women 2", "a workforce of fewer than 5 has no council (§ 1 BetrVG)"),
+    ("votes 0\nworkforce women 3", "no list has any votes"),
+    (
+      "votes 1\nworkforce women 30",
       "there are 3 seats, but the lists with votes have only 1 candidate. "
-        + "Enter the size of a smaller council (§ 11 BetrVG) in a \"seats\" line"
-    )
-  })
+        + "Enter the size of a smaller council (§ 11 BetrVG) in a \"seats\" line",
+    ),
+  )
+  expect_refusal(heading + rest, message)
 }
 
+// The plant with so few women that they tie for a seat of the minimum. It ends at line 28.
+fn tied_plant() -> Text { plant.utf8_lossy().replace("women 70", "women 30") }
+
 test "a tie stops the count until the file has its draw" with scenarios {
-  with_tool(() => {
-    tied = plant.utf8_lossy().replace("women 70", "women 30")
-    stopped = run_command("-", input: tied)
-    expect stopped.exit_code == 3
-    expect stopped.stdout.ends_with("draw minimum\n  won/lost women\n  won/lost men\n")
-    resumed = run_command("-", input: tied + "draw minimum\nlost women\nwon men")
-    expect resumed.exit_code == 0
-    expect resumed.stdout.contains("The minimum for women is 1 seat,")
-    expect run_command("-", input: tied + "draw minimum\nwon women\nwon men") == refusal(
-      "line 29: this draw doesn't fit the tie, in which exactly 1 of these must win "
-        + "and the rest lose: \"men\", \"women\""
-    )
-    expect run_command("-", input: plant.utf8_lossy() + "draw minimum\nlost women\nwon men")
-      == refusal("line 29: no tie needs this draw. Check the figures, or remove it")
-  })
+  [stopped, resumed] =
+    run_counts([tied_plant(), tied_plant() + "draw minimum\nlost women\nwon men"])
+  expect stopped.exit_code == 3
+  expect stopped.stdout.ends_with("draw minimum\n  won/lost women\n  won/lost men\n")
+  expect resumed.exit_code == 0
+  expect resumed.stdout.contains("The minimum for women is 1 seat,")
+}
+
+test "a draw for the minimum is refused if it doesn't fit the tie" with scenarios {
+  expect_refusal(
+    tied_plant() + "draw minimum\nwon women\nwon men",
+    "line 29: this draw doesn't fit the tie, in which exactly 1 of these must win "
+      + "and the rest lose: \"men\", \"women\"",
+  )
+}
+
+test "a draw for the minimum is refused if there's no tie" with scenarios {
+  expect_refusal(
+    plant.utf8_lossy() + "draw minimum\nlost women\nwon men",
+    "line 29: no tie needs this draw. Check the figures, or remove it",
+  )
 }
 
 // An election file for lists in the form that `lists_of` reads.
@@ -135,23 +174,19 @@ fn file_of(seats: Int, minimum: Str, outline: Str) -> Text {
 }
 
 test "the report shows why a quotient beats one that prints alike" with scenarios {
-  with_tool(() => {
-    outline = "A:435:{"m".repeat(13)} B:502:{"m".repeat(15)}"
-    printed = run_command("-", input: file_of(27, "none", outline)).stdout
-    expect printed.contains("502 / 15     33.46  above the next: 502 × 13 = 6526 > 435 × 15 = 6525")
-    expect printed.contains("435 / 13     33.46  next in line")
-  })
+  outline = "A:435:{"m".repeat(13)} B:502:{"m".repeat(15)}"
+  printed = run_count(file_of(27, "none", outline)).stdout
+  expect printed.contains("502 / 15     33.46  above the next: 502 × 13 = 6526 > 435 × 15 = 6525")
+  expect printed.contains("435 / 13     33.46  next in line")
 }
 
 test "the report shows why a winner gives way to one whose quotient prints alike" with scenarios {
-  with_tool(() => {
-    outline = "A:435:{"m".repeat(13)}w B:502:{"m".repeat(15)}w"
-    printed = run_command("-", input: file_of(28, "1 women", outline)).stdout
-    expect printed.contains(
-      "  A13  435 / 13 = 33.46  gives up the seat\n"
-        + "  B15  502 / 15 = 33.46  keeps the seat     above the previous: 502 × 13 = 6526 > 435 × 15 = 6525\n"
-    )
-  })
+  outline = "A:435:{"m".repeat(13)}w B:502:{"m".repeat(15)}w"
+  printed = run_count(file_of(28, "1 women", outline)).stdout
+  expect printed.contains(
+    "  A13  435 / 13 = 33.46  gives up the seat\n"
+      + "  B15  502 / 15 = 33.46  keeps the seat     above the previous: 502 × 13 = 6526 > 435 × 15 = 6525\n"
+  )
 }
 
 // A's nth quotient is just above B's (n + 1)th, and each election turns on those two.
@@ -163,24 +198,19 @@ test "every stage multiplies out the quotients that print alike, and no others" 
   (list_a, list_b, list_c) = ("A:{a}:{men}", "B:{b}:{men}m", "C:{whole + 1}:m")
   close_workforce = file_of(2 * n, "proportional", "A:9:{"w".repeat(2 * n)}")
     .replace("women 900\nworkforce men 2000", "women {a}\nworkforce men {b}")
-  elections = [
+  (stage, file) = each(
     ("MINIMUM", close_workforce),
     ("SEATS BY", file_of(2 * n, "none", "{list_a}m {list_b}m")),
     ("from the weakest up", file_of(2 * n + 1, "1 women", "{list_a}mw {list_b}mw")),
     ("passes to A", file_of(2 * n, "1 women", "{list_a}w {list_b}w {list_c}")),
     ("RESIGNATION OF", file_of(2 * n, "none", "{list_a}m {list_b}m {list_c}") + "resigned C1"),
     ("FOR A DRAW", file_of(3 * n + 1, "none", "{list_a}m {list_b}m C:{b}:{men}mm")),
-  ]
+  )
 
   products = "{a} × {n + 1} = {a * (n + 1)} > {b} × {n} = {b * n}"
   print_alike = a * 100 / n == b * 100 / (n + 1)
-  with_tool(() => {
-    for (stage, file) in elections {
-      printed = run_command("-", input: file).stdout
-      rest = printed.cut_text(stage).1 else panic("the count reaches this stage")
-      expect (stage, rest.contains(products)) == (stage, print_alike)
-    }
-  })
+  rest = run_count(file).stdout.cut_text(stage).1 else panic("the count reaches this stage")
+  expect rest.contains(products) == print_alike
 }
 
 // With these few women, the men win every seat when the minimum is worked out.
@@ -224,12 +254,14 @@ test "both tables of quotients show all who are tied for next in line" with scen
   expect_section(file, section)
 }
 
+// Workshop has nobody left, and the two who are waiting have equal quotients.
+const tied_runners_up = "workforce women 16\nworkforce men 31\nminimum none\n"
+  + "list Workshop\nvotes 20\nman Otto Brandt\n"
+  + "list Sales\nvotes 12\nman Stefan Haas\nman Uwe Lorenz\n"
+  + "list Office\nvotes 12\nman Jan Vogel\nwoman Lena Krüger\n"
+
 test "a list with no candidate left isn't next in line, though its quotient is higher"
     with scenarios {
-  file = "workforce women 16\nworkforce men 31\nminimum none\n"
-    + "list Workshop\nvotes 20\nman Otto Brandt\n"
-    + "list Sales\nvotes 12\nman Stefan Haas\nman Uwe Lorenz\n"
-    + "list Office\nvotes 12\nman Jan Vogel\nwoman Lena Krüger\n"
   section = """
     Seat  List and candidate           Division  Quotient
        1  Workshop: Otto Brandt (man)    20 / 1     20.00
@@ -238,255 +270,212 @@ test "a list with no candidate left isn't next in line, though its quotient is h
        -  Sales: Uwe Lorenz (man)        12 / 2      6.00  tied for next in line
        -  Office: Lena Krüger (woman)    12 / 2      6.00  tied for next in line
     """
-  expect_section(file, section)
+  expect_section(tied_runners_up, section)
 }
 
 test "a tie that goes on to need a draw isn't said to decide nothing" with scenarios {
-  with_tool(() => {
-    printed = run_command("-", input: file_of(3, "1 women", "A:60:mmw B:30:mw")).stdout
-    expect printed.ends_with("draw replacement\n  won/lost A2\n  won/lost B1\n")
-    expect not printed.contains("decides nothing")
-  })
+  printed = run_count(file_of(3, "1 women", "A:60:mmw B:30:mw")).stdout
+  expect printed.ends_with("draw replacement\n  won/lost A2\n  won/lost B1\n")
+  expect not printed.contains("decides nothing")
 }
 
 test "a draw still counts after a correction, if the same names tie" with scenarios {
-  with_tool(() => {
-    (outline, winner) = each(("A:60:mm B:30:mm", "B1"), ("A:30:mm B:60:mm", "B2"))
-    result = run_command("-", input: file_of(2, "none", outline) + "draw seats\nlost A\nwon B")
-    expect result.exit_code == 0 and result.stdout.contains("   2  B: {winner} (man)")
-  })
+  (outline, winner) = each(("A:60:mm B:30:mm", "B1"), ("A:30:mm B:60:mm", "B2"))
+  result = run_count(file_of(2, "none", outline) + "draw seats\nlost A\nwon B")
+  expect result.exit_code == 0 and result.stdout.contains("   2  B: {winner} (man)")
 }
 
 test "a tie stops the count even if the minimum would even it out" with scenarios {
-  with_tool(() => {
-    result = run_command("-", input: file_of(1, "1 women", "A:30:m B:30:w"))
-    expect result.exit_code == 3
-    expect result.stdout.ends_with("draw seats\n  won/lost A\n  won/lost B\n")
-  })
+  result = run_count(file_of(1, "1 women", "A:30:m B:30:w"))
+  expect result.exit_code == 3
+  expect result.stdout.ends_with("draw seats\n  won/lost A\n  won/lost B\n")
 }
 
 test "the report names the lists that were passed over" with scenarios {
-  with_tool(() => {
-    printed = run_command("-", input: file_of(2, "none", "A:90:m B:10:mm C:0:w")).stdout
-    expect printed.contains("A has run out of candidates, so its quotients from 90 / 2 = 45.00 on")
-    expect printed.contains("C has no votes") and not printed.contains("B has")
-  })
+  printed = run_count(file_of(2, "none", "A:90:m B:10:mm C:0:w")).stdout
+  expect printed.contains("A has run out of candidates, so its quotients from 90 / 2 = 45.00 on")
+  expect printed.contains("C has no votes") and not printed.contains("B has")
 }
 
 test "the report doesn't deny the candidates of a list with no votes" with scenarios {
-  with_tool(() => {
-    file = file_of(1, "1 women", "A:9:m B:5:w C:0:ww") + "resigned B1\nresigned A1"
-    sentence = each(
-      "No other list with votes has one.",
-      "no woman is waiting on any list with votes.",
-      "Nobody is left on any list with votes,",
-    )
-    expect run_command("-", input: file).stdout.contains(sentence)
-  })
+  file = file_of(1, "1 women", "A:9:m B:5:w C:0:ww") + "resigned B1\nresigned A1"
+  sentence = each(
+    "No other list with votes has one.",
+    "no woman is waiting on any list with votes.",
+    "Nobody is left on any list with votes,",
+  )
+  expect run_count(file).stdout.contains(sentence)
 }
 
 test "the report says when the minimum can't be met" with scenarios {
-  with_tool(() => {
-    result = run_command("-", input: file_of(3, "2 women", "A:90:mmm B:10:w"))
-    expect result.exit_code == 0 and result.stdout.contains("B1 replaces A3.")
-    expect result.stdout.contains("CAN'T BE MET: the lists with votes have 1 such candidate.")
-  })
+  result = run_count(file_of(3, "2 women", "A:90:mmm B:10:w"))
+  expect result.exit_code == 0 and result.stdout.contains("B1 replaces A3.")
+  expect result.stdout.contains("CAN'T BE MET: the lists with votes have 1 such candidate.")
 }
 
 test "the report says when an empty seat leaves the minimum unmet" with scenarios {
-  with_tool(() => {
-    result = run_command("-", input: file_of(1, "1 women", "A:9:w") + "resigned A1")
-    expect result.exit_code == 0
-    expect result.stdout.contains("no. 2 BetrVG).\n  THE MINIMUM CAN'T BE MET: no woman is waiting")
-  })
+  result = run_count(file_of(1, "1 women", "A:9:w") + "resigned A1")
+  expect result.exit_code == 0
+  expect result.stdout.contains("no. 2 BetrVG).\n  THE MINIMUM CAN'T BE MET: no woman is waiting")
 }
 
 test "one count can need several draws, and the report names each" with scenarios {
-  with_tool(() => {
-    var file = file_of(2, "1 women", "A:30:m B:30:m C:30:m D:5:w E:5:w")
-    for (request, result) in [
-      (
-        "draw seats\n  won/lost A\n  won/lost B\n  won/lost C\n",
-        "draw seats\nlost A\nwon B\nwon C\n",
-      ),
-      ("draw replacement\n  won/lost B1\n  won/lost C1\n", "draw replacement\nlost B1\nwon C1\n"),
-      ("draw transfer\n  won/lost D\n  won/lost E\n", "draw transfer\nlost D\nwon E\n"),
-    ] {
-      stopped = run_command("-", input: file)
-      expect stopped.exit_code == 3 and stopped.stdout.ends_with(request)
-      expect not stopped.stdout.contains("ELECTED COUNCIL")
-      file.add(result)
-    }
+  file = file_of(2, "1 women", "A:30:m B:30:m C:30:m D:5:w E:5:w")
+  one_draw = file + "draw seats\nlost A\nwon B\nwon C\n"
+  two_draws = one_draw + "draw replacement\nlost B1\nwon C1\n"
+  results = run_counts([file, one_draw, two_draws, two_draws + "draw transfer\nlost D\nwon E\n"])
+  for at, request in [
+    "draw seats\n  won/lost A\n  won/lost B\n  won/lost C\n",
+    "draw replacement\n  won/lost B1\n  won/lost C1\n",
+    "draw transfer\n  won/lost D\n  won/lost E\n",
+  ] {
+    stopped = results[at]
+    expect stopped.exit_code == 3 and stopped.stdout.ends_with(request)
+    expect not stopped.stdout.contains("ELECTED COUNCIL")
+  }
 
-    printed = run_command("-", input: file).stdout
-    expect printed.contains("won seat 2 with 30 / 1 = 30.00, by draw")
-    expect printed.contains("B1  30 / 1 = 30.00  gives up the seat, by draw")
-    expect printed.contains("passes to E.\n  Its next quotient, 5 / 1 = 5.00, is tied for the")
-  })
+  printed = results[3].stdout
+  expect printed.contains("won seat 2 with 30 / 1 = 30.00, by draw")
+  expect printed.contains("B1  30 / 1 = 30.00  gives up the seat, by draw")
+  expect printed.contains("passes to E.\n  Its next quotient, 5 / 1 = 5.00, is tied for the")
 }
 
 test "without a minimum, a draw about substitutions is refused" with scenarios {
-  with_tool(() => {
-    draw = each("draw replacement\nwon A1", "draw transfer\nwon A")
-    expect run_command("-", input: file_of(1, "none", "A:9:m") + draw)
-      == refusal("line 8: no tie needs this draw. Check the figures, or remove it")
-  })
+  draw = each("draw replacement\nwon A1", "draw transfer\nwon A")
+  expect_refusal(
+    file_of(1, "none", "A:9:m") + draw,
+    "line 8: no tie needs this draw. Check the figures, or remove it",
+  )
 }
 
 test "a successor's draw is asked for, and names the resignation" with scenarios {
-  with_tool(() => {
-    file = file_of(1, "1 women", "A:70:w B:9:m C:9:m") + "resigned a1\n"
-    stopped = run_command("-", input: file)
-    expect stopped.exit_code == 3 and stopped.stdout.contains("ELECTED COUNCIL")
-    expect stopped.stdout.ends_with("draw successor A1\n  won/lost B\n  won/lost C\n")
-    later = "resigned C1\nresigned B1\ndraw successor A1\nwon C\nlost B"
-    printed = run_command("-", input: file + later).stdout
-    expect printed.contains("C1 succeeds A1.\n  THE MINIMUM CAN'T BE MET: no woman is waiting")
-    expect printed.contains("RESIGNATION OF B1\n\nNobody is left on any list")
-  })
+  file = file_of(1, "1 women", "A:70:w B:9:m C:9:m") + "resigned a1\n"
+  later = "resigned C1\nresigned B1\ndraw successor A1\nwon C\nlost B"
+  [stopped, resumed] = run_counts([file, file + later])
+  expect stopped.exit_code == 3 and stopped.stdout.contains("ELECTED COUNCIL")
+  expect stopped.stdout.ends_with("draw successor A1\n  won/lost B\n  won/lost C\n")
+  printed = resumed.stdout
+  expect printed.contains("C1 succeeds A1.\n  THE MINIMUM CAN'T BE MET: no woman is waiting")
+  expect printed.contains("RESIGNATION OF B1\n\nNobody is left on any list")
 }
 
 test "a seat stays with its list when the last woman has declined to succeed" with scenarios {
-  with_tool(() => {
-    expect run_command("-", input: declined.utf8_lossy())
-      == CommandResult { stdout: declined_report.utf8_lossy() }
-  })
+  expect_report(declined.utf8_lossy(), declined_report.utf8_lossy())
 }
 
 // The election of examples/declined.txt, on lines 1 to 17, before anyone has left.
 fn small_plant() -> Text { declined.utf8_lossy().cut_text("withdrawn").0 }
 
-// What the report has below the elected council, which the later lines have to leave as it was.
-fn sequel(election: Str, later: Str) -> Text {
-  elected = run_command("-", input: election).stdout
-  result = run_command("-", input: election + later)
-  expect result.exit_code == 0
-  result.stdout.strip_prefix(elected.cut_text("IF ONE MEMBER").0) else "the election has changed"
-}
-
 test "a withdrawal leaves an earlier succession standing" with scenarios {
-  with_tool(() => {
-    expect sequel(small_plant(), "resigned Paula Neumann\nwithdrawn Uwe Lorenz\n") == """
-      RESIGNATION OF Paula Neumann
+  ending = """
+    RESIGNATION OF Paula Neumann
 
-      Tanja Keller succeeds Paula Neumann.
-        The minimum calls for a woman.
-        Workshop has no woman left, so the seat passes to Sales.
-        No other list with votes has one.
-        Tanja Keller is the first woman waiting on Sales, at position 2.
+    Tanja Keller succeeds Paula Neumann.
+      The minimum calls for a woman.
+      Workshop has no woman left, so the seat passes to Sales.
+      No other list with votes has one.
+      Tanja Keller is the first woman waiting on Sales, at position 2.
 
-      WITHDRAWAL OF Uwe Lorenz
+    WITHDRAWAL OF Uwe Lorenz
 
-      Uwe Lorenz is struck off Sales, and can't become a successor. No seat changes.
+    Uwe Lorenz is struck off Sales, and can't become a successor. No seat changes.
 
-      COUNCIL AFTER THE RESIGNATIONS
+    COUNCIL AFTER THE RESIGNATIONS
 
-      Member                List      Position  Why
-      Otto Brandt (man)     Workshop         1  won seat 1 with 30 / 1 = 30.00
-      Stefan Haas (man)     Sales            1  won seat 3 with 14 / 1 = 14.00
-      Tanja Keller (woman)  Sales            2  succeeds Paula Neumann
+    Member                List      Position  Why
+    Otto Brandt (man)     Workshop         1  won seat 1 with 30 / 1 = 30.00
+    Stefan Haas (man)     Sales            1  won seat 3 with 14 / 1 = 14.00
+    Tanja Keller (woman)  Sales            2  succeeds Paula Neumann
 
-      IF ONE MEMBER RESIGNS NEXT
+    IF ONE MEMBER RESIGNS NEXT
 
-      Member        Successor
-      Otto Brandt   Rainer Busch (Workshop)
-      Stefan Haas   Rainer Busch (Workshop)
-      Tanja Keller  Rainer Busch (Workshop)  the minimum can't be met
+    Member        Successor
+    Otto Brandt   Rainer Busch (Workshop)
+    Stefan Haas   Rainer Busch (Workshop)
+    Tanja Keller  Rainer Busch (Workshop)  the minimum can't be met
 
-      """
-  })
+    """
+  expect_ending(small_plant(), "resigned Paula Neumann\nwithdrawn Uwe Lorenz\n", ending)
 }
 
 test "someone who was replaced for the minimum can withdraw" with scenarios {
-  with_tool(() => {
-    election = small_plant().replace("  woman Paula Neumann\n", "")
-    expect sequel(election, "withdrawn stefan haas\n") == """
-      WITHDRAWAL OF Stefan Haas
+  election = small_plant().replace("  woman Paula Neumann\n", "")
+  ending = """
+    WITHDRAWAL OF Stefan Haas
 
-      Stefan Haas is struck off Sales, and can't become a successor. No seat changes.
+    Stefan Haas is struck off Sales, and can't become a successor. No seat changes.
 
-      IF ONE MEMBER RESIGNS NEXT
+    IF ONE MEMBER RESIGNS NEXT
 
-      Member        Successor
-      Otto Brandt   Uwe Lorenz (Sales)
-      Rainer Busch  Uwe Lorenz (Sales)
-      Tanja Keller  Uwe Lorenz (Sales)  the minimum can't be met
+    Member        Successor
+    Otto Brandt   Uwe Lorenz (Sales)
+    Rainer Busch  Uwe Lorenz (Sales)
+    Tanja Keller  Uwe Lorenz (Sales)  the minimum can't be met
 
-      """
-  })
+    """
+  expect_ending(election, "withdrawn stefan haas\n", ending)
+}
+
+test "lists that tie for a successor stop the count" with scenarios {
+  expect run_count(tied_runners_up + "resigned Otto Brandt\n").exit_code == 3
 }
 
 test "someone who has withdrawn takes no part in a tie" with scenarios {
-  with_tool(() => {
-    election = "workforce women 16\nworkforce men 31\nminimum none\n"
-      + "list Workshop\nvotes 20\nman Otto Brandt\n"
-      + "list Sales\nvotes 12\nman Stefan Haas\nman Uwe Lorenz\n"
-      + "list Office\nvotes 12\nman Jan Vogel\nwoman Lena Krüger\n"
-    expect run_command("-", input: election + "resigned Otto Brandt\n").exit_code == 3
-    expect sequel(election, "withdrawn Uwe Lorenz\nresigned Otto Brandt\n") == """
-      WITHDRAWAL OF Uwe Lorenz
+  ending = """
+    WITHDRAWAL OF Uwe Lorenz
 
-      Uwe Lorenz is struck off Sales, and can't become a successor. No seat changes.
+    Uwe Lorenz is struck off Sales, and can't become a successor. No seat changes.
 
-      RESIGNATION OF Otto Brandt
+    RESIGNATION OF Otto Brandt
 
-      Lena Krüger succeeds Otto Brandt.
-        Workshop has no candidate left, so the seat passes to Office.
-        No other list with votes has one.
-        Lena Krüger is the first candidate waiting on Office, at position 2.
+    Lena Krüger succeeds Otto Brandt.
+      Workshop has no candidate left, so the seat passes to Office.
+      No other list with votes has one.
+      Lena Krüger is the first candidate waiting on Office, at position 2.
 
-      COUNCIL AFTER THE RESIGNATIONS
+    COUNCIL AFTER THE RESIGNATIONS
 
-      Member               List    Position  Why
-      Stefan Haas (man)    Sales          1  won seat 2 with 12 / 1 = 12.00
-      Jan Vogel (man)      Office         1  won seat 3 with 12 / 1 = 12.00
-      Lena Krüger (woman)  Office         2  succeeds Otto Brandt
+    Member               List    Position  Why
+    Stefan Haas (man)    Sales          1  won seat 2 with 12 / 1 = 12.00
+    Jan Vogel (man)      Office         1  won seat 3 with 12 / 1 = 12.00
+    Lena Krüger (woman)  Office         2  succeeds Otto Brandt
 
-      IF ONE MEMBER RESIGNS NEXT
+    IF ONE MEMBER RESIGNS NEXT
 
-      Member       Successor
-      Stefan Haas  nobody
-      Jan Vogel    nobody
-      Lena Krüger  nobody
+    Member       Successor
+    Stefan Haas  nobody
+    Jan Vogel    nobody
+    Lena Krüger  nobody
 
-      """
-  })
+    """
+  expect_ending(tied_runners_up, "withdrawn Uwe Lorenz\nresigned Otto Brandt\n", ending)
 }
 
 test "a member can't withdraw, however they came by the seat" with scenarios {
-  with_tool(() => {
-    member = each("Otto Brandt", "Tanja Keller")
-    expect run_command("-", input: small_plant() + "resigned Paula Neumann\nwithdrawn {member}")
-      == refusal(
-        "line 19: \"{member}\" holds a seat, and gives it up by a \"resigned\" line. "
-          + "Someone who declined to succeed goes above that resignation"
-      )
-  })
+  member = each("Otto Brandt", "Tanja Keller")
+  expect_refusal(
+    small_plant() + "resigned Paula Neumann\nwithdrawn {member}",
+    "line 19: \"{member}\" holds a seat, and gives it up by a \"resigned\" line. "
+      + "Someone who declined to succeed goes above that resignation",
+  )
 }
 
 test "nobody leaves twice, even from a list with no votes" with scenarios {
-  with_tool(() => {
-    election = small_plant() + "list Office\nvotes 0\nman Jan Vogel\n"
-    waiting = each("Uwe Lorenz", "Jan Vogel")
-    for (first, second, name, why) in [
-      ("withdrawn", "withdrawn", waiting, "has already withdrawn"),
-      ("withdrawn", "resigned", waiting, "has already withdrawn, and has no seat to resign from"),
-      ("resigned", "withdrawn", "Otto Brandt", "has already resigned"),
-      ("resigned", "resigned", "Otto Brandt", "has no seat to resign from"),
-    ] {
-      expect run_command("-", input: election + "{first} {name}\n{second} {name}")
-        == refusal("line 22: \"{name}\" {why}")
-    }
-  })
+  election = small_plant() + "list Office\nvotes 0\nman Jan Vogel\n"
+  waiting = each("Uwe Lorenz", "Jan Vogel")
+  (first, second, name, why) = each(
+    ("withdrawn", "withdrawn", waiting, "has already withdrawn"),
+    ("withdrawn", "resigned", waiting, "has already withdrawn, and has no seat to resign from"),
+    ("resigned", "withdrawn", "Otto Brandt", "has already resigned"),
+    ("resigned", "resigned", "Otto Brandt", "has no seat to resign from"),
+  )
+  expect_refusal(election + "{first} {name}\n{second} {name}", "line 22: \"{name}\" {why}")
 }
 
 test "one person can't win two seats by another apostrophe or hyphen" with scenarios {
-  with_tool(() => {
-    (name, again) = each(("Sean O'Brien", "Sean O’Brien"), ("Hans-Peter Roth", "Hans–Peter Roth"))
-    file = small_plant().replace("Otto Brandt", name).replace("Stefan Haas", again)
-    expect run_command("-", input: file)
-      == refusal("line 14: there's already a candidate called \"{again}\"")
-  })
+  (name, again) = each(("Sean O'Brien", "Sean O’Brien"), ("Hans-Peter Roth", "Hans–Peter Roth"))
+  file = small_plant().replace("Otto Brandt", name).replace("Stefan Haas", again)
+  expect_refusal(file, "line 14: there's already a candidate called \"{again}\"")
 }
 
 const small_workforce = "workforce women 16\nworkforce men 31\nminimum proportional\n"
@@ -495,42 +484,38 @@ test "nor by the German opening quote, which a word processor puts after a space
   file = small_workforce
     + "list A\nvotes 30\nwoman Anna\nman Jan van 't Hof\n"
     + "list B\nvotes 17\nman Jan van ‚t Hof\n"
-  expect_count(file, refusal(`line 10: there's already a candidate called "Jan van ‚t Hof"`))
+  expect_refusal(file, `line 10: there's already a candidate called "Jan van ‚t Hof"`)
 }
 
 test "a member is found by another apostrophe and hyphen, and printed as entered" with scenarios {
-  with_tool(() => {
-    election = small_plant().replace("Otto Brandt", "Hans–Peter O’Brien")
-    expect sequel(election, "resigned Hans-Peter O´Brien\n") == """
-      RESIGNATION OF Hans–Peter O’Brien
+  election = small_plant().replace("Otto Brandt", "Hans–Peter O’Brien")
+  ending = """
+    RESIGNATION OF Hans–Peter O’Brien
 
-      Rainer Busch succeeds Hans–Peter O’Brien.
-        Rainer Busch is the first candidate waiting on Workshop, at position 3.
+    Rainer Busch succeeds Hans–Peter O’Brien.
+      Rainer Busch is the first candidate waiting on Workshop, at position 3.
 
-      COUNCIL AFTER THE RESIGNATIONS
+    COUNCIL AFTER THE RESIGNATIONS
 
-      Member                 List      Position  Why
-      Paula Neumann (woman)  Workshop         2  won seat 2 with 30 / 2 = 15.00
-      Rainer Busch (man)     Workshop         3  succeeds Hans–Peter O’Brien
-      Stefan Haas (man)      Sales            1  won seat 3 with 14 / 1 = 14.00
+    Member                 List      Position  Why
+    Paula Neumann (woman)  Workshop         2  won seat 2 with 30 / 2 = 15.00
+    Rainer Busch (man)     Workshop         3  succeeds Hans–Peter O’Brien
+    Stefan Haas (man)      Sales            1  won seat 3 with 14 / 1 = 14.00
 
-      IF ONE MEMBER RESIGNS NEXT
+    IF ONE MEMBER RESIGNS NEXT
 
-      Member         Successor
-      Paula Neumann  Tanja Keller (Sales)  for the minimum
-      Rainer Busch   Tanja Keller (Sales)
-      Stefan Haas    Tanja Keller (Sales)
+    Member         Successor
+    Paula Neumann  Tanja Keller (Sales)  for the minimum
+    Rainer Busch   Tanja Keller (Sales)
+    Stefan Haas    Tanja Keller (Sales)
 
-      """
-  })
+    """
+  expect_ending(election, "resigned Hans-Peter O´Brien\n", ending)
 }
 
 test "a tie over a resignation that hasn't happened doesn't stop the count" with scenarios {
-  with_tool(() => {
-    result = run_command("-", input: file_of(1, "none", "A:70:w B:9:m C:9:m"))
-    expect result.exit_code == 0
-      and result.stdout.ends_with("A1      B1 (B) or C1 (C), by a draw\n")
-  })
+  result = run_count(file_of(1, "none", "A:70:w B:9:m C:9:m"))
+  expect result.exit_code == 0 and result.stdout.ends_with("A1      B1 (B) or C1 (C), by a draw\n")
 }
 
 test "a missing file or argument" with scenarios {
@@ -563,19 +548,6 @@ test "a reader that goes away ends the tool with 141" with scenarios {
 }
 
 // Majority elections.
-
-fn expect_count(file: Str, expected: CommandResult) {
-  with_tool(() => { expect run_command("-", input: file) == expected })
-}
-
-// The count finishes, and its report has these whole paragraphs.
-fn expect_section(file: Str, section: Str) {
-  with_tool(() => {
-    result = run_command("-", input: file)
-    expect result.exit_code == 0
-    expect result.stdout.contains("\n\n{section}\n\n")
-  })
-}
 
 test "a tie for a reserved seat needs no draw if all who are tied are elected" with scenarios {
   file = """
@@ -646,7 +618,7 @@ test "a tie for a reserved seat needs no draw if all who are tied are elected" w
     Paula Neumann  Rainer Busch (18 votes) or Stefan Haas (18 votes), by a draw
 
     """
-  expect_count(file, CommandResult { stdout })
+  expect_report(file, stdout)
 }
 
 test "any other tie for a reserved seat stops the count" with scenarios {
@@ -710,7 +682,7 @@ test "any other tie for a reserved seat stops the count" with scenarios {
       won/lost Vera Sommer
 
     """
-  expect_count(file, CommandResult { exit_code: 3, stdout })
+  expect_report(file, stdout, exit_code: 3)
 }
 
 test "nobody can have more votes than there are ballots" with scenarios {
@@ -729,10 +701,7 @@ test "nobody can have more votes than there are ballots" with scenarios {
       votes 12
 
     """
-  expect_count(
-    file,
-    refusal("line 10: a candidate can't have more votes than there are ballots (40)"),
-  )
+  expect_refusal(file, "line 10: a candidate can't have more votes than there are ballots (40)")
 }
 
 // Three seats, and on lines 1 to 11 a woman and two men with these votes.
@@ -750,14 +719,14 @@ test "a council that the candidates with votes can't fill is refused" with scena
         + "Enter the size of a smaller council (§ 11 BetrVG) in a \"seats\" line",
     ),
   )
-  expect_count(file, refusal(message))
+  expect_refusal(file, message)
 }
 
 test "a majority election refuses a draw that has no tie" with scenarios {
   stage = each("reserved", "seats", "replacement", "transfer")
   minimum = each("proportional", "none", "0 women")
   file = three_stand(9, 9, 9).replace("proportional", minimum) + "draw {stage}\nwon Bo\nlost Cy"
-  expect_count(file, refusal("line 12: no tie needs this draw. Check the figures, or remove it"))
+  expect_refusal(file, "line 12: no tie needs this draw. Check the figures, or remove it")
 }
 
 test "a draw from the other kind of election is refused, even ahead of a tie" with scenarios {
@@ -765,29 +734,24 @@ test "a draw from the other kind of election is refused, even ahead of a tie" wi
     (three_stand(9, 9, 9) + "seats 1\ndraw transfer\nwon Bo\nlost Cy", 13),
     (file_of(1, "1 women", "A:9:w B:9:w") + "draw reserved\nwon A1\nlost B1", 11),
   )
-  expect_count(
-    file,
-    refusal("line {line}: no tie needs this draw. Check the figures, or remove it"),
-  )
+  expect_refusal(file, "line {line}: no tie needs this draw. Check the figures, or remove it")
 }
 
 test "the largest tallies are added and multiplied exactly, and printed in plain digits"
     with scenarios {
   most = Int.max_value()
   file = three_stand(most, most, most - 1).replace("ballots 40", "ballots {most}") + "seats 2"
-  with_tool(() => {
-    printed = run_command("-", input: file).stdout
-    expect printed.contains("Majority election: 9223372036854775807 valid ballots, 3 candidates.")
-    expect printed.contains(
-      "there are 27670116110564327420 votes, but the ballots allow "
-        + "9223372036854775807 × 2 = 18446744073709551614."
-    )
-    expect printed.ends_with("Bo      Cy (9223372036854775806 votes)\n")
-  })
+  printed = run_count(file).stdout
+  expect printed.contains("Majority election: 9223372036854775807 valid ballots, 3 candidates.")
+  expect printed.contains(
+    "there are 27670116110564327420 votes, but the ballots allow "
+      + "9223372036854775807 × 2 = 18446744073709551614."
+  )
+  expect printed.ends_with("Bo      Cy (9223372036854775806 votes)\n")
 }
 
 test "a successor is whoever is waiting with the most votes, but for the minimum" with scenarios {
-  expect_count(majority.utf8_lossy(), CommandResult { stdout: majority_report.utf8_lossy() })
+  expect_report(majority.utf8_lossy(), majority_report.utf8_lossy())
 }
 
 test "a tie for a successor stops the count, whatever an earlier draw said" with scenarios {
@@ -886,7 +850,7 @@ test "a tie for a successor stops the count, whatever an earlier draw said" with
       won/lost Kim Berger
 
     """
-  expect_count(file, CommandResult { exit_code: 3, stdout })
+  expect_report(file, stdout, exit_code: 3)
 }
 
 test "the draws for a seat and a successor name candidates" with scenarios {
@@ -960,7 +924,7 @@ test "the draws for a seat and a successor name candidates" with scenarios {
     Rainer Busch  Otto Brandt (4 votes)
 
     """
-  expect_count(file, CommandResult { stdout })
+  expect_report(file, stdout)
 }
 
 test "doubtful figures get warnings, and a candidate with no votes never sits" with scenarios {
@@ -1049,7 +1013,7 @@ test "doubtful figures get warnings, and a candidate with no votes never sits" w
     Stefan Haas   nobody     the minimum can't be met
 
     """
-  expect_count(file, CommandResult { stdout })
+  expect_report(file, stdout)
 }
 
 test "with no reserved seat filled, the report doesn't speak of another woman" with scenarios {
@@ -1080,14 +1044,12 @@ test "a departure is refused for the same mistakes as in a list election" with s
       "line 14: no tie needs this draw. Check the figures, or remove it",
     ),
   )
-  expect_count(three_stand(9, 8, each(0, 7)) + "seats 1\n{departures}", refusal(message))
+  expect_refusal(three_stand(9, 8, each(0, 7)) + "seats 1\n{departures}", message)
 }
 
 test "a tie over the minimum shows the workforce's quotients, and not votes" with scenarios {
-  with_tool(() => {
-    result = run_command("-", input: three_stand(9, 8, 7).replace("men 31", "men 48") + "seats 3")
-    expect result.exit_code == 3 and result.stdout.contains("  women  16 / 1 = 16.00  tied\n")
-  })
+  result = run_count(three_stand(9, 8, 7).replace("men 31", "men 48") + "seats 3")
+  expect result.exit_code == 3 and result.stdout.contains("  women  16 / 1 = 16.00  tied\n")
 }
 
 // Stand-ins.
@@ -1136,14 +1098,6 @@ const six_individuals = """
 
   """
 
-// The `absences` leave the election's report as it was, and add this ending.
-fn expect_ending(election: Str, absences: Str, ending: Str, exit_code: u8 = 0) {
-  with_tool(() => {
-    stdout = "{run_command("-", input: election).stdout}\n{ending}"
-    expect run_command("-", input: election + absences) == CommandResult { exit_code, stdout }
-  })
-}
-
 test "the stand-ins are shown in the order of the absent lines" with scenarios {
   ending = """
     STAND-INS FOR THE NEXT MEETING
@@ -1178,10 +1132,8 @@ test "an absence refers to the council after all departures, wherever it stands"
     Stefan Haas  Tanja Keller (9 votes)
 
     """
-  with_tool(() => {
-    stdout = "{run_command("-", input: without).stdout}\n{ending}"
-    expect run_command("-", input: six_individuals + lines.join("")) == CommandResult { stdout }
-  })
+  [before, after] = run_counts([without, six_individuals + lines.join("")])
+  expect after == CommandResult { stdout: "{before.stdout}\n{ending}" }
 }
 
 test "a tie for a stand-in stops the count before the heading" with scenarios {
@@ -1325,10 +1277,8 @@ test "a candidate with no votes can be absent" with scenarios {
 }
 
 test "an absence doesn't cost anyone a seat that falls vacant" with scenarios {
-  with_tool(() => {
-    printed = run_command("-", input: few_women + "absent Udo\nresigned Otto\n").stdout
-    expect printed.contains("Udo succeeds Otto.") and printed.ends_with("\nUdo     Veit (A)\n")
-  })
+  printed = run_count(few_women + "absent Udo\nresigned Otto\n").stdout
+  expect printed.contains("Udo succeeds Otto.") and printed.ends_with("\nUdo     Veit (A)\n")
 }
 
 test "nobody can be absent after leaving, or twice" with scenarios {
@@ -1349,26 +1299,34 @@ test "nobody can be absent after leaving, or twice" with scenarios {
     ("absent Uwe Lorenz\nabsent Uwe Lorenz\n", `line 18: "Uwe Lorenz" is already absent`),
     (no_votes + "absent Jan\nabsent Jan\n", `line 21: "Jan" is already absent`),
   )
-  expect_count(two_lists + lines, refusal(message))
+  expect_refusal(two_lists + lines, message)
 }
 
 test "there's no stand-in to draw for someone without a seat" with scenarios {
   name = each("Uwe Lorenz", "Jan")
   file = two_lists + no_votes + "absent {name}\ndraw stand-in {name}\nwon Sales\nlost Workshop\n"
-  expect_count(file, refusal("line 21: no tie needs this draw. Check the figures, or remove it"))
+  expect_refusal(file, "line 21: no tie needs this draw. Check the figures, or remove it")
 }
 
-test "lists draw to provide a stand-in, once the absent lines are right" with scenarios {
-  with_tool(() => {
-    file = file_of(1, "1 women", "A:70:w B:9:mw C:9:w") + "absent A1\n"
-    stopped = run_command("-", input: file)
-    expect stopped.exit_code == 3 and stopped.stdout.contains("is drawn provides the stand-in.\n")
-    expect stopped.stdout.ends_with("draw stand-in A1\n  won/lost B\n  won/lost C\n")
-    expect run_command("-", input: file + "absent A1") == refusal(`line 16: "A1" is already absent`)
-    drawn = file + "draw stand-in A1\nwon C\nlost B\n"
-    expect run_command("-", input: drawn).stdout
-      .ends_with("A1      C1 (C), by draw  for the minimum\n")
-    expect run_command("-", input: drawn + "withdrawn B2")
-      == refusal("line 16: no tie needs this draw. Check the figures, or remove it")
-  })
+// Lists B and C tie to provide A1's stand-in. It ends at line 15.
+fn tied_stand_ins() -> Text { file_of(1, "1 women", "A:70:w B:9:mw C:9:w") + "absent A1\n" }
+
+const stand_in_draw = "draw stand-in A1\nwon C\nlost B\n"
+
+test "lists draw to provide a stand-in" with scenarios {
+  [stopped, resumed] = run_counts([tied_stand_ins(), tied_stand_ins() + stand_in_draw])
+  expect stopped.exit_code == 3 and stopped.stdout.contains("is drawn provides the stand-in.\n")
+  expect stopped.stdout.ends_with("draw stand-in A1\n  won/lost B\n  won/lost C\n")
+  expect resumed.stdout.ends_with("A1      C1 (C), by draw  for the minimum\n")
+}
+
+test "a stand-in's draw isn't asked for until the absent lines are right" with scenarios {
+  expect_refusal(tied_stand_ins() + "absent A1", `line 16: "A1" is already absent`)
+}
+
+test "a stand-in's draw is refused once a withdrawal has ended the tie" with scenarios {
+  expect_refusal(
+    tied_stand_ins() + stand_in_draw + "withdrawn B2",
+    "line 16: no tie needs this draw. Check the figures, or remove it",
+  )
 }
