@@ -35,6 +35,10 @@ fn expect_refusal(file: Str, message: Str) {
   expect run_count(file) == CommandResult { exit_code: 1, stderr: "seatcount: {message}\n" }
 }
 
+fn unneeded_draw(line: Int) -> Text {
+  "line {line}: no tie needs this draw. Check the figures, or remove it"
+}
+
 // The count finishes, and its report has these whole paragraphs.
 fn expect_section(file: Str, section: Str) {
   result = run_count(file)
@@ -55,6 +59,9 @@ fn expect_ending(election: Str, later: Str, ending: Str, exit_code: Int = 0) {
 
   expect after == CommandResult { exit_code, stdout: "{kept}\n{ending}" }
 }
+
+// Three seats, with one for a woman.
+const small_workforce = "workforce women 16\nworkforce men 31\nminimum proportional\n"
 
 test "the example's whole report, from a file or from standard input" with scenarios {
   with_tool(() => {
@@ -156,10 +163,7 @@ test "a draw for the minimum is refused if it doesn't fit the tie" with scenario
 }
 
 test "a draw for the minimum is refused if there's no tie" with scenarios {
-  expect_refusal(
-    plant.utf8_lossy() + "draw minimum\nlost women\nwon men",
-    "line 29: no tie needs this draw. Check the figures, or remove it",
-  )
+  expect_refusal(plant.utf8_lossy() + "draw minimum\nlost women\nwon men", unneeded_draw(line: 29))
 }
 
 // An election file for lists in the form that `lists_of` reads.
@@ -255,7 +259,7 @@ test "both tables of quotients show all who are tied for next in line" with scen
 }
 
 // Workshop has nobody left, and the two who are waiting have equal quotients.
-const tied_runners_up = "workforce women 16\nworkforce men 31\nminimum none\n"
+const tied_runners_up = small_workforce.replace("proportional", "none")
   + "list Workshop\nvotes 20\nman Otto Brandt\n"
   + "list Sales\nvotes 12\nman Stefan Haas\nman Uwe Lorenz\n"
   + "list Office\nvotes 12\nman Jan Vogel\nwoman Lena Krüger\n"
@@ -342,10 +346,7 @@ test "one count can need several draws, and the report names each" with scenario
 
 test "without a minimum, a draw about substitutions is refused" with scenarios {
   draw = each("draw replacement\nwon A1", "draw transfer\nwon A")
-  expect_refusal(
-    file_of(1, "none", "A:9:m") + draw,
-    "line 8: no tie needs this draw. Check the figures, or remove it",
-  )
+  expect_refusal(file_of(1, "none", "A:9:m") + draw, unneeded_draw(line: 8))
 }
 
 test "a successor's draw is asked for, and names the resignation" with scenarios {
@@ -478,8 +479,6 @@ test "one person can't win two seats by another apostrophe or hyphen" with scena
   expect_refusal(file, "line 14: there's already a candidate called \"{again}\"")
 }
 
-const small_workforce = "workforce women 16\nworkforce men 31\nminimum proportional\n"
-
 test "nor by the German opening quote, which a word processor puts after a space" with scenarios {
   file = small_workforce
     + "list A\nvotes 30\nwoman Anna\nman Jan van 't Hof\n"
@@ -550,10 +549,7 @@ test "a reader that goes away ends the tool with 141" with scenarios {
 // Majority elections.
 
 test "a tie for a reserved seat needs no draw if all who are tied are elected" with scenarios {
-  file = """
-    workforce women 16
-    workforce men 31
-    minimum proportional
+  file = small_workforce + """
 
     majority
     ballots 40
@@ -621,53 +617,61 @@ test "a tie for a reserved seat needs no draw if all who are tied are elected" w
   expect_report(file, stdout)
 }
 
+// Two women tie for the second reserved seat, and two others have as many votes.
+const eight_individuals = """
+  workforce women 32
+  workforce men 47
+  minimum proportional
+
+  majority
+  ballots 64
+  man Otto Brandt
+    votes 51
+  woman Paula Neumann
+    votes 44
+  man Rainer Busch
+    votes 38
+  woman Tanja Keller
+    votes 21
+  woman Vera Sommer
+    votes 21
+  man Stefan Haas
+    votes 27
+  man Uwe Lorenz
+    votes 21
+  diverse Kim Berger
+    votes 21
+
+
+  """
+
+// That election's report, as far as the minimum.
+const eight_individuals_opening = """
+  WORKS COUNCIL SEAT COUNT
+
+  Workforce: 79 (women 32, men 47)
+
+  Majority election: 64 valid ballots, 8 candidates.
+
+  The council has 5 seats, for this workforce (§ 9 BetrVG).
+
+  MINIMUM
+
+  Seat  Gender  Division  Quotient
+     1  men       47 / 1     47.00
+     2  women     32 / 1     32.00
+     3  men       47 / 2     23.50
+     4  women     32 / 2     16.00
+     5  men       47 / 3     15.66
+     -  men       47 / 4     11.75  next in line
+
+  The minimum for women is 2 seats, by the workforce (§ 5 WO).
+
+
+  """
+
 test "any other tie for a reserved seat stops the count" with scenarios {
-  file = """
-    workforce women 32
-    workforce men 47
-    minimum proportional
-
-    majority
-    ballots 64
-    man Otto Brandt
-      votes 51
-    woman Paula Neumann
-      votes 44
-    man Rainer Busch
-      votes 38
-    woman Tanja Keller
-      votes 21
-    woman Vera Sommer
-      votes 21
-    man Stefan Haas
-      votes 27
-    man Uwe Lorenz
-      votes 21
-    diverse Kim Berger
-      votes 21
-
-    """
-  stdout = """
-    WORKS COUNCIL SEAT COUNT
-
-    Workforce: 79 (women 32, men 47)
-
-    Majority election: 64 valid ballots, 8 candidates.
-
-    The council has 5 seats, for this workforce (§ 9 BetrVG).
-
-    MINIMUM
-
-    Seat  Gender  Division  Quotient
-       1  men       47 / 1     47.00
-       2  women     32 / 1     32.00
-       3  men       47 / 2     23.50
-       4  women     32 / 2     16.00
-       5  men       47 / 3     15.66
-       -  men       47 / 4     11.75  next in line
-
-    The minimum for women is 2 seats, by the workforce (§ 5 WO).
-
+  stdout = eight_individuals_opening + """
     THE COUNT IS STOPPED FOR A DRAW
 
       Paula Neumann  44 votes  ahead of the tie
@@ -682,14 +686,11 @@ test "any other tie for a reserved seat stops the count" with scenarios {
       won/lost Vera Sommer
 
     """
-  expect_report(file, stdout, exit_code: 3)
+  expect_report(eight_individuals, stdout, exit_code: 3)
 }
 
 test "nobody can have more votes than there are ballots" with scenarios {
-  file = """
-    workforce women 16
-    workforce men 31
-    minimum proportional
+  file = small_workforce + """
 
     majority
     ballots 40
@@ -706,7 +707,8 @@ test "nobody can have more votes than there are ballots" with scenarios {
 
 // Three seats, and on lines 1 to 11 a woman and two men with these votes.
 fn three_stand(woman: Int, man: Int, other_man: Int) -> Text {
-  "workforce women 16\nworkforce men 31\nminimum proportional\nmajority\nballots 40\n"
+  small_workforce
+    + "majority\nballots 40\n"
     + "woman Al\nvotes {woman}\nman Bo\nvotes {man}\nman Cy\nvotes {other_man}\n"
 }
 
@@ -726,7 +728,7 @@ test "a majority election refuses a draw that has no tie" with scenarios {
   stage = each("reserved", "seats", "replacement", "transfer")
   minimum = each("proportional", "none", "0 women")
   file = three_stand(9, 9, 9).replace("proportional", minimum) + "draw {stage}\nwon Bo\nlost Cy"
-  expect_refusal(file, "line 12: no tie needs this draw. Check the figures, or remove it")
+  expect_refusal(file, unneeded_draw(line: 12))
 }
 
 test "a draw from the other kind of election is refused, even ahead of a tie" with scenarios {
@@ -734,7 +736,7 @@ test "a draw from the other kind of election is refused, even ahead of a tie" wi
     (three_stand(9, 9, 9) + "seats 1\ndraw transfer\nwon Bo\nlost Cy", 13),
     (file_of(1, "1 women", "A:9:w B:9:w") + "draw reserved\nwon A1\nlost B1", 11),
   )
-  expect_refusal(file, "line {line}: no tie needs this draw. Check the figures, or remove it")
+  expect_refusal(file, unneeded_draw(line))
 }
 
 test "the largest tallies are added and multiplied exactly, and printed in plain digits"
@@ -755,30 +757,7 @@ test "a successor is whoever is waiting with the most votes, but for the minimum
 }
 
 test "a tie for a successor stops the count, whatever an earlier draw said" with scenarios {
-  file = """
-    workforce women 32
-    workforce men 47
-    minimum proportional
-
-    majority
-    ballots 64
-    man Otto Brandt
-      votes 51
-    woman Paula Neumann
-      votes 44
-    man Rainer Busch
-      votes 38
-    woman Tanja Keller
-      votes 21
-    woman Vera Sommer
-      votes 21
-    man Stefan Haas
-      votes 27
-    man Uwe Lorenz
-      votes 21
-    diverse Kim Berger
-      votes 21
-
+  file = eight_individuals + """
     resigned Rainer Busch
 
     draw reserved
@@ -786,27 +765,7 @@ test "a tie for a successor stops the count, whatever an earlier draw said" with
       won Vera Sommer
 
     """
-  stdout = """
-    WORKS COUNCIL SEAT COUNT
-
-    Workforce: 79 (women 32, men 47)
-
-    Majority election: 64 valid ballots, 8 candidates.
-
-    The council has 5 seats, for this workforce (§ 9 BetrVG).
-
-    MINIMUM
-
-    Seat  Gender  Division  Quotient
-       1  men       47 / 1     47.00
-       2  women     32 / 1     32.00
-       3  men       47 / 2     23.50
-       4  women     32 / 2     16.00
-       5  men       47 / 3     15.66
-       -  men       47 / 4     11.75  next in line
-
-    The minimum for women is 2 seats, by the workforce (§ 5 WO).
-
+  stdout = eight_individuals_opening + """
     SEATS RESERVED FOR THE MINIMUM
 
     Seat  Candidate              Votes
@@ -1039,10 +998,7 @@ test "a departure is refused for the same mistakes as in a list election" with s
       "resigned Al\nwithdrawn Bo",
       `line 14: "Bo" holds a seat, and gives it up by a "resigned" line. Someone who declined to succeed goes above that resignation`,
     ),
-    (
-      "resigned Al\ndraw successor Al\nwon Bo\nlost Cy",
-      "line 14: no tie needs this draw. Check the figures, or remove it",
-    ),
+    ("resigned Al\ndraw successor Al\nwon Bo\nlost Cy", unneeded_draw(line: 14)),
   )
   expect_refusal(three_stand(9, 8, each(0, 7)) + "seats 1\n{departures}", message)
 }
@@ -1055,10 +1011,7 @@ test "a tie over the minimum shows the workforce's quotients, and not votes" wit
 // Stand-ins.
 
 // On lines 1 to 16.
-const two_lists = """
-  workforce women 16
-  workforce men 31
-  minimum proportional
+const two_lists = small_workforce + """
 
   list Workshop
     votes 30
@@ -1075,10 +1028,7 @@ const two_lists = """
 
   """
 
-const six_individuals = """
-  workforce women 16
-  workforce men 31
-  minimum proportional
+const six_individuals = small_workforce + """
 
   majority
   ballots 40
@@ -1305,7 +1255,7 @@ test "nobody can be absent after leaving, or twice" with scenarios {
 test "there's no stand-in to draw for someone without a seat" with scenarios {
   name = each("Uwe Lorenz", "Jan")
   file = two_lists + no_votes + "absent {name}\ndraw stand-in {name}\nwon Sales\nlost Workshop\n"
-  expect_refusal(file, "line 21: no tie needs this draw. Check the figures, or remove it")
+  expect_refusal(file, unneeded_draw(line: 21))
 }
 
 // Lists B and C tie to provide A1's stand-in. It ends at line 15.
@@ -1325,8 +1275,5 @@ test "a stand-in's draw isn't asked for until the absent lines are right" with s
 }
 
 test "a stand-in's draw is refused once a withdrawal has ended the tie" with scenarios {
-  expect_refusal(
-    tied_stand_ins() + stand_in_draw + "withdrawn B2",
-    "line 16: no tie needs this draw. Check the figures, or remove it",
-  )
+  expect_refusal(tied_stand_ins() + stand_in_draw + "withdrawn B2", unneeded_draw(line: 16))
 }
