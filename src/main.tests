@@ -1,67 +1,22 @@
 // These tests run the real main on a simulated machine.
-import arrays
 import server/scenarios { CommandResult, run_command, start_command }
-import ./fixtures { lists_of }
+import ./end_to_end/elections {
+  declined, few_women, file_of, plant, small_plant, small_workforce, three_stand, tied_runners_up,
+}
+import ./end_to_end/tool {
+  expect_ending, expect_refusal, expect_report, expect_section, run_count, run_counts,
+  unneeded_draw,
+}
 
-const plant: [u8] = embed "../examples/plant.txt"
 const plant_report: [u8] = embed "../examples/plant.out"
-const declined: [u8] = embed "../examples/declined.txt"
 const declined_report: [u8] = embed "../examples/declined.out"
 const majority: [u8] = embed "../examples/majority.txt"
 const majority_report: [u8] = embed "../examples/majority.out"
 
-fn with_tool(scene: fn()) {
+// Runs the scene on a machine that has the tool, and examples/plant.txt as plant.txt.
+pub fn with_tool(scene: fn()) {
   scenarios.run(main, autostart: false, files: [("plant.txt", plant)], scene)
 }
-
-// Counts each file, from standard input. A test should start the tool's machine just once, by this
-// or a helper below, since `--thorough` only tries damaged input on a test's first machine.
-fn run_counts<n>(files: [Str; n]) -> [CommandResult; n] {
-  var results = arrays.map(files, _ => CommandResult {})
-  with_tool(() => {
-    for at, file in files { results[at] = run_command("-", input: file) }
-  })
-
-  results
-}
-
-fn run_count(file: Str) -> CommandResult { run_counts([file])[0] }
-
-fn expect_report(file: Str, stdout: Str, exit_code: Int = 0) {
-  expect run_count(file) == CommandResult { exit_code, stdout }
-}
-
-fn expect_refusal(file: Str, message: Str) {
-  expect run_count(file) == CommandResult { exit_code: 1, stderr: "seatcount: {message}\n" }
-}
-
-fn unneeded_draw(line: Int) -> Text {
-  "line {line}: no tie needs this draw. Check the figures, or remove it"
-}
-
-// The count finishes, and its report has these whole paragraphs.
-fn expect_section(file: Str, section: Str) {
-  result = run_count(file)
-  expect result.exit_code == 0
-  expect result.stdout.contains("\n\n{section}\n\n")
-}
-
-// The `later` lines leave the election's report as it was, and add this ending. If the ending has a
-// table of successors, it takes the place of the old one.
-fn expect_ending(election: Str, later: Str, ending: Str, exit_code: Int = 0) {
-  successors = "\nIF ONE MEMBER RESIGNS NEXT"
-  [before, after] = run_counts([election, election + later])
-  kept: Str = if ending.contains(successors) {
-    before.stdout.cut_text(successors).0
-  } else {
-    before.stdout
-  }
-
-  expect after == CommandResult { exit_code, stdout: "{kept}\n{ending}" }
-}
-
-// Three seats, with one for a woman.
-const small_workforce = "workforce women 16\nworkforce men 31\nminimum proportional\n"
 
 test "the example's whole report, from a file or from standard input" with scenarios {
   with_tool(() => {
@@ -166,17 +121,6 @@ test "a draw for the minimum is refused if there's no tie" with scenarios {
   expect_refusal(plant.utf8_lossy() + "draw minimum\nlost women\nwon men", unneeded_draw(line: 29))
 }
 
-// An election file for lists in the form that `lists_of` reads.
-fn file_of(seats: Int, minimum: Str, outline: Str) -> Text {
-  var text = "workforce women 900\nworkforce men 2000\nseats {seats}\nminimum {minimum}\n"
-  for list in lists_of(outline) {
-    text.add("list {list.name}\nvotes {list.votes}\n")
-    for candidate in list.candidates { text.add("{candidate.gender.name} {candidate.name}\n") }
-  }
-
-  text
-}
-
 test "the report shows why a quotient beats one that prints alike" with scenarios {
   outline = "A:435:{"m".repeat(13)} B:502:{"m".repeat(15)}"
   printed = run_count(file_of(27, "none", outline)).stdout
@@ -217,10 +161,6 @@ test "every stage multiplies out the quotients that print alike, and no others" 
   expect rest.contains(products) == print_alike
 }
 
-// With these few women, the men win every seat when the minimum is worked out.
-const few_women = "workforce women 3\nworkforce men 44\nminimum proportional\n"
-  + "list A\nvotes 30\nwoman Anna\nman Otto\nman Udo\nman Veit\nlist B\nvotes 17\nman Jan\n"
-
 test "a gender that wins every seat can be next in line too" with scenarios {
   section = """
     Seat  Gender  Division  Quotient
@@ -257,12 +197,6 @@ test "both tables of quotients show all who are tied for next in line" with scen
     """
   expect_section(file, section)
 }
-
-// Workshop has nobody left, and the two who are waiting have equal quotients.
-const tied_runners_up = small_workforce.replace("proportional", "none")
-  + "list Workshop\nvotes 20\nman Otto Brandt\n"
-  + "list Sales\nvotes 12\nman Stefan Haas\nman Uwe Lorenz\n"
-  + "list Office\nvotes 12\nman Jan Vogel\nwoman Lena Krüger\n"
 
 test "a list with no candidate left isn't next in line, though its quotient is higher"
     with scenarios {
@@ -363,9 +297,6 @@ test "a successor's draw is asked for, and names the resignation" with scenarios
 test "a seat stays with its list when the last woman has declined to succeed" with scenarios {
   expect_report(declined.utf8_lossy(), declined_report.utf8_lossy())
 }
-
-// The election of examples/declined.txt, on lines 1 to 17, before anyone has left.
-fn small_plant() -> Text { declined.utf8_lossy().cut_text("withdrawn").0 }
 
 test "a withdrawal leaves an earlier succession standing" with scenarios {
   ending = """
@@ -546,8 +477,6 @@ test "a reader that goes away ends the tool with 141" with scenarios {
   })
 }
 
-// Majority elections.
-
 test "a tie for a reserved seat needs no draw if all who are tied are elected" with scenarios {
   file = small_workforce + """
 
@@ -703,13 +632,6 @@ test "nobody can have more votes than there are ballots" with scenarios {
 
     """
   expect_refusal(file, "line 10: a candidate can't have more votes than there are ballots (40)")
-}
-
-// Three seats, and on lines 1 to 11 a woman and two men with these votes.
-fn three_stand(woman: Int, man: Int, other_man: Int) -> Text {
-  small_workforce
-    + "majority\nballots 40\n"
-    + "woman Al\nvotes {woman}\nman Bo\nvotes {man}\nman Cy\nvotes {other_man}\n"
 }
 
 test "a council that the candidates with votes can't fill is refused" with scenarios {
@@ -1007,8 +929,6 @@ test "a tie over the minimum shows the workforce's quotients, and not votes" wit
   result = run_count(three_stand(9, 8, 7).replace("men 31", "men 48") + "seats 3")
   expect result.exit_code == 3 and result.stdout.contains("  women  16 / 1 = 16.00  tied\n")
 }
-
-// Stand-ins.
 
 // On lines 1 to 16.
 const two_lists = small_workforce + """
