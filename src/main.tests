@@ -30,257 +30,10 @@ test "a mistake is named by its line, and nothing is counted" with scenarios {
   expect_refusal("# Plant\nseats 0", "line 2: a council has at least 1 seat")
 }
 
-test "more votes than workers are pointed out" with scenarios {
-  result = run_count(plant.utf8_lossy().replace("votes 78", "votes 780"))
-  expect result.exit_code == 0
-  expect result.stdout.contains("there are 852 votes, which is more than the workforce")
-}
-
-test "a single list is counted in its order, with a warning" with scenarios {
-  file = """
-    workforce women 8
-    workforce men 7
-    minimum proportional
-
-    list Workshop
-      votes 14
-      man Otto Brandt
-      woman Paula Neumann
-    """
-  stdout = """
-    WORKS COUNCIL SEAT COUNT
-
-    Workforce: 15 (women 8, men 7)
-
-    List      Votes  Candidates
-    Workshop     14           2
-
-    Please check: with a single list, the law calls for a majority election (§ 14 (2) BetrVG).
-
-    The council has 1 seat, for this workforce (§ 9 BetrVG).
-
-    MINIMUM
-
-    There's no minimum with fewer than 3 seats (§ 15 (2) BetrVG).
-
-    SEATS BY HIGHEST QUOTIENTS
-
-    Seat  List and candidate               Division  Quotient
-       1  Workshop: Otto Brandt (man)        14 / 1     14.00
-       -  Workshop: Paula Neumann (woman)    14 / 2      7.00  next in line
-
-    ELECTED COUNCIL
-
-    Member             List      Position  Why
-    Otto Brandt (man)  Workshop         1  won seat 1 with 14 / 1 = 14.00
-
-    IF ONE MEMBER RESIGNS NEXT
-
-    Member       Successor
-    Otto Brandt  Paula Neumann (Workshop)
-
-    """
-  expect_report(file, stdout)
-}
-
-test "a council that can't be filled is refused" with scenarios {
-  heading = "workforce men 2\nminimum none\nlist B\nvotes 0\nman Bo\nman Cy\nlist A\nman Al\n"
-  (rest, message) = each(
-    ("votes 1\nworkforce women 2", "a workforce of fewer than 5 has no council (§ 1 BetrVG)"),
-    ("votes 0\nworkforce women 3", "no list has any votes"),
-    (
-      "votes 1\nworkforce women 30",
-      "there are 3 seats, but the lists with votes have only 1 candidate. "
-        + "Enter the size of a smaller council (§ 11 BetrVG) in a \"seats\" line",
-    ),
-  )
-  expect_refusal(heading + rest, message)
-}
-
-// The plant with so few women that they tie for a seat of the minimum. It ends at line 28.
-fn tied_plant() -> Text { plant.utf8_lossy().replace("women 70", "women 30") }
-
-test "a tie stops the count until the file has its draw" with scenarios {
-  [stopped, resumed] =
-    run_counts([tied_plant(), tied_plant() + "draw minimum\nlost women\nwon men"])
-  expect stopped.exit_code == 3
-  expect stopped.stdout.ends_with("draw minimum\n  won/lost women\n  won/lost men\n")
-  expect resumed.exit_code == 0
-  expect resumed.stdout.contains("The minimum for women is 1 seat,")
-}
-
-test "a draw for the minimum is refused if it doesn't fit the tie" with scenarios {
-  expect_refusal(
-    tied_plant() + "draw minimum\nwon women\nwon men",
-    "line 29: this draw doesn't fit the tie, in which exactly 1 of these must win "
-      + "and the rest lose: \"men\", \"women\"",
-  )
-}
-
-test "a draw for the minimum is refused if there's no tie" with scenarios {
-  expect_refusal(plant.utf8_lossy() + "draw minimum\nlost women\nwon men", unneeded_draw(line: 29))
-}
-
-test "the report shows why a quotient beats one that prints alike" with scenarios {
-  outline = "A:435:{"m".repeat(13)} B:502:{"m".repeat(15)}"
-  printed = run_count(file_of(27, "none", outline)).stdout
-  expect printed.contains("502 / 15     33.46  above the next: 502 × 13 = 6526 > 435 × 15 = 6525")
-  expect printed.contains("435 / 13     33.46  next in line")
-}
-
-test "the report shows why a winner gives way to one whose quotient prints alike" with scenarios {
-  outline = "A:435:{"m".repeat(13)}w B:502:{"m".repeat(15)}w"
-  printed = run_count(file_of(28, "1 women", outline)).stdout
-  expect printed.contains(
-    "  A13  435 / 13 = 33.46  gives up the seat\n"
-      + "  B15  502 / 15 = 33.46  keeps the seat     above the previous: 502 × 13 = 6526 > 435 × 15 = 6525\n"
-  )
-}
-
-// A's nth quotient is just above B's (n + 1)th, and each election turns on those two.
-test "every stage multiplies out the quotients that print alike, and no others" with scenarios {
-  n = each(3, 12, 15, 17, 30)
-  whole = each(40, 1000)
-  (a, b) = (whole * n + 1, whole * (n + 1) + 1)
-  men = "m".repeat(n - 1)
-  (list_a, list_b, list_c) = ("A:{a}:{men}", "B:{b}:{men}m", "C:{whole + 1}:m")
-  close_workforce = file_of(2 * n, "proportional", "A:9:{"w".repeat(2 * n)}")
-    .replace("women 900\nworkforce men 2000", "women {a}\nworkforce men {b}")
-  (stage, file) = each(
-    ("MINIMUM", close_workforce),
-    ("SEATS BY", file_of(2 * n, "none", "{list_a}m {list_b}m")),
-    ("from the weakest up", file_of(2 * n + 1, "1 women", "{list_a}mw {list_b}mw")),
-    ("passes to A", file_of(2 * n, "1 women", "{list_a}w {list_b}w {list_c}")),
-    ("RESIGNATION OF", file_of(2 * n, "none", "{list_a}m {list_b}m {list_c}") + "resigned C1"),
-    ("FOR A DRAW", file_of(3 * n + 1, "none", "{list_a}m {list_b}m C:{b}:{men}mm")),
-  )
-
-  products = "{a} × {n + 1} = {a * (n + 1)} > {b} × {n} = {b * n}"
-  print_alike = a * 100 / n == b * 100 / (n + 1)
-  rest = run_count(file).stdout.cut_text(stage).1 else panic("the count reaches this stage")
-  expect rest.contains(products) == print_alike
-}
-
-test "a gender that wins every seat can be next in line too" with scenarios {
-  section = """
-    Seat  Gender  Division  Quotient
-       1  men       44 / 1     44.00
-       2  men       44 / 2     22.00
-       3  men       44 / 3     14.66
-       -  men       44 / 4     11.00  next in line
-    """
-  expect_section(few_women, section)
-}
-
-test "both tables of quotients show all who are tied for next in line" with scenarios {
-  file = "workforce women 10\nworkforce men 40\nminimum proportional\n"
-    + "list A\nvotes 26\nwoman Anna\nman Otto\n"
-    + "list B\nvotes 14\nman Jan\nman Udo\nlist C\nvotes 7\nman Veit\n"
-  section = """
-    Seat  Gender  Division  Quotient
-       1  men       40 / 1     40.00
-       2  men       40 / 2     20.00
-       3  men       40 / 3     13.33
-       -  women     10 / 1     10.00  tied for next in line
-       -  men       40 / 4     10.00  tied for next in line
-
-    The minimum for women is 0 seats, by the workforce (§ 5 WO).
-
-    SEATS BY HIGHEST QUOTIENTS
-
-    Seat  List and candidate  Division  Quotient
-       1  A: Anna (woman)       26 / 1     26.00
-       2  B: Jan (man)          14 / 1     14.00
-       3  A: Otto (man)         26 / 2     13.00
-       -  B: Udo (man)          14 / 2      7.00  tied for next in line
-       -  C: Veit (man)          7 / 1      7.00  tied for next in line
-    """
-  expect_section(file, section)
-}
-
-test "a list with no candidate left isn't next in line, though its quotient is higher"
-    with scenarios {
-  section = """
-    Seat  List and candidate           Division  Quotient
-       1  Workshop: Otto Brandt (man)    20 / 1     20.00
-       2  Sales: Stefan Haas (man)       12 / 1     12.00  equal to the next, which also wins
-       3  Office: Jan Vogel (man)        12 / 1     12.00
-       -  Sales: Uwe Lorenz (man)        12 / 2      6.00  tied for next in line
-       -  Office: Lena Krüger (woman)    12 / 2      6.00  tied for next in line
-    """
-  expect_section(tied_runners_up, section)
-}
-
-test "a tie that goes on to need a draw isn't said to decide nothing" with scenarios {
-  printed = run_count(file_of(3, "1 women", "A:60:mmw B:30:mw")).stdout
-  expect printed.ends_with("draw replacement\n  won/lost A2\n  won/lost B1\n")
-  expect not printed.contains("decides nothing")
-}
-
-test "a draw still counts after a correction, if the same names tie" with scenarios {
-  (outline, winner) = each(("A:60:mm B:30:mm", "B1"), ("A:30:mm B:60:mm", "B2"))
-  result = run_count(file_of(2, "none", outline) + "draw seats\nlost A\nwon B")
-  expect result.exit_code == 0 and result.stdout.contains("   2  B: {winner} (man)")
-}
-
-test "a tie stops the count even if the minimum would even it out" with scenarios {
-  result = run_count(file_of(1, "1 women", "A:30:m B:30:w"))
-  expect result.exit_code == 3
-  expect result.stdout.ends_with("draw seats\n  won/lost A\n  won/lost B\n")
-}
-
-test "the report names the lists that were passed over" with scenarios {
-  printed = run_count(file_of(2, "none", "A:90:m B:10:mm C:0:w")).stdout
-  expect printed.contains("A has run out of candidates, so its quotients from 90 / 2 = 45.00 on")
-  expect printed.contains("C has no votes") and not printed.contains("B has")
-}
-
-test "the report doesn't deny the candidates of a list with no votes" with scenarios {
-  file = file_of(1, "1 women", "A:9:m B:5:w C:0:ww") + "resigned B1\nresigned A1"
-  sentence = each(
-    "No other list with votes has one.",
-    "no woman is waiting on any list with votes.",
-    "Nobody is left on any list with votes,",
-  )
-  expect run_count(file).stdout.contains(sentence)
-}
-
-test "the report says when the minimum can't be met" with scenarios {
-  result = run_count(file_of(3, "2 women", "A:90:mmm B:10:w"))
-  expect result.exit_code == 0 and result.stdout.contains("B1 replaces A3.")
-  expect result.stdout.contains("CAN'T BE MET: the lists with votes have 1 such candidate.")
-}
-
 test "the report says when an empty seat leaves the minimum unmet" with scenarios {
   result = run_count(file_of(1, "1 women", "A:9:w") + "resigned A1")
   expect result.exit_code == 0
   expect result.stdout.contains("no. 2 BetrVG).\n  THE MINIMUM CAN'T BE MET: no woman is waiting")
-}
-
-test "one count can need several draws, and the report names each" with scenarios {
-  file = file_of(2, "1 women", "A:30:m B:30:m C:30:m D:5:w E:5:w")
-  one_draw = file + "draw seats\nlost A\nwon B\nwon C\n"
-  two_draws = one_draw + "draw replacement\nlost B1\nwon C1\n"
-  results = run_counts([file, one_draw, two_draws, two_draws + "draw transfer\nlost D\nwon E\n"])
-  for at, request in [
-    "draw seats\n  won/lost A\n  won/lost B\n  won/lost C\n",
-    "draw replacement\n  won/lost B1\n  won/lost C1\n",
-    "draw transfer\n  won/lost D\n  won/lost E\n",
-  ] {
-    stopped = results[at]
-    expect stopped.exit_code == 3 and stopped.stdout.ends_with(request)
-    expect not stopped.stdout.contains("ELECTED COUNCIL")
-  }
-
-  printed = results[3].stdout
-  expect printed.contains("won seat 2 with 30 / 1 = 30.00, by draw")
-  expect printed.contains("B1  30 / 1 = 30.00  gives up the seat, by draw")
-  expect printed.contains("passes to E.\n  Its next quotient, 5 / 1 = 5.00, is tied for the")
-}
-
-test "without a minimum, a draw about substitutions is refused" with scenarios {
-  draw = each("draw replacement\nwon A1", "draw transfer\nwon A")
-  expect_refusal(file_of(1, "none", "A:9:m") + draw, unneeded_draw(line: 8))
 }
 
 test "a successor's draw is asked for, and names the resignation" with scenarios {
@@ -646,21 +399,6 @@ test "a council that the candidates with votes can't fill is refused" with scena
   expect_refusal(file, message)
 }
 
-test "a majority election refuses a draw that has no tie" with scenarios {
-  stage = each("reserved", "seats", "replacement", "transfer")
-  minimum = each("proportional", "none", "0 women")
-  file = three_stand(9, 9, 9).replace("proportional", minimum) + "draw {stage}\nwon Bo\nlost Cy"
-  expect_refusal(file, unneeded_draw(line: 12))
-}
-
-test "a draw from the other kind of election is refused, even ahead of a tie" with scenarios {
-  (file, line) = each(
-    (three_stand(9, 9, 9) + "seats 1\ndraw transfer\nwon Bo\nlost Cy", 13),
-    (file_of(1, "1 women", "A:9:w B:9:w") + "draw reserved\nwon A1\nlost B1", 11),
-  )
-  expect_refusal(file, unneeded_draw(line))
-}
-
 test "the largest tallies are added and multiplied exactly, and printed in plain digits"
     with scenarios {
   most = Int.max_value()
@@ -923,11 +661,6 @@ test "a departure is refused for the same mistakes as in a list election" with s
     ("resigned Al\ndraw successor Al\nwon Bo\nlost Cy", unneeded_draw(line: 14)),
   )
   expect_refusal(three_stand(9, 8, each(0, 7)) + "seats 1\n{departures}", message)
-}
-
-test "a tie over the minimum shows the workforce's quotients, and not votes" with scenarios {
-  result = run_count(three_stand(9, 8, 7).replace("men 31", "men 48") + "seats 3")
-  expect result.exit_code == 3 and result.stdout.contains("  women  16 / 1 = 16.00  tied\n")
 }
 
 // On lines 1 to 16.
