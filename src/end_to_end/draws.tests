@@ -1,7 +1,7 @@
 // Ties that stop the count before the council is elected, and the draws that settle them.
 import server/scenarios
-import ./elections { file_of, plant, three_stand }
-import ./tool { expect_refusal, run_count, run_counts, unneeded_draw }
+import ./elections { file_of, plant, small_workforce, three_stand }
+import ./tool { expect_refusal, expect_report, run_count, run_counts, unneeded_draw }
 
 // The plant with so few women that they tie for a seat of the minimum. It ends at line 28.
 fn tied_plant() -> Text { plant.utf8_lossy().replace("women 70", "women 30") }
@@ -51,6 +51,33 @@ test "one count can need several draws, and the report names each" with scenario
   expect printed.contains("won seat 2 with 30 / 1 = 30.00, by draw")
   expect printed.contains("B1  30 / 1 = 30.00  gives up the seat, by draw")
   expect printed.contains("passes to E.\n  Its next quotient, 5 / 1 = 5.00, is tied for the")
+}
+
+// Rainer and Jan are the weakest winners, and C and D tie for the seat that one of them gives up.
+// It ends at line 16.
+const tied_substitution = small_workforce
+  + "list A\nvotes 24\nman Otto\nman Rainer\nlist B\nvotes 12\nman Jan\n"
+  + "list C\nvotes 5\nwoman Paula\nlist D\nvotes 5\nwoman Tanja\n"
+
+const replacement_drawn_report: [u8] = embed "reports/replacement_drawn.out"
+const transfer_drawn_report: [u8] = embed "reports/transfer_drawn.out"
+
+test "the draw for who gives way can be followed by a tie for the transfer" with scenarios {
+  file = tied_substitution + "draw replacement\nwon Rainer\nlost Jan\n"
+  expect_report(file, replacement_drawn_report.utf8_lossy(), exit_code: 3)
+}
+
+test "the seat passes to the list that wins the draw for the transfer" with scenarios {
+  draws = "draw replacement\nwon Rainer\nlost Jan\ndraw transfer\nlost C\nwon D\n"
+  expect_report(tied_substitution + draws, transfer_drawn_report.utf8_lossy())
+}
+
+test "a draw for who gives way is refused if it names someone who isn't tied" with scenarios {
+  expect_refusal(
+    tied_substitution + "draw replacement\nwon Otto\nlost Jan\n",
+    "line 17: this draw doesn't fit the tie, in which exactly 1 of these must win "
+      + "and the rest lose: \"Jan\", \"Rainer\"",
+  )
 }
 
 test "a tie that goes on to need a draw isn't said to decide nothing" with scenarios {

@@ -1,5 +1,4 @@
 // The election files that tests of several subjects share.
-import server/scenarios
 import ../fixtures { lists_of }
 
 pub const plant: [u8] = embed "../../examples/plant.txt"

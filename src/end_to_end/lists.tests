@@ -1,6 +1,6 @@
 // A list election's figures, its seats and its minimum.
 import server/scenarios
-import ./elections { file_of, plant }
+import ./elections { file_of, plant, small_workforce }
 import ./tool { expect_refusal, expect_report, run_count }
 
 test "more votes than workers are pointed out" with scenarios {
@@ -90,4 +90,25 @@ test "the report says when the minimum can't be met" with scenarios {
   result = run_count(file_of(3, "2 women", "A:90:mmm B:10:w"))
   expect result.exit_code == 0 and result.stdout.contains("B1 replaces A3.")
   expect result.stdout.contains("CAN'T BE MET: the lists with votes have 1 such candidate.")
+}
+
+const passed_over_report: [u8] = embed "reports/passed_over.out"
+
+test "lists that have no votes or run out are passed over, even for the minimum" with scenarios {
+  file = small_workforce
+    + "list A\nvotes 40\nman Otto\nman Rainer\n"
+    + "list B\nvotes 7\nman Jan\nman Udo\n"
+    + "list C\nvotes 0\nwoman Paula\n"
+    + "absent Paula\nabsent Otto\n"
+  expect_report(file, passed_over_report.utf8_lossy())
+}
+
+const minimum_for_men_report: [u8] = embed "reports/minimum_for_men.out"
+
+test "men who are the minority get a minimum, which can replace a diverse winner" with scenarios {
+  file = "workforce women 30\nworkforce men 10\nworkforce diverse 2\nminimum proportional\n"
+    + "list A\nvotes 26\nwoman Anna\ndiverse Kim\nman Otto\n"
+    + "list B\nvotes 14\nwoman Paula\nman Jan\n"
+    + "draw minimum\nlost women\nwon men\n"
+  expect_report(file, minimum_for_men_report.utf8_lossy())
 }

@@ -347,6 +347,16 @@ test "a tie for a successor stops the count, whatever an earlier draw said" with
   expect_report(file, stdout, exit_code: 3)
 }
 
+const both_seats_drawn_report: [u8] = embed "reports/both_seats_drawn.out"
+
+test "whoever loses the draw for a reserved seat can have to draw for another" with scenarios {
+  file = small_workforce
+    + "majority\nballots 40\nman Otto\nvotes 30\n"
+    + "woman Paula\nvotes 12\nwoman Tanja\nvotes 12\nman Udo\nvotes 12\n"
+    + "draw reserved\nlost Paula\nwon Tanja\ndraw seats\nlost Paula\nwon Udo\n"
+  expect_report(file, both_seats_drawn_report.utf8_lossy())
+}
+
 test "a successor is whoever is waiting with the most votes, but for the minimum" with scenarios {
   expect_report(majority.utf8_lossy(), majority_report.utf8_lossy())
 }

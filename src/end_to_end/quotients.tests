@@ -1,13 +1,21 @@
 // What the report says of quotients that print alike, and of those next in line.
 import server/scenarios
 import ./elections { few_women, file_of, tied_runners_up }
-import ./tool { expect_section, run_count }
+import ./tool { expect_report, expect_section, run_count }
 
 test "the report shows why a quotient beats one that prints alike" with scenarios {
   outline = "A:435:{"m".repeat(13)} B:502:{"m".repeat(15)}"
   printed = run_count(file_of(27, "none", outline)).stdout
   expect printed.contains("502 / 15     33.46  above the next: 502 × 13 = 6526 > 435 × 15 = 6525")
   expect printed.contains("435 / 13     33.46  next in line")
+}
+
+const print_alike_report: [u8] = embed "reports/print_alike.out"
+
+test "the last seat goes without a draw to the higher of two that print alike" with scenarios {
+  file = file_of(20, "proportional", "A:109:{"m".repeat(10)} B:120:{"w".repeat(11)}")
+    .replace("women 900\nworkforce men 2000", "women 130\nworkforce men 130")
+  expect_report(file, print_alike_report.utf8_lossy())
 }
 
 test "the report shows why a winner gives way to one whose quotient prints alike" with scenarios {

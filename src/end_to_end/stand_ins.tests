@@ -1,7 +1,7 @@
 // Absences, and the stand-ins for the next meeting.
 import server/scenarios { CommandResult }
 import ./elections { few_women, file_of, plant, small_workforce }
-import ./tool { expect_ending, expect_refusal, run_count, run_counts, unneeded_draw }
+import ./tool { expect_ending, expect_refusal, expect_report, run_count, run_counts, unneeded_draw }
 
 // On lines 1 to 16.
 const two_lists = small_workforce + """
@@ -255,6 +255,17 @@ test "lists draw to provide a stand-in" with scenarios {
   expect stopped.exit_code == 3 and stopped.stdout.contains("is drawn provides the stand-in.\n")
   expect stopped.stdout.ends_with("draw stand-in A1\n  won/lost B\n  won/lost C\n")
   expect resumed.stdout.ends_with("A1      C1 (C), by draw  for the minimum\n")
+}
+
+const stand_in_drawn_report: [u8] = embed "reports/stand_in_drawn.out"
+
+test "the lists that lost the draw for a successor draw again for her stand-in" with scenarios {
+  file = "workforce women 20\nworkforce men 20\nseats 1\nminimum proportional\n"
+    + "list A\nvotes 16\nwoman Anna\nlist B\nvotes 8\nman Jan\n"
+    + "list C\nvotes 8\nwoman Paula\nlist D\nvotes 8\nman Udo\n"
+    + "resigned Anna\ndraw successor Anna\nlost B\nwon C\nlost D\n"
+    + "absent Paula\ndraw stand-in Paula\nlost B\nwon D\n"
+  expect_report(file, stand_in_drawn_report.utf8_lossy())
 }
 
 test "a stand-in's draw isn't asked for until the absent lines are right" with scenarios {
