@@ -42,32 +42,48 @@ pub fn of(election: Election, steps: [Step]) -> Text {
   text
 }
 
+fn with_gender(name: Str, gender: Gender) -> Text { "{name} ({gender.name})" }
+
+fn by_draw(is_by_draw: Bool) -> Str {
+  if is_by_draw { ", by draw" } else { "" }
+}
+
+// How a contender fared in a ranking for seats. `seat` is the seat's number, or a dash.
+data Placing { seat: Text, has_won: Bool, is_by_draw: Bool }
+
+fn placing_in(ranking: Ranking, at: Size, first_seat: Int = 1) -> Placing {
+  has_won = at < ranking.places
+  seat: Text = if has_won { "{first_seat + at}" } else { "-" }
+  Placing { seat, has_won, is_by_draw: ranking.is_tied(ranking.order[at]) }
+}
+
+fn Placing.draw_note(self) -> Text {
+  if not @is_by_draw { return "" }
+  if @has_won { "won the draw" } else { "lost the draw" }
+}
+
+fn Placing.reason(self, how: Str) -> Text { "won seat {@seat}{how}{by_draw(@is_by_draw)}" }
+
 // Records, under their name, why each person whom this step seats has that seat.
 fn note_reasons(step: Step, edit reasons: Map<Text, Text>) {
   match step {
     :size(_) | :minimum(_) | :shortfall(_) | :replaceable(_) | :elected(_) => {}
     :resignation(_) | :withdrawal(..) | :remaining(_) | :prospects(_) | :stand_ins(_) => {}
     :seats(council, ranking) => for at, winner in ranking.winners() {
-      by_draw = if ranking.is_tied(winner) { ", by draw" } else { "" }
-      name = council.people[winner.id].name
-      reasons[name] = "won seat {at + 1} with {winner.quotient.equation()}{by_draw}"
+      how = " with {winner.quotient.equation()}"
+      reasons[council.people[winner.id].name] = placing_in(ranking, at).reason(how)
     }
     :substitution(handover) => {
       reasons[handover.incoming.name] = "replaces {handover.outgoing.name} for the minimum"
     }
-    :reserved(Reservation {
-      guarantee,
-      ranking,
-      is_by_draw,
-    }) => for at, winner in ranking.winners() {
-      by_draw = if is_by_draw and ranking.is_tied(winner) { ", by draw" } else { "" }
-      reasons[winner.name] = "won seat {at + 1}, reserved for {guarantee.gender.plural}{by_draw}"
+    :reserved(reservation) => for at, winner in reservation.ranking.winners() {
+      how = ", reserved for {reservation.guarantee.gender.plural}"
+      reasons[winner.name] = reserved_placing(reservation, at).reason(how)
     }
     :most_votes(council, ranking) => {
-      first = first_open_seat(council, ranking)
+      first_seat = first_open_seat(council, ranking)
       for at, winner in ranking.winners() {
-        by_draw = if ranking.is_tied(winner) { ", by draw" } else { "" }
-        reasons[winner.name] = "won seat {first + at} by most votes{by_draw}"
+        reasons[winner.name] = placing_in(ranking, at, first_seat).reason(" by most votes")
       }
     }
     :succession(outcome) => if outcome.handover is some(handover) {
@@ -142,10 +158,10 @@ fn quotient_table(ranking: Ranking, heading: Str, label: fn(Contender) -> Text) 
   var rows: List<List<Text>> = [["Seat", heading, "Division", "Quotient"]]
   runners_up = ranking.strongest_losers()
   for at, contender in ranking.winners() + runners_up {
-    has_won = at < ranking.places
-    note: Text = if ranking.is_tied(contender) {
-      if has_won { "won the draw" } else { "lost the draw" }
-    } else if not has_won {
+    placing = placing_in(ranking, at)
+    note: Text = if placing.is_by_draw {
+      placing.draw_note()
+    } else if not placing.has_won {
       if runners_up.size > 1 { "tied for next in line" } else { "next in line" }
     } else if ranking.order.get(at + 1) is some(next) and next.quotient.ties(contender.quotient) {
       "equal to the next, which also wins"
@@ -153,20 +169,18 @@ fn quotient_table(ranking: Ranking, heading: Str, label: fn(Contender) -> Text) 
       close_call(ranking, at, "the next")
     }
 
-    seat: Text = if has_won { "{at + 1}" } else { "-" }
     quotient = contender.quotient
-    rows.push([seat, label(contender), quotient.fraction(), quotient.decimal(), note])
+    rows.push([placing.seat, label(contender), quotient.fraction(), quotient.decimal(), note])
   }
 
   unicode.format_table(rows, [:right, :left, :right, :right])
 }
 
-fn with_gender(person: Person) -> Text { "{person.name} ({person.gender.name})" }
-
 fn seats_by_quotient(election: Election, council: Council, ranking: Ranking) -> Text {
   var text = "\nSEATS BY HIGHEST QUOTIENTS\n\n"
   text.add(quotient_table(ranking, "List and candidate", contender => {
-    "{contender.name}: {with_gender(council.people[contender.id])}"
+    person = council.people[contender.id]
+    "{contender.name}: {with_gender(person.name, person.gender)}"
   }))
 
   weakest = ranking.winners().last() else panic("a council has at least one seat")
@@ -201,9 +215,9 @@ fn weakest_winners(ranking: Ranking) -> Text {
   for at, member in reverse ranking.order {
     if at < ranking.places - 1 and not ranking.is_tied(member) { break }
     fate = if at < ranking.places { "keeps the seat" } else { "gives up the seat" }
-    by_draw = if ranking.is_tied(member) { ", by draw" } else { "" }
+    note = fate + by_draw(ranking.is_tied(member))
     lead = close_call(ranking, at, "the previous")
-    rows.push(["  {member.name}", member.quotient.equation(), "{fate}{by_draw}", lead])
+    rows.push(["  {member.name}", member.quotient.equation(), note, lead])
   }
 
   "The other winners, from the weakest up:\n\n" + unicode.format_table(rows, [])
@@ -285,7 +299,8 @@ fn member_table(election: Election, council: Council, reasons: Map<Text, Text>) 
   if election.is_by_majority() { return members_by_votes(council, reasons) }
   var rows: List<List<Text>> = [["Member", "List", "Position", "Why"]]
   for member in council.members() {
-    rows.push([with_gender(member), member.list, "{member.position}", reason_of(member, reasons)])
+    name = with_gender(member.name, member.gender)
+    rows.push([name, member.list, "{member.position}", reason_of(member, reasons)])
   }
 
   unicode.format_table(rows, [:left, :left, :right])
@@ -331,8 +346,7 @@ fn stand_in_table(election: Election, stand_ins: [StandIn]) -> Text {
     }
 
     stand_in: Text = if outcome.handover is some(handover) {
-      by_draw = if handover.is_by_draw() { ", by draw" } else { "" }
-      with_backing(election, handover.incoming) + by_draw
+      with_backing(election, handover.incoming) + by_draw(handover.is_by_draw())
     } else {
       "nobody"
     }

@@ -29,26 +29,24 @@ fn tally_table(rows: [List<Text>]) -> Text {
   unicode.format_table(heading + rows, [:right, :left, :right])
 }
 
-// The row for the contender at this place of a ranking, whose winners' seats begin at `first`.
-fn tally_row(
-  ranking: Ranking,
-  at: Size,
-  first: Int,
-  gender: Gender,
-  is_by_draw: Bool,
-) -> List<Text> {
-  contender = ranking.order[at]
-  has_won = at < ranking.places
-  seat: Text = if has_won { "{first + at}" } else { "-" }
-  lot = if has_won { "won the draw" } else { "lost the draw" }
-  note: Text = if is_by_draw and ranking.is_tied(contender) { lot } else { "" }
-  [seat, "{contender.name} ({gender.name})", "{contender.quotient.tally}", note]
+fn tally_row(contender: Contender, gender: Gender, placing: Placing) -> List<Text> {
+  name = with_gender(contender.name, gender)
+  [placing.seat, name, "{contender.quotient.tally}", placing.draw_note()]
+}
+
+// Unlike any other deciding tie, one for a reserved seat may have needed no draw.
+fn reserved_placing(reservation: Reservation, at: Size) -> Placing {
+  placing = placing_in(reservation.ranking, at)
+  Placing { ..placing, is_by_draw: placing.is_by_draw and reservation.is_by_draw }
 }
 
 fn reserved_seats(reservation: Reservation) -> Text {
   Reservation { guarantee, ranking, is_by_draw } = reservation
   shown = ranking.places + if is_by_draw { ranking.tied_losers().size } else { 0 }
-  rows = List.filled_by(shown, at => tally_row(ranking, at, 1, guarantee.gender, is_by_draw))
+  rows = List.filled_by(shown, at => {
+    tally_row(ranking.order[at], guarantee.gender, reserved_placing(reservation, at))
+  })
+
   var text = "\nSEATS RESERVED FOR THE MINIMUM\n\n{tally_table(rows)}"
   if ranking.places < guarantee.seats {
     other = if ranking.places > 0 { "other " } else { "" }
@@ -70,16 +68,17 @@ fn first_open_seat(council: Council, ranking: Ranking) -> Int {
 }
 
 fn seats_by_most_votes(election: Election, council: Council, ranking: Ranking) -> Text {
-  first = first_open_seat(council, ranking)
+  first_seat = first_open_seat(council, ranking)
   var rows = List<List<Text>>()
   for at, contender in ranking.order {
-    rows.push(tally_row(ranking, at, first, council.people[contender.id].gender, is_by_draw: true))
+    gender = council.people[contender.id].gender
+    rows.push(tally_row(contender, gender, placing_in(ranking, at, first_seat)))
   }
 
   for list in election.lists {
     if list.is_eligible() { continue }
     for candidate in list.candidates {
-      rows.push(["-", "{candidate.name} ({candidate.gender.name})", "0", "not eligible"])
+      rows.push(["-", with_gender(candidate.name, candidate.gender), "0", "not eligible"])
     }
   }
 
@@ -89,7 +88,8 @@ fn seats_by_most_votes(election: Election, council: Council, ranking: Ranking) -
 fn members_by_votes(council: Council, reasons: Map<Text, Text>) -> Text {
   var rows: List<List<Text>> = [["Member", "Votes", "Why"]]
   for member in council.members().sorted_by(each => -each.list_votes) {
-    rows.push([with_gender(member), "{member.list_votes}", reason_of(member, reasons)])
+    name = with_gender(member.name, member.gender)
+    rows.push([name, "{member.list_votes}", reason_of(member, reasons)])
   }
 
   unicode.format_table(rows, [:left, :right])
