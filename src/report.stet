@@ -1,10 +1,11 @@
-// Words the count for the committee.
-part tallies
+// Words the count for the committee. This file has what both kinds of election share, and each kind
+// has a part with its own sections and its `Wording`.
+part report/by_list, report/by_majority
 
 import unicode
 import ./council { Council, Handover, Person, Transfer }
 import ./count { Step, is_true_account }
-import ./election { Election, Gender, Guarantee, Mistake, Seats, Voting }
+import ./election { Election, Gender, Guarantee, Mistake, Seats }
 import ./majority { Reservation }
 import ./meeting { StandIn }
 import ./minimum { Minimum }
@@ -13,14 +14,53 @@ import ./ranking { Contender, DrawNeeded, Ranking, Stage, WrongDraw }
 import ./substitution { Shortfall }
 import ./succession { Need, Prospect, Succession }
 
+// What each kind of election puts in its own way, in the sections that both have.
+trait Wording {
+  // The figures below the workforce, with any warnings on them.
+  votes_cast(self, election: Election) -> Text
+
+  // Any warning that there are too many votes for a council of this size.
+  excess_votes(self, election: Election, seats: Seats) -> Text
+
+  member_table(self, council: Council, reasons: Map<Text, Text>) -> Text
+
+  // Puts the prospects in the order of that table.
+  in_member_order(self, prospects: [Prospect]) -> List<Prospect>
+
+  // The clause "subject verb", narrowed so that it speaks only of those who are eligible.
+  of_the_eligible(self, subject: Str, verb: Str) -> Text
+
+  // Says why the incoming member is next. `sought` is the kind of person that was looked for.
+  why_next(self, handover: Handover, sought: Str) -> Text
+
+  // The clause that says that this candidate is struck off.
+  struck_off(self, election: Election, name: Str) -> Text
+
+  // What goes in brackets after a successor's or a stand-in's name.
+  backing(self, person: Person) -> Text
+
+  // What a contender for a seat brings to a tie.
+  strength(self, quotient: Quotient) -> Text
+
+  // What the winner of a draw for this role gets. The role is "successor" or "stand-in".
+  role_prize(self, role: Str) -> Text
+}
+
 pub fn of(election: Election, steps: [Step]) -> Text {
   proved require is_true_account(election, steps)
 
-  var text = figures(election), reasons = Map<Text, Text>()
+  match election.voting {
+    :by_list => sections(ByList {}, election, steps)
+    :majority(ballots) => sections(ByMajority { ballots }, election, steps)
+  }
+}
+
+fn sections(wording: any Wording, election: Election, steps: [Step]) -> Text {
+  var text = opening(election) + wording.votes_cast(election), reasons = Map<Text, Text>()
   for step in steps {
     note_reasons(step, edit reasons)
     text.add(match step {
-      :size(seats) => council_size(election, seats) + excess_votes(election, seats)
+      :size(seats) => size_and_source(election, seats) + wording.excess_votes(election, seats)
       :minimum(minimum) => "\nMINIMUM\n\n{minimum_and_reason(minimum)}"
       :seats(council, ranking) => seats_by_quotient(election, council, ranking)
       :shortfall(shortfall) => "\nMEETING THE MINIMUM\n\n{shortfall_summary(shortfall)}"
@@ -28,14 +68,14 @@ pub fn of(election: Election, steps: [Step]) -> Text {
       :substitution(handover) => substitution(handover)
       :reserved(reservation) => reserved_seats(reservation)
       :most_votes(council, ranking) => seats_by_most_votes(election, council, ranking)
-      :elected(council) => "\nELECTED COUNCIL\n\n{member_table(election, council, reasons)}"
+      :elected(council) => "\nELECTED COUNCIL\n\n{wording.member_table(council, reasons)}"
       :resignation(name) => "\nRESIGNATION OF {name}\n"
-      :succession(outcome) => succession(election, outcome)
-      :withdrawal(name, _) => withdrawal(election, name)
+      :succession(outcome) => succession(wording, outcome)
+      :withdrawal(name, _) => withdrawal(wording, election, name)
       :remaining(council) =>
-        "\nCOUNCIL AFTER THE RESIGNATIONS\n\n{member_table(election, council, reasons)}"
-      :prospects(prospects) => prospect_table(election, prospects)
-      :stand_ins(stand_ins) => stand_in_table(election, stand_ins)
+        "\nCOUNCIL AFTER THE RESIGNATIONS\n\n{wording.member_table(council, reasons)}"
+      :prospects(prospects) => prospect_table(wording, prospects)
+      :stand_ins(stand_ins) => stand_in_table(wording, stand_ins)
     })
   }
 
@@ -92,32 +132,15 @@ fn note_reasons(step: Step, edit reasons: Map<Text, Text>) {
   }
 }
 
-fn figures(election: Election) -> Text {
+fn opening(election: Election) -> Text {
   workforce = election.workforce
   var text = "WORKS COUNCIL SEAT COUNT\n\n"
   text.add("Workforce: {workforce.total()} (women {workforce.women}, men {workforce.men}")
   text.add(if workforce.diverse > 0 { ", diverse {workforce.diverse})\n\n" } else { ")\n\n" })
-  if election.voting is :majority(ballots) { return text + ballots_cast(election, ballots) }
-  var rows: List<List<Text>> = [["List", "Votes", "Candidates"]]
-  for list in election.lists {
-    rows.push([list.name, "{list.votes}", "{list.candidates.size}"])
-  }
-
-  text.add(unicode.format_table(rows, [:left, :right, :right]))
-  cast = election.total_votes()
-  if cast > workforce.total() {
-    text.add("\nPlease check: there are {cast} votes, which is more than the workforce.\n")
-  }
-
-  if election.lists.size == 1 {
-    text.add("\nPlease check: with a single list, the law calls for a majority election ")
-    text.add("(§ 14 (2) BetrVG).\n")
-  }
-
   text
 }
 
-fn council_size(election: Election, seats: Seats) -> Text {
+fn size_and_source(election: Election, seats: Seats) -> Text {
   source = if election.seats is none { "for this workforce (§ 9 BetrVG)" } else { "as entered" }
   "\nThe council has {seats.with_noun("seat")}, {source}.\n"
 }
@@ -176,139 +199,36 @@ fn quotient_table(ranking: Ranking, heading: Str, label: fn(Contender) -> Text) 
   unicode.format_table(rows, [:right, :left, :right, :right])
 }
 
-fn seats_by_quotient(election: Election, council: Council, ranking: Ranking) -> Text {
-  var text = "\nSEATS BY HIGHEST QUOTIENTS\n\n"
-  text.add(quotient_table(ranking, "List and candidate", contender => {
-    person = council.people[contender.id]
-    "{contender.name}: {with_gender(person.name, person.gender)}"
-  }))
-
-  weakest = ranking.winners().last() else panic("a council has at least one seat")
-  for list in election.lists {
-    unused = Quotient { tally: list.votes, divisor: list.candidates.size + 1 }
-    if not list.is_eligible() {
-      text.add("\n{list.name} has no votes, so none of its candidates is eligible.\n")
-    } else if not weakest.quotient.beats(unused) {
-      text.add("\n{list.name} has run out of candidates, so its quotients from ")
-      text.add("{unused.equation()} on are passed over (§ 15 (3) WO).\n")
-    }
-  }
-
-  text
-}
-
-fn shortfall_summary(shortfall: Shortfall) -> Text {
-  guarantee = shortfall.guarantee
-  won = "{at_least(guarantee)}, and the quotients gave them {shortfall.held}."
-  if shortfall.missing() == 0 { return "{won} Nobody is replaced.\n" }
-  if shortfall.replacements() == shortfall.missing() { return "{won}\n" }
-  candidates = shortfall.held + shortfall.waiting
-  "{won}\nTHE MINIMUM CAN'T BE MET: the lists with votes have "
-    + "{candidates.with_noun("such candidate")}. The other seats stay where they are "
-    + "(§ 15 (5) no. 5 WO).\n"
-}
-
-// Shows who gives up a seat, and the weakest who keeps one or all who do so by the draw.
-fn weakest_winners(ranking: Ranking) -> Text {
-  if ranking.losers().is_empty() { return "" }
-  var rows = List<List<Text>>()
-  for at, member in reverse ranking.order {
-    if at < ranking.places - 1 and not ranking.is_tied(member) { break }
-    fate = if at < ranking.places { "keeps the seat" } else { "gives up the seat" }
-    note = fate + by_draw(ranking.is_tied(member))
-    lead = close_call(ranking, at, "the previous")
-    rows.push(["  {member.name}", member.quotient.equation(), note, lead])
-  }
-
-  "The other winners, from the weakest up:\n\n" + unicode.format_table(rows, [])
-}
-
-fn transfer_reason(transfer: Transfer) -> Text {
-  quotient = "Its next quotient, {transfer.quotient.equation()},"
-  if transfer.is_by_draw {
-    return "{quotient} is tied for the highest, and it won the draw."
-  }
-
-  other = transfer.runner_up else return "No other list with votes has one."
-  rival = "{other.name}'s {other.quotient.equation()}"
-  if transfer.quotient.ties(other.quotient) {
-    "{quotient} equals {rival}, but the same people are seated either way."
-  } else if hidden_lead(transfer.quotient, other.quotient) is some(products) {
-    "{quotient} beats {rival}, since {products}."
-  } else {
-    "{quotient} beats {rival}."
-  }
-}
-
-// Says where the incoming member comes from. `sought` is the kind of person that was looked for.
-fn origin(handover: Handover, sought: Str) -> Text {
-  (outgoing, incoming) = (handover.outgoing, handover.incoming)
-  first = "  {incoming.name} is the first {sought} waiting on {incoming.list}, "
-    + "at position {incoming.position}.\n"
-  transfer = handover.transfer else return first
-  "  {outgoing.list} has no {sought} left, so the seat passes to {incoming.list}.\n"
-    + "  {transfer_reason(transfer)}\n{first}"
-}
-
-fn substitution(handover: Handover) -> Text {
-  "\n{handover.incoming.name} replaces {handover.outgoing.name}.\n"
-    + origin(handover, handover.incoming.gender.singular)
-}
-
-fn succession(election: Election, outcome: Succession) -> Text {
-  (waiting, left) = if election.is_by_majority() {
-    ("with votes is waiting", "with votes is left")
-  } else {
-    ("is waiting on any list with votes", "is left on any list with votes")
-  }
-
+fn succession(wording: any Wording, outcome: Succession) -> Text {
   need: Text = match outcome.need {
     :nothing => ""
     :gender(gender) => "  The minimum calls for a {gender.singular}.\n"
     :cannot_be_met(gender) => {
-      "  THE MINIMUM CAN'T BE MET: no {gender.singular} {waiting}.\n"
+      lack = wording.of_the_eligible("no {gender.singular}", "is waiting")
+      "  THE MINIMUM CAN'T BE MET: {lack}.\n"
     }
   }
 
-  empty = "Nobody {left}, so the seat stays empty (see § 13 (2) no. 2 BetrVG)."
-  handover = outcome.handover else return "\n{empty}\n{need}"
-  sought = outcome.need.wanted()?.singular else "candidate"
-  why = if election.is_by_majority() {
-    most_waiting(handover, sought)
-  } else {
-    origin(handover, sought)
+  some(handover) = outcome.handover else {
+    lack = wording.of_the_eligible("Nobody", "is left")
+    return "\n{lack}, so the seat stays empty (see § 13 (2) no. 2 BetrVG).\n{need}"
   }
 
+  why = wording.why_next(handover, outcome.need.wanted()?.singular else "candidate")
   "\n{handover.incoming.name} succeeds {handover.outgoing.name}.\n{need}{why}"
 }
 
-fn withdrawal(election: Election, name: Str) -> Text {
-  list = election.lists.first_where(
-    each => each.candidates.any(candidate => candidate.name == name)
-  ) else panic("only a candidate can withdraw")
-  from: Text = if election.is_by_majority() { "" } else { " {list.name}" }
+fn withdrawal(wording: any Wording, election: Election, name: Str) -> Text {
   "\nWITHDRAWAL OF {name}\n\n"
-    + "{name} is struck off{from}, and can't become a successor. No seat changes.\n"
+    + "{wording.struck_off(election, name)}, and can't become a successor. No seat changes.\n"
 }
 
 fn reason_of(member: Person, reasons: Map<Text, Text>) -> Text {
   reasons.get(member.name) else panic("an earlier step seated each member")
 }
 
-fn member_table(election: Election, council: Council, reasons: Map<Text, Text>) -> Text {
-  if election.is_by_majority() { return members_by_votes(council, reasons) }
-  var rows: List<List<Text>> = [["Member", "List", "Position", "Why"]]
-  for member in council.members() {
-    name = with_gender(member.name, member.gender)
-    rows.push([name, member.list, "{member.position}", reason_of(member, reasons)])
-  }
-
-  unicode.format_table(rows, [:left, :left, :right])
-}
-
-fn with_backing(election: Election, person: Person) -> Text {
-  backing = if election.is_by_majority() { votes(person.list_votes) } else { person.list }
-  "{person.name} ({backing})"
+fn with_backing(wording: any Wording, person: Person) -> Text {
+  "{person.name} ({wording.backing(person)})"
 }
 
 table need_note(need: Need) -> Str {
@@ -317,13 +237,11 @@ table need_note(need: Need) -> Str {
   :cannot_be_met(_) => "the minimum can't be met"
 }
 
-fn prospect_table(election: Election, prospects: [Prospect]) -> Text {
+fn prospect_table(wording: any Wording, prospects: [Prospect]) -> Text {
   if prospects.is_empty() { return "" }
   var rows: List<List<Text>> = [["Member", "Successor"]]
-  var order = copy prospects
-  if election.is_by_majority() { order.sort_by(each => -each.member.list_votes) }
-  for Prospect { member, need, successors } in order {
-    names = successors.map(person => with_backing(election, person)).join(" or ")
+  for Prospect { member, need, successors } in wording.in_member_order(prospects) {
+    names = successors.map(person => with_backing(wording, person)).join(" or ")
     successor: Text = match successors.size {
       0 => "nobody"
       1 => names
@@ -336,7 +254,7 @@ fn prospect_table(election: Election, prospects: [Prospect]) -> Text {
   "\nIF ONE MEMBER RESIGNS NEXT\n\n{unicode.format_table(rows, [])}"
 }
 
-fn stand_in_table(election: Election, stand_ins: [StandIn]) -> Text {
+fn stand_in_table(wording: any Wording, stand_ins: [StandIn]) -> Text {
   if stand_ins.is_empty() { return "" }
   var rows: List<List<Text>> = [["Absent", "Stand-in"]]
   for row in stand_ins {
@@ -346,7 +264,7 @@ fn stand_in_table(election: Election, stand_ins: [StandIn]) -> Text {
     }
 
     stand_in: Text = if outcome.handover is some(handover) {
-      with_backing(election, handover.incoming) + by_draw(handover.is_by_draw())
+      with_backing(wording, handover.incoming) + by_draw(handover.is_by_draw())
     } else {
       "nobody"
     }
@@ -358,34 +276,48 @@ fn stand_in_table(election: Election, stand_ins: [StandIn]) -> Text {
 }
 
 // What the winners of a draw get.
-table prize(stage: Stage, voting: Voting) -> Str {
-  :minimum       | _            => "gets the last seat when the minimum is worked out"
-  :reserved      | _            => "gets a reserved seat"
-  :seats         | _            => "gets a seat"
-  :replacement   | _            => "keeps a seat, which the others give up for the minimum"
-  :transfer      | _            => "gets a seat that passes between lists for the minimum"
-  :successor(..) | :by_list     => "provides the successor"
-  :successor(..) | :majority(_) => "is the successor"
-  :stand_in(..)  | :by_list     => "provides the stand-in"
-  :stand_in(..)  | :majority(_) => "is the stand-in"
+fn prize(wording: any Wording, stage: Stage) -> Text {
+  match stage {
+    :minimum => "gets the last seat when the minimum is worked out"
+    :reserved => "gets a reserved seat"
+    :seats => "gets a seat"
+    :replacement => "keeps a seat, which the others give up for the minimum"
+    :transfer => "gets a seat that passes between lists for the minimum"
+    :successor(_) => wording.role_prize("successor")
+    :stand_in(_) => wording.role_prize("stand-in")
+  }
 }
 
 pub fn draw_request(election: Election, needed: DrawNeeded) -> Text {
+  match election.voting {
+    :by_list => tie_and_form(ByList {}, needed)
+    :majority(ballots) => tie_and_form(ByMajority { ballots }, needed)
+  }
+}
+
+// Shows the tie, and the lines that the committee has to fill in.
+fn tie_and_form(wording: any Wording, needed: DrawNeeded) -> Text {
   ranking = needed.ranking
   tied = ranking.tied_winners() + ranking.tied_losers()
-  is_by_votes = election.is_by_majority() and needed.stage is not :minimum
   var text = "\nTHE COUNT IS STOPPED FOR A DRAW\n\n", rows = List<List<Text>>()
   for at, contender in ranking.winners() + ranking.tied_losers() {
     note: Text = if ranking.is_tied(contender) { "tied" } else { "ahead of the tie" }
     lead: Text = if ranking.is_tied(contender) { "" } else { close_call(ranking, at, "the next") }
     quotient = contender.quotient
-    strength = if is_by_votes { votes(quotient.tally) } else { quotient.equation() }
+
+    // The minimum goes by the workforce's quotients in either kind of election.
+    strength = if needed.stage is :minimum {
+      quotient.equation()
+    } else {
+      wording.strength(quotient)
+    }
+
     rows.push(["  {contender.name}", strength, note, lead])
   }
 
   text.add(unicode.format_table(rows, []))
   text.add("\nDraw {ranking.tied_winners().size} of the {tied.size} who are tied. ")
-  text.add("Whoever is drawn {prize(needed.stage, election.voting)}.\n")
+  text.add("Whoever is drawn {prize(wording, needed.stage)}.\n")
   text.add("Add these lines at the end of the file, with \"won\" or \"lost\" on each, ")
   text.add("and count again:\n\ndraw {needed.stage.words()}\n")
   for contender in tied { text.add("  won/lost {contender.name}\n") }
