@@ -241,6 +241,10 @@ pub fn elect(lists: [CandidateList], seats: Seats, draw: Draw?) -> (Council, Ran
 
 pub fn Council.members(self) -> List<Person> { @people.filter(person => person.is_seated()) }
 
+pub fn Council.find_member(self, name: Str) -> Size? {
+  @people.find_where(person => person.is_seated() and person.name == name)
+}
+
 pub fn Council.seats_filled(self) -> Size { @people.count(person => person.is_seated()) }
 
 pub fn Council.seats_held_by(self, gender: Gender) -> Size {

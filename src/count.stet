@@ -181,9 +181,8 @@ fn apply_departures(
     match departure.kind {
       :resigned => {
         steps.push(:resignation(departure.name))
-        stage = Stage.successor(departure.name)
-        draw = election.draws.get(stage)
-        steps.push(:succession(resign(edit council, departure, guarantee, stage, draw)))
+        draw = election.draws.get(Stage.successor(departure.name))
+        steps.push(:succession(resign(edit council, departure, guarantee, draw)))
       }
       :withdrawn => {
         withdraw(edit council, departure)

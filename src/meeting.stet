@@ -4,10 +4,9 @@ part proofs/stand_ins, proofs/turns
 import ./council { Council, Person }
 import ./election { Absence, Departure, Gender, Guarantee, Mistake }
 import ./ranking { Draw, Stage, refuse_unneeded }
-import ./succession { Succession, resign }
+import ./succession { Succession, pass_seat_on }
 
-// A member's outcome is that of a resignation which never happened. Someone without a seat has
-// none.
+// A member's outcome says who has their seat for the meeting. Someone without a seat has none.
 pub data StandIn { absent: Text, outcome: Succession? }
 
 // Fails unless each line names someone else, who has neither resigned nor withdrawn.
@@ -91,7 +90,7 @@ fn fill_seats(
   }
 
   var turns = List<StandIn>()
-  for at, Absence { line, name } in absences {
+  for at, Absence { name, .. } in absences {
     invariant have_taken_turns(turns, start, meeting, absences[..at])
     invariant succeed_in_turn(turns, start, guarantee, draws)
     invariant if at == 0 {
@@ -109,8 +108,8 @@ fn fill_seats(
 
     spec before = meeting
     stage = Stage.stand_in(name)
-    as_if = Departure { line, name, kind: :resigned }
-    outcome = resign(edit meeting, as_if, guarantee, stage, draws.get(stage))
+    id = meeting.find_member(name) else panic("only a member has a turn, and just one")
+    outcome = pass_seat_on(edit meeting, id, guarantee, stage, draws.get(stage))
     proof {
       one_more_turn(turns, start, before, absences[..at + 1], outcome, guarantee, draws.get(stage))
     }

@@ -15,7 +15,7 @@ fn after_resigning(
   guarantee = Guarantee { gender: :woman, seats: women }
   for name in names.words() {
     resignation = Departure { line: 9, name, kind: :resigned }
-    _ = resign(edit council, resignation, guarantee, Stage.successor(name), draw)
+    _ = resign(edit council, resignation, guarantee, draw)
   }
 
   member_names(council)

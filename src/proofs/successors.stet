@@ -1,5 +1,66 @@
-// What the rules of succession come to in a majority election, where each list has one candidate.
+// Why the highest offers are next, and what follows from the rules of succession.
 part of succession
+
+spec fn is_open_to_offers(
+  council: Council,
+  member: Person,
+  wanted: Gender?,
+  offers: [Contender],
+) -> Bool {
+  offers.size > 0
+    and council.are_all_offers(offers, wanted)
+    and not council.people.any(person => person.can_step_in(wanted) and person.list == member.list)
+}
+
+proof fn highest_offers_are_next(
+  council: Council,
+  member: Person,
+  wanted: Gender?,
+  order: [Contender],
+) {
+  require is_open_to_offers(council, member, wanted, order)
+  require every offer in order { lead(order[0], offer) >= 0 }
+  claim every offer in order {
+    is_next(council, member, wanted, council.people[offer.id]) == (lead(order[0], offer) == 0)
+  } by {
+    prove every other in order {
+      if lead(order[0], offer) == 0 { lead(offer, other) >= 0 }
+    } by {
+      lead_carries_over(offer, order[0], other)
+    }
+
+    prove every other in order {
+      lead(offer, other) == council.next_lead(council.people[offer.id], council.people[other.id])
+    }
+  }
+
+  claim every id, person in council.people {
+    if is_next(council, member, wanted, person) { order.any(offer => offer.id == id) }
+  }
+}
+
+// A resignation seats the successor who was shown for it, or of several the one who wins the draw.
+// The seat stays empty only if nobody was shown.
+pub proof fn the_successor_shown_is_seated(
+  council: Council,
+  guarantee: Guarantee?,
+  shown: Prospect,
+  outcome: Succession,
+  draw: Draw?,
+) {
+  require shown.names_the_next(council, guarantee)
+  require outcome.seats_the_next(council, shown.member, guarantee, draw)
+  claim shown.successors.is_empty() == (outcome.handover is none)
+  claim if outcome.handover is some(handover) {
+    shown.successors.any(person => person.is_same_as(handover.incoming))
+      and every other in shown.successors {
+        other.is_same_as(handover.incoming)
+          or is_drawn_over(draw, handover.incoming.list, other.list)
+      }
+  }
+}
+
+// The rest is what those rules come to in a majority election, where each list has one candidate.
 
 // Those who may succeed, in a resignation or in the outlook for one, are exactly those who are
 // waiting with the most votes. Only the protected gender counts, if it's required.
