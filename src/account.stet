@@ -161,7 +161,8 @@ proof fn progress_is_lawful(election: Election, steps: [Step]) {
   if steps.size > 0 { progress_is_lawful(election, steps[..steps.size - 1]) }
 }
 
-// The step gives the person with this name a seat, shows them in one, or puts them in line for one.
+// The step gives the person with this name a seat, shows them in one or puts them in line for one,
+// or it lists them as absent, even without a seat.
 spec fn Step.counts_on(self, name: Str) -> Bool {
   match self {
     :reserved(reservation) => reservation.ranking.winners().any(winner => winner.name == name)

@@ -3,7 +3,7 @@ part account
 
 import ./council { Council, Handover, are_candidates_of, elect, nominate }
 import ./election { Election, Guarantee, Seats, Voting, have_distinct_names }
-import ./majority { Reservation, fill_seats, reserve_seats }
+import ./majority { Reservation, fill_open_seats, reserve_seats }
 import ./majority {
   both_stages_follow_the_votes, follows_votes, is_elected_by_majority, stand_alone,
 }
@@ -146,7 +146,7 @@ fn elect_by_majority(
   }
 
   spec before = council
-  ranking = fill_seats(edit council, seats, election.draws.get(:seats))
+  ranking = fill_open_seats(edit council, seats, election.draws.get(:seats))
   proof both_stages_follow_the_votes(before, council, guarantee, draw, election.draws.get(:seats))
   prove is_elected_by_majority(council, election, seats, guarantee)
   steps.push(:most_votes(council, ranking))

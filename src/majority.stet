@@ -180,7 +180,7 @@ pub spec fn seats_most_votes(before: Council, after: Council, draw: Draw?) -> Bo
 }
 
 // Gives the seats that are still open to those with the most votes, of any gender.
-pub fn fill_seats(edit council: Council, seats: Seats, draw: Draw?) -> Ranking {
+pub fn fill_open_seats(edit council: Council, seats: Seats, draw: Draw?) -> Ranking {
   proved require stand_alone(council.people)
   claim if succeeds {
     council.seats_filled() == seats and seats_most_votes(old council, council, draw)

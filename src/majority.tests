@@ -13,7 +13,7 @@ fn elected(
   var council = nominate(lists_of(outline))
   _ = reserve_seats(edit council, Guarantee { gender: :woman, seats: women }, seats, reserved)
   first = member_names(council)
-  _ = fill_seats(edit council, seats, open)
+  _ = fill_open_seats(edit council, seats, open)
   "{first} | {member_names(council)}"
 }
 

@@ -10,8 +10,8 @@ import ./succession { Succession, pass_seat_on }
 pub data StandIn { absent: Text, outcome: Succession? }
 
 // Fails unless each line names someone else, who has neither resigned nor withdrawn.
-fn names_of(absences: [Absence], departures: [Departure]) -> Set<Text> {
-  claim fails == not are_valid(absences, departures)
+fn absent_names(absences: [Absence], departures: [Departure]) -> Set<Text> {
+  claim fails == not are_distinct_and_not_departed(absences, departures)
   claim if succeeds {
     every name: Text { result.has(name) == is_absent(name, absences) }
   }
@@ -74,7 +74,7 @@ fn in_turn(council: Council, absences: [Absence], guarantee: Guarantee?) -> List
 }
 
 // Each stand-in counts as a member when the later seats are filled.
-fn fill_seats(
+fn seat_stand_ins(
   edit meeting: Council,
   absences: [Absence],
   guarantee: Guarantee?,
@@ -133,23 +133,25 @@ pub fn name_stand_ins(
     are_stand_ins(result, council, departures, absences, guarantee, draws)
   }
 
-  var meeting = without_the_absent(council, names_of(absences, departures))
-  members = in_turn(council, absences, guarantee)
+  var meeting = without_the_absent(council, absent_names(absences, departures))
+  member_absences = in_turn(council, absences, guarantee)
   for absence in absences {
-    if not members.has(absence) { refuse_unneeded(draws.get(Stage.stand_in(absence.name))) }
+    if not member_absences.has(absence) { refuse_unneeded(draws.get(Stage.stand_in(absence.name))) }
   }
 
   spec start = meeting
-  proof turns_can_begin(council, start, absences, members, guarantee)
-  turns = fill_seats(edit meeting, members, guarantee, draws)
+  proof turns_can_begin(council, start, absences, member_absences, guarantee)
+  turns = seat_stand_ins(edit meeting, member_absences, guarantee, draws)
   rows = absences.map(absence => {
     turns.first_where(turn => turn.absent == absence.name)
       else StandIn { absent: absence.name, outcome: none }
   })
 
   proof {
-    rows_are_the_turns(rows, turns, council, absences, members, guarantee)
-    rows_tell_who_attends(rows, turns, council, start, meeting, absences, members, guarantee)
+    rows_are_the_turns(rows, turns, council, absences, member_absences, guarantee)
+    rows_tell_who_attends(
+      rows, turns, council, start, meeting, absences, member_absences, guarantee,
+    )
   }
 
   rows

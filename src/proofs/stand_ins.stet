@@ -16,22 +16,26 @@ spec fn is_member(name: Str, council: Council) -> Bool {
 }
 
 // Nobody is absent twice, or after leaving.
-spec fn are_valid(absences: [Absence], departures: [Departure]) -> Bool {
+spec fn are_distinct_and_not_departed(absences: [Absence], departures: [Departure]) -> Bool {
   absences.all_distinct(absence => absence.name)
     and every departure in departures { not is_absent(departure.name, absences) }
 }
 
-// Each absence has its row, with an outcome if it's a member's. Each stand-in was waiting, isn't
-// absent, and holds just one seat.
-spec fn cover(rows: [StandIn], council: Council, absences: [Absence]) -> Bool {
+// Each absence has its row, with an outcome if it's a member's.
+spec fn answer_each_absence(rows: [StandIn], council: Council, absences: [Absence]) -> Bool {
   rows.size == absences.size and every at, row in rows {
-    row.absent == absences[at].name
-      and (row.outcome is not none) == is_member(row.absent, council)
-      and if row.outcome is some(outcome) and outcome.handover is some(handover) {
-        council.people.has(Person { ..handover.incoming, standing: :waiting })
-          and not is_absent(handover.incoming.name, absences)
-          and every earlier in 0..at { not rows[earlier].invites(handover.incoming.name) }
-      }
+    row.absent == absences[at].name and (row.outcome is not none) == is_member(row.absent, council)
+  }
+}
+
+// Each stand-in was waiting, isn't absent, and holds just one seat.
+spec fn invite_only_the_available(rows: [StandIn], council: Council, absences: [Absence]) -> Bool {
+  every at, row in rows {
+    if row.outcome is some(outcome) and outcome.handover is some(handover) {
+      council.people.has(Person { ..handover.incoming, standing: :waiting })
+        and not is_absent(handover.incoming.name, absences)
+        and every earlier in 0..at { not rows[earlier].invites(handover.incoming.name) }
+    }
   }
 }
 
@@ -130,8 +134,9 @@ pub spec fn are_stand_ins(
   guarantee: Guarantee?,
   draws: Map<Stage, Draw>,
 ) -> Bool {
-  are_valid(absences, departures)
-    and cover(rows, council, absences)
+  are_distinct_and_not_departed(absences, departures)
+    and answer_each_absence(rows, council, absences)
+    and invite_only_the_available(rows, council, absences)
     and keep_the_minimum(rows, council, absences, guarantee)
     and call_nobody_needlessly(rows, council, guarantee)
     and warn_of_a_shortfall(rows, council, guarantee)

@@ -90,19 +90,19 @@ proof fn turns_can_begin(
   council: Council,
   start: Council,
   absences: [Absence],
-  members: [Absence],
+  member_absences: [Absence],
   guarantee: Guarantee?,
 ) {
   require absences.all_distinct(absence => absence.name), leaves_out(start, council, absences)
-  require members
+  require member_absences
     == in_group(:unprotected, absences, council, guarantee)
       + in_group(:protected, absences, council, guarantee)
   require if guarantee is some(promised) { council.honors(promised) }
   claim if guarantee is some(promised) { start.honors(promised) }
-  claim are_in_turn(members, council, guarantee)
-  claim are_in_turn(members, start, guarantee)
+  claim are_in_turn(member_absences, council, guarantee)
+  claim are_in_turn(member_absences, start, guarantee)
   claim every name: Text {
-    is_absent(name, members) == (is_absent(name, absences) and is_member(name, council))
+    is_absent(name, member_absences) == (is_absent(name, absences) and is_member(name, council))
   }
 
   prove every name: Text { is_member(name, start) == is_member(name, council) }
@@ -142,14 +142,14 @@ proof fn rows_are_the_turns(
   turns: [StandIn],
   council: Council,
   absences: [Absence],
-  members: [Absence],
+  member_absences: [Absence],
   guarantee: Guarantee?,
 ) {
-  require members
+  require member_absences
     == in_group(:unprotected, absences, council, guarantee)
       + in_group(:protected, absences, council, guarantee)
-  require are_in_turn(members, council, guarantee)
-  require have_names_of(rows, absences), have_names_of(turns, members)
+  require are_in_turn(member_absences, council, guarantee)
+  require have_names_of(rows, absences), have_names_of(turns, member_absences)
   require are_turns_by_line(rows, turns, council)
   claim turns_of(rows, council, guarantee) == turns
   claim every turn in turns { rows.has(turn) }
@@ -167,19 +167,20 @@ proof fn rows_tell_who_attends(
   start: Council,
   meeting: Council,
   absences: [Absence],
-  members: [Absence],
+  member_absences: [Absence],
   guarantee: Guarantee?,
 ) {
   require absences.all_distinct(absence => absence.name), leaves_out(start, council, absences)
   require every name: Text {
-    is_absent(name, members) == (is_absent(name, absences) and is_member(name, council))
+    is_absent(name, member_absences) == (is_absent(name, absences) and is_member(name, council))
   }
 
   require have_names_of(rows, absences), are_turns_by_line(rows, turns, council)
   require every turn in turns { rows.has(turn) }
-  require have_taken_turns(turns, start, meeting, members),
+  require have_taken_turns(turns, start, meeting, member_absences),
     have_true_notes(turns, meeting, guarantee)
-  claim cover(rows, council, absences)
+  claim answer_each_absence(rows, council, absences)
+  claim invite_only_the_available(rows, council, absences)
   claim keep_the_minimum(rows, council, absences, guarantee)
   claim call_nobody_needlessly(rows, council, guarantee)
   claim warn_of_a_shortfall(rows, council, guarantee)
