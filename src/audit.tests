@@ -1,12 +1,12 @@
-// Reads a report as a suspicious committee would, and checks each line against the ballot and the
+// Reads a report as a suspicious committee would, and checks each line against the election and the
 // lines above it. It sees only the printed text, and shares no code with the program.
-import ./ballots { gender_words }
-import ./model { Ballot, Poll, Spot, value }
+import ./generator { gender_words }
+import ./model { ModelElection, Poll, Spot, value }
 
 pub type Finding = untrue(Text) | ends_early | asks_for_a_draw
 
 data Audit {
-  ballot: Ballot,
+  election: ModelElection,
   file: Text,
   unread: List<Text>,  // From the last line up, without blank lines or padding.
   protected: u8 = '-',
@@ -67,7 +67,7 @@ fn Share.decimal(self) -> Text {
 
 fn Share.equation(self) -> Text { "{@tally} / {@divisor} = {@decimal()}" }
 
-fn Audit.is_majority(self) -> Bool { @ballot.poll is not none }
+fn Audit.is_majority(self) -> Bool { @election.poll is not none }
 
 // Whether this quotient is found both among the first `places` and among the rest.
 fn is_drawn(share: Share, order: [Share], places: Int) -> Bool {
@@ -110,10 +110,10 @@ fn Audit.check_any_request(edit self, stage: Str, prize: Str, order: [Share], pl
 
 fn Audit.eligible(self) -> List<Spot> {
   var spots = List<Spot>()
-  for list, genders in @ballot.genders {
+  for list, genders in @election.genders {
     for index in 0..genders.size {
       spot = Spot { list, index }
-      if @ballot.votes_for(spot) > 0 { spots.push(spot) }
+      if @election.votes_for(spot) > 0 { spots.push(spot) }
     }
   }
 
@@ -122,12 +122,12 @@ fn Audit.eligible(self) -> List<Spot> {
 
 fn Audit.members(self) -> List<Spot> { @eligible().filter(spot => @reasons.has(spot)) }
 
-fn Audit.is_protected(self, spot: Spot) -> Bool { @ballot.gender(spot) == @protected }
+fn Audit.is_protected(self, spot: Spot) -> Bool { @election.gender(spot) == @protected }
 
 fn Audit.own_share(self, spot: Spot) -> Share {
   name = "List {spot.list}"
-  label = "{name}: {spot.name()} ({gender_words(@ballot.gender(spot)).0})"
-  Share { name, label, tally: @ballot.votes[spot.list], divisor: spot.index + 1 }
+  label = "{name}: {spot.name()} ({gender_words(@election.gender(spot)).0})"
+  Share { name, label, tally: @election.votes[spot.list], divisor: spot.index + 1 }
 }
 
 // The first who is waiting on each list, or in a majority election, all who are waiting.
@@ -143,12 +143,12 @@ fn Audit.falls_short_without(self, member: Spot) -> Bool {
 }
 
 fn Audit.check_figures(edit self) {
-  ballot = @ballot
-  workers = ballot.women + ballot.men + ballot.diverse
-  diverse: Text = if ballot.diverse > 0 { ", diverse {ballot.diverse}" } else { "" }
+  election = @election
+  workers = election.women + election.men + election.diverse
+  diverse: Text = if election.diverse > 0 { ", diverse {election.diverse}" } else { "" }
   @must_say("WORKS COUNCIL SEAT COUNT")
-  @must_say("Workforce: {workers} (women {ballot.women}, men {ballot.men}{diverse})")
-  if ballot.poll is some(poll) {
+  @must_say("Workforce: {workers} (women {election.women}, men {election.men}{diverse})")
+  if election.poll is some(poll) {
     candidates = plural(poll.votes.size, "candidate")
     @must_say("Majority election: {plural(poll.ballots, "valid ballot")}, {candidates}.")
     if poll.ballots > workers {
@@ -158,31 +158,34 @@ fn Audit.check_figures(edit self) {
     @must_say("List Votes Candidates")
   }
 
-  for list, votes in ballot.votes { @must_say("List {list} {votes} {ballot.genders[list].size}") }
-  if ballot.votes.sum() > workers {
+  for list, votes in election.votes {
+    @must_say("List {list} {votes} {election.genders[list].size}")
+  }
+
+  if election.votes.sum() > workers {
     @must_say(
-      "Please check: there are {ballot.votes.sum()} votes, which is more than the workforce."
+      "Please check: there are {election.votes.sum()} votes, which is more than the workforce."
     )
   }
 
-  if ballot.votes.size == 1 {
+  if election.votes.size == 1 {
     @must_say(
       "Please check: with a single list, the law calls for a majority election (§ 14 (2) BetrVG)."
     )
   }
 
-  source = if ballot.seats is none { "for this workforce (§ 9 BetrVG)" } else { "as entered" }
-  @must_say("The council has {plural(ballot.size(), "seat")}, {source}.")
-  if ballot.poll is some(Poll { ballots, votes }) and votes.sum() > ballots * ballot.size() {
-    product = "{ballots} × {ballot.size()} = {ballots * ballot.size()}"
+  source = if election.seats is none { "for this workforce (§ 9 BetrVG)" } else { "as entered" }
+  @must_say("The council has {plural(election.size(), "seat")}, {source}.")
+  if election.poll is some(Poll { ballots, votes }) and votes.sum() > ballots * election.size() {
+    product = "{ballots} × {election.size()} = {ballots * election.size()}"
     @must_say("Please check: there are {votes.sum()} votes, but the ballots allow {product}.")
   }
 
-  @history.add("{ballot.size()}; ")
+  @history.add("{election.size()}; ")
 }
 
 fn Audit.check_quotients(edit self, stage: Str, heading: Str, order: [Share]) {
-  seats = @ballot.size()
+  seats = @election.size()
   unused = order[seats..].map(share => share.worth())
   @must_say("Seat {heading} Division Quotient")
   for at, share in order {
@@ -213,30 +216,30 @@ fn Audit.guarantee(self) -> Text {
 }
 
 fn Audit.check_minimum(edit self) {
-  ballot = @ballot
+  election = @election
   var order = List<Share>()
-  for (name, tally) in [("women", ballot.women), ("men", ballot.men)] {
+  for (name, tally) in [("women", election.women), ("men", election.men)] {
     // A gender never runs out of quotients, so these go well beyond the largest council.
     for divisor in 1..=12 { order.push(Share { name, label: name, tally, divisor }) }
   }
 
   order.sort_by(share => @rank("minimum", share))
   prize = "gets the last seat when the minimum is worked out"
-  @check_any_request("minimum", prize, order, ballot.size())
+  @check_any_request("minimum", prize, order, election.size())
   @must_say("MINIMUM")
-  if ballot.rule is :fixed(protected, minimum) {
+  if election.rule is :fixed(protected, minimum) {
     (@protected, @minimum) = (protected, minimum)
     @must_say("{@guarantee()}, by the committee's rule.")
-  } else if ballot.rule is :no_minimum {
+  } else if election.rule is :no_minimum {
     @must_say("There's no minimum, by the committee's rule.")
-  } else if ballot.size() < 3 {
+  } else if election.size() < 3 {
     @must_say("There's no minimum with fewer than 3 seats (§ 15 (2) BetrVG).")
-  } else if ballot.women == ballot.men {
+  } else if election.women == election.men {
     @must_say("There's no minimum, since there are as many women as men.")
   } else {
     @check_quotients("minimum", "Gender", order)
-    @protected = if ballot.women < ballot.men { 'w' } else { 'm' }
-    @minimum = order[..ballot.size()].count(share => share.name == gender_words(@protected).1)
+    @protected = if election.women < election.men { 'w' } else { 'm' }
+    @minimum = order[..election.size()].count(share => share.name == gender_words(@protected).1)
     @must_say("{@guarantee()}, by the workforce (§ 5 WO).")
   }
 
@@ -248,8 +251,8 @@ fn Audit.note_members(edit self) {
 }
 
 fn Audit.check_seats(edit self) {
-  ballot = @ballot
-  seats = ballot.size()
+  election = @election
+  seats = election.size()
   spots = @eligible().sorted_by(spot => @rank("seats", @own_share(spot)))
   order = spots.map(spot => @own_share(spot))
   @check_any_request("seats", "gets a seat", order, seats)
@@ -260,8 +263,8 @@ fn Audit.check_seats(edit self) {
     @reasons[spots[at]] = "won seat {at + 1} with {share.equation()}{by_draw}"
   }
 
-  for list, tally in ballot.votes {
-    unused = Share { name: "List {list}", tally, divisor: ballot.genders[list].size + 1 }
+  for list, tally in election.votes {
+    unused = Share { name: "List {list}", tally, divisor: election.genders[list].size + 1 }
     if tally == 0 {
       @must_say("{unused.name} has no votes, so none of its candidates is eligible.")
     } else if unused.worth() >= order[seats - 1].worth() {
@@ -307,12 +310,12 @@ fn Audit.check_transfer(edit self, stage: Str, incoming: Spot, rivals: [Spot]) -
 }
 
 fn Audit.check_most_waiting(edit self, stage: Str, incoming: Spot, rivals: [Spot], sought: Str) {
-  votes = @ballot.votes_for(incoming)
-  has_drawn = rivals.any(spot => @ballot.votes_for(spot) == votes)
+  votes = @election.votes_for(incoming)
+  has_drawn = rivals.any(spot => @election.votes_for(spot) == votes)
   line = "{incoming.name()} has {plural(votes, "vote")}, the most of any {sought} waiting"
     + if has_drawn { ", and won the draw." } else { "." }
   @must_say(line)
-  if rivals.any(spot => @ballot.votes_for(spot) > votes)
+  if rivals.any(spot => @election.votes_for(spot) > votes)
       or (has_drawn and @lot(stage, incoming.name()) != "won") {
     fail Finding.untrue(line)
   }
@@ -377,7 +380,7 @@ fn Audit.check_weakest(edit self, count: Int) -> List<Spot> {
 // The seats that lists can't refill go to the unused quotients of those with candidates to spare.
 fn Audit.check_any_transfer_request(edit self, outgoing: [Spot]) {
   var order = List<Share>(), passing = 0
-  for list, tally in @ballot.votes {
+  for list, tally in @election.votes {
     held = @members().count(spot => spot.list == list)
     waiting = @eligible()
       .count(spot => spot.list == list and @is_protected(spot) and not @reasons.has(spot))
@@ -424,8 +427,8 @@ fn Audit.check_substitutions(edit self) {
 
 // A candidate's own votes, in a majority election.
 fn Audit.tally_of(self, spot: Spot) -> Share {
-  label = "{spot.name()} ({gender_words(@ballot.gender(spot)).0})"
-  Share { name: spot.name(), label, tally: @ballot.votes_for(spot), divisor: 1 }
+  label = "{spot.name()} ({gender_words(@election.gender(spot)).0})"
+  Share { name: spot.name(), label, tally: @election.votes_for(spot), divisor: 1 }
 }
 
 fn Audit.by_votes(self, stage: Str, spots: [Spot]) -> List<Spot> {
@@ -477,7 +480,7 @@ fn Audit.check_most_votes(edit self, poll: Poll) {
   reserved = @members().size
   spots = @by_votes("seats", @first_in_line(false))
   order = spots.map(spot => @tally_of(spot))
-  places = @ballot.size() - reserved
+  places = @election.size() - reserved
   @check_any_request("seats", "gets a seat", order, places)
   @must_say("SEATS BY MOST VOTES")
   @must_say("Seat Candidate Votes")
@@ -505,7 +508,7 @@ fn Audit.check_most_votes(edit self, poll: Poll) {
 
 // The members, in the order that the report's tables have them.
 fn Audit.members_shown(self) -> List<Spot> {
-  @members().sorted_by(spot => if @is_majority() { -@ballot.votes_for(spot) } else { 0 })
+  @members().sorted_by(spot => if @is_majority() { -@election.votes_for(spot) } else { 0 })
 }
 
 fn Audit.check_members(edit self, heading: Str) {
@@ -513,7 +516,7 @@ fn Audit.check_members(edit self, heading: Str) {
   if @is_majority() {
     @must_say("Member Votes Why")
     for spot in @members_shown() {
-      @must_say("{@tally_of(spot).label} {@ballot.votes_for(spot)} {@reasons[spot]}")
+      @must_say("{@tally_of(spot).label} {@election.votes_for(spot)} {@reasons[spot]}")
     }
 
     return
@@ -521,7 +524,7 @@ fn Audit.check_members(edit self, heading: Str) {
 
   @must_say("Member List Position Why")
   for spot in @members() {
-    gender = gender_words(@ballot.gender(spot)).0
+    gender = gender_words(@election.gender(spot)).0
     @must_say("{spot.name()} ({gender}) List {spot.list} {spot.index + 1} {@reasons[spot]}")
   }
 }
@@ -575,7 +578,7 @@ fn Audit.check_withdrawal(edit self, candidate: Spot) {
 }
 
 fn Audit.backing(self, spot: Spot) -> Text {
-  if @is_majority() { plural(@ballot.votes_for(spot), "vote") } else { "List {spot.list}" }
+  if @is_majority() { plural(@election.votes_for(spot), "vote") } else { "List {spot.list}" }
 }
 
 // Those who contend for the member's seat, and the note on the minimum.
@@ -632,16 +635,16 @@ fn Audit.stand_in_for(edit self, member: Spot, in_line: [Spot]) -> Spot? {
 }
 
 fn Audit.check_stand_ins(edit self) {
-  ballot = @ballot
-  if ballot.absent.is_empty() { return }
+  election = @election
+  if election.absent.is_empty() { return }
   var rows = Map<Spot, Text>()
-  for spot in ballot.absent {
+  for spot in election.absent {
     if @reasons.has(spot) { continue }
     rows[spot] = "none needed has no seat"
     @gone.push(spot)
   }
 
-  members = ballot.absent.filter(spot => @reasons.has(spot))
+  members = election.absent.filter(spot => @reasons.has(spot))
   for member in members.sorted_by(spot => @minimum > 0 and @is_protected(spot)) {
     (in_line, note) = @in_line_for(member)
     by_draw = if @strongest(in_line).size > 1 { ", by draw" } else { "" }
@@ -658,7 +661,7 @@ fn Audit.check_stand_ins(edit self) {
 
   @must_say("STAND-INS FOR THE NEXT MEETING")
   @must_say("Absent Stand-in")
-  for spot in ballot.absent {
+  for spot in election.absent {
     @must_say("{spot.name()} {rows[spot]}")
     @history.add("{rows[spot].cut(' ').0}; ")
   }
@@ -666,7 +669,7 @@ fn Audit.check_stand_ins(edit self) {
 
 // Only the lists with votes are searched, so no line may speak for the others.
 fn Audit.check_sweeping_statements(self) {
-  if not @ballot.votes.has(0) { return }
+  if not @election.votes.has(0) { return }
   for line in @unread {
     is_sweeping =
       ["any list", "other list", "no list"].any(words => line.lower_ascii().contains(words))
@@ -675,14 +678,14 @@ fn Audit.check_sweeping_statements(self) {
 }
 
 // Returns the course of the count as the report tells it, in the form of the model's histories.
-pub fn history_told(report: Str, ballot: Ballot, file: Str) -> Text {
+pub fn history_told(report: Str, election: ModelElection, file: Str) -> Text {
   lines =
     report.lines().filter(line => not line.is_blank()).map(line => line.words().list().join(" "))
-  var audit = Audit { ballot, file, unread: lines.reversed() }
+  var audit = Audit { election, file, unread: lines.reversed() }
   audit.check_sweeping_statements()
   audit.check_figures()
   audit.check_minimum()
-  if ballot.poll is some(poll) {
+  if election.poll is some(poll) {
     if audit.minimum > 0 { audit.check_reserved() }
     audit.check_most_votes(poll)
   } else {
@@ -692,14 +695,14 @@ pub fn history_told(report: Str, ballot: Ballot, file: Str) -> Text {
 
   audit.check_members("ELECTED COUNCIL")
   audit.note_members()
-  for event in ballot.events {
+  for event in election.events {
     match event {
       :resigns(member) => audit.check_resignation(member)
       :withdraws(candidate) => audit.check_withdrawal(candidate)
     }
   }
 
-  if ballot.events.any(event => event is :resigns(_)) {
+  if election.events.any(event => event is :resigns(_)) {
     audit.check_members("COUNCIL AFTER THE RESIGNATIONS")
   }
 

@@ -1,10 +1,12 @@
 import random
 import ./audit { history_told }
-import ./ballots { file_of, individual_lines, random_ballot, random_majority_ballot }
-import ./ballots { random_meeting_ballot }
+import ./generator {
+  election_file, individual_lines, random_list_election, random_majority_election,
+}
+import ./generator { random_meeting_election }
 import ./election { Mistake }
 import ./fixtures { member_names }
-import ./model { Ballot }
+import ./model { ModelElection }
 import ./parse { read_election }
 import ./ranking { DrawNeeded, WrongDraw }
 import ./report
@@ -80,18 +82,18 @@ fn count_file(text: Str) {
   run(read_election(text), edit steps)
 }
 
-// Counts the ballot and audits its report, once for each result of each draw that the program asks
-// for.
-fn program_histories(ballot: Ballot) -> List<Text> {
-  var histories = List<Text>(), files: List<Text> = [file_of(ballot)]
+// Counts the election and audits its report, once for each result of each draw that the program
+// asks for.
+fn program_histories(election: ModelElection) -> List<Text> {
+  var histories = List<Text>(), files: List<Text> = [election_file(election)]
   while files.pop() is some(text) {
-    election = read_election(text)
+    entered = read_election(text)
     var steps = List<Step>()
-    run(election, edit steps) catch e {
+    run(entered, edit steps) catch e {
       match e {
         DrawNeeded(needed) => {
-          printed = report.of(election, steps) + report.draw_request(election, needed)
-          expect history_told(printed, ballot, text) fails :asks_for_a_draw
+          printed = report.of(entered, steps) + report.draw_request(entered, needed)
+          expect history_told(printed, election, text) fails :asks_for_a_draw
           answers = answers_to(printed)
           for draw in answers.fitting { files.push(text + draw) }
           for draw in answers.unfitting {
@@ -105,7 +107,7 @@ fn program_histories(ballot: Ballot) -> List<Text> {
       continue
     }
 
-    told = history_told(report.of(election, steps), ballot, text) catch finding { "{finding}" }
+    told = history_told(report.of(entered, steps), election, text) catch finding { "{finding}" }
     expect (text, told) == (text, history_of(steps))
     histories.push(told)
   }
@@ -120,27 +122,27 @@ test "the count takes exactly the courses that the statute allows, and reports t
 ) {
   var rng = random.new(seed)
   for _ in 0..50 {
-    ballot = random_ballot(edit rng)
-    file = file_of(ballot)
-    expect (file, program_histories(ballot)) == (file, ballot.histories())
+    election = random_list_election(edit rng)
+    file = election_file(election)
+    expect (file, program_histories(election)) == (file, election.histories())
   }
 }
 
 test "so does a majority election" (seed: u32) {
   var rng = random.new(seed)
   for _ in 0..20 {
-    ballot = random_majority_ballot(edit rng)
-    file = file_of(ballot)
-    expect (file, program_histories(ballot)) == (file, ballot.histories())
+    election = random_majority_election(edit rng)
+    file = election_file(election)
+    expect (file, program_histories(election)) == (file, election.histories())
   }
 }
 
 test "so does a meeting that members of several lists will miss" (seed: u32) {
   var rng = random.new(seed)
   for _ in 0..20 {
-    ballot = random_meeting_ballot(edit rng)
-    file = file_of(ballot)
-    expect (file, program_histories(ballot)) == (file, ballot.histories())
+    election = random_meeting_election(edit rng)
+    file = election_file(election)
+    expect (file, program_histories(election)) == (file, election.histories())
   }
 }
 
@@ -181,11 +183,11 @@ test "the order of a majority election's candidates never decides who sits, or w
 ) {
   var rng = random.new(seed)
   for _ in 0..20 {
-    ballot = random_majority_ballot(edit rng)
-    var lines = List.filled_by(ballot.genders[0].size, index => individual_lines(ballot, index))
+    election = random_majority_election(edit rng)
+    var lines = List.filled_by(election.genders[0].size, index => individual_lines(election, index))
     entered = lines.join("")
     rng.shuffle(edit lines)
-    var text = file_of(ballot)
+    var text = election_file(election)
     loop {
       (course, request) = course_of(text)
       expect (text, course_of(text.replace(entered, lines.join(""))).0) == (text, course)
@@ -199,7 +201,7 @@ test "the order of a majority election's candidates never decides who sits, or w
 test "the generated majority elections reach each kind of tie and warning" {
   var rng = random.new(1), printed = ""
   for _ in 0..500 {
-    election = read_election(file_of(random_majority_ballot(edit rng)))
+    election = read_election(election_file(random_majority_election(edit rng)))
     var steps = List<Step>()
     run(election, edit steps) catch e {
       if e is DrawNeeded(needed) { printed.add(report.draw_request(election, needed)) }
@@ -234,7 +236,7 @@ test "the generated majority elections reach each kind of tie and warning" {
 test "substitutes and successors from far down a list resign in the generated elections" {
   var rng = random.new(1), substitutes = 0, successors = 0
   for _ in 0..300 {
-    election = read_election(file_of(random_ballot(edit rng)))
+    election = read_election(election_file(random_list_election(edit rng)))
     var steps = List<Step>()
     run(election, edit steps) catch _ { continue }
     resigned = election.departures.filter(each => each.kind is :resigned)
@@ -257,7 +259,7 @@ test "substitutes and successors from far down a list resign in the generated el
 test "the replaced, and candidates with no votes, withdraw in the generated elections" {
   var rng = random.new(1), replaced = 0, ineligible = 0
   for _ in 0..300 {
-    election = read_election(file_of(random_ballot(edit rng)))
+    election = read_election(election_file(random_list_election(edit rng)))
     var steps = List<Step>()
     run(election, edit steps) catch _ { continue }
     for step in steps {
@@ -287,17 +289,22 @@ test "absences change nothing above their table, where nobody has two seats or c
 ) {
   var rng = random.new(seed)
   for round in 0..20 {
-    ballot = if round % 2 == 0 { random_ballot(edit rng) } else { random_majority_ballot(edit rng) }
-    printed = report_on(file_of(ballot))
+    election = if round % 2 == 0 {
+      random_list_election(edit rng)
+    } else {
+      random_majority_election(edit rng)
+    }
+
+    printed = report_on(election_file(election))
     (above, below) = printed.cut_text("\nSTAND-INS FOR THE NEXT MEETING\n\n")
-    expect above == report_on(file_of(Ballot { ..ballot, absent: [] }))
+    expect above == report_on(election_file(ModelElection { ..election, absent: [] }))
     rows = below else continue
     invited = rows.lines()[1..]
       .filter_map(row => row.words().get(1))
       .filter(name => name is not "nobody" | "none")
     expect Set.of(invited).size == invited.size
-    for spot in ballot.absent { expect not invited.has(spot.name()) }
-    for event in ballot.events {
+    for spot in election.absent { expect not invited.has(spot.name()) }
+    for event in election.events {
       if event is :resigns(spot) | :withdraws(spot) { expect not invited.has(spot.name()) }
     }
   }

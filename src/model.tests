@@ -4,7 +4,7 @@
 // Genders are the letters w, m and d.
 pub type Rule = no_minimum | proportional | fixed(u8, Int)
 
-pub data Ballot {
+pub data ModelElection {
   women: Int,
   men: Int,
   diverse: Int,
@@ -17,7 +17,7 @@ pub data Ballot {
   absent: List<Spot> = [],
 }
 
-// A majority election's ballot has one row of genders and no votes for lists. These are the votes
+// A majority election has one row of genders and no votes for lists. These are the votes
 // of each candidate in that row.
 pub data Poll { ballots: Int, votes: List<Int> }
 
@@ -58,14 +58,14 @@ fn branch(worlds: [World], step: fn(World) -> List<World>) -> List<World> {
   next
 }
 
-pub fn Ballot.gender(self, spot: Spot) -> u8 { @genders[spot.list][spot.index] }
+pub fn ModelElection.gender(self, spot: Spot) -> u8 { @genders[spot.list][spot.index] }
 
-pub fn Ballot.votes_for(self, spot: Spot) -> Int {
+pub fn ModelElection.votes_for(self, spot: Spot) -> Int {
   if @poll is some(poll) { poll.votes[spot.index] } else { @votes[spot.list] }
 }
 
 // § 9 BetrVG, as far as the generated workforces go. It's 0 where there's no council.
-pub fn Ballot.size(self) -> Int {
+pub fn ModelElection.size(self) -> Int {
   workers = @women + @men + @diverse
   @seats else match workers {
     0..=4 => 0
@@ -78,7 +78,7 @@ pub fn Ballot.size(self) -> Int {
   }
 }
 
-fn Ballot.possible_minimums(self) -> List<World> {
+fn ModelElection.possible_minimums(self) -> List<World> {
   start = World { quotients_used: @votes.map(_ => 0) }
   if @rule is :fixed(protected, minimum) { return [World { ..start, protected, minimum }] }
   if @rule is :no_minimum or @size() < 3 or @women == @men { return [start] }
@@ -98,15 +98,15 @@ fn Ballot.possible_minimums(self) -> List<World> {
 
 // The first person waiting on each list that has votes and such a person. In a majority election,
 // it's everyone with votes who is waiting.
-fn World.next_up(self, ballot: Ballot, only_protected: Bool) -> List<Spot> {
+fn World.next_up(self, election: ModelElection, only_protected: Bool) -> List<Spot> {
   var spots = List<Spot>()
-  for list, genders in ballot.genders {
+  for list, genders in election.genders {
     for index, gender in genders.bytes {
       spot = Spot { list, index }
-      if ballot.votes_for(spot) == 0 or @seated.has(spot) or @gone.has(spot) { continue }
+      if election.votes_for(spot) == 0 or @seated.has(spot) or @gone.has(spot) { continue }
       if only_protected and gender != @protected { continue }
       spots.push(spot)
-      if ballot.poll is none { break }
+      if election.poll is none { break }
     }
   }
 
@@ -121,12 +121,13 @@ fn World.without(self, spot: Spot) -> World {
   World { ..self, seated: @seated.filter(each => each != spot) }
 }
 
-fn World.is_short(self, ballot: Ballot) -> Bool {
-  @seated.count(spot => ballot.gender(spot) == @protected) < @minimum
+fn World.is_short(self, election: ModelElection) -> Bool {
+  @seated.count(spot => election.gender(spot) == @protected) < @minimum
 }
 
-fn World.award_next_quotient(self, ballot: Ballot, spots: [Spot]) -> List<World> {
-  best = all_highest(spots, spot => value(ballot.votes[spot.list], @quotients_used[spot.list] + 1))
+fn World.award_next_quotient(self, election: ModelElection, spots: [Spot]) -> List<World> {
+  best =
+    all_highest(spots, spot => value(election.votes[spot.list], @quotients_used[spot.list] + 1))
   best.map(spot => {
     var world = @seating(spot)
     world.quotients_used[spot.list] += 1
@@ -134,29 +135,29 @@ fn World.award_next_quotient(self, ballot: Ballot, spots: [Spot]) -> List<World>
   })
 }
 
-fn World.replace_weakest(self, ballot: Ballot) -> List<World> {
-  spots = @next_up(ballot, true)
-  if not @is_short(ballot) or spots.is_empty() { return [self] }
-  others = @seated.filter(spot => ballot.gender(spot) != @protected)
+fn World.replace_weakest(self, election: ModelElection) -> List<World> {
+  spots = @next_up(election, true)
+  if not @is_short(election) or spots.is_empty() { return [self] }
+  others = @seated.filter(spot => election.gender(spot) != @protected)
   var worlds = List<World>()
-  for weakest in all_highest(others, spot => -value(ballot.votes[spot.list], spot.index + 1)) {
+  for weakest in all_highest(others, spot => -value(election.votes[spot.list], spot.index + 1)) {
     if spots.first_where(spot => spot.list == weakest.list) is some(colleague) {
       worlds.push(@without(weakest).seating(colleague))
     } else {
-      worlds.append(@without(weakest).award_next_quotient(ballot, spots))
+      worlds.append(@without(weakest).award_next_quotient(election, spots))
     }
   }
 
   worlds
 }
 
-fn World.successors(self, ballot: Ballot, member: Spot) -> List<Spot> {
-  var spots = @next_up(ballot, @without(member).is_short(ballot))
-  if spots.is_empty() { spots = @next_up(ballot, false) }
-  if ballot.poll is not none { return all_highest(spots, spot => ballot.votes_for(spot)) }
+fn World.successors(self, election: ModelElection, member: Spot) -> List<Spot> {
+  var spots = @next_up(election, @without(member).is_short(election))
+  if spots.is_empty() { spots = @next_up(election, false) }
+  if election.poll is not none { return all_highest(spots, spot => election.votes_for(spot)) }
   if spots.first_where(spot => spot.list == member.list) is some(colleague) { return [colleague] }
   all_highest(spots, spot => {
-    value(ballot.votes[spot.list], @seated.count(held => held.list == spot.list) + 1)
+    value(election.votes[spot.list], @seated.count(held => held.list == spot.list) + 1)
   })
 }
 
@@ -164,9 +165,9 @@ fn World.noting(self, event: Str) -> World { World { ..self, history: "{@history
 
 fn names(spots: [Spot]) -> Text { spots.map(spot => spot.name()).join(" ") }
 
-fn World.resign(self, ballot: Ballot, member: Spot) -> List<World> {
+fn World.resign(self, election: ModelElection, member: Spot) -> List<World> {
   if not @seated.has(member) { return [@noting("refused")] }
-  successors = @successors(ballot, member)
+  successors = @successors(election, member)
   left = World { ..@without(member), gone: @gone + [member] }
   if successors.is_empty() { return [left.noting("nobody")] }
   successors.map(spot => left.seating(spot).noting(spot.name()))
@@ -177,66 +178,66 @@ fn World.withdraw(self, candidate: Spot) -> World {
   World { ..self, gone: @gone + [candidate] }
 }
 
-fn World.after(self, ballot: Ballot, event: Event) -> List<World> {
+fn World.after(self, election: ModelElection, event: Event) -> List<World> {
   if @history.ends_with("refused; ") { return [self] }
   match event {
-    :resigns(member) => @resign(ballot, member)
+    :resigns(member) => @resign(election, member)
     :withdraws(candidate) => [@withdraw(candidate)]
   }
 }
 
 // Each way to fill the absent members' seats, as the stand-ins in the order of the lines.
-fn World.meetings(self, ballot: Ballot) -> List<Text> {
-  is_repeated = Set.of(ballot.absent).size < ballot.absent.size
-  if is_repeated or ballot.absent.any(spot => @gone.has(spot)) { return ["refused; "] }
-  turns = ballot.absent
+fn World.meetings(self, election: ModelElection) -> List<Text> {
+  is_repeated = Set.of(election.absent).size < election.absent.size
+  if is_repeated or election.absent.any(spot => @gone.has(spot)) { return ["refused; "] }
+  turns = election.absent
     .filter(spot => @seated.has(spot))
-    .sorted_by(spot => @minimum > 0 and ballot.gender(spot) == @protected)
-  others = ballot.absent.filter(spot => not @seated.has(spot))
+    .sorted_by(spot => @minimum > 0 and election.gender(spot) == @protected)
+  others = election.absent.filter(spot => not @seated.has(spot))
   var meetings: List<World> = [World { ..self, gone: @gone + others, history: "" }]
   for member in turns {
-    meetings = branch(meetings, world => world.resign(ballot, member))
+    meetings = branch(meetings, world => world.resign(election, member))
   }
 
   meetings.map(meeting => {
     named = meeting.history.words().list()
-    ballot.absent
+    election.absent
       .map(spot => if turns.find(spot) is some(at) { "{named[at]} " } else { "none; " })
       .join("")
   })
 }
 
-fn World.endings(self, ballot: Ballot) -> List<Text> {
+fn World.endings(self, election: ModelElection) -> List<Text> {
   if @history.ends_with("refused; ") { return [@history] }
-  outlook = @seated.map(spot => "{spot.name()}>{names(@successors(ballot, spot))}").join(", ")
-  @meetings(ballot).map(stand_ins => @noting(outlook).history + stand_ins)
+  outlook = @seated.map(spot => "{spot.name()}>{names(@successors(election, spot))}").join(", ")
+  @meetings(election).map(stand_ins => @noting(outlook).history + stand_ins)
 }
 
 // Seats one more by their votes, if anyone is left.
-fn World.seat_most_votes(self, ballot: Ballot, only_protected: Bool) -> List<World> {
-  best = all_highest(@next_up(ballot, only_protected), spot => ballot.votes_for(spot))
+fn World.seat_most_votes(self, election: ModelElection, only_protected: Bool) -> List<World> {
+  best = all_highest(@next_up(election, only_protected), spot => election.votes_for(spot))
   if best.is_empty() { [self] } else { best.map(spot => @seating(spot)) }
 }
 
-fn World.fill_other_seats(self, ballot: Ballot) -> List<World> {
+fn World.fill_other_seats(self, election: ModelElection) -> List<World> {
   var worlds: List<World> = [self]
-  for _ in @seated.size..ballot.size() {
-    worlds = branch(worlds, world => world.seat_most_votes(ballot, false))
+  for _ in @seated.size..election.size() {
+    worlds = branch(worlds, world => world.seat_most_votes(election, false))
   }
 
   worlds
 }
 
-fn World.elect_by_majority(self, ballot: Ballot) -> List<World> {
+fn World.elect_by_majority(self, election: ModelElection) -> List<World> {
   var worlds: List<World> = [self]
   for _ in 0..@minimum {
-    worlds = branch(worlds, world => world.seat_most_votes(ballot, true))
+    worlds = branch(worlds, world => world.seat_most_votes(election, true))
   }
 
   // If all who could get a reserved seat are elected however the lots fall, there's no draw, and
   // the seats go to those entered first.
   hopefuls = worlds.flat_map(world => world.seated)
-  endings = branch(worlds, world => world.fill_other_seats(ballot))
+  endings = branch(worlds, world => world.fill_other_seats(election))
   if endings.all(ending => hopefuls.all(spot => ending.seated.has(spot))) {
     worlds.sort_by(world => names(world.seated))
     worlds.truncate(1)
@@ -246,25 +247,25 @@ fn World.elect_by_majority(self, ballot: Ballot) -> List<World> {
     worlds = worlds.map(world => world.noting(names(world.seated)))
   }
 
-  branch(worlds, world => world.fill_other_seats(ballot))
+  branch(worlds, world => world.fill_other_seats(election))
 }
 
-fn World.elect_by_lists(self, ballot: Ballot) -> List<World> {
+fn World.elect_by_lists(self, election: ModelElection) -> List<World> {
   var worlds: List<World> = [self]
-  for _ in 0..ballot.size() {
+  for _ in 0..election.size() {
     worlds =
-      branch(worlds, world => world.award_next_quotient(ballot, world.next_up(ballot, false)))
+      branch(worlds, world => world.award_next_quotient(election, world.next_up(election, false)))
   }
 
   worlds = worlds.map(world => world.noting(names(world.seated)))
-  for _ in 0..ballot.size() {
-    worlds = branch(worlds, world => world.replace_weakest(ballot))
+  for _ in 0..election.size() {
+    worlds = branch(worlds, world => world.replace_weakest(election))
   }
 
   worlds
 }
 
-fn Ballot.final_worlds(self) -> List<World> {
+fn ModelElection.final_worlds(self) -> List<World> {
   seats = @size()
   uncounted = World { quotients_used: [] }
   var eligible = 0
@@ -290,12 +291,12 @@ fn Ballot.final_worlds(self) -> List<World> {
 }
 
 // Those who hold a seat in the end, for each way that the lots can fall.
-pub fn Ballot.possible_members(self) -> List<Spot> {
+pub fn ModelElection.possible_members(self) -> List<Spot> {
   @final_worlds().flat_map(world => world.seated)
 }
 
 // Each different course that the count can take, as the outcomes of its stages.
-pub fn Ballot.histories(self) -> List<Text> {
+pub fn ModelElection.histories(self) -> List<Text> {
   var histories = @final_worlds().flat_map(world => world.endings(self)).sorted()
   histories.dedup()
   histories

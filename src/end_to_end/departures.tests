@@ -1,6 +1,6 @@
 // Resignations, withdrawals and successors.
 import server/scenarios
-import ./elections { declined, file_of, small_plant, three_stand, tied_runners_up }
+import ./elections { declined, list_file, small_plant, three_stand, tied_runners_up }
 import ./tool { expect_ending, expect_refusal, expect_report, run_count, run_counts, unneeded_draw }
 
 const declined_report: [u8] = embed "../../examples/declined.out"
@@ -10,7 +10,7 @@ test "a seat stays with its list when the last woman has declined to succeed" wi
 }
 
 test "the report says when an empty seat leaves the minimum unmet" with scenarios {
-  result = run_count(file_of(1, "1 women", "A:9:w") + "resigned A1")
+  result = run_count(list_file(1, "1 women", "A:9:w") + "resigned A1")
   expect result.exit_code == 0
   expect result.stdout.contains("no. 2 BetrVG).\n  THE MINIMUM CAN'T BE MET: no woman is waiting")
 }
@@ -20,7 +20,7 @@ test "lists that tie for a successor stop the count" with scenarios {
 }
 
 test "a successor's draw is asked for, and names the resignation" with scenarios {
-  file = file_of(1, "1 women", "A:70:w B:9:m C:9:m") + "resigned a1\n"
+  file = list_file(1, "1 women", "A:70:w B:9:m C:9:m") + "resigned a1\n"
   later = "resigned C1\nresigned B1\ndraw successor A1\nwon C\nlost B"
   [stopped, resumed] = run_counts([file, file + later])
   expect stopped.exit_code == 3 and stopped.stdout.contains("ELECTED COUNCIL")
@@ -31,7 +31,7 @@ test "a successor's draw is asked for, and names the resignation" with scenarios
 }
 
 test "a tie over a resignation that hasn't happened doesn't stop the count" with scenarios {
-  result = run_count(file_of(1, "none", "A:70:w B:9:m C:9:m"))
+  result = run_count(list_file(1, "none", "A:70:w B:9:m C:9:m"))
   expect result.exit_code == 0 and result.stdout.ends_with("A1      B1 (B) or C1 (C), by a draw\n")
 }
 

@@ -1,6 +1,6 @@
 // Ties that stop the count before the council is elected, and the draws that settle them.
 import server/scenarios
-import ./elections { file_of, plant, small_workforce, three_stand }
+import ./elections { list_file, plant, small_workforce, three_stand }
 import ./tool { expect_refusal, expect_report, run_count, run_counts, unneeded_draw }
 
 // The plant with so few women that they tie for a seat of the minimum. It ends at line 28.
@@ -33,7 +33,7 @@ test "a tie over the minimum shows the workforce's quotients, and not votes" wit
 }
 
 test "one count can need several draws, and the report names each" with scenarios {
-  file = file_of(2, "1 women", "A:30:m B:30:m C:30:m D:5:w E:5:w")
+  file = list_file(2, "1 women", "A:30:m B:30:m C:30:m D:5:w E:5:w")
   one_draw = file + "draw seats\nlost A\nwon B\nwon C\n"
   two_draws = one_draw + "draw replacement\nlost B1\nwon C1\n"
   results = run_counts([file, one_draw, two_draws, two_draws + "draw transfer\nlost D\nwon E\n"])
@@ -81,26 +81,26 @@ test "a draw for who gives way is refused if it names someone who isn't tied" wi
 }
 
 test "a tie that goes on to need a draw isn't said to decide nothing" with scenarios {
-  printed = run_count(file_of(3, "1 women", "A:60:mmw B:30:mw")).stdout
+  printed = run_count(list_file(3, "1 women", "A:60:mmw B:30:mw")).stdout
   expect printed.ends_with("draw replacement\n  won/lost A2\n  won/lost B1\n")
   expect not printed.contains("decides nothing")
 }
 
 test "a tie stops the count even if the minimum would even it out" with scenarios {
-  result = run_count(file_of(1, "1 women", "A:30:m B:30:w"))
+  result = run_count(list_file(1, "1 women", "A:30:m B:30:w"))
   expect result.exit_code == 3
   expect result.stdout.ends_with("draw seats\n  won/lost A\n  won/lost B\n")
 }
 
 test "a draw still counts after a correction, if the same names tie" with scenarios {
   (outline, winner) = each(("A:60:mm B:30:mm", "B1"), ("A:30:mm B:60:mm", "B2"))
-  result = run_count(file_of(2, "none", outline) + "draw seats\nlost A\nwon B")
+  result = run_count(list_file(2, "none", outline) + "draw seats\nlost A\nwon B")
   expect result.exit_code == 0 and result.stdout.contains("   2  B: {winner} (man)")
 }
 
 test "without a minimum, a draw about substitutions is refused" with scenarios {
   draw = each("draw replacement\nwon A1", "draw transfer\nwon A")
-  expect_refusal(file_of(1, "none", "A:9:m") + draw, unneeded_draw(line: 8))
+  expect_refusal(list_file(1, "none", "A:9:m") + draw, unneeded_draw(line: 8))
 }
 
 test "a majority election refuses a draw that has no tie" with scenarios {
@@ -113,7 +113,7 @@ test "a majority election refuses a draw that has no tie" with scenarios {
 test "a draw from the other kind of election is refused, even ahead of a tie" with scenarios {
   (file, line) = each(
     (three_stand(9, 9, 9) + "seats 1\ndraw transfer\nwon Bo\nlost Cy", 13),
-    (file_of(1, "1 women", "A:9:w B:9:w") + "draw reserved\nwon A1\nlost B1", 11),
+    (list_file(1, "1 women", "A:9:w B:9:w") + "draw reserved\nwon A1\nlost B1", 11),
   )
   expect_refusal(file, unneeded_draw(line))
 }

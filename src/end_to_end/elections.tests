@@ -11,7 +11,7 @@ pub fn small_plant() -> Text { declined.utf8_lossy().cut_text("withdrawn").0 }
 pub const small_workforce = "workforce women 16\nworkforce men 31\nminimum proportional\n"
 
 // An election file for lists in the form that `lists_of` reads.
-pub fn file_of(seats: Int, minimum: Str, outline: Str) -> Text {
+pub fn list_file(seats: Int, minimum: Str, outline: Str) -> Text {
   var text = "workforce women 900\nworkforce men 2000\nseats {seats}\nminimum {minimum}\n"
   for list in lists_of(outline) {
     text.add("list {list.name}\nvotes {list.votes}\n")

@@ -1,6 +1,6 @@
 // A list election's figures, its seats and its minimum.
 import server/scenarios
-import ./elections { file_of, plant, small_workforce }
+import ./elections { list_file, plant, small_workforce }
 import ./tool { expect_refusal, expect_report, run_count }
 
 test "more votes than workers are pointed out" with scenarios {
@@ -71,13 +71,13 @@ test "a council that can't be filled is refused" with scenarios {
 }
 
 test "the report names the lists that were passed over" with scenarios {
-  printed = run_count(file_of(2, "none", "A:90:m B:10:mm C:0:w")).stdout
+  printed = run_count(list_file(2, "none", "A:90:m B:10:mm C:0:w")).stdout
   expect printed.contains("A has run out of candidates, so its quotients from 90 / 2 = 45.00 on")
   expect printed.contains("C has no votes") and not printed.contains("B has")
 }
 
 test "the report doesn't deny the candidates of a list with no votes" with scenarios {
-  file = file_of(1, "1 women", "A:9:m B:5:w C:0:ww") + "resigned B1\nresigned A1"
+  file = list_file(1, "1 women", "A:9:m B:5:w C:0:ww") + "resigned B1\nresigned A1"
   sentence = each(
     "No other list with votes has one.",
     "no woman is waiting on any list with votes.",
@@ -87,7 +87,7 @@ test "the report doesn't deny the candidates of a list with no votes" with scena
 }
 
 test "the report says when the minimum can't be met" with scenarios {
-  result = run_count(file_of(3, "2 women", "A:90:mmm B:10:w"))
+  result = run_count(list_file(3, "2 women", "A:90:mmm B:10:w"))
   expect result.exit_code == 0 and result.stdout.contains("B1 replaces A3.")
   expect result.stdout.contains("CAN'T BE MET: the lists with votes have 1 such candidate.")
 }

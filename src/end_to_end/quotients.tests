@@ -1,11 +1,11 @@
 // What the report says of quotients that print alike, and of those next in line.
 import server/scenarios
-import ./elections { few_women, file_of, tied_runners_up }
+import ./elections { few_women, list_file, tied_runners_up }
 import ./tool { expect_report, expect_section, run_count }
 
 test "the report shows why a quotient beats one that prints alike" with scenarios {
   outline = "A:435:{"m".repeat(13)} B:502:{"m".repeat(15)}"
-  printed = run_count(file_of(27, "none", outline)).stdout
+  printed = run_count(list_file(27, "none", outline)).stdout
   expect printed.contains("502 / 15     33.46  above the next: 502 × 13 = 6526 > 435 × 15 = 6525")
   expect printed.contains("435 / 13     33.46  next in line")
 }
@@ -13,14 +13,14 @@ test "the report shows why a quotient beats one that prints alike" with scenario
 const print_alike_report: [u8] = embed "reports/print_alike.out"
 
 test "the last seat goes without a draw to the higher of two that print alike" with scenarios {
-  file = file_of(20, "proportional", "A:109:{"m".repeat(10)} B:120:{"w".repeat(11)}")
+  file = list_file(20, "proportional", "A:109:{"m".repeat(10)} B:120:{"w".repeat(11)}")
     .replace("women 900\nworkforce men 2000", "women 130\nworkforce men 130")
   expect_report(file, print_alike_report.utf8_lossy())
 }
 
 test "the report shows why a winner gives way to one whose quotient prints alike" with scenarios {
   outline = "A:435:{"m".repeat(13)}w B:502:{"m".repeat(15)}w"
-  printed = run_count(file_of(28, "1 women", outline)).stdout
+  printed = run_count(list_file(28, "1 women", outline)).stdout
   expect printed.contains(
     "  A13  435 / 13 = 33.46  gives up the seat\n"
       + "  B15  502 / 15 = 33.46  keeps the seat     above the previous: 502 × 13 = 6526 > 435 × 15 = 6525\n"
@@ -34,15 +34,15 @@ test "every stage multiplies out the quotients that print alike, and no others" 
   (a, b) = (whole * n + 1, whole * (n + 1) + 1)
   men = "m".repeat(n - 1)
   (list_a, list_b, list_c) = ("A:{a}:{men}", "B:{b}:{men}m", "C:{whole + 1}:m")
-  close_workforce = file_of(2 * n, "proportional", "A:9:{"w".repeat(2 * n)}")
+  close_workforce = list_file(2 * n, "proportional", "A:9:{"w".repeat(2 * n)}")
     .replace("women 900\nworkforce men 2000", "women {a}\nworkforce men {b}")
   (stage, file) = each(
     ("MINIMUM", close_workforce),
-    ("SEATS BY", file_of(2 * n, "none", "{list_a}m {list_b}m")),
-    ("from the weakest up", file_of(2 * n + 1, "1 women", "{list_a}mw {list_b}mw")),
-    ("passes to A", file_of(2 * n, "1 women", "{list_a}w {list_b}w {list_c}")),
-    ("RESIGNATION OF", file_of(2 * n, "none", "{list_a}m {list_b}m {list_c}") + "resigned C1"),
-    ("FOR A DRAW", file_of(3 * n + 1, "none", "{list_a}m {list_b}m C:{b}:{men}mm")),
+    ("SEATS BY", list_file(2 * n, "none", "{list_a}m {list_b}m")),
+    ("from the weakest up", list_file(2 * n + 1, "1 women", "{list_a}mw {list_b}mw")),
+    ("passes to A", list_file(2 * n, "1 women", "{list_a}w {list_b}w {list_c}")),
+    ("RESIGNATION OF", list_file(2 * n, "none", "{list_a}m {list_b}m {list_c}") + "resigned C1"),
+    ("FOR A DRAW", list_file(3 * n + 1, "none", "{list_a}m {list_b}m C:{b}:{men}mm")),
   )
 
   products = "{a} × {n + 1} = {a * (n + 1)} > {b} × {n} = {b * n}"

@@ -1,6 +1,6 @@
 // Absences, and the stand-ins for the next meeting.
 import server/scenarios { CommandResult }
-import ./elections { few_women, file_of, plant, small_workforce }
+import ./elections { few_women, list_file, plant, small_workforce }
 import ./tool { expect_ending, expect_refusal, expect_report, run_count, run_counts, unneeded_draw }
 
 // On lines 1 to 16.
@@ -246,7 +246,9 @@ test "whoever is drawn is the stand-in" with scenarios {
 }
 
 // Lists B and C tie to provide A1's stand-in. It ends at line 15.
-fn tied_stand_ins() -> Text { file_of(1, "1 women", "A:70:w B:9:mw C:9:w") + "absent A1\n" }
+fn tied_stand_ins() -> Text {
+  list_file(1, "1 women", "A:70:w B:9:mw C:9:w") + "absent A1\n"
+}
 
 const stand_in_draw = "draw stand-in A1\nwon C\nlost B\n"
 

@@ -1,6 +1,6 @@
 // Generates elections for the model, and writes them as files for the program.
 import random
-import ./model { Ballot, Event, Poll, Rule, Spot }
+import ./model { Event, ModelElection, Poll, Rule, Spot }
 
 // Most of these share quotients, so that ties are common.
 const tallies: List<Int> = [0, 6, 6, 12, 12, 18, 24, 24, 25, 36, 60]
@@ -10,21 +10,24 @@ const diverse_workers: List<Int> = [0, 0, 0, 1, 2, 3, 4, 5, 40, 170]
 
 fn pick<T: Copy>(edit rng: random.Rng, choices: [T]) -> T { choices[rng.below(choices.size)] }
 
-fn has_left(ballot: Ballot, spot: Spot) -> Bool {
-  ballot.events.has(:withdraws(spot)) or ballot.events.has(:resigns(spot))
+fn has_left(election: ModelElection, spot: Spot) -> Bool {
+  election.events.has(:withdraws(spot)) or election.events.has(:resigns(spot))
 }
 
 // Mostly a member resigns, however they came by their seat, or someone without one withdraws. Now
 // and then, any candidate at all does either.
-fn next_event(edit rng: random.Rng, ballot: Ballot) -> Event {
-  members = ballot.possible_members()
+fn next_event(edit rng: random.Rng, election: ModelElection) -> Event {
+  members = election.possible_members()
   var possible = List<Event>(), all = List<Event>()
   is_withdrawal = rng.below(3) == 0
-  for list, genders in ballot.genders {
+  for list, genders in election.genders {
     for index in 0..genders.size {
       spot = Spot { list, index }
       event: Event = if is_withdrawal { :withdraws(spot) } else { :resigns(spot) }
-      if members.has(spot) != is_withdrawal and not has_left(ballot, spot) { possible.push(event) }
+      if members.has(spot) != is_withdrawal and not has_left(election, spot) {
+        possible.push(event)
+      }
+
       all.push(event)
     }
   }
@@ -37,30 +40,33 @@ fn next_event(edit rng: random.Rng, ballot: Ballot) -> Event {
 }
 
 // Up to four members, often some others who haven't left, and now and then any candidate at all.
-fn absences(edit rng: random.Rng, ballot: Ballot) -> List<Spot> {
-  members = Set.of(ballot.possible_members())
+fn absences(edit rng: random.Rng, election: ModelElection) -> List<Spot> {
+  members = Set.of(election.possible_members())
   var absent = members.keys()
   rng.shuffle(edit absent)
   absent.truncate(rng.below(5))
   has_others = rng.below(2) == 0
-  for list, genders in ballot.genders {
+  for list, genders in election.genders {
     for index in 0..genders.size {
       spot = Spot { list, index }
-      if has_others and not members.has(spot) and not has_left(ballot, spot) and rng.below(3) == 0 {
+      if has_others
+          and not members.has(spot)
+          and not has_left(election, spot)
+          and rng.below(3) == 0 {
         absent.insert(rng.below(absent.size + 1), spot)
       }
     }
   }
 
   if rng.below(20) == 0 {
-    list = rng.below(ballot.genders.size)
-    absent.push(Spot { list, index: rng.below(ballot.genders[list].size) })
+    list = rng.below(election.genders.size)
+    absent.push(Spot { list, index: rng.below(election.genders[list].size) })
   }
 
   absent
 }
 
-pub fn random_ballot(edit rng: random.Rng) -> Ballot {
+pub fn random_list_election(edit rng: random.Rng) -> ModelElection {
   var votes = List<Int>(), genders = List<Text>(), eligible = 0
   for list in 0..1 + rng.below(5) {
     votes.push(pick(edit rng, tallies[if list == 0 { 1 } else { 0 }..]))
@@ -75,7 +81,7 @@ pub fn random_ballot(edit rng: random.Rng) -> Ballot {
 }
 
 // Up to 8 candidates in a majority election, who often have equal votes or none.
-pub fn random_majority_ballot(edit rng: random.Rng) -> Ballot {
+pub fn random_majority_election(edit rng: random.Rng) -> ModelElection {
   mix = pick(edit rng, ["m", "mmw", "mww", "mmwwd", "w"])
   pools: List<List<Int>> = [tallies, [0, 1, 1, 2], [9, 10, 10, 11, 12]]
   choices = pick(edit rng, pools)
@@ -91,12 +97,12 @@ pub fn random_majority_ballot(edit rng: random.Rng) -> Ballot {
   with_candidates(edit rng, eligible, [], [letters], Poll { ballots, votes })
 }
 
-// Short, mixed lists of about one seat each. So the absent seldom share a successor, and it's
-// the minimum or a quotient that ties one stand-in to another.
-pub fn random_meeting_ballot(edit rng: random.Rng) -> Ballot {
+// Short, mixed lists of about one seat each, with a minimum for women. A list often has nobody who
+// can stand in, so the minimum and the quotients make one stand-in depend on the earlier ones.
+pub fn random_meeting_election(edit rng: random.Rng) -> ModelElection {
   lists = 3 + rng.below(3)
   seats = lists - 1 + rng.below(2)
-  var ballot = Ballot {
+  var election = ModelElection {
     women: 60,
     men: 90,
     diverse: 0,
@@ -110,8 +116,8 @@ pub fn random_meeting_ballot(edit rng: random.Rng) -> Ballot {
     events: [],
   }
 
-  ballot.absent = absences(edit rng, ballot)
-  ballot
+  election.absent = absences(edit rng, election)
+  election
 }
 
 // Makes up the rest of an election: its workforce, size and minimum, and who leaves or is absent.
@@ -121,7 +127,7 @@ fn with_candidates(
   take votes: List<Int>,
   take genders: List<Text>,
   take poll: Poll?,
-) -> Ballot {
+) -> ModelElection {
   seats = 1 + rng.below(min(eligible, 9))
   rule: Rule = match rng.below(9) {
     0 => :no_minimum
@@ -129,7 +135,7 @@ fn with_candidates(
     else => :fixed(pick(edit rng, "wwwmd".bytes), rng.below(seats + 1))
   }
 
-  var ballot = Ballot {
+  var election = ModelElection {
     women: pick(edit rng, tallies),
     men: pick(edit rng, tallies),
     diverse: pick(edit rng, diverse_workers),
@@ -141,9 +147,9 @@ fn with_candidates(
     poll,
   }
 
-  for _ in 0..rng.below(7) { ballot.events.push(next_event(edit rng, ballot)) }
-  ballot.absent = absences(edit rng, ballot)
-  ballot
+  for _ in 0..rng.below(7) { election.events.push(next_event(edit rng, election)) }
+  election.absent = absences(edit rng, election)
+  election
 }
 
 pub table gender_words(letter: u8) -> (Str, Str) {
@@ -152,40 +158,40 @@ pub table gender_words(letter: u8) -> (Str, Str) {
   else => ("diverse", "diverse")
 }
 
-fn candidate_line(ballot: Ballot, spot: Spot) -> Text {
-  "{gender_words(ballot.gender(spot)).0} {spot.name()}\n"
+fn candidate_line(election: ModelElection, spot: Spot) -> Text {
+  "{gender_words(election.gender(spot)).0} {spot.name()}\n"
 }
 
 // The lines of one candidate in a majority election.
-pub fn individual_lines(ballot: Ballot, index: Int) -> Text {
+pub fn individual_lines(election: ModelElection, index: Int) -> Text {
   spot = Spot { list: 0, index }
-  "{candidate_line(ballot, spot)}votes {ballot.votes_for(spot)}\n"
+  "{candidate_line(election, spot)}votes {election.votes_for(spot)}\n"
 }
 
-pub fn file_of(ballot: Ballot) -> Text {
-  var text = "workforce women {ballot.women}\nworkforce men {ballot.men}\n"
-  if ballot.diverse > 0 { text.add("workforce diverse {ballot.diverse}\n") }
-  if ballot.seats is some(seats) { text.add("seats {seats}\n") }
-  text.add(match ballot.rule {
+pub fn election_file(election: ModelElection) -> Text {
+  var text = "workforce women {election.women}\nworkforce men {election.men}\n"
+  if election.diverse > 0 { text.add("workforce diverse {election.diverse}\n") }
+  if election.seats is some(seats) { text.add("seats {seats}\n") }
+  text.add(match election.rule {
     :no_minimum => "minimum none\n"
     :proportional => "minimum proportional\n"
     :fixed(letter, seats) => "minimum {seats} {gender_words(letter).1}\n"
   })
 
-  for list, votes in ballot.votes {
+  for list, votes in election.votes {
     text.add("list List {list}\nvotes {votes}\n")
-    for index in 0..ballot.genders[list].size {
-      text.add(candidate_line(ballot, Spot { list, index }))
+    for index in 0..election.genders[list].size {
+      text.add(candidate_line(election, Spot { list, index }))
     }
   }
 
-  if ballot.poll is some(poll) {
+  if election.poll is some(poll) {
     text.add("majority\nballots {poll.ballots}\n")
-    for index in 0..poll.votes.size { text.add(individual_lines(ballot, index)) }
+    for index in 0..poll.votes.size { text.add(individual_lines(election, index)) }
   }
 
-  for spot in ballot.absent { text.add("absent {spot.name()}\n") }
-  for event in ballot.events {
+  for spot in election.absent { text.add("absent {spot.name()}\n") }
+  for event in election.events {
     text.add(match event {
       :resigns(spot) => "resigned {spot.name()}\n"
       :withdraws(spot) => "withdrawn {spot.name()}\n"
