@@ -1,15 +1,42 @@
 import random
 import ./audit { history_told }
-import ./generator {
-  election_file, individual_lines, random_list_election, random_majority_election,
-}
-import ./generator { random_meeting_election }
 import ./election { Mistake }
 import ./fixtures { member_names }
+import ./generator { election_file, individual_lines }
+import ./generator { random_list_election, random_majority_election, random_meeting_election }
 import ./model { ModelElection }
 import ./parse { read_election }
 import ./ranking { DrawNeeded, WrongDraw }
 import ./report
+
+type Ending = finished | mistake | wrong_draw(WrongDraw) | draw_needed(DrawNeeded)
+
+// A count, as far as it got.
+data Attempt { election: Election, steps: List<Step>, ending: Ending }
+
+// This fails only if the file can't be read.
+fn count_file(file: [u8]) -> Attempt {
+  election = read_election(file)
+  var steps = List<Step>(), ending = Ending.finished
+  run(election, edit steps) catch e {
+    ending = match e {
+      Mistake(_) => :mistake
+      WrongDraw(draw) => :wrong_draw(draw)
+      DrawNeeded(needed) => :draw_needed(needed)
+    }
+  }
+
+  Attempt { election, steps, ending }
+}
+
+fn Attempt.report(self) -> Text { report.of(@election, @steps) }
+
+fn Attempt.request(self) -> Text? {
+  if @ending is :draw_needed(needed) { report.draw_request(@election, needed) } else { none }
+}
+
+// The report, followed by any request for a draw.
+fn Attempt.printed(self) -> Text { @report() + (@request() else "") }
 
 fn stand_in_of(row: StandIn) -> Text {
   outcome = row.outcome else return "none"
@@ -77,85 +104,63 @@ fn answers_to(request: Str) -> Answers {
   answers
 }
 
-fn count_file(text: Str) {
-  var steps = List<Step>()
-  run(read_election(text), edit steps)
-}
-
 // Counts the election and audits its report, once for each result of each draw that the program
 // asks for.
 fn program_histories(election: ModelElection) -> List<Text> {
   var histories = List<Text>(), files: List<Text> = [election_file(election)]
   while files.pop() is some(text) {
-    entered = read_election(text)
-    var steps = List<Step>()
-    run(entered, edit steps) catch e {
-      match e {
-        DrawNeeded(needed) => {
-          printed = report.of(entered, steps) + report.draw_request(entered, needed)
-          expect history_told(printed, election, text) fails :asks_for_a_draw
-          answers = answers_to(printed)
-          for draw in answers.fitting { files.push(text + draw) }
-          for draw in answers.unfitting {
-            expect count_file(text + draw) fails WrongDraw { tie: some(_), .. }
-          }
-        }
-        Mistake(_) => histories.push("{history_of(steps)}refused; ")
-        WrongDraw(_) => histories.push("a draw that was asked for is refused")
+    attempt = count_file(text)
+    match attempt.ending {
+      :finished => {
+        told = history_told(attempt.printed(), election, text) catch finding { "{finding}" }
+        expect (text, told) == (text, history_of(attempt.steps))
+        histories.push(told)
       }
-
-      continue
+      :draw_needed(_) => {
+        printed = attempt.printed()
+        expect history_told(printed, election, text) fails :asks_for_a_draw
+        answers = answers_to(printed)
+        for draw in answers.fitting { files.push(text + draw) }
+        for draw in answers.unfitting {
+          expect count_file(text + draw).ending is :wrong_draw(WrongDraw { tie: some(_), .. })
+        }
+      }
+      :mistake => histories.push("{history_of(attempt.steps)}refused; ")
+      :wrong_draw(_) => histories.push("a draw that was asked for is refused")
     }
-
-    told = history_told(report.of(entered, steps), election, text) catch finding { "{finding}" }
-    expect (text, told) == (text, history_of(steps))
-    histories.push(told)
   }
 
   histories.sorted()
 }
 
-// A tie that the program settled itself would leave a history out, and a draw that decided nothing
-// would give one twice.
-test "the count takes exactly the courses that the statute allows, and reports them truly" (
-  seed: u32,
-) {
+// Each count takes exactly the courses that the statute allows, and reports them truly. A tie that
+// the program settled itself would leave a history out, and a draw that decided nothing would give
+// one twice.
+fn compare_with_model(seed: u32, rounds: Int, generate: fn(edit random.Rng) -> ModelElection) {
   var rng = random.new(seed)
-  for _ in 0..50 {
-    election = random_list_election(edit rng)
+  for _ in 0..rounds {
+    election = generate(edit rng)
     file = election_file(election)
     expect (file, program_histories(election)) == (file, election.histories())
   }
 }
 
-test "so does a majority election" (seed: u32) {
-  var rng = random.new(seed)
-  for _ in 0..20 {
-    election = random_majority_election(edit rng)
-    file = election_file(election)
-    expect (file, program_histories(election)) == (file, election.histories())
-  }
+test "a list election follows the statute, and is reported truly" (seed: u32) {
+  compare_with_model(seed, 50, random_list_election)
 }
 
-test "so does a meeting that members of several lists will miss" (seed: u32) {
-  var rng = random.new(seed)
-  for _ in 0..20 {
-    election = random_meeting_election(edit rng)
-    file = election_file(election)
-    expect (file, program_histories(election)) == (file, election.histories())
-  }
+test "a majority election follows the statute, and is reported truly" (seed: u32) {
+  compare_with_model(seed, 20, random_majority_election)
+}
+
+test "the stand-ins for several lists follow the statute, and are reported truly" (seed: u32) {
+  compare_with_model(seed, 20, random_meeting_election)
 }
 
 // Who sits after each stage, or else the draw that stops the count, with the names in order.
-fn course_of(text: Str) -> (List<List<Text>>, Text?) {
-  election = read_election(text)
-  var steps = List<Step>(), request: Text? = none
-  run(election, edit steps) catch e {
-    if e is DrawNeeded(needed) { request = report.draw_request(election, needed) }
-  }
-
+fn Attempt.course(self) -> List<List<Text>> {
   var course = List<List<Text>>()
-  for step in steps {
+  for step in @steps {
     match step {
       :elected(council) | :remaining(council) => {
         course.push(council.members().map(member => member.name).sorted())
@@ -166,7 +171,7 @@ fn course_of(text: Str) -> (List<List<Text>>, Text?) {
     }
   }
 
-  if request is some(printed) {
+  if @request() is some(printed) {
     course.push(
       printed.lines()
         .filter(line => not line.contains("ahead of"))
@@ -175,7 +180,7 @@ fn course_of(text: Str) -> (List<List<Text>>, Text?) {
     )
   }
 
-  (course, request)
+  course
 }
 
 test "the order of a majority election's candidates never decides who sits, or who draws" (
@@ -189,9 +194,10 @@ test "the order of a majority election's candidates never decides who sits, or w
     rng.shuffle(edit lines)
     var text = election_file(election)
     loop {
-      (course, request) = course_of(text)
-      expect (text, course_of(text.replace(entered, lines.join(""))).0) == (text, course)
-      some(printed) = request else break
+      attempt = count_file(text)
+      shuffled = count_file(text.replace(entered, lines.join("")))
+      expect (text, shuffled.course()) == (text, attempt.course())
+      some(printed) = attempt.request() else break
       answers = answers_to(printed).fitting
       text.add(answers[rng.below(answers.size)])
     }
@@ -201,13 +207,7 @@ test "the order of a majority election's candidates never decides who sits, or w
 test "the generated majority elections reach each kind of tie and warning" {
   var rng = random.new(1), printed = ""
   for _ in 0..500 {
-    election = read_election(election_file(random_majority_election(edit rng)))
-    var steps = List<Step>()
-    run(election, edit steps) catch e {
-      if e is DrawNeeded(needed) { printed.add(report.draw_request(election, needed)) }
-    }
-
-    printed.add(report.of(election, steps))
+    printed.add(count_file(election_file(random_majority_election(edit rng))).printed())
   }
 
   for words in [
@@ -236,9 +236,8 @@ test "the generated majority elections reach each kind of tie and warning" {
 test "substitutes and successors from far down a list resign in the generated elections" {
   var rng = random.new(1), substitutes = 0, successors = 0
   for _ in 0..300 {
-    election = read_election(election_file(random_list_election(edit rng)))
-    var steps = List<Step>()
-    run(election, edit steps) catch _ { continue }
+    Attempt { election, steps, ending } = count_file(election_file(random_list_election(edit rng)))
+    if ending is not :finished { continue }
     resigned = election.departures.filter(each => each.kind is :resigned)
     for step in steps {
       if step is :substitution(handover) and handover.incoming.position > 2 {
@@ -259,9 +258,8 @@ test "substitutes and successors from far down a list resign in the generated el
 test "the replaced, and candidates with no votes, withdraw in the generated elections" {
   var rng = random.new(1), replaced = 0, ineligible = 0
   for _ in 0..300 {
-    election = read_election(election_file(random_list_election(edit rng)))
-    var steps = List<Step>()
-    run(election, edit steps) catch _ { continue }
+    Attempt { election, steps, ending } = count_file(election_file(random_list_election(edit rng)))
+    if ending is not :finished { continue }
     for step in steps {
       :withdrawal(name, _) = step else continue
       replaced += steps.count(
@@ -276,14 +274,6 @@ test "the replaced, and candidates with no votes, withdraw in the generated elec
   expect replaced > 0 and ineligible > 0
 }
 
-// The report, as far as the count gets.
-fn report_on(text: Str) -> Text {
-  election = read_election(text)
-  var steps = List<Step>()
-  run(election, edit steps) catch _ {}
-  report.of(election, steps)
-}
-
 test "absences change nothing above their table, where nobody has two seats or comes back" (
   seed: u32,
 ) {
@@ -295,9 +285,10 @@ test "absences change nothing above their table, where nobody has two seats or c
       random_majority_election(edit rng)
     }
 
-    printed = report_on(election_file(election))
+    printed = count_file(election_file(election)).report()
     (above, below) = printed.cut_text("\nSTAND-INS FOR THE NEXT MEETING\n\n")
-    expect above == report_on(election_file(ModelElection { ..election, absent: [] }))
+    all_present = ModelElection { ..election, absent: [] }
+    expect above == count_file(election_file(all_present)).report()
     rows = below else continue
     invited = rows.lines()[1..]
       .filter_map(row => row.words().get(1))
@@ -317,8 +308,6 @@ test "a damaged file is counted or refused, and never panics" (position: u16, ne
   var input = copy each(plant, small_firm)
   index = Int(position) % input.size
   if new_byte is some(byte) { input[index] = byte } else { input.truncate(index) }
-  election = read_election(input) catch _ { return }
-  var steps = List<Step>()
-  run(election, edit steps) catch _ {}
-  expect report.of(election, steps).starts_with("WORKS COUNCIL")
+  attempt = count_file(input) catch _ { return }
+  expect attempt.report().starts_with("WORKS COUNCIL")
 }

@@ -36,7 +36,7 @@ test "a tie for a reserved seat is drawn if one of those who are tied could go w
   expect elected(outline, 2, 1, drawn("B1", "A1 C1")) fails WrongDraw { tie: some(_), .. }
 }
 
-test "whoever loses that draw still competes for the other seats" {
+test "whoever loses the draw for a reserved seat still competes for the other seats" {
   (outline, reserved) = ("A:5:w B:5:w C:5:m", drawn("B1", "A1"))
   expect elected(outline, 2, 1, reserved) fails DrawNeeded { stage: :seats, .. }
   expect elected(outline, 2, 1, reserved, drawn("A1", "C1")) == "B1 | A1 B1"
@@ -49,7 +49,7 @@ test "a tie among those who are all elected anyway needs no draw, and can't have
   expect elected(outline, 3, 1, drawn("C1", "B1")) fails WrongDraw { tie: none, .. }
 }
 
-test "nor does it need one because others, with fewer votes, have to draw" {
+test "a draw among those with fewer votes doesn't bring on one for a reserved seat" {
   outline = "A:5:w B:5:w C:4:m D:4:m"
   expect elected(outline, 3, 1) fails DrawNeeded { stage: :seats, .. }
   expect elected(outline, 3, 1, open: drawn("D1", "C1")) == "A1 | A1 B1 D1"

@@ -57,7 +57,7 @@ test "the protected gender's seats are filled last, unless its minimum is 0" {
   expect stand_ins("A:70:wmww", 2, 0, "A1 A2") == "A3 A4"
 }
 
-test "the draws are asked for in that order too" {
+test "the draws are asked for in the order that the seats are filled" {
   outline = "A:70:wm B:9:w C:9:w"
   expect stand_ins(outline, 2, 1, "A1 A2") fails DrawNeeded { stage: :stand_in("A2"), .. }
   expect stand_ins(outline, 2, 0, "A1 A2") fails DrawNeeded { stage: :stand_in("A1"), .. }

@@ -272,7 +272,7 @@ const eight_individuals_opening = """
 
   """
 
-test "any other tie for a reserved seat stops the count" with scenarios {
+test "a tie for a reserved seat stops the count if someone could go without" with scenarios {
   stdout = eight_individuals_opening + """
     THE COUNT IS STOPPED FOR A DRAW
 

@@ -9,7 +9,8 @@ test "one person can't win two seats by another apostrophe or hyphen" with scena
   expect_refusal(file, "line 14: there's already a candidate called \"{again}\"")
 }
 
-test "nor by the German opening quote, which a word processor puts after a space" with scenarios {
+// A word processor puts this mark for an apostrophe that follows a space.
+test "one person can't win two seats by the German opening quote" with scenarios {
   file = small_workforce
     + "list A\nvotes 30\nwoman Anna\nman Jan van 't Hof\n"
     + "list B\nvotes 17\nman Jan van ‚t Hof\n"

@@ -108,7 +108,7 @@ test "nobody is passed over for a minimum that a later line's stand-in meets" wi
   expect_ending(election, "absent Anna\nabsent Hans\n", ending)
 }
 
-test "nor when a whole council of five is absent" with scenarios {
+test "nobody is passed over needlessly when a whole council of five is absent" with scenarios {
   election = "workforce women 20\nworkforce men 70\nminimum proportional\n"
     + "list A\nvotes 36\nman Otto\nman Rainer\nman Udo\nman Veit\n"
     + "list B\nvotes 19\nwoman Anna\nman Bernd\n"
