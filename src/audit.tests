@@ -1,7 +1,7 @@
 // Reads a report as a suspicious committee would, and checks each line against the election and the
 // lines above it. It sees only the printed text, and shares no code with the program.
 import ./generator { gender_words }
-import ./model { ModelElection, Poll, Spot, value }
+import ./model { ModelElection, Slate, Spot, value }
 
 pub type Finding = untrue(Text) | ends_early | asks_for_a_draw
 
@@ -67,7 +67,7 @@ fn Share.decimal(self) -> Text {
 
 fn Share.equation(self) -> Text { "{@tally} / {@divisor} = {@decimal()}" }
 
-fn Audit.is_majority(self) -> Bool { @election.poll is not none }
+fn Audit.is_majority(self) -> Bool { @election.contest is :majority(..) }
 
 // Whether this quotient is found both among the first `places` and among the rest.
 fn is_drawn(share: Share, order: [Share], places: Int) -> Bool {
@@ -109,15 +109,7 @@ fn Audit.check_any_request(edit self, stage: Str, prize: Str, order: [Share], pl
 }
 
 fn Audit.eligible(self) -> List<Spot> {
-  var spots = List<Spot>()
-  for list, genders in @election.genders {
-    for index in 0..genders.size {
-      spot = Spot { list, index }
-      if @election.votes_for(spot) > 0 { spots.push(spot) }
-    }
-  }
-
-  spots
+  @election.spots().filter(spot => @election.votes_for(spot) > 0)
 }
 
 fn Audit.members(self) -> List<Spot> { @eligible().filter(spot => @reasons.has(spot)) }
@@ -127,7 +119,7 @@ fn Audit.is_protected(self, spot: Spot) -> Bool { @election.gender(spot) == @pro
 fn Audit.own_share(self, spot: Spot) -> Share {
   name = "List {spot.list}"
   label = "{name}: {spot.name()} ({gender_words(@election.gender(spot)).0})"
-  Share { name, label, tally: @election.votes[spot.list], divisor: spot.index + 1 }
+  Share { name, label, tally: @election.votes_for(spot), divisor: spot.index + 1 }
 }
 
 // The first who is waiting on each list, or in a majority election, all who are waiting.
@@ -142,43 +134,48 @@ fn Audit.falls_short_without(self, member: Spot) -> Bool {
   @members().count(spot => spot != member and @is_protected(spot)) < @minimum
 }
 
+fn Audit.check_lists(edit self, slates: [Slate], workers: Int) {
+  @must_say("List Votes Candidates")
+  for list, slate in slates { @must_say("List {list} {slate.votes} {slate.genders.size}") }
+  cast = slates.sum(slate => slate.votes)
+  if cast > workers {
+    @must_say("Please check: there are {cast} votes, which is more than the workforce.")
+  }
+
+  if slates.size == 1 {
+    @must_say(
+      "Please check: with a single list, the law calls for a majority election (§ 14 (2) BetrVG)."
+    )
+  }
+}
+
+fn Audit.check_ballots(edit self, ballots: Int, candidates: Int, workers: Int) {
+  figures = "{plural(ballots, "valid ballot")}, {plural(candidates, "candidate")}"
+  @must_say("Majority election: {figures}.")
+  if ballots > workers {
+    @must_say("Please check: there are {ballots} ballots, which is more than the workforce.")
+  }
+}
+
 fn Audit.check_figures(edit self) {
   election = @election
   workers = election.women + election.men + election.diverse
   diverse: Text = if election.diverse > 0 { ", diverse {election.diverse}" } else { "" }
   @must_say("WORKS COUNCIL SEAT COUNT")
   @must_say("Workforce: {workers} (women {election.women}, men {election.men}{diverse})")
-  if election.poll is some(poll) {
-    candidates = plural(poll.votes.size, "candidate")
-    @must_say("Majority election: {plural(poll.ballots, "valid ballot")}, {candidates}.")
-    if poll.ballots > workers {
-      @must_say("Please check: there are {poll.ballots} ballots, which is more than the workforce.")
-    }
-  } else {
-    @must_say("List Votes Candidates")
-  }
-
-  for list, votes in election.votes {
-    @must_say("List {list} {votes} {election.genders[list].size}")
-  }
-
-  if election.votes.sum() > workers {
-    @must_say(
-      "Please check: there are {election.votes.sum()} votes, which is more than the workforce."
-    )
-  }
-
-  if election.votes.size == 1 {
-    @must_say(
-      "Please check: with a single list, the law calls for a majority election (§ 14 (2) BetrVG)."
-    )
+  match election.contest {
+    :lists(slates) => @check_lists(slates, workers)
+    :majority(ballots, individuals) => @check_ballots(ballots, individuals.size, workers)
   }
 
   source = if election.seats is none { "for this workforce (§ 9 BetrVG)" } else { "as entered" }
   @must_say("The council has {plural(election.size(), "seat")}, {source}.")
-  if election.poll is some(Poll { ballots, votes }) and votes.sum() > ballots * election.size() {
-    product = "{ballots} × {election.size()} = {ballots * election.size()}"
-    @must_say("Please check: there are {votes.sum()} votes, but the ballots allow {product}.")
+  if election.contest is :majority(ballots, individuals) {
+    (cast, allowed) = (individuals.sum(each => each.votes), ballots * election.size())
+    if cast > allowed {
+      product = "{ballots} × {election.size()} = {allowed}"
+      @must_say("Please check: there are {cast} votes, but the ballots allow {product}.")
+    }
   }
 
   @history.add("{election.size()}; ")
@@ -250,7 +247,7 @@ fn Audit.note_members(edit self) {
   @history.add("{@members().map(spot => spot.name()).join(" ")}; ")
 }
 
-fn Audit.check_seats(edit self) {
+fn Audit.check_seats(edit self, slates: [Slate]) {
   election = @election
   seats = election.size()
   spots = @eligible().sorted_by(spot => @rank("seats", @own_share(spot)))
@@ -263,9 +260,9 @@ fn Audit.check_seats(edit self) {
     @reasons[spots[at]] = "won seat {at + 1} with {share.equation()}{by_draw}"
   }
 
-  for list, tally in election.votes {
-    unused = Share { name: "List {list}", tally, divisor: election.genders[list].size + 1 }
-    if tally == 0 {
+  for list, slate in slates {
+    unused = Share { name: "List {list}", tally: slate.votes, divisor: slate.genders.size + 1 }
+    if slate.votes == 0 {
       @must_say("{unused.name} has no votes, so none of its candidates is eligible.")
     } else if unused.worth() >= order[seats - 1].worth() {
       @must_say(
@@ -378,16 +375,16 @@ fn Audit.check_weakest(edit self, count: Int) -> List<Spot> {
 }
 
 // The seats that lists can't refill go to the unused quotients of those with candidates to spare.
-fn Audit.check_any_transfer_request(edit self, outgoing: [Spot]) {
+fn Audit.check_any_transfer_request(edit self, slates: [Slate], outgoing: [Spot]) {
   var order = List<Share>(), passing = 0
-  for list, tally in @election.votes {
+  for list, slate in slates {
     held = @members().count(spot => spot.list == list)
     waiting = @eligible()
       .count(spot => spot.list == list and @is_protected(spot) and not @reasons.has(spot))
     spare = waiting - outgoing.count(spot => spot.list == list)
     passing += max(-spare, 0)
     for nth in 1..=spare {
-      order.push(Share { name: "List {list}", tally, divisor: held + nth })
+      order.push(Share { name: "List {list}", tally: slate.votes, divisor: held + nth })
     }
   }
 
@@ -396,7 +393,7 @@ fn Audit.check_any_transfer_request(edit self, outgoing: [Spot]) {
   @check_any_request("transfer", prize, order, passing)
 }
 
-fn Audit.check_substitutions(edit self) {
+fn Audit.check_substitutions(edit self, slates: [Slate]) {
   held = @members().count(spot => @is_protected(spot))
   candidates = @eligible().count(spot => @is_protected(spot))
   verdict = if held >= @minimum { "Nobody is replaced." } else { "" }
@@ -410,7 +407,7 @@ fn Audit.check_substitutions(edit self) {
   }
 
   weakest = @check_weakest(max(min(@minimum, candidates) - held, 0))
-  @check_any_transfer_request(weakest)
+  @check_any_transfer_request(slates, weakest)
   var promised = List<Spot>()
   for outgoing in weakest {
     incoming = @subject(@first_in_line(true))
@@ -476,7 +473,7 @@ fn Audit.check_reserved(edit self) {
   @note_members()
 }
 
-fn Audit.check_most_votes(edit self, poll: Poll) {
+fn Audit.check_most_votes(edit self) {
   reserved = @members().size
   spots = @by_votes("seats", @first_in_line(false))
   order = spots.map(spot => @tally_of(spot))
@@ -495,10 +492,8 @@ fn Audit.check_most_votes(edit self, poll: Poll) {
     }
   }
 
-  for index, votes in poll.votes {
-    if votes == 0 {
-      @must_say("- {@tally_of(Spot { list: 0, index }).label} 0 not eligible")
-    }
+  for spot in @election.spots().filter(each => @election.votes_for(each) == 0) {
+    @must_say("- {@tally_of(spot).label} 0 not eligible")
   }
 
   if @promised.first_where(spot => not @reasons.has(spot)) is some(spot) {
@@ -669,7 +664,8 @@ fn Audit.check_stand_ins(edit self) {
 
 // Only the lists with votes are searched, so no line may speak for the others.
 fn Audit.check_sweeping_statements(self) {
-  if not @election.votes.has(0) { return }
+  :lists(slates) = @election.contest else return
+  if slates.all(slate => slate.votes > 0) { return }
   for line in @unread {
     is_sweeping =
       ["any list", "other list", "no list"].any(words => line.lower_ascii().contains(words))
@@ -685,12 +681,15 @@ pub fn history_told(report: Str, election: ModelElection, file: Str) -> Text {
   audit.check_sweeping_statements()
   audit.check_figures()
   audit.check_minimum()
-  if election.poll is some(poll) {
-    if audit.minimum > 0 { audit.check_reserved() }
-    audit.check_most_votes(poll)
-  } else {
-    audit.check_seats()
-    if audit.protected != '-' { audit.check_substitutions() }
+  match election.contest {
+    :lists(slates) => {
+      audit.check_seats(slates)
+      if audit.protected != '-' { audit.check_substitutions(slates) }
+    }
+    :majority(..) => {
+      if audit.minimum > 0 { audit.check_reserved() }
+      audit.check_most_votes()
+    }
   }
 
   audit.check_members("ELECTED COUNCIL")

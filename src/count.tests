@@ -189,7 +189,7 @@ test "the order of a majority election's candidates never decides who sits, or w
   var rng = random.new(seed)
   for _ in 0..20 {
     election = random_majority_election(edit rng)
-    var lines = List.filled_by(election.genders[0].size, index => individual_lines(election, index))
+    var lines = election.spots().map(spot => individual_lines(election, spot))
     entered = lines.join("")
     rng.shuffle(edit lines)
     var text = election_file(election)

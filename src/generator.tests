@@ -1,6 +1,6 @@
 // Generates elections for the model, and writes them as files for the program.
 import random
-import ./model { Event, ModelElection, Poll, Rule, Spot }
+import ./model { Contest, Event, Individual, ModelElection, Rule, Slate, Spot }
 
 // Most of these share quotients, so that ties are common.
 const tallies: List<Int> = [0, 6, 6, 12, 12, 18, 24, 24, 25, 36, 60]
@@ -18,25 +18,11 @@ fn has_left(election: ModelElection, spot: Spot) -> Bool {
 // and then, any candidate at all does either.
 fn next_event(edit rng: random.Rng, election: ModelElection) -> Event {
   members = election.possible_members()
-  var possible = List<Event>(), all = List<Event>()
   is_withdrawal = rng.below(3) == 0
-  for list, genders in election.genders {
-    for index in 0..genders.size {
-      spot = Spot { list, index }
-      event: Event = if is_withdrawal { :withdraws(spot) } else { :resigns(spot) }
-      if members.has(spot) != is_withdrawal and not has_left(election, spot) {
-        possible.push(event)
-      }
-
-      all.push(event)
-    }
-  }
-
-  if possible.is_empty() or rng.below(8) == 0 {
-    pick(edit rng, all)
-  } else {
-    pick(edit rng, possible)
-  }
+  all = election.spots()
+  possible = all.filter(spot => members.has(spot) != is_withdrawal and not has_left(election, spot))
+  spot = pick(edit rng, if possible.is_empty() or rng.below(8) == 0 { all } else { possible })
+  if is_withdrawal { :withdraws(spot) } else { :resigns(spot) }
 }
 
 // Up to four members, often some others who haven't left, and now and then any candidate at all.
@@ -46,38 +32,33 @@ fn absences(edit rng: random.Rng, election: ModelElection) -> List<Spot> {
   rng.shuffle(edit absent)
   absent.truncate(rng.below(5))
   has_others = rng.below(2) == 0
-  for list, genders in election.genders {
-    for index in 0..genders.size {
-      spot = Spot { list, index }
-      if has_others
-          and not members.has(spot)
-          and not has_left(election, spot)
-          and rng.below(3) == 0 {
-        absent.insert(rng.below(absent.size + 1), spot)
-      }
+  all = election.spots()
+  for spot in all {
+    if has_others and not members.has(spot) and not has_left(election, spot) and rng.below(3) == 0 {
+      absent.insert(rng.below(absent.size + 1), spot)
     }
   }
 
   if rng.below(20) == 0 {
-    list = rng.below(election.genders.size)
-    absent.push(Spot { list, index: rng.below(election.genders[list].size) })
+    list = pick(edit rng, Set.of(all.map(spot => spot.list)).keys())
+    absent.push(pick(edit rng, all.filter(spot => spot.list == list)))
   }
 
   absent
 }
 
 pub fn random_list_election(edit rng: random.Rng) -> ModelElection {
-  var votes = List<Int>(), genders = List<Text>(), eligible = 0
+  var slates = List<Slate>(), eligible = 0
   for list in 0..1 + rng.below(5) {
-    votes.push(pick(edit rng, tallies[if list == 0 { 1 } else { 0 }..]))
+    votes = pick(edit rng, tallies[if list == 0 { 1 } else { 0 }..])
     mix = pick(edit rng, ["m", "mmw", "mmwwd", "w"])
-    var letters = ""
-    for _ in 0..1 + rng.below(6) { letters.push_char(Char(pick(edit rng, mix.bytes))) }
-    if votes[list] > 0 { eligible += letters.size }
-    genders.push(letters)
+    var genders = ""
+    for _ in 0..1 + rng.below(6) { genders.push_char(Char(pick(edit rng, mix.bytes))) }
+    if votes > 0 { eligible += genders.size }
+    slates.push(Slate { votes, genders })
   }
 
-  with_candidates(edit rng, eligible, votes, genders, none)
+  with_candidates(edit rng, eligible, :lists(slates))
 }
 
 // Up to 8 candidates in a majority election, who often have equal votes or none.
@@ -85,16 +66,14 @@ pub fn random_majority_election(edit rng: random.Rng) -> ModelElection {
   mix = pick(edit rng, ["m", "mmw", "mww", "mmwwd", "w"])
   pools: List<List<Int>> = [tallies, [0, 1, 1, 2], [9, 10, 10, 11, 12]]
   choices = pick(edit rng, pools)
-  var votes = List<Int>(), letters = ""
-  for _ in 0..1 + rng.below(8) {
-    votes.push(pick(edit rng, choices))
-    letters.push_char(Char(pick(edit rng, mix.bytes)))
-  }
+  individuals = List.filled_by(1 + rng.below(8), _ => {
+    Individual { votes: pick(edit rng, choices), gender: pick(edit rng, mix.bytes) }
+  })
 
-  ballots =
-    votes.max().map(most => most + pick(edit rng, [0, 0, 1, 6, 40])) else panic("someone stands")
-  eligible = max(votes.count(each => each > 0), 1)
-  with_candidates(edit rng, eligible, [], [letters], Poll { ballots, votes })
+  most = individuals.map(each => each.votes).max() else panic("someone stands")
+  ballots = most + pick(edit rng, [0, 0, 1, 6, 40])
+  eligible = max(individuals.count(each => each.votes > 0), 1)
+  with_candidates(edit rng, eligible, :majority(ballots, individuals))
 }
 
 // Short, mixed lists of about one seat each, with a minimum for women. A list often has nobody who
@@ -102,18 +81,18 @@ pub fn random_majority_election(edit rng: random.Rng) -> ModelElection {
 pub fn random_meeting_election(edit rng: random.Rng) -> ModelElection {
   lists = 3 + rng.below(3)
   seats = lists - 1 + rng.below(2)
+  rule: Rule = :fixed('w', 1 + rng.below(2))
+  slates = List.filled_by(lists, _ => 10 + rng.below(9)).map(votes => {
+    Slate { votes, genders: pick(edit rng, ["m", "w", "mm", "mw", "wm", "ww", "mmw", "wmw"]) }
+  })
+
   var election = ModelElection {
     women: 60,
     men: 90,
     diverse: 0,
     seats,
-    rule: :fixed('w', 1 + rng.below(2)),
-    votes: List.filled_by(lists, _ => 10 + rng.below(9)),
-    genders: List.filled_by(
-      lists,
-      _ => "{pick(edit rng, ["m", "w", "mm", "mw", "wm", "ww", "mmw", "wmw"])}",
-    ),
-    events: [],
+    rule,
+    contest: :lists(slates),
   }
 
   election.absent = absences(edit rng, election)
@@ -121,13 +100,7 @@ pub fn random_meeting_election(edit rng: random.Rng) -> ModelElection {
 }
 
 // Makes up the rest of an election: its workforce, size and minimum, and who leaves or is absent.
-fn with_candidates(
-  edit rng: random.Rng,
-  eligible: Int,
-  take votes: List<Int>,
-  take genders: List<Text>,
-  take poll: Poll?,
-) -> ModelElection {
+fn with_candidates(edit rng: random.Rng, eligible: Int, take contest: Contest) -> ModelElection {
   seats = 1 + rng.below(min(eligible, 9))
   rule: Rule = match rng.below(9) {
     0 => :no_minimum
@@ -141,10 +114,7 @@ fn with_candidates(
     diverse: pick(edit rng, diverse_workers),
     seats: if rng.below(4) > 0 { seats } else { none },
     rule,
-    votes,
-    genders,
-    events: [],
-    poll,
+    contest,
   }
 
   for _ in 0..rng.below(7) { election.events.push(next_event(edit rng, election)) }
@@ -163,8 +133,7 @@ fn candidate_line(election: ModelElection, spot: Spot) -> Text {
 }
 
 // The lines of one candidate in a majority election.
-pub fn individual_lines(election: ModelElection, index: Int) -> Text {
-  spot = Spot { list: 0, index }
+pub fn individual_lines(election: ModelElection, spot: Spot) -> Text {
   "{candidate_line(election, spot)}votes {election.votes_for(spot)}\n"
 }
 
@@ -178,16 +147,18 @@ pub fn election_file(election: ModelElection) -> Text {
     :fixed(letter, seats) => "minimum {seats} {gender_words(letter).1}\n"
   })
 
-  for list, votes in election.votes {
-    text.add("list List {list}\nvotes {votes}\n")
-    for index in 0..election.genders[list].size {
-      text.add(candidate_line(election, Spot { list, index }))
-    }
-  }
+  match election.contest {
+    :lists(slates) => for spot in election.spots() {
+      if spot.index == 0 {
+        text.add("list List {spot.list}\nvotes {slates[spot.list].votes}\n")
+      }
 
-  if election.poll is some(poll) {
-    text.add("majority\nballots {poll.ballots}\n")
-    for index in 0..poll.votes.size { text.add(individual_lines(election, index)) }
+      text.add(candidate_line(election, spot))
+    }
+    :majority(ballots, _) => {
+      text.add("majority\nballots {ballots}\n")
+      for spot in election.spots() { text.add(individual_lines(election, spot)) }
+    }
   }
 
   for spot in election.absent { text.add("absent {spot.name()}\n") }

@@ -10,20 +10,23 @@ pub data ModelElection {
   diverse: Int,
   seats: Int?,
   rule: Rule,
-  votes: List<Int>,
-  genders: List<Text>,
-  events: List<Event>,
-  poll: Poll? = none,
+  contest: Contest,
+  events: List<Event> = [],
   absent: List<Spot> = [],
 }
 
-// A majority election has one row of genders and no votes for lists. These are the votes
-// of each candidate in that row.
-pub data Poll { ballots: Int, votes: List<Int> }
+// Who stands, and the votes that they got.
+pub type Contest = lists(List<Slate>) | majority(ballots: Int, individuals: List<Individual>)
+
+// A list, with a letter for each candidate in order.
+pub data Slate { votes: Int, genders: Text }
+
+pub data Individual { votes: Int, gender: u8 }
 
 // What happens after the election.
 pub type Event = resigns(Spot) | withdraws(Spot)
 
+// A candidate, by their place in the contest. An individual's `list` is always 0.
 pub data Spot { list: Int, index: Int }
 
 pub fn Spot.name(self) -> Text { "{"ABCDE"[@list..@list + 1]}{@index + 1}" }
@@ -34,7 +37,7 @@ data World {
   minimum: Int = 0,
   seated: List<Spot> = [],
   gone: List<Spot> = [],  // Those who have resigned or withdrawn.
-  quotients_used: List<Int>,
+  quotients_used: List<Int> = [],
   history: Text = "",
 }
 
@@ -58,10 +61,33 @@ fn branch(worlds: [World], step: fn(World) -> List<World>) -> List<World> {
   next
 }
 
-pub fn ModelElection.gender(self, spot: Spot) -> u8 { @genders[spot.list][spot.index] }
+// Every candidate, in the order entered.
+pub fn ModelElection.spots(self) -> List<Spot> {
+  match @contest {
+    :lists(slates) => {
+      var spots = List<Spot>()
+      for list, slate in slates {
+        for index in 0..slate.genders.size { spots.push(Spot { list, index }) }
+      }
+
+      spots
+    }
+    :majority(_, individuals) => List.filled_by(individuals.size, index => Spot { list: 0, index })
+  }
+}
+
+pub fn ModelElection.gender(self, spot: Spot) -> u8 {
+  match @contest {
+    :lists(slates) => slates[spot.list].genders[spot.index]
+    :majority(_, individuals) => individuals[spot.index].gender
+  }
+}
 
 pub fn ModelElection.votes_for(self, spot: Spot) -> Int {
-  if @poll is some(poll) { poll.votes[spot.index] } else { @votes[spot.list] }
+  match @contest {
+    :lists(slates) => slates[spot.list].votes
+    :majority(_, individuals) => individuals[spot.index].votes
+  }
 }
 
 // § 9 BetrVG, as far as the generated workforces go. It's 0 where there's no council.
@@ -79,9 +105,8 @@ pub fn ModelElection.size(self) -> Int {
 }
 
 fn ModelElection.possible_minimums(self) -> List<World> {
-  start = World { quotients_used: @votes.map(_ => 0) }
-  if @rule is :fixed(protected, minimum) { return [World { ..start, protected, minimum }] }
-  if @rule is :no_minimum or @size() < 3 or @women == @men { return [start] }
+  if @rule is :fixed(protected, minimum) { return [World { protected, minimum }] }
+  if @rule is :no_minimum or @size() < 3 or @women == @men { return [World {}] }
 
   // A split is right if each side's last quotient is at least the other side's next.
   (fewer, more) = (min(@women, @men), max(@women, @men))
@@ -90,7 +115,7 @@ fn ModelElection.possible_minimums(self) -> List<World> {
     rest = @size() - minimum
     if minimum > 0 and value(fewer, minimum) < value(more, rest + 1) { continue }
     if value(more, rest) < value(fewer, minimum + 1) { continue }
-    worlds.push(World { ..start, protected: if @women < @men { 'w' } else { 'm' }, minimum })
+    worlds.push(World { protected: if @women < @men { 'w' } else { 'm' }, minimum })
   }
 
   worlds
@@ -99,17 +124,12 @@ fn ModelElection.possible_minimums(self) -> List<World> {
 // The first person waiting on each list that has votes and such a person. In a majority election,
 // it's everyone with votes who is waiting.
 fn World.next_up(self, election: ModelElection, only_protected: Bool) -> List<Spot> {
-  var spots = List<Spot>()
-  for list, genders in election.genders {
-    for index, gender in genders.bytes {
-      spot = Spot { list, index }
-      if election.votes_for(spot) == 0 or @seated.has(spot) or @gone.has(spot) { continue }
-      if only_protected and gender != @protected { continue }
-      spots.push(spot)
-      if election.poll is none { break }
-    }
-  }
+  var spots = election.spots().filter(spot => {
+    election.votes_for(spot) > 0 and not @seated.has(spot) and not @gone.has(spot)
+  })
 
+  if only_protected { spots.retain(spot => election.gender(spot) == @protected) }
+  if election.contest is :lists(_) { spots.dedup_by(spot => spot.list) }
   spots
 }
 
@@ -126,8 +146,7 @@ fn World.is_short(self, election: ModelElection) -> Bool {
 }
 
 fn World.award_next_quotient(self, election: ModelElection, spots: [Spot]) -> List<World> {
-  best =
-    all_highest(spots, spot => value(election.votes[spot.list], @quotients_used[spot.list] + 1))
+  best = all_highest(spots, spot => value(election.votes_for(spot), @quotients_used[spot.list] + 1))
   best.map(spot => {
     var world = @seating(spot)
     world.quotients_used[spot.list] += 1
@@ -140,7 +159,7 @@ fn World.replace_weakest(self, election: ModelElection) -> List<World> {
   if not @is_short(election) or spots.is_empty() { return [self] }
   others = @seated.filter(spot => election.gender(spot) != @protected)
   var worlds = List<World>()
-  for weakest in all_highest(others, spot => -value(election.votes[spot.list], spot.index + 1)) {
+  for weakest in all_highest(others, spot => -value(election.votes_for(spot), spot.index + 1)) {
     if spots.first_where(spot => spot.list == weakest.list) is some(colleague) {
       worlds.push(@without(weakest).seating(colleague))
     } else {
@@ -154,10 +173,13 @@ fn World.replace_weakest(self, election: ModelElection) -> List<World> {
 fn World.successors(self, election: ModelElection, member: Spot) -> List<Spot> {
   var spots = @next_up(election, @without(member).is_short(election))
   if spots.is_empty() { spots = @next_up(election, false) }
-  if election.poll is not none { return all_highest(spots, spot => election.votes_for(spot)) }
+  if election.contest is :majority(..) {
+    return all_highest(spots, spot => election.votes_for(spot))
+  }
+
   if spots.first_where(spot => spot.list == member.list) is some(colleague) { return [colleague] }
   all_highest(spots, spot => {
-    value(election.votes[spot.list], @seated.count(held => held.list == spot.list) + 1)
+    value(election.votes_for(spot), @seated.count(held => held.list == spot.list) + 1)
   })
 }
 
@@ -250,8 +272,8 @@ fn World.elect_by_majority(self, election: ModelElection) -> List<World> {
   branch(worlds, world => world.fill_other_seats(election))
 }
 
-fn World.elect_by_lists(self, election: ModelElection) -> List<World> {
-  var worlds: List<World> = [self]
+fn World.elect_by_lists(self, election: ModelElection, slates: [Slate]) -> List<World> {
+  var worlds: List<World> = [World { ..self, quotients_used: slates.map(_ => 0) }]
   for _ in 0..election.size() {
     worlds =
       branch(worlds, world => world.award_next_quotient(election, world.next_up(election, false)))
@@ -267,14 +289,8 @@ fn World.elect_by_lists(self, election: ModelElection) -> List<World> {
 
 fn ModelElection.final_worlds(self) -> List<World> {
   seats = @size()
-  uncounted = World { quotients_used: [] }
-  var eligible = 0
-  for list, genders in @genders {
-    for index in 0..genders.size {
-      if @votes_for(Spot { list, index }) > 0 { eligible += 1 }
-    }
-  }
-
+  uncounted = World {}
+  eligible = @spots().count(spot => @votes_for(spot) > 0)
   if seats == 0 or seats > eligible { return [uncounted.noting("refused")] }
   if @rule is :fixed(_, minimum) and minimum > seats {
     return [uncounted.noting("{seats}").noting("refused")]
@@ -282,7 +298,10 @@ fn ModelElection.final_worlds(self) -> List<World> {
 
   var worlds = @possible_minimums().map(world => world.noting("{seats}").noting("{world.minimum}"))
   worlds = branch(worlds, world => {
-    if @poll is none { world.elect_by_lists(self) } else { world.elect_by_majority(self) }
+    match @contest {
+      :lists(slates) => world.elect_by_lists(self, slates)
+      :majority(..) => world.elect_by_majority(self)
+    }
   })
 
   worlds = worlds.map(world => world.noting(names(world.seated)))
