@@ -38,6 +38,8 @@ data World {
   seated: List<Spot> = [],
   gone: List<Spot> = [],  // Those who have resigned or withdrawn.
   quotients_used: List<Int> = [],
+  successor_of: Map<Spot, Spot> = Map(),
+  is_refused: Bool = false,
   history: Text = "",
 }
 
@@ -185,23 +187,38 @@ fn World.successors(self, election: ModelElection, member: Spot) -> List<Spot> {
 
 fn World.noting(self, event: Str) -> World { World { ..self, history: "{@history}{event}; " } }
 
+fn World.refusing(self) -> World { World { ..@noting("refused"), is_refused: true } }
+
 fn names(spots: [Spot]) -> Text { spots.map(spot => spot.name()).join(" ") }
 
-fn World.resign(self, election: ModelElection, member: Spot) -> List<World> {
-  if not @seated.has(member) { return [@noting("refused")] }
+// Each way that the member's seat can be filled again, or else the world in which it stays empty.
+fn World.vacate(self, election: ModelElection, member: Spot) -> List<World> {
   successors = @successors(election, member)
   left = World { ..@without(member), gone: @gone + [member] }
-  if successors.is_empty() { return [left.noting("nobody")] }
-  successors.map(spot => left.seating(spot).noting(spot.name()))
+  if successors.is_empty() { return [left] }
+  successors.map(spot => {
+    var world = left.seating(spot)
+    world.successor_of[member] = spot
+    world
+  })
+}
+
+fn World.successor_name(self, member: Spot) -> Text {
+  @successor_of.get(member)?.name() else "nobody"
+}
+
+fn World.resign(self, election: ModelElection, member: Spot) -> List<World> {
+  if not @seated.has(member) { return [@refusing()] }
+  @vacate(election, member).map(world => world.noting(world.successor_name(member)))
 }
 
 fn World.withdraw(self, candidate: Spot) -> World {
-  if @seated.has(candidate) or @gone.has(candidate) { return @noting("refused") }
+  if @seated.has(candidate) or @gone.has(candidate) { return @refusing() }
   World { ..self, gone: @gone + [candidate] }
 }
 
 fn World.after(self, election: ModelElection, event: Event) -> List<World> {
-  if @history.ends_with("refused; ") { return [self] }
+  if @is_refused { return [self] }
   match event {
     :resigns(member) => @resign(election, member)
     :withdraws(candidate) => [@withdraw(candidate)]
@@ -216,21 +233,20 @@ fn World.meetings(self, election: ModelElection) -> List<Text> {
     .filter(spot => @seated.has(spot))
     .sorted_by(spot => @minimum > 0 and election.gender(spot) == @protected)
   others = election.absent.filter(spot => not @seated.has(spot))
-  var meetings: List<World> = [World { ..self, gone: @gone + others, history: "" }]
+  var meetings: List<World> = [World { ..self, gone: @gone + others }]
   for member in turns {
-    meetings = branch(meetings, world => world.resign(election, member))
+    meetings = branch(meetings, world => world.vacate(election, member))
   }
 
   meetings.map(meeting => {
-    named = meeting.history.words().list()
     election.absent
-      .map(spot => if turns.find(spot) is some(at) { "{named[at]} " } else { "none; " })
+      .map(spot => if turns.has(spot) { "{meeting.successor_name(spot)}; " } else { "none; " })
       .join("")
   })
 }
 
 fn World.endings(self, election: ModelElection) -> List<Text> {
-  if @history.ends_with("refused; ") { return [@history] }
+  if @is_refused { return [@history] }
   outlook = @seated.map(spot => "{spot.name()}>{names(@successors(election, spot))}").join(", ")
   @meetings(election).map(stand_ins => @noting(outlook).history + stand_ins)
 }
@@ -291,9 +307,9 @@ fn ModelElection.final_worlds(self) -> List<World> {
   seats = @size()
   uncounted = World {}
   eligible = @spots().count(spot => @votes_for(spot) > 0)
-  if seats == 0 or seats > eligible { return [uncounted.noting("refused")] }
+  if seats == 0 or seats > eligible { return [uncounted.refusing()] }
   if @rule is :fixed(_, minimum) and minimum > seats {
-    return [uncounted.noting("{seats}").noting("refused")]
+    return [uncounted.noting("{seats}").refusing()]
   }
 
   var worlds = @possible_minimums().map(world => world.noting("{seats}").noting("{world.minimum}"))
