@@ -130,10 +130,6 @@ fn Audit.first_in_line(self, only_protected: Bool) -> List<Spot> {
   waiting
 }
 
-fn Audit.falls_short_without(self, member: Spot) -> Bool {
-  @members().count(spot => spot != member and @is_protected(spot)) < @minimum
-}
-
 fn Audit.check_lists(edit self, slates: [Slate], workers: Int) {
   @must_say("List Votes Candidates")
   for list, slate in slates { @must_say("List {list} {slate.votes} {slate.genders.size}") }
@@ -524,9 +520,28 @@ fn Audit.check_members(edit self, heading: Str) {
   }
 }
 
-fn Audit.check_resignation(edit self, member: Spot) {
-  is_short = @falls_short_without(member)
+// Those who contend for a member's seat. `is_short` is whether the other members fall short of the
+// minimum, and `only_protected` is whether that narrows the choice.
+data Queue { spots: List<Spot>, is_short: Bool, only_protected: Bool }
+
+fn Queue.note(self) -> Text {
+  if not @is_short { return "" }
+  if @only_protected { "for the minimum" } else { "the minimum can't be met" }
+}
+
+fn Audit.in_line_for(self, member: Spot) -> Queue {
+  is_short = @members().count(spot => spot != member and @is_protected(spot)) < @minimum
   only_protected = is_short and not @first_in_line(true).is_empty()
+  var spots = @first_in_line(only_protected)
+  if not @is_majority() and spots.any(spot => spot.list == member.list) {
+    spots.retain(spot => spot.list == member.list)
+  }
+
+  Queue { spots, is_short, only_protected }
+}
+
+fn Audit.check_resignation(edit self, member: Spot) {
+  Queue { spots, is_short, only_protected } = @in_line_for(member)
   (with_votes, on_lists, prize) = if @is_majority() {
     (" with votes", "", "is the successor")
   } else {
@@ -535,17 +550,17 @@ fn Audit.check_resignation(edit self, member: Spot) {
 
   unmet = "THE MINIMUM CAN'T BE MET: no {person_noun(@protected)}{with_votes} is waiting{on_lists}."
   @must_say("RESIGNATION OF {member.name()}")
-  offers = @first_in_line(only_protected).map(spot => @next_share(spot))
+  offers = spots.map(spot => @next_share(spot))
   order = offers.sorted_by(share => -share.worth())
   @check_any_request("successor {member.name()}", prize, order, 1)
-  if @first_in_line(false).is_empty() {
+  if spots.is_empty() {
     @must_say(
       "Nobody{with_votes} is left{on_lists}, so the seat stays empty (see § 13 (2) no. 2 BetrVG)."
     )
     if is_short { @must_say(unmet) }
     @history.add("nobody; ")
   } else {
-    incoming = @subject(@first_in_line(only_protected))
+    incoming = @subject(spots)
     @must_say("{incoming.name()} succeeds {member.name()}.")
     if only_protected {
       @must_say("The minimum calls for a {person_noun(@protected)}.")
@@ -576,19 +591,6 @@ fn Audit.backing(self, spot: Spot) -> Text {
   if @is_majority() { plural(@election.votes_for(spot), "vote") } else { "List {spot.list}" }
 }
 
-// Those who contend for the member's seat, and the note on the minimum.
-fn Audit.in_line_for(self, member: Spot) -> (List<Spot>, Text) {
-  is_short = @falls_short_without(member)
-  only_protected = is_short and not @first_in_line(true).is_empty()
-  var next = @first_in_line(only_protected)
-  if not @is_majority() and next.any(spot => spot.list == member.list) {
-    next.retain(spot => spot.list == member.list)
-  }
-
-  if not is_short { return (next, "") }
-  (next, if only_protected { "for the minimum" } else { "the minimum can't be met" })
-}
-
 fn Audit.strongest(self, spots: [Spot]) -> List<Spot> {
   best = spots.map(spot => @next_share(spot).worth()).max()
   spots.filter(spot => @next_share(spot).worth() == best)
@@ -602,11 +604,11 @@ fn Audit.check_prospects(edit self) {
 
   var outlook = List<Text>()
   for member in @members_shown() {
-    (in_line, note) = @in_line_for(member)
-    next = @strongest(in_line)
+    queue = @in_line_for(member)
+    next = @strongest(queue.spots)
     var row = next.map(spot => "{spot.name()} ({@backing(spot)})").join(" or ")
     if next.is_empty() { row = "nobody" } else if next.size > 1 { row.add(", by a draw") }
-    @must_say("{member.name()} {row} {note}")
+    @must_say("{member.name()} {row} {queue.note()}")
     outlook.push("{member.name()}>{next.map(spot => spot.name()).join(" ")}")
   }
 
@@ -641,13 +643,13 @@ fn Audit.check_stand_ins(edit self) {
 
   members = election.absent.filter(spot => @reasons.has(spot))
   for member in members.sorted_by(spot => @minimum > 0 and @is_protected(spot)) {
-    (in_line, note) = @in_line_for(member)
-    by_draw = if @strongest(in_line).size > 1 { ", by draw" } else { "" }
-    if @stand_in_for(member, in_line) is some(spot) {
-      rows[member] = "{spot.name()} ({@backing(spot)}){by_draw} {note}"
+    queue = @in_line_for(member)
+    by_draw = if @strongest(queue.spots).size > 1 { ", by draw" } else { "" }
+    if @stand_in_for(member, queue.spots) is some(spot) {
+      rows[member] = "{spot.name()} ({@backing(spot)}){by_draw} {queue.note()}"
       @reasons[spot] = "stands in"
     } else {
-      rows[member] = "nobody {note}"
+      rows[member] = "nobody {queue.note()}"
     }
 
     _ = @reasons.swap_remove(member)
