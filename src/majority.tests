@@ -10,7 +10,9 @@ fn elected(
   reserved: Draw? = none,
   open: Draw? = none,
 ) -> Text {
-  var council = nominate(lists_of(outline))
+  var lists = lists_of(outline)
+  for edit list in lists { list.name = list.candidates[0].name }
+  var council = nominate(lists)
   _ = reserve_seats(edit council, Guarantee { gender: :woman, seats: women }, seats, reserved)
   first = member_names(council)
   _ = fill_open_seats(edit council, seats, open)
