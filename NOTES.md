@@ -20,8 +20,7 @@
    Nobody stands in "for the minimum" at a meeting that has more than the minimum.
 
 ## Other rules
-These are the rules that neither SPEC.md nor README.md gives. They follow the Works Constitution Act (BetrVG)
-and its election rules (WO), as the programmer knew them. No lawyer has checked these readings.
+These are the rules that neither SPEC.md nor README.md gives.
 
 ### The size and the minimum
 - Without a `seats` line, a workforce of fewer than 5 is refused. With one, any size that the candidates
@@ -32,8 +31,6 @@ and its election rules (WO), as the programmer knew them. No lawyer has checked 
   men (§ 5 WO). A diverse winner can be replaced like anyone else outside the protected gender.
 - The proportional rule gives no minimum below 3 seats, or with as many women as men. A fixed minimum
   always applies, and is refused if it's larger than the council.
-- A replaced winner's seat goes to the first person of the protected gender waiting on the same list,
-  or else to the list with the highest unused quotient that has one (§ 15 (5) WO).
 - A resignation never undoes an earlier substitution, but someone who was replaced for the minimum
   is waiting again, and can be a successor.
 - A minimum that can't be met is reported, after the count and after each resignation, even one that

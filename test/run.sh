@@ -20,6 +20,16 @@ expect_text() {
 
 examples=$(dirname "$0")/../examples
 
+# Prints the nth fenced block of README.md.
+readme_block() {
+  awk -v n="$1" '/^```/ { fences++; next } fences == 2 * n - 1' "$examples/../README.md"
+}
+
+# README.md's first example runs as shown.
+readme_block 1 | diff "$examples/workshop.txt" -
+expect_exit 0 "$PROGRAM" "$examples/workshop.txt"
+readme_block 3 | diff out -
+
 expect_exit 0 "$PROGRAM" "$examples/plant.txt"
 diff "$examples/plant.out" out
 
