@@ -185,6 +185,7 @@ proof fn rows_tell_who_attends(
   claim call_nobody_needlessly(rows, council, guarantee)
   claim warn_of_a_shortfall(rows, council, guarantee)
 
+  // The rows tell who is seated at the meeting, so what holds of the meeting holds of them.
   prove every id, person in council.people {
     meeting.people[id].is_seated() == attends(person, rows)
   }
