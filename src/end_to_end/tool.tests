@@ -1,12 +1,11 @@
 // Runs the tool on election files, and checks what it prints.
-import arrays
 import server/scenarios { CommandResult, run_command }
 import ../main { with_tool }
 
 // Counts each file, from standard input. A test should start the tool's machine just once, by this
 // or a helper below, since `--thorough` only tries damaged input on a test's first machine.
 pub fn run_counts<n>(files: [Str; n]) -> [CommandResult; n] {
-  var results = arrays.map(files, _ => CommandResult {})
+  var results = [CommandResult {}; n]
   with_tool(() => {
     for at, file in files { results[at] = run_command("-", input: file) }
   })
